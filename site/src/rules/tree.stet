@@ -1,0 +1,64 @@
+// The branches that have grown, and what is on each.
+import ./ants { AntCount, Colony, Nectar, Thorns }
+import ./wood { Site, all_sites, parent, site_count, trunk }
+
+pub const max_leaves = 6
+
+pub type Leaves = Int where 0 <= it <= max_leaves
+pub type Blossom = bud | flower
+
+pub data Tenants { colony: Colony, ants: AntCount }
+
+// A branch has one place for tenants, so it can't belong to two colonies.
+pub data Branch {
+  leaves: Leaves = 0,
+  thorns: Thorns = 0,
+  nectar: Nectar = 0,
+  blossom: Blossom? = none,
+  tenants: Tenants? = none,
+}
+
+pub fn Branch.colony(self) -> Colony? { @tenants?.colony }
+
+pub type Tree { pub readonly sites: List<Branch?> }
+  claim @sites.size == site_count
+  // The wood is all in one piece, since every branch grows from another.
+  claim every site in 1..site_count { @sites[site] is none or @sites[parent(site)] is not none }
+
+// A bare trunk.
+pub fn Tree.new() -> Tree {
+  var sites: List<Branch?> = List.filled(site_count, none)
+  sites[trunk] = Branch {}
+  Tree { sites }
+}
+
+pub fn Tree.has(self, site: Site) -> Bool { @sites[site] is not none }
+
+pub fn Tree.colony_at(self, site: Site) -> Colony? { (try @sites[site]).colony() }
+
+pub fn Tree.leaves_at(self, site: Site) -> Leaves { @sites[site]?.leaves else 0 }
+
+// How many of this colony's ants live at a site.
+pub fn Tree.ants_at(self, site: Site, colony: Colony) -> Int {
+  tenants = @sites[site]?.tenants else return 0
+  if tenants.colony == colony { tenants.ants } else { 0 }
+}
+
+pub fn Tree.grown_sites(self) -> List<Site> { all_sites().filter(site => @has(site)) }
+
+pub fn Tree.branches_held(self, colony: Colony) -> Int {
+  all_sites().count(site => @colony_at(site) == colony)
+}
+
+pub fn Tree.leaves(self) -> Int { @sites.sum(branch => branch?.leaves else 0) }
+
+pub fn Tree.nectar(self) -> Int { @sites.sum(branch => branch?.nectar else 0) }
+
+// Grows a branch, or replaces the one that's there.
+pub fn Tree.set(edit self, site: Site, branch: Branch) {
+  proved require @has(site) or @has(parent(site))
+  claim @sites[site] == branch
+  claim every other in 0..site_count { other == site or @sites[other] == old @sites[other] }
+
+  @sites[site] = branch
+}
