@@ -1,0 +1,47 @@
+import ./giraffe { Side }
+import ./helpers { held, tree_of }
+
+// It reaches sites 3, 7, 15 and 16.
+const calf = Giraffe { stature: :calf, side: :left }
+
+fn visit_to(branches: [(Site, Branch)]) -> Visit {
+  var tree = tree_of(branches)
+  browse(edit tree, calf)
+}
+
+test "an unguarded tree is stripped from the top down, but only within reach" {
+  var tree = tree_of([
+    (3, Branch { leaves: 2 }),
+    (16, Branch { leaves: 1 }),
+    (8, Branch { leaves: 6 }),
+    (1, Branch { leaves: 5 }),
+  ])
+  expect browse(edit tree, calf).bites == [16, 3, 3]
+  expect tree.leaves() == 11
+}
+
+test "stings that only equal the leaves cost one leaf" {
+  expect visit_to([(3, held(:guards, 2, leaves: 6))]).bites.size == 1
+  expect visit_to([(3, held(:guards, 2, leaves: 5))]).bites.size == 0
+}
+
+test "guards from two branches away arrive after six leaves" {
+  visit = visit_to([(3, Branch { leaves: 6 }), (7, Branch { leaves: 6 }), (2, held(:guards, 7))])
+  expect visit.swarm.map(party => party.route) == [[2, 1, 3]]
+  expect (visit.bites.size, visit.stings(), visit.leaves_left()) == (6, 21, 6)
+}
+
+test "borers don't sting, and don't let the guards past" {
+  visit = visit_to([(3, Branch { leaves: 6 }), (1, held(:borers, 2)), (2, held(:guards, 7))])
+  expect (visit.swarm.size, visit.bites.size) == (0, 6)
+}
+
+test "the stings of rival colonies add up" {
+  visit = visit_to([(3, held(:hermits, 4, leaves: 6)), (7, held(:nippers, 3, leaves: 6))])
+  expect (visit.stings(), visit.bites.size) == (7, 6)
+}
+
+test "only the two topmost twigs are above every giraffe" {
+  bulls = Side.all.map(side => Giraffe { stature: :bull, side })
+  expect all_sites().filter(site => not bulls.any(bull => bull.can_reach(site))) == [22, 23]
+}
