@@ -55,7 +55,7 @@ pub fn Tree.leaves(self) -> Int { @sites.sum(branch => branch?.leaves else 0) }
 pub fn Tree.nectar(self) -> Int { @sites.sum(branch => branch?.nectar else 0) }
 
 // Grows a branch, or replaces the one that's there.
-pub fn Tree.set(edit self, site: Site, branch: Branch) {
+pub fn Tree.set(edit self, site: Site, take branch: Branch) {
   proved require @has(site) or @has(parent(site))
   claim @sites[site] == branch
   claim every other in 0..site_count { other == site or @sites[other] == old @sites[other] }

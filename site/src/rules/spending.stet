@@ -1,0 +1,101 @@
+// What the tree can do with its sugar.
+import ./ants { Colony, max_nectar, max_thorns }
+import ./purse { Purse, Sugar }
+import ./tree { Branch, Tree, max_leaves }
+import ./wood { Site, parent }
+
+// The price of `leaves` is for each leaf. `less_nectar` takes a drop away.
+pub table Order | price: Sugar {
+  branch        | 10
+  leaves        | 2
+  thorn         | 4
+  nectar        | 1
+  less_nectar   | 0
+  bud           | 10
+}
+
+pub type Refusal =
+  | nothing_to_grow_from
+  | already_grown
+  | nipped
+  | no_branch
+  | full_of_leaves
+  | full_of_thorns
+  | full_of_nectar
+  | already_dry
+  | already_in_blossom
+  | too_little_sugar
+
+// Why this order can't be carried out, if it can't.
+pub fn refusal(tree: Tree, sugar: Sugar, order: Order, site: Site) -> Refusal? {
+  if misfit(tree, order, site) is some(reason) { return reason }
+  if sugar < order.price { :too_little_sugar } else { none }
+}
+
+// Why this order makes no sense at this site, however much sugar there is.
+pub fn misfit(tree: Tree, order: Order, site: Site) -> Refusal? {
+  branch = tree.sites[site] else {
+    if order != :branch { return :no_branch }
+    if not tree.has(parent(site)) { return :nothing_to_grow_from }
+    return if tree.colony_at(parent(site)) == Colony.nippers { :nipped } else { none }
+  }
+
+  match order {
+    :branch => :already_grown
+    :leaves if branch.leaves == max_leaves => :full_of_leaves
+    :thorn if branch.thorns == max_thorns => :full_of_thorns
+    :nectar if branch.nectar == max_nectar => :full_of_nectar
+    :less_nectar if branch.nectar == 0 => :already_dry
+    :bud if branch.blossom is not none => :already_in_blossom
+    else => none
+  }
+}
+
+// What it would cost to build a site up from nothing.
+spec fn worth(site: Branch?) -> Int {
+  branch = site else return 0
+  10
+    + 2 * branch.leaves
+    + 4 * branch.thorns
+    + branch.nectar
+    + (if branch.blossom is none { 0 } else { 10 })
+}
+
+// An order for leaves fills the branch, or buys as many as there is sugar for.
+pub fn carry_out(edit tree: Tree, edit purse: Purse, order: Order, site: Site) {
+  claim fails == (refusal(old tree, (old purse).sugar(), order, site) is not none)
+  claim if fails { identical(tree, old tree) and identical(purse, old purse) }
+
+  // The tree pays for exactly what it gains, and an order never makes sugar.
+  claim purse.spent - (old purse).spent
+    == max(0, worth(tree.sites[site]) - worth((old tree).sites[site]))
+  claim purse.made == (old purse).made
+
+  // An order changes its own site and no other, and moves no ants.
+  claim if succeeds { tree.sites[site] != (old tree).sites[site] }
+  claim every other: Site {
+    other == site or tree.sites[other] == (old tree).sites[other]
+  }
+
+  claim tree.sites[site]?.tenants == (old tree).sites[site]?.tenants
+
+  if refusal(tree, purse.sugar(), order, site) is some(reason) { fail reason }
+  var branch = tree.sites[site] else Branch {}
+  count = if order == :leaves {
+    min(max_leaves - branch.leaves, purse.sugar() / order.price)
+  } else {
+    1
+  }
+
+  match order {
+    :branch => {}
+    :leaves => branch.leaves += count
+    :thorn => branch.thorns += 1
+    :nectar => branch.nectar += 1
+    :less_nectar => branch.nectar -= 1
+    :bud => branch.blossom = :bud
+  }
+
+  purse.spend(count * order.price)
+  tree.set(site, branch)
+}
