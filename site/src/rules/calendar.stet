@@ -1,0 +1,20 @@
+// Forty seasons, four to a year.
+
+pub const season_count = 40
+
+// Seasons are numbered from 1.
+pub type Season = Int where 1 <= it <= season_count
+
+pub table Weather | is_wet: Bool {
+  long_rains      | true
+  cool_dry        | false
+  short_rains     | true
+  hot_dry         | false
+}
+
+pub fn weather_of(season: Season) -> Weather { Weather.all[(season - 1) % 4] }
+
+pub fn year_of(season: Season) -> Int { (season - 1) / 4 + 1 }
+
+expect (weather_of(1), year_of(1)) == (Weather.long_rains, 1)
+expect (weather_of(40), year_of(40)) == (Weather.hot_dry, 10)

@@ -1,0 +1,85 @@
+// The close of a season: blossoms ripen, leaves make sugar, and the rent is paid.
+import ./ants { Colony }
+import ./calendar { Weather }
+import ./purse { Purse, Sugar }
+import ./tree { Branch, Tree }
+import ./wood { Site, all_sites, site_count }
+
+// Green bark makes a little sugar, so a stripped tree can always recover.
+pub const sugar_from_bark = 4
+
+pub type Fate = opened | nipped | seeded(seeds: Size)
+
+pub data Ripening { site: Site, fate: Fate }
+
+pub fn Ripening.seeds(self) -> Size {
+  if @fate is :seeded(seeds) { seeds } else { 0 }
+}
+
+// A flower sets a seed for each leaf on its branch. Wood that borers have riddled sets half as many
+// again, as a tree under stress does.
+fn fate_of(branch: Branch) -> Fate? {
+  claim (result is none) == (branch.blossom is none)
+  claim if result is some(:seeded(seeds)) {
+    branch.blossom is some(:flower)
+      and branch.colony() != Colony.nippers
+      and branch.leaves <= seeds <= branch.leaves * 3 / 2
+  }
+
+  match (try branch.blossom, branch.colony()) {
+    (_, some(:nippers)) => :nipped
+    (:bud, _) => :opened
+    (:flower, some(:borers)) => :seeded(branch.leaves * 3 / 2)
+    (:flower, _) => :seeded(branch.leaves)
+  }
+}
+
+pub fn ripen(edit tree: Tree) -> List<Ripening> {
+  claim every site: Site { tree.colony_at(site) == (old tree).colony_at(site) }
+
+  var ripenings = List<Ripening>()
+  for site in all_sites() {
+    invariant every other: Site { tree.colony_at(other) == (old tree).colony_at(other) }
+
+    branch = tree.sites[site] else continue
+    fate = fate_of(branch) else continue
+    tree.set(site, Branch { ..branch, blossom: if fate == :opened { :flower } else { none } })
+    ripenings.push(Ripening { site, fate })
+  }
+
+  ripenings
+}
+
+// A leaf makes one sugar in the rains, and it takes two in a dry season. The borers' beetles drink
+// one from each of their branches.
+pub fn sunlight(tree: Tree, weather: Weather) -> Sugar {
+  claim sugar_from_bark <= result <= sugar_from_bark + tree.leaves()
+
+  from_leaves = if weather.is_wet { tree.leaves() } else { tree.leaves() / 2 }
+  sugar_from_bark + max(0, from_leaves - tree.branches_held(:borers))
+}
+
+// Refills the nectar for the next season, at one sugar a drop, from the trunk outward. A drop that
+// can't be paid for dries up.
+pub fn pay_rent(edit tree: Tree, edit purse: Purse) {
+  claim purse.spent == (old purse).spent + tree.nectar() and purse.made == (old purse).made
+  claim tree.nectar() == min((old tree).nectar(), (old purse).sugar())
+  claim every site: Site { tree.colony_at(site) == (old tree).colony_at(site) }
+
+  for site in 0..site_count {
+    invariant every other: Site { tree.colony_at(other) == (old tree).colony_at(other) }
+    invariant every later in site..site_count { tree.sites[later] == (old tree).sites[later] }
+    invariant purse.made == (old purse).made
+    invariant purse.spent == (old purse).spent + nectar_before(tree, site)
+    invariant nectar_before(tree, site) == min(nectar_before(old tree, site), (old purse).sugar())
+
+    branch = tree.sites[site] else continue
+    nectar = min(branch.nectar, purse.sugar())
+    purse.spend(nectar)
+    tree.set(site, Branch { ..branch, nectar })
+  }
+}
+
+spec fn nectar_before(tree: Tree, site: Int) -> Int {
+  tree.sites[..site].sum(branch => branch?.nectar else 0)
+}
