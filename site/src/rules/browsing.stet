@@ -29,6 +29,7 @@ fn next_bite(tree: Tree, giraffe: Giraffe) -> Site? {
 
 pub fn eat_leaf(edit tree: Tree, site: Site) {
   require tree.leaves_at(site) > 0
+  claim tree.colony_at(site) == (old tree).colony_at(site)
   claim tree.leaves_at(site) == (old tree).leaves_at(site) - 1
   claim every other: Site {
     other == site or tree.sites[other] == (old tree).sites[other]
@@ -56,6 +57,7 @@ pub fn browse(edit tree: Tree, giraffe: Giraffe) -> Visit {
     giraffe.can_reach(site) or tree.sites[site] == (old tree).sites[site]
   }
 
+  claim every site: Site { tree.colony_at(site) == (old tree).colony_at(site) }
   claim every party in result.swarm { keeps_to_the_wood(party, old tree, giraffe) }
 
   swarm = muster(tree, giraffe)
@@ -63,6 +65,7 @@ pub fn browse(edit tree: Tree, giraffe: Giraffe) -> Visit {
   var bites = List<Site>()
   while stings_after(swarm, bites.size) <= leaves - bites.size {
     invariant giraffe.leaves_in_reach(tree) == leaves - bites.size
+    invariant every site: Site { tree.colony_at(site) == (old tree).colony_at(site) }
     invariant every eaten in 0..bites.size { stings_after(swarm, eaten) <= leaves - eaten }
     invariant every site: Site {
       giraffe.can_reach(site) or tree.sites[site] == (old tree).sites[site]

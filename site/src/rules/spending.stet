@@ -25,6 +25,7 @@ pub type Refusal =
   | already_dry
   | already_in_blossom
   | too_little_sugar
+  | game_over
 
 // Why this order can't be carried out, if it can't.
 pub fn refusal(tree: Tree, sugar: Sugar, order: Order, site: Site) -> Refusal? {

@@ -1,0 +1,136 @@
+// A whole game: the tree spends, a season passes, and so on forty times.
+import ./ants { Colony }
+import ./browsing { Visit, browse }
+import ./calendar { Season, season_count, weather_of }
+import ./contest { after_contest, is_at_or_beside }
+import ./giraffe { Giraffe }
+import ./harvest { Ripening, pay_rent, ripen, sunlight }
+import ./purse { Purse, Sugar }
+import ./spending { Order, Refusal, carry_out, refusal }
+import ./tree { Branch, Tenants, Tree }
+import ./visitors { Visitors, draw_visitors }
+import ./wood { Site }
+
+// A season's line in the ledger.
+pub data Entry { made: Sugar, rent: Sugar, eaten: Size, seeds: Size }
+
+// What happened in a season, in order.
+pub data Report {
+  // The tree once the colonies had contested it.
+  contested: Tree,
+  // Where the newcomers settled, and the tree that the first giraffe then found.
+  newcomers_home: Site?,
+  settled: Tree,
+  visits: List<Visit>,
+  ripenings: List<Ripening>,
+  entry: Entry,
+}
+
+pub type Game {
+  // The seed from which every season's visitors are drawn.
+  pub readonly luck: Int,
+  pub readonly tree: Tree,
+  pub readonly purse: Purse,
+  pub readonly visitors: Visitors,
+  pub readonly ledger: List<Entry> = [],
+}
+  claim @ledger.size <= season_count
+
+// Every game opens with a calf at the guards' branch, to show what good tenants are for.
+pub fn Game.new(luck: Int) -> Game {
+  claim result.ledger.is_empty()
+
+  visitors = Visitors { giraffes: [Giraffe { stature: :calf, side: :left }] }
+  Game { luck, tree: sapling(), purse: Purse(30), visitors }
+}
+
+fn sapling() -> Tree {
+  var tree = Tree()
+  tree.set(0, Branch { tenants: pair_of(:borers) })
+  tree.set(1, Branch { leaves: 6, thorns: 1, nectar: 1, tenants: pair_of(:guards) })
+  tree.set(2, Branch { leaves: 6, thorns: 1, tenants: pair_of(:hermits) })
+  tree.set(3, Branch { leaves: 6, thorns: 1, nectar: 1, tenants: pair_of(:guards) })
+  tree.set(4, Branch { leaves: 2 })
+  tree.set(5, Branch { leaves: 4, thorns: 1, nectar: 1, tenants: pair_of(:nippers) })
+  tree
+}
+
+fn pair_of(colony: Colony) -> Tenants { Tenants { colony, ants: 2 } }
+
+pub fn Game.is_over(self) -> Bool { @ledger.size == season_count }
+
+// The season that's being planned, or the last one once the game is over.
+pub fn Game.season(self) -> Season { min(@ledger.size + 1, season_count) }
+
+pub fn Game.seeds(self) -> Int { @ledger.sum(entry => entry.seeds) }
+
+pub fn Game.refusal(self, order: Order, site: Site) -> Refusal? {
+  if @is_over() { :game_over } else { refusal(@tree, @purse.sugar(), order, site) }
+}
+
+pub fn Game.spend(edit self, order: Order, site: Site) {
+  claim fails == ((old self).refusal(order, site) is not none)
+  claim if fails { identical(self, old self) }
+  claim identical(self, Game { ..old self, tree: @tree, purse: @purse })
+
+  if @is_over() { fail Refusal.game_over }
+  carry_out(edit @tree, edit @purse, order, site)
+}
+
+// Returns none, and does nothing, once the fortieth season has passed.
+pub fn Game.pass_season(edit self) -> Report? {
+  claim (result is none) == ((old self).ledger.size == 40)
+  claim if result is none { identical(self, old self) }
+
+  // The ledger agrees with the purse.
+  claim if result is some(report) {
+    @ledger == (old self).ledger + [report.entry]
+      and @purse.made == (old self).purse.made + report.entry.made
+      and @purse.spent == (old self).purse.spent + report.entry.rent
+  }
+
+  // No colony turns up on a branch unless it was there or next door, or has come up the trunk.
+  claim if result is some(report) {
+    every site: Site {
+      if @tree.colony_at(site) is some(colony) {
+        is_at_or_beside((old self).tree, site, colony) or report.newcomers_home == site
+      }
+    }
+  }
+
+  if @is_over() { return none }
+  contested = after_contest(@tree)
+  @tree = contested
+  newcomers_home = if @visitors.band is some(band) { band.move_in(edit @tree) } else { none }
+  settled = copy @tree
+  visits = browse_in_turn(edit @tree, @visitors.giraffes)
+  ripenings = ripen(edit @tree)
+  made = sunlight(@tree, weather_of(@season()))
+  @purse.earn(made)
+  pay_rent(edit @tree, edit @purse)
+
+  eaten = visits.sum(visit => visit.bites.size)
+  entry = Entry { made, rent: @tree.nectar(), eaten, seeds: ripenings.sum(it => it.seeds()) }
+  @ledger.push(entry)
+  @visitors = if @is_over() { Visitors {} } else { draw_visitors(@luck, @season(), @tree) }
+  Report { contested, newcomers_home, settled, visits, ripenings, entry }
+}
+
+fn browse_in_turn(edit tree: Tree, giraffes: [Giraffe]) -> List<Visit> {
+  claim every site: Site { tree.colony_at(site) == (old tree).colony_at(site) }
+
+  var visits = List<Visit>()
+  for giraffe in giraffes {
+    invariant every site: Site { tree.colony_at(site) == (old tree).colony_at(site) }
+
+    visits.push(browse(edit tree, giraffe))
+  }
+
+  visits
+}
+
+// What would happen if the season passed now.
+pub fn Game.forecast(self) -> Report? {
+  var trial = copy self
+  trial.pass_season()
+}
