@@ -9,7 +9,7 @@ pub type AntCount = Int where 1 <= it <= 7
 
 // `stings` is how many times each ant stings a giraffe.
 pub table Colony | stings: Size {
-  guards         | 3
+  guards         | 2
   nippers        | 1
   hermits        | 1
   borers         | 0
@@ -21,7 +21,7 @@ pub fn Colony.room(self, thorns: Thorns, nectar: Nectar) -> AntCount {
   match self {
     :guards => 1 + 2 * min(thorns, nectar)
     :nippers => 2 + min(thorns, nectar + 1)
-    :hermits => 1 + thorns
+    :hermits => 1 + (thorns + 1) / 2
     :borers => 2
   }
 }

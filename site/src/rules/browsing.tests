@@ -21,14 +21,15 @@ test "an unguarded tree is stripped from the top down, but only within reach" {
 }
 
 test "stings that only equal the leaves cost one leaf" {
-  expect visit_to([(3, held(:guards, 2, leaves: 6))]).bites.size == 1
-  expect visit_to([(3, held(:guards, 2, leaves: 5))]).bites.size == 0
+  expect visit_to([(3, held(:guards, 3, leaves: 6))]).bites.size == 1
+  expect visit_to([(3, held(:guards, 3, leaves: 5))]).bites.size == 0
 }
 
-test "guards from two branches away arrive after six leaves" {
-  visit = visit_to([(3, Branch { leaves: 6 }), (7, Branch { leaves: 6 }), (2, held(:guards, 7))])
+test "guards from two branches away arrive after twelve leaves" {
+  leafy = Branch { leaves: 6 }
+  visit = visit_to([(3, leafy), (7, leafy), (15, leafy), (2, held(:guards, 7))])
   expect visit.swarm.map(party => party.route) == [[2, 1, 3]]
-  expect (visit.bites.size, visit.stings(), visit.leaves_left()) == (6, 21, 6)
+  expect (visit.bites.size, visit.stings(), visit.leaves_left()) == (12, 14, 6)
 }
 
 test "borers don't sting, and don't let the guards past" {

@@ -2,12 +2,12 @@ test "the first season, left to itself" {
   var game = Game(1)
   report = game.pass_season() else panic("The game has just begun.")
 
-  // Three guards sting nine times, which outweighs the six leaves that the calf can reach.
-  expect report.visits.map(visit => (visit.stings(), visit.leaves_left())) == [(9, 6)]
+  // Three guards sting six times, which outweighs the six leaves in reach once one is eaten.
+  expect report.visits.map(visit => (visit.stings(), visit.leaves_left())) == [(6, 5)]
 
-  // There are 24 leaves, the bark makes 4, and the borers' beetles drink 1.
-  expect report.entry == Entry { made: 27, rent: 3, eaten: 0, seeds: 0 }
-  expect (game.season(), game.purse.sugar()) == (2, 54)
+  // There are 23 leaves left, the bark makes 4, and the borers' beetles drink 1.
+  expect report.entry == Entry { made: 26, rent: 3, eaten: 1, seeds: 0 }
+  expect (game.season(), game.purse.sugar()) == (2, 53)
 }
 
 test "the game ends after forty seasons, and then takes no more orders" (luck: Int) {

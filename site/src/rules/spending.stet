@@ -6,9 +6,9 @@ import ./wood { Site, parent }
 
 // The price of `leaves` is for each leaf. `less_nectar` takes a drop away.
 pub table Order | price: Sugar {
-  branch        | 10
-  leaves        | 2
-  thorn         | 4
+  branch        | 6
+  leaves        | 3
+  thorn         | 3
   nectar        | 1
   less_nectar   | 0
   bud           | 10
@@ -55,11 +55,8 @@ pub fn misfit(tree: Tree, order: Order, site: Site) -> Refusal? {
 // What it would cost to build a site up from nothing.
 spec fn worth(site: Branch?) -> Int {
   branch = site else return 0
-  10
-    + 2 * branch.leaves
-    + 4 * branch.thorns
-    + branch.nectar
-    + (if branch.blossom is none { 0 } else { 10 })
+  blossom = if branch.blossom is none { 0 } else { 10 }
+  6 + 3 * branch.leaves + 3 * branch.thorns + branch.nectar + blossom
 }
 
 // An order for leaves fills the branch, or buys as many as there is sugar for.

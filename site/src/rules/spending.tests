@@ -8,21 +8,21 @@ test "each order has its price" {
     left.push(purse.sugar())
   }
 
-  expect left == [30, 18, 14, 13, 13, 3]
+  expect left == [34, 16, 13, 12, 12, 2]
   expect tree.sites[2] == Branch { leaves: 6, thorns: 1, blossom: :bud }
 }
 
-test "five sugar buys two leaves, and the last one buys none" {
-  var tree = Tree(), purse = Purse(5)
+test "eight sugar buys two leaves, and the last two buy none" {
+  var tree = Tree(), purse = Purse(8)
   carry_out(edit tree, edit purse, :leaves, 0)
-  expect (tree.leaves(), purse.sugar()) == (2, 1)
+  expect (tree.leaves(), purse.sugar()) == (2, 2)
   expect carry_out(edit tree, edit purse, :leaves, 0) fails Refusal.too_little_sugar
 }
 
 test "a branch grows only from wood that is free of nippers" {
   tree = tree_of([(1, held(:nippers, 2)), (2, held(:hermits, 2))])
-  expect refusal(tree, 10, :branch, 5) is none
-  expect refusal(tree, 9, :branch, 5) == Refusal.too_little_sugar
+  expect refusal(tree, 6, :branch, 5) is none
+  expect refusal(tree, 5, :branch, 5) == Refusal.too_little_sugar
   expect refusal(tree, 10, :branch, 3) == Refusal.nipped
   expect refusal(tree, 10, :branch, 11) == Refusal.nothing_to_grow_from
   expect refusal(tree, 10, :branch, 2) == Refusal.already_grown

@@ -5,7 +5,7 @@ import ./tree { Tree }
 import ./wood { Site, all_sites, is_walk, route }
 
 // A giraffe eats this many leaves while an ant runs the length of one branch.
-pub const leaves_per_branch_run = 3
+pub const leaves_per_branch_run = 6
 
 // The ants of one branch. Their route begins at home, and ends within the giraffe's reach.
 pub data Party { colony: Colony, ants: AntCount, route: List<Site> } where route.size > 0

@@ -1,0 +1,62 @@
+// Simple players, by which the tests check that the game's choices matter.
+import ./ants { Colony, Nectar, Thorns }
+import ./game { Game }
+import ./spending { Order }
+import ./tree { Branch }
+import ./wood { Site, all_sites }
+
+// What a player gives every branch. One who `evicts` floods the freeloaders' branches with nectar.
+pub data Habits {
+  thorns: Thorns = 0,
+  nectar: Nectar = 0,
+  evicts: Bool = false,
+  first_buds: Int = 22,
+}
+
+pub fn play(luck: Int, habits: Habits, seasons: Int = 40) -> Game {
+  var game = Game(luck)
+  for _ in 0..seasons {
+    for site in game.tree.grown_sites() { tend(edit game, site, habits) }
+    for site in reverse all_sites() {
+      wants_buds =
+        habits.first_buds <= game.season() < 40 and game.tree.colony_at(site) != Colony.nippers
+      if wants_buds { _ = buy(edit game, :bud, site) }
+    }
+
+    for site in all_sites() {
+      if game.season() < 30 and buy(edit game, :branch, site) { tend(edit game, site, habits) }
+    }
+
+    _ = game.pass_season()
+  }
+
+  game
+}
+
+fn tend(edit game: Game, site: Site, habits: Habits) {
+  branch = copy game.tree.sites[site] else Branch {}
+  has_freeloaders = (branch.colony() else :guards) != :guards
+  nectar = if habits.evicts and has_freeloaders { 3 } else { habits.nectar }
+  _ = buy(edit game, :leaves, site)
+  for _ in branch.thorns..habits.thorns { _ = buy(edit game, :thorn, site) }
+  for _ in branch.nectar..nectar { _ = buy(edit game, :nectar, site) }
+  for _ in nectar..branch.nectar { _ = buy(edit game, :less_nectar, site) }
+}
+
+fn buy(edit game: Game, order: Order, site: Site) -> Bool {
+  game.spend(order, site) catch _ { return false }
+  true
+}
+
+fn seeds_in_four_games(habits: Habits) -> Int {
+  [1, 2, 3, 4].sum(luck => play(luck, habits).seeds())
+}
+
+test "a fair rent and a firm hand beat stinginess, neglect and overpaying" {
+  set_time_limit(120s)
+  fair = seeds_in_four_games(Habits { thorns: 1, nectar: 1, evicts: true })
+  expect fair > 2 * seeds_in_four_games(Habits {})
+  expect fair > 2 * seeds_in_four_games(Habits { thorns: 3 })
+  expect fair > 2 * seeds_in_four_games(Habits { thorns: 1, nectar: 1 })
+  expect fair > 2 * seeds_in_four_games(Habits { thorns: 3, nectar: 3 })
+}
