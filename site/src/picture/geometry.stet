@@ -1,0 +1,64 @@
+// Where things are in the picture. A unit is a centimeter, the trunk's foot is at (0, 0), and y
+// runs downward as it does on a canvas.
+import ../rules/wood { Site, parent, tip, trunk }
+
+pub data Point { x: F64, y: F64 }
+
+pub fn Point.new(x: F64, y: F64) -> Point { Point { x, y } }
+
+pub fn Point.plus(self, x: F64, y: F64) -> Point { Point(@x + x, @y + y) }
+
+pub fn Point.distance_to(self, other: Point) -> F64 { (other.x - @x).hypot(other.y - @y) }
+
+pub fn Point.angle_to(self, other: Point) -> F64 { (other.y - @y).atan2(other.x - @x) }
+
+pub fn Point.step(self, angle: F64, length: F64) -> Point {
+  @plus(angle.cos() * length, angle.sin() * length)
+}
+
+pub fn Point.toward(self, other: Point, share: F64) -> Point {
+  Point(blend(@x, other.x, share), blend(@y, other.y, share))
+}
+
+pub fn blend(from: F64, to: F64, share: F64) -> F64 { from + (to - from) * share }
+
+// A number from 0 to 1 that looks random, and is the same in every frame.
+pub fn scatter(n: Int) -> F64 { ((F64(n) * 12.9898 + 1.0).sin() * 43758.5453).floor_mod(1.0) }
+
+pub fn tip_of(site: Site) -> Point { Point(F64(tip(site).x), -F64(tip(site).height)) }
+
+// A point on a branch's curve, where 0 is its fork and 1 is its tip.
+pub fn along(site: Site, share: F64) -> Point {
+  base = if site == trunk { Point(0, 0) } else { tip_of(parent(site)) }
+  end = tip_of(site)
+  bow = if site % 2 == 0 { 0.13 } else { -0.13 }
+  bend = base.toward(end, 0.5).plus((base.y - end.y) * bow, (end.x - base.x) * bow)
+  base.toward(bend, share).toward(bend.toward(end, share), share)
+}
+
+pub fn heading(site: Site, share: F64) -> F64 {
+  along(site, share - 0.02).angle_to(along(site, share + 0.02))
+}
+
+// Half a branch's thickness. It tapers to the thickness at which its shoots begin.
+pub fn girth(site: Site, share: F64) -> F64 {
+  forks = F64(site + 1).log2().floor()
+  17.0 * 0.69.pow(forks + share)
+}
+
+// The tree always fits the canvas, and the land and sky fill whatever room is left.
+const scene_width = 980.0
+const scene_height = 690.0
+const foreground = 70.0
+
+pub data Camera { width: F64, height: F64 }
+
+pub fn Camera.scale(self) -> F64 { min(@width / scene_width, @height / scene_height) }
+
+pub fn Camera.to_canvas(self, point: Point) -> Point {
+  Point(@width / 2.0 + point.x * @scale(), @height + (point.y - foreground) * @scale())
+}
+
+pub fn Camera.to_scene(self, x: F64, y: F64) -> Point {
+  Point((x - @width / 2.0) / @scale(), (y - @height) / @scale() + foreground)
+}

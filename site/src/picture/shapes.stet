@@ -1,0 +1,35 @@
+// The few shapes from which everything is drawn.
+import browser
+import math { tau }
+import ./geometry { Point }
+
+pub type Pen = CanvasRenderingContext2D
+
+pub fn oval(pen: Pen, center: Point, across: F64, down: F64, color: Str, tilt: F64 = 0.0) {
+  pen.fill_style = color
+  pen.begin_path()
+  pen.ellipse(center.x, center.y, across, down, tilt, 0, tau)
+  pen.fill()
+}
+
+pub fn disc(pen: Pen, center: Point, radius: F64, color: Str) {
+  oval(pen, center, radius, radius, color)
+}
+
+pub fn outline(pen: Pen, points: [Point]) {
+  pen.begin_path()
+  for point in points { pen.line_to(point.x, point.y) }
+}
+
+pub fn polygon(pen: Pen, points: [Point], color: Str) {
+  outline(pen, points)
+  pen.fill_style = color
+  pen.fill()
+}
+
+pub fn line(pen: Pen, points: [Point], width: F64, color: Str) {
+  outline(pen, points)
+  pen.line_width = width
+  pen.stroke_style = color
+  pen.stroke()
+}
