@@ -1,16 +1,23 @@
 // The canvas, and the loop that paints it.
 import browser
-import ./picture/geometry { Camera, Point }
-import ./picture/land { Climate, draw_land }
+import ./picture/geometry { Camera }
+import ./picture/growth { Growth }
+import ./picture/land { Climate }
+import ./picture/scene { Scene, draw_scene }
+import ./rules/calendar { weather_of }
+import ./session
 
 fn animate(canvas: HTMLCanvasElement) {
   pen = canvas.get_context("2d") else return
+  var growth = Growth {}, last_frame = -1.0
   loop {
-    clock = await Window.next_frame() / 1000.0
+    now = await Window.next_frame() / 1000.0
+    weather = weather_of(session.game.season())
+    scene = Scene { tree: session.game.tree, climate: Climate { from: weather, to: weather } }
+    growth.follow(scene.tree, now - last_frame)
+    last_frame = now
     camera = fit_to_screen(canvas) else continue
-    origin = camera.to_canvas(Point(0, 0))
-    pen.set_transform(camera.scale(), 0, 0, camera.scale(), origin.x, origin.y)
-    draw_land(pen, camera.to_scene(0, 0), Climate { from: :long_rains, to: :long_rains }, clock)
+    draw_scene(pen, camera, scene, growth, now)
   }
 }
 

@@ -33,3 +33,14 @@ pub fn line(pen: Pen, points: [Point], width: F64, color: Str) {
   pen.stroke_style = color
   pen.stroke()
 }
+
+fn set_font(pen: Pen, size: F64) {
+  pen.font = "bold {size}px system-ui, sans-serif"
+  pen.text_align = :center
+}
+
+pub fn write(pen: Pen, words: Str, center: Point, size: F64, color: Str) {
+  set_font(pen, size)
+  pen.fill_style = color
+  pen.fill_text(words, center.x, center.y + size * 0.36)
+}

@@ -1,0 +1,29 @@
+// The whole picture, from the back to the front.
+import browser
+import ../rules/tree { Tree }
+import ./acacia { draw_fittings, draw_foliage, draw_wood }
+import ./geometry { Camera, Point, tip_of }
+import ./growth { Growth }
+import ./insects { draw_emblem, draw_patrol }
+import ./land { Climate, draw_land }
+import ./shapes { Pen }
+
+pub data Scene { tree: Tree, climate: Climate }
+
+// `clock` is in seconds, and drives the wind, the rain and the ants' patrols.
+pub fn draw_scene(pen: Pen, camera: Camera, scene: Scene, growth: Growth, clock: F64) {
+  origin = camera.to_canvas(Point(0, 0))
+  pen.set_transform(camera.scale(), 0, 0, camera.scale(), origin.x, origin.y)
+  pen.line_cap = :round
+  pen.line_join = :round
+  draw_land(pen, camera.to_scene(0, 0), scene.climate, clock)
+  draw_foliage(pen, growth, clock)
+  draw_wood(pen, scene.tree, growth)
+  for site, grown in scene.tree.sites {
+    branch = grown else continue
+    draw_fittings(pen, site, branch)
+    tenants = branch.tenants else continue
+    draw_patrol(pen, site, tenants, clock)
+    draw_emblem(pen, tip_of(site), tenants)
+  }
+}
