@@ -2,5 +2,27 @@
 
 @palette { color: #3f6b2f; gray: warm }
 
-.game { height: 100dvh }
-canvas { display: block; width: 100%; height: 100% }
+:root {
+  --font-heading: "Iowan Old Style", "Palatino Linotype", Georgia, "Liberation Serif", serif;
+  --ink: #33251a;
+  --faded-ink: #6d5a45;
+  --paper: #fbf4e4;
+  --rule: #e3d4b4;
+  --nectar: #ffc23d;
+}
+
+.game {
+  display: grid;
+  grid-template: "masthead masthead" auto "stage notes" minmax(20rem, 1fr) "toolbar notes" auto / minmax(0, 1fr) auto;
+  height: 100dvh;
+  background: var(--paper);
+  color: var(--ink);
+}
+
+.stage { grid-area: stage; position: relative; overflow: hidden }
+.stage canvas { position: absolute; width: 100%; height: 100%; cursor: pointer; touch-action: none }
+
+@media (max-width: 56rem) {
+  .game { display: block; height: auto; min-height: 100dvh }
+  .stage { width: 100%; aspect-ratio: 98 / 80; max-height: 80dvh }
+}

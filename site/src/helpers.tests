@@ -1,5 +1,6 @@
 import test_tabs { BrowserTab, css, open_blank_tab }
-import ./picture/geometry { Camera, Point }
+import ./picture/geometry { Camera, Point, tip_of }
+import ./rules/wood { Site }
 
 // Few frames are drawn, which keeps the tests quick.
 pub fn open_game() -> BrowserTab {
@@ -20,3 +21,24 @@ pub fn paint_at(tab: BrowserTab, point: Point) -> Text {
   color = tab.color_at(css("canvas"), at.x, at.y)
   "#{[color.r, color.g, color.b].map(channel => Int(channel).hex(2)).join("")}"
 }
+
+pub fn point_at_branch(tab: BrowserTab, site: Site) {
+  at = on_canvas(tab, tip_of(site))
+  tab.point_at(css("canvas"), at.x, at.y)
+}
+
+pub fn press_branch(tab: BrowserTab, site: Site) {
+  point_at_branch(tab, site)
+  tab.pointer_down()
+  tab.pointer_up()
+}
+
+// Takes up a tool, such as "leaves", and presses a branch with it.
+pub fn use_on(tab: BrowserTab, tool: Str, site: Site) {
+  tab.click(css(".tool-{tool}"))
+  press_branch(tab, site)
+}
+
+pub fn text_of(tab: BrowserTab, selector: Str) -> Text { tab.texts(css(selector)).join(" | ") }
+
+pub fn sugar(tab: BrowserTab) -> Int? { text_of(tab, ".sugar dd").to_int() }

@@ -4,16 +4,26 @@ import ./picture/geometry { Camera }
 import ./picture/growth { Growth }
 import ./picture/land { Climate }
 import ./picture/scene { Scene, draw_scene }
+import ./pointer
 import ./rules/calendar { weather_of }
 import ./session
+
+fn planning_scene() -> Scene {
+  weather = weather_of(session.game.season())
+  Scene {
+    tree: session.game.tree,
+    climate: Climate { from: weather, to: weather },
+    cursor: session.cursor,
+    shows_shoots: session.tool is some(:branch),
+  }
+}
 
 fn animate(canvas: HTMLCanvasElement) {
   pen = canvas.get_context("2d") else return
   var growth = Growth {}, last_frame = -1.0
   loop {
     now = await Window.next_frame() / 1000.0
-    weather = weather_of(session.game.season())
-    scene = Scene { tree: session.game.tree, climate: Climate { from: weather, to: weather } }
+    scene = planning_scene()
     growth.follow(scene.tree, now - last_frame)
     last_frame = now
     camera = fit_to_screen(canvas) else continue
@@ -32,5 +42,16 @@ fn fit_to_screen(canvas: HTMLCanvasElement) -> Camera? {
 }
 
 pub view Stage() {
-  <canvas id="tree" role="img" aria-label="The savanna" on.mount={await animate(element)}></canvas>
+  <div class="stage">
+    <canvas
+      id="tree"
+      role="img"
+      aria-label="Your acacia"
+      on.mount={await animate(element)}
+      on.pointerdown={pointer.press(event)}
+      on.pointermove={pointer.move(event)}
+      on.pointerup={pointer.release()}
+      on.pointercancel={pointer.release()}
+    ></canvas>
+  </div>
 }

@@ -46,6 +46,22 @@ pub fn girth(site: Site, share: F64) -> F64 {
   17.0 * 0.69.pow(forks + share)
 }
 
+// How far a point is from a branch. The stretch nearest the fork counts as the parent's.
+fn distance_to_branch(point: Point, site: Site) -> F64 {
+  var nearest = point.distance_to(tip_of(site))
+  for share in [0.4, 0.55, 0.7, 0.85] {
+    nearest = min(nearest, point.distance_to(along(site, share)))
+  }
+
+  nearest
+}
+
+// The branch that a press at this point means, or none if the press is on open sky.
+pub fn nearest_site(point: Point, sites: [Site]) -> Site? {
+  site = try sites.min_by(site => distance_to_branch(point, site))
+  if distance_to_branch(point, site) < 52.0 { site } else { none }
+}
+
 // The tree always fits the canvas, and the land and sky fill whatever room is left.
 const scene_width = 980.0
 const scene_height = 690.0

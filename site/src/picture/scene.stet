@@ -1,14 +1,16 @@
 // The whole picture, from the back to the front.
 import browser
 import ../rules/tree { Tree }
+import ../rules/wood { Site }
 import ./acacia { draw_fittings, draw_foliage, draw_wood }
 import ./geometry { Camera, Point, tip_of }
 import ./growth { Growth }
 import ./insects { draw_emblem, draw_patrol }
 import ./land { Climate, draw_land }
+import ./marks { draw_cursor, draw_shoots }
 import ./shapes { Pen }
 
-pub data Scene { tree: Tree, climate: Climate }
+pub data Scene { tree: Tree, climate: Climate, cursor: Site? = none, shows_shoots: Bool = false }
 
 // `clock` is in seconds, and drives the wind, the rain and the ants' patrols.
 pub fn draw_scene(pen: Pen, camera: Camera, scene: Scene, growth: Growth, clock: F64) {
@@ -18,6 +20,8 @@ pub fn draw_scene(pen: Pen, camera: Camera, scene: Scene, growth: Growth, clock:
   pen.line_join = :round
   draw_land(pen, camera.to_scene(0, 0), scene.climate, clock)
   draw_foliage(pen, growth, clock)
+  if scene.cursor is some(site) { draw_cursor(pen, site) }
+  if scene.shows_shoots { draw_shoots(pen, scene.tree) }
   draw_wood(pen, scene.tree, growth)
   for site, grown in scene.tree.sites {
     branch = grown else continue

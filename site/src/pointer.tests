@@ -1,0 +1,64 @@
+import test_tabs { css, wait }
+import ./helpers {
+  on_canvas, open_game, paint_at, point_at_branch, press_branch, sugar, text_of, use_on,
+}
+import ./picture/geometry { along, tip_of }
+
+with test_tabs
+
+test "pressing a shoot grows a branch, and pressing it again costs nothing" {
+  tab = open_game()
+  press_branch(tab, 6)
+  wait(1s)
+  expect sugar(tab) == 24
+  expect paint_at(tab, along(6, 0.5)) == "#a07c54"
+  press_branch(tab, 6)
+  expect sugar(tab) == 24
+  expect text_of(tab, ".hint") == "That branch has already grown. Press a + to grow a new one."
+}
+
+test "sugar can't be spent until a season has made it" {
+  tab = open_game()
+  use_on(tab, "leaves", 0)
+  press_branch(tab, 4)
+  expect sugar(tab) == 0
+  use_on(tab, "thorn", 4)
+  expect text_of(tab, ".hint") == "You haven't made enough sugar for that yet."
+  tab.click("End season")
+  wait(15s)
+
+  // The calf leaves 33 leaves, the bark makes 4, the beetles drink 1 and the rent is 3.
+  expect sugar(tab) == 33
+  press_branch(tab, 4)
+  expect sugar(tab) == 30
+}
+
+test "a sweep buys once for each branch, and ends when the button is let go" {
+  tab = open_game()
+  tab.click(css(".tool-thorn"))
+  point_at_branch(tab, 3)
+  tab.pointer_down()
+  for site in [1, 3, 1] { point_at_branch(tab, site) }
+  tab.pointer_up()
+  point_at_branch(tab, 4)
+  expect sugar(tab) == 24
+}
+
+test "a touch that the browser cancels ends the sweep" {
+  tab = open_game()
+  tab.click(css(".tool-thorn"))
+  at = on_canvas(tab, tip_of(3))
+  tab.finger_down(css("canvas"), at.x, at.y)
+  tab.cancel_touch()
+  point_at_branch(tab, 4)
+  expect sugar(tab) == 27
+}
+
+test "the open sky, a nipped shoot and the Look tool all cost nothing" {
+  tab = open_game()
+  press_branch(tab, 30)
+  press_branch(tab, 11)
+  expect text_of(tab, ".hint") == "Nippers bite off every shoot here. Evict them first."
+  use_on(tab, "look", 4)
+  expect sugar(tab) == 30
+}

@@ -1,0 +1,64 @@
+// The tools under the picture, and the button that lets a season pass.
+import icons { Icon }
+import ./rules/spending { Order }
+import ./session
+import ./words { explain }
+
+pub table Tool | order: Order? | label: Str | icon: icons.Drawing {
+  branch       | :branch       | "Branch"   | icons.git_fork
+  leaves       | :leaves       | "Leaves"   | icons.leaf
+  thorn        | :thorn        | "Thorn"    | icons.house
+  nectar       | :nectar       | "Nectar"   | icons.droplet
+  dry_up       | :less_nectar  | "Dry up"   | icons.droplet_off
+  bud          | :bud          | "Bud"      | icons.flower
+  look         | none          | "Look"     | icons.search
+}
+
+table purpose(order: Order) -> Str {
+  :branch      => "Press a + to grow a branch. It starts bare, with room for six leaves."
+  :leaves      => "Fill a branch with leaves. Each makes 1 sugar in the rains, and ½ in a dry season."
+  :thorn       => "Add a hollow thorn to house more ants. Guards fill it only if it comes with nectar."
+  :nectar      => "Add a drop, which costs 1 now and 1 every season. Two or three drops favor guards."
+  :less_nectar => "Take a drop away to cut your rent. A dry branch favors hermits and borers."
+  :bud         => "A bud opens this season. At the end of the next, it sets a seed per leaf on its branch."
+}
+
+fn price_tag(tool: Tool) -> Text {
+  order = tool.order else return "free"
+  match order {
+    :less_nectar => "free"
+    :leaves => "{order.price} a leaf"
+    :nectar => "{order.price} a season"
+    else => "{order.price} sugar"
+  }
+}
+
+pub view Toolbar() {
+  <div class="toolbar">
+    <p class="hint" class.refused={session.refusal is not none} role="status">
+      if session.refusal is some(refusal) {
+        {explain(refusal)}
+      } else if session.tool is some(order) {
+        {purpose(order)}
+      } else {
+        "Press a branch to see who lives there, and who wants to."
+      }
+    </p>
+    <div class="tools" role="group" aria-label="Tools">
+      for tool in Tool.all {
+        <button
+          class="plain tool tool-{tool.name}"
+          aria-pressed={session.tool == tool.order}
+          on.click={session.choose_tool(tool.order)}
+        >
+          <Icon name={tool.icon}/>
+          <b>{tool.label}</b>
+          <small>{price_tag(tool)}</small>
+        </button>
+      }
+    </div>
+    <button class="primary go" disabled={session.game.is_over()} on.click={session.pass_season()}>
+      "End season"
+    </button>
+  </div>
+}
