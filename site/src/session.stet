@@ -5,6 +5,8 @@ import ./rules/wood { Site }
 
 pub var game = Game(Random.below(1_000_000))
 
+pub live forecast = @game.forecast()
+
 // What a press on a branch orders. With no tool in hand, a press only looks.
 pub var tool: Order? = :branch
 

@@ -15,6 +15,7 @@ fn planning_scene() -> Scene {
     climate: Climate { from: weather, to: weather },
     cursor: session.cursor,
     shows_shoots: session.tool is some(:branch),
+    expected: session.forecast?.visits else [],
   }
 }
 

@@ -1,7 +1,7 @@
 import test_tabs { css, wait }
-import ./helpers { open_game, paint_at }
+import ./helpers { open_game, paint_at, use_on }
 import ./picture/acacia { drop_place, thorn_place }
-import ./picture/geometry { tip_of }
+import ./picture/geometry { Point, tip_of }
 
 with test_tabs
 
@@ -22,4 +22,14 @@ test "each branch shows its colony, its thorns and its nectar" {
   expect [1, 2, 4].filter(site => paint_at(tab, drop_place(site, 0).plus(1, 1)) == "#ffb91f") == [1]
   expect [1, 2, 4].filter(site => paint_at(tab, thorn_place(site, 0).plus(3, -3.5)) == "#3b2620")
     == [1, 2]
+}
+
+test "the calf's label turns green once the guards can keep it off" {
+  tab = open_game()
+  wait(1s)
+  expect paint_at(tab, Point(-300, 46)) == "#b4500f"
+  use_on(tab, "thorn", 3)
+  use_on(tab, "nectar", 3)
+  wait(1s)
+  expect paint_at(tab, Point(-300, 46)) == "#2f6b2a"
 }

@@ -1,11 +1,13 @@
 // The marks that help the player to plan.
 import browser
+import ../rules/browsing { Visit }
+import ../rules/giraffe { Side }
 import ../rules/spending { Refusal, misfit }
 import ../rules/tree { Tree }
 import ../rules/wood { Site, all_sites }
-import ./geometry { along, girth, tip_of }
+import ./geometry { Point, along, girth, tip_of }
 import ./livery { color_of }
-import ./shapes { Pen, disc, line, write }
+import ./shapes { Pen, disc, label, line, write }
 
 // Shows a + where a branch can grow, and a × where nippers would bite it off.
 pub fn draw_shoots(pen: Pen, tree: Tree) {
@@ -35,4 +37,23 @@ pub fn draw_cursor(pen: Pen, site: Site) {
     glow,
   )
   disc(pen, tip_of(site), 21, glow)
+}
+
+pub fn center_of(side: Side) -> F64 { F64(side.from + side.to) / 2.0 }
+
+// Shades all that a giraffe will reach, and says what it will eat if nothing changes.
+pub fn draw_reach(pen: Pen, visit: Visit) {
+  (side, reach) = (visit.giraffe.side, F64(visit.giraffe.stature.reach))
+  color = if visit.bites.is_empty() { "#2f6b2a" } else { "#b4500f" }
+  pen.begin_path()
+  pen.round_rect(F64(side.from) + 2.0, -reach, F64(side.to - side.from) - 4.0, reach + 36.0, 16)
+  pen.fill_style = "rgb(255 225 160 / 0.22)"
+  pen.fill()
+  pen.set_line_dash([7.0, 8.0])
+  pen.line_width = 2
+  pen.stroke_style = color
+  pen.stroke()
+  pen.set_line_dash([])
+  words = "A {visit.giraffe.stature.name} will eat {visit.bites.size} of {visit.leaves}"
+  label(pen, words, Point(center_of(side), 36), color)
 }

@@ -1,16 +1,25 @@
 // The whole picture, from the back to the front.
 import browser
+import ../rules/browsing { Visit }
+import ../rules/giraffe { Giraffe }
 import ../rules/tree { Tree }
 import ../rules/wood { Site }
 import ./acacia { draw_fittings, draw_foliage, draw_wood }
+import ./beast { Pose, draw_body, draw_head }
 import ./geometry { Camera, Point, tip_of }
 import ./growth { Growth }
 import ./insects { draw_emblem, draw_patrol }
 import ./land { Climate, draw_land }
-import ./marks { draw_cursor, draw_shoots }
+import ./marks { center_of, draw_cursor, draw_reach, draw_shoots }
 import ./shapes { Pen }
 
-pub data Scene { tree: Tree, climate: Climate, cursor: Site? = none, shows_shoots: Bool = false }
+pub data Scene {
+  tree: Tree,
+  climate: Climate,
+  cursor: Site? = none,
+  shows_shoots: Bool = false,
+  expected: List<Visit> = [],
+}
 
 // `clock` is in seconds, and drives the wind, the rain and the ants' patrols.
 pub fn draw_scene(pen: Pen, camera: Camera, scene: Scene, growth: Growth, clock: F64) {
@@ -19,6 +28,11 @@ pub fn draw_scene(pen: Pen, camera: Camera, scene: Scene, growth: Growth, clock:
   pen.line_cap = :round
   pen.line_join = :round
   draw_land(pen, camera.to_scene(0, 0), scene.climate, clock)
+  for visit in scene.expected {
+    draw_reach(pen, visit)
+    draw_far_giraffe(pen, visit.giraffe, clock)
+  }
+
   draw_foliage(pen, growth, clock)
   if scene.cursor is some(site) { draw_cursor(pen, site) }
   if scene.shows_shoots { draw_shoots(pen, scene.tree) }
@@ -30,4 +44,13 @@ pub fn draw_scene(pen: Pen, camera: Camera, scene: Scene, growth: Growth, clock:
     draw_patrol(pen, site, tenants, clock)
     draw_emblem(pen, tip_of(site), tenants)
   }
+}
+
+fn draw_far_giraffe(pen: Pen, giraffe: Giraffe, clock: F64) {
+  (height, ground) = (F64(giraffe.stature.reach) * 0.27, -26.0)
+  facing = if giraffe.side == :right { -1.0 } else { 1.0 }
+  mouth = Point(center_of(giraffe.side) - facing * 38.0, ground - height * 0.92)
+  pose = Pose { mouth, height, facing, ground }
+  draw_body(pen, pose, clock)
+  draw_head(pen, pose, clock)
 }

@@ -44,3 +44,11 @@ pub fn write(pen: Pen, words: Str, center: Point, size: F64, color: Str) {
   pen.fill_style = color
   pen.fill_text(words, center.x, center.y + size * 0.36)
 }
+
+// White words on a colored pill.
+pub fn label(pen: Pen, words: Str, center: Point, color: Str, size: F64 = 16.0) {
+  set_font(pen, size)
+  half = pen.measure_text(words).width / 2.0
+  line(pen, [center.plus(-half, 0), center.plus(half, 0)], size * 1.75, color)
+  write(pen, words, center, size, "white")
+}
