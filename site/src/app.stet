@@ -1,4 +1,5 @@
 import ./masthead { Masthead }
+import ./notes { Notes }
 import ./stage { Stage }
 import ./toolbar { Toolbar }
 
@@ -7,5 +8,6 @@ view Page() {
     <Masthead/>
     <Stage/>
     <Toolbar/>
+    <Notes/>
   </main>
 }

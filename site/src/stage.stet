@@ -6,6 +6,7 @@ import ./picture/land { Climate }
 import ./picture/scene { Scene, draw_scene }
 import ./pointer
 import ./rules/calendar { weather_of }
+import ./rules/takeovers { takeovers }
 import ./session
 
 fn planning_scene() -> Scene {
@@ -16,6 +17,7 @@ fn planning_scene() -> Scene {
     cursor: session.cursor,
     shows_shoots: session.tool is some(:branch),
     expected: session.forecast?.visits else [],
+    challengers: session.forecast.map(report => takeovers(session.game.tree, report)) else [],
   }
 }
 

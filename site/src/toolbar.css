@@ -24,13 +24,13 @@
   white-space: nowrap;
 }
 
-.tool svg { width: 1.35rem; height: 1.35rem; color: #6b4c33 }
+.tool :global(svg) { width: 1.35rem; height: 1.35rem; color: #6b4c33 }
 .tool small { font-size: 0.75rem; color: var(--faded-ink) }
 .tool:hover { border-color: var(--faded-ink) }
 .tool[aria-pressed="true"] { border-color: var(--ink); background: #ffe6a3; box-shadow: 0 0 0 1px var(--ink) }
-.tool-leaves svg { color: #3d7d2c }
-.tool-nectar svg { color: #b86e00 }
-.tool-bud svg { color: #bd4068 }
+.tool-leaves :global(svg) { color: #3d7d2c }
+.tool-nectar :global(svg) { color: #b86e00 }
+.tool-bud :global(svg) { color: #bd4068 }
 
 .go { width: 9rem; height: auto; border-radius: 0.6rem; font-size: 1rem }
 

@@ -1,6 +1,9 @@
 // What the page calls things.
+import ./rules/ants { Colony }
 import ./rules/calendar { Weather }
+import ./rules/giraffe { Side }
 import ./rules/spending { Refusal }
+import ./rules/wood { Site }
 
 pub table weather_name(weather: Weather) -> Str {
   :long_rains  => "Long rains"
@@ -21,4 +24,41 @@ pub table explain(refusal: Refusal) -> Str {
   :already_in_blossom   => "That branch is already in bud or in flower."
   :too_little_sugar     => "You haven't made enough sugar for that yet."
   :game_over            => "Your forty seasons are over."
+}
+
+pub table colony_name(colony: Colony) -> Str {
+  :guards  => "Guards"
+  :nippers => "Nippers"
+  :hermits => "Hermits"
+  :borers  => "Borers"
+}
+
+pub table character(colony: Colony) -> Str {
+  :guards  => "Sting twice. Want a drop per thorn. The keenest fighters on two or three drops."
+  :nippers => "Sting once, and bite off your buds and shoots. The keenest fighters on one drop."
+  :hermits => "Sting once, and need no nectar, but they're few. The keenest fighters on a dry branch."
+  :borers  => "Never sting, and cost 1 sugar a branch. But flowers there set 50% more seeds."
+}
+
+pub table side_name(side: Side) -> Str {
+  :left   => "on the left"
+  :middle => "in the middle"
+  :right  => "on the right"
+}
+
+// Each kind of branch is numbered from left to right.
+pub fn site_name(site: Site) -> Text {
+  match site {
+    0 => "the trunk"
+    1 => "the left bough"
+    2 => "the right bough"
+    3..=6 => "limb {site - 2}"
+    7..=14 => "branch {site - 6}"
+    else => "twig {site - 14}"
+  }
+}
+
+pub fn site_title(site: Site) -> Text {
+  name = site_name(site)
+  name[..1].upper_ascii() + name[1..]
 }

@@ -3,11 +3,12 @@ import browser
 import ../rules/browsing { Visit }
 import ../rules/giraffe { Side }
 import ../rules/spending { Refusal, misfit }
+import ../rules/takeovers { Takeover }
 import ../rules/tree { Tree }
 import ../rules/wood { Site, all_sites }
 import ./geometry { Point, along, girth, tip_of }
-import ./livery { color_of }
-import ./shapes { Pen, disc, label, line, write }
+import ./livery { color_of, emblem }
+import ./shapes { Pen, disc, label, line, polygon, write }
 
 // Shows a + where a branch can grow, and a × where nippers would bite it off.
 pub fn draw_shoots(pen: Pen, tree: Tree) {
@@ -56,4 +57,14 @@ pub fn draw_reach(pen: Pen, visit: Visit) {
   pen.set_line_dash([])
   words = "A {visit.giraffe.stature.name} will eat {visit.bites.size} of {visit.leaves}"
   label(pen, words, Point(center_of(side), 36), color)
+}
+
+pub fn challenger_place(site: Site) -> Point { tip_of(site).plus(16, -13) }
+
+// A branch that's about to change hands has its next tenants' emblem beside its own.
+pub fn draw_challenger(pen: Pen, takeover: Takeover, clock: F64) {
+  at = challenger_place(takeover.site)
+  polygon(pen, emblem(takeover.colony, at, 12.0 + (clock * 4.0).sin() * 1.5), "#fffaf0")
+  polygon(pen, emblem(takeover.colony, at, 8.5), color_of(takeover.colony))
+  write(pen, "!", at, 13, "white")
 }

@@ -2,6 +2,7 @@
 import browser
 import ../rules/browsing { Visit }
 import ../rules/giraffe { Giraffe }
+import ../rules/takeovers { Takeover }
 import ../rules/tree { Tree }
 import ../rules/wood { Site }
 import ./acacia { draw_fittings, draw_foliage, draw_wood }
@@ -10,7 +11,7 @@ import ./geometry { Camera, Point, tip_of }
 import ./growth { Growth }
 import ./insects { draw_emblem, draw_patrol }
 import ./land { Climate, draw_land }
-import ./marks { center_of, draw_cursor, draw_reach, draw_shoots }
+import ./marks { center_of, draw_challenger, draw_cursor, draw_reach, draw_shoots }
 import ./shapes { Pen }
 
 pub data Scene {
@@ -19,6 +20,7 @@ pub data Scene {
   cursor: Site? = none,
   shows_shoots: Bool = false,
   expected: List<Visit> = [],
+  challengers: List<Takeover> = [],
 }
 
 // `clock` is in seconds, and drives the wind, the rain and the ants' patrols.
@@ -44,6 +46,8 @@ pub fn draw_scene(pen: Pen, camera: Camera, scene: Scene, growth: Growth, clock:
     draw_patrol(pen, site, tenants, clock)
     draw_emblem(pen, tip_of(site), tenants)
   }
+
+  for takeover in scene.challengers { draw_challenger(pen, takeover, clock) }
 }
 
 fn draw_far_giraffe(pen: Pen, giraffe: Giraffe, clock: F64) {

@@ -1,0 +1,82 @@
+// The notes beside the picture: the season to come, the branch in hand and the four colonies.
+import ./outlook { outlook }
+import ./picture/geometry { Point }
+import ./picture/livery { color_of, emblem }
+import ./rules/ants { Colony, max_nectar, max_thorns }
+import ./rules/contest { strength }
+import ./rules/tree { Branch, Tree, max_leaves }
+import ./rules/wood { Site }
+import ./session
+import ./words { character, colony_name, site_title }
+
+pub view Notes() {
+  <aside class="notes">
+    if session.forecast is some(report) {
+      <section class="outlook">
+        <h2>"If the season ends now"</h2>
+        <ul>
+          for i, line in outlook(session.game, report) key i {
+            <li class="tone-{line.tone.name}">{line.words}</li>
+          }
+        </ul>
+      </section>
+    }
+    <Inspector tree={session.game.tree} site={session.cursor}/>
+    <Colonies tree={session.game.tree}/>
+  </aside>
+}
+
+view Inspector(tree: Tree, site: Site) {
+  <section class="inspector">
+    <h2>{site_title(site)}</h2>
+    if tree.sites[site] is some(branch) {
+      <dl>
+        <div><dt>"Leaves"</dt><dd>"{branch.leaves}/{max_leaves}"</dd></div>
+        <div><dt>"Thorns"</dt><dd>"{branch.thorns}/{max_thorns}"</dd></div>
+        <div><dt>"Nectar"</dt><dd>"{branch.nectar}/{max_nectar}"</dd></div>
+        <div><dt>"Blossom"</dt><dd>{branch.blossom?.name else "none"}</dd></div>
+      </dl>
+      <p class="tenancy">{tenancy(branch)}</p>
+      <p class="rivals">
+        "Strength here:"
+        rivals = Colony.all.filter(colony => strength(tree, site, colony) > 0)
+        if rivals.is_empty() { " none" }
+        for colony in rivals {
+          <b style.color={color_of(colony)}>"{colony.name} {strength(tree, site, colony)}"</b>
+        }
+      </p>
+    } else {
+      <p>"This shoot hasn't grown yet."</p>
+    }
+  </section>
+}
+
+fn tenancy(branch: Branch) -> Text {
+  tenants = branch.tenants else return "No ants live here."
+  room = tenants.colony.room(branch.thorns, branch.nectar)
+  "Held by {tenants.colony.name}: {tenants.ants.with_noun("ant", "ants")}, with room for {room}."
+}
+
+view Colonies(tree: Tree) {
+  <section class="colonies">
+    <h2>"Your tenants"</h2>
+    <ul>
+      for colony in Colony.all {
+        <li>
+          <Emblem colony={colony}/>
+          <b>{colony_name(colony)}</b>
+          <span class="holdings">{tree.branches_held(colony).with_noun("branch", "branches")}</span>
+          <small>{character(colony)}</small>
+        </li>
+      }
+    </ul>
+  </section>
+}
+
+view Emblem(colony: Colony) {
+  corners = emblem(colony, Point(13, 13), 10).map(it => "{it.x.to_fixed(1)},{it.y.to_fixed(1)}")
+
+  <svg viewBox="0 0 26 26" aria-hidden="true">
+    <polygon points={corners.join(" ")} fill={color_of(colony)}/>
+  </svg>
+}

@@ -1,0 +1,48 @@
+import test_tabs { css, wait }
+import ./helpers { open_game, paint_at, point_at_branch, text_of, use_on }
+import ./picture/marks { challenger_place }
+
+with test_tabs
+
+test "the outlook follows each purchase" {
+  tab = open_game()
+  expect tab.texts(css(".outlook li")) == [
+    "A giraffe calf on the left eats 1 of 6 leaves before 6 stings drive it off.",
+    "Guards take limb 2.",
+    "You make 26 sugar, and pay 3 in nectar.",
+  ]
+  use_on(tab, "thorn", 3)
+  use_on(tab, "nectar", 3)
+  use_on(tab, "bud", 5)
+  expect tab.texts(css(".outlook li")) == [
+    "A giraffe calf on the left gets nothing: 8 stings against 6 leaves.",
+    "Guards take limb 2.",
+    "Nippers destroy 1 blossom.",
+    "You make 27 sugar, and pay 4 in nectar.",
+  ]
+}
+
+test "the branch that's pointed at shows its tenants and their rivals" {
+  tab = open_game()
+  point_at_branch(tab, 2)
+  expect text_of(tab, ".inspector h2") == "The right bough"
+  expect text_of(tab, ".inspector dd") == "6/6 | 1/3 | 0/3 | none"
+  expect text_of(tab, ".rivals b") == "guards 1 | nippers 1 | hermits 6 | borers 2"
+  use_on(tab, "nectar", 2)
+  expect text_of(tab, ".rivals b") == "guards 2 | nippers 3 | hermits 2 | borers 1"
+  point_at_branch(tab, 1)
+  expect text_of(tab, ".tenancy") == "Held by guards: 2 ants, with room for 3."
+}
+
+test "one drop invites the nippers, and a second gives the branch to the guards" {
+  tab = open_game()
+  use_on(tab, "nectar", 2)
+  wait(500ms)
+  expect paint_at(tab, challenger_place(2).plus(-5, 0)) == "#8a3fc4"
+  use_on(tab, "nectar", 2)
+  wait(500ms)
+  expect paint_at(tab, challenger_place(2).plus(-5, 0)) == "#cf3a22"
+  expect text_of(tab, ".holdings") == "2 branches | 1 branch | 1 branch | 1 branch"
+  tab.click("End season")
+  expect text_of(tab, ".holdings") == "4 branches | 1 branch | 0 branches | 1 branch"
+}
