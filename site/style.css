@@ -21,6 +21,7 @@
 
 .stage { grid-area: stage; position: relative; overflow: hidden }
 .stage canvas { position: absolute; width: 100%; height: 100%; cursor: pointer; touch-action: none }
+.skip { position: absolute; right: 1rem; top: 0.75rem }
 
 @media (max-width: 56rem) {
   .game { display: block; height: auto; min-height: 100dvh }

@@ -42,3 +42,8 @@ pub fn use_on(tab: BrowserTab, tool: Str, site: Site) {
 pub fn text_of(tab: BrowserTab, selector: Str) -> Text { tab.texts(css(selector)).join(" | ") }
 
 pub fn sugar(tab: BrowserTab) -> Int? { text_of(tab, ".sugar dd").to_int() }
+
+pub fn skip_season(tab: BrowserTab) {
+  tab.click("End season")
+  tab.click("Skip")
+}

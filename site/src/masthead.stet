@@ -4,7 +4,7 @@ import ./session
 import ./words { weather_name }
 
 pub view Masthead() {
-  live season = session.game.season()
+  live season = session.shown.season()
 
   <header class="masthead">
     <h1>"Rent Paid " <em>"in Nectar"</em></h1>
@@ -13,8 +13,8 @@ pub view Masthead() {
         <dt>"Year {year_of(@season)} · {weather_name(weather_of(@season))}"</dt>
         <dd>"Season {@season} " <small>"of {season_count}"</small></dd>
       </div>
-      <div class="sugar"><dt>"Sugar"</dt><dd>"{session.game.purse.sugar()}"</dd></div>
-      <div class="seeds"><dt>"Seeds"</dt><dd>"{session.game.seeds()}"</dd></div>
+      <div class="sugar"><dt>"Sugar"</dt><dd>"{session.shown.purse.sugar()}"</dd></div>
+      <div class="seeds"><dt>"Seeds"</dt><dd>"{session.shown.seeds()}"</dd></div>
     </dl>
   </header>
 }

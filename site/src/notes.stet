@@ -13,16 +13,18 @@ pub view Notes() {
   <aside class="notes">
     if session.forecast is some(report) {
       <section class="outlook">
-        <h2>"If the season ends now"</h2>
+        <h2>
+          if session.replay is none { "If the season ends now" } else { "As the season passes" }
+        </h2>
         <ul>
-          for i, line in outlook(session.game, report) key i {
+          for i, line in outlook(session.shown, report) key i {
             <li class="tone-{line.tone.name}">{line.words}</li>
           }
         </ul>
       </section>
     }
-    <Inspector tree={session.game.tree} site={session.cursor}/>
-    <Colonies tree={session.game.tree}/>
+    <Inspector tree={session.shown.tree} site={session.cursor}/>
+    <Colonies tree={session.shown.tree}/>
   </aside>
 }
 

@@ -1,5 +1,5 @@
 import test_tabs { css, wait }
-import ./helpers { open_game, paint_at, point_at_branch, text_of, use_on }
+import ./helpers { open_game, paint_at, point_at_branch, skip_season, text_of, use_on }
 import ./picture/marks { challenger_place }
 
 with test_tabs
@@ -43,6 +43,6 @@ test "one drop invites the nippers, and a second gives the branch to the guards"
   wait(500ms)
   expect paint_at(tab, challenger_place(2).plus(-5, 0)) == "#cf3a22"
   expect text_of(tab, ".holdings") == "2 branches | 1 branch | 1 branch | 1 branch"
-  tab.click("End season")
+  skip_season(tab)
   expect text_of(tab, ".holdings") == "4 branches | 1 branch | 0 branches | 1 branch"
 }

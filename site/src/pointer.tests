@@ -1,6 +1,7 @@
 import test_tabs { css, wait }
 import ./helpers {
-  on_canvas, open_game, paint_at, point_at_branch, press_branch, sugar, text_of, use_on,
+  on_canvas, open_game, paint_at, point_at_branch, press_branch, skip_season, sugar, text_of,
+  use_on,
 }
 import ./picture/geometry { along, tip_of }
 
@@ -24,8 +25,7 @@ test "sugar can't be spent until a season has made it" {
   expect sugar(tab) == 0
   use_on(tab, "thorn", 4)
   expect text_of(tab, ".hint") == "You haven't made enough sugar for that yet."
-  tab.click("End season")
-  wait(15s)
+  skip_season(tab)
 
   // The calf leaves 33 leaves, the bark makes 4, the beetles drink 1 and the rent is 3.
   expect sugar(tab) == 33

@@ -14,6 +14,7 @@ fn planning_scene() -> Scene {
   Scene {
     tree: session.game.tree,
     climate: Climate { from: weather, to: weather },
+    far_giraffes: session.game.visitors.giraffes,
     cursor: session.cursor,
     shows_shoots: session.tool is some(:branch),
     expected: session.forecast?.visits else [],
@@ -23,14 +24,15 @@ fn planning_scene() -> Scene {
 
 fn animate(canvas: HTMLCanvasElement) {
   pen = canvas.get_context("2d") else return
+  is_calm = Window.matches_media("(prefers-reduced-motion: reduce)")
   var growth = Growth {}, last_frame = -1.0
   loop {
     now = await Window.next_frame() / 1000.0
-    scene = planning_scene()
+    scene = session.replay?.scene_at(session.replay_time) else planning_scene()
     growth.follow(scene.tree, now - last_frame)
     last_frame = now
     camera = fit_to_screen(canvas) else continue
-    draw_scene(pen, camera, scene, growth, now)
+    draw_scene(pen, camera, scene, growth, if is_calm { 0.0 } else { now })
   }
 }
 
@@ -56,5 +58,8 @@ pub view Stage() {
       on.pointerup={pointer.release()}
       on.pointercancel={pointer.release()}
     ></canvas>
+    if session.replay is not none {
+      <button class="skip" on.click={session.end_replay()}>"Skip"</button>
+    }
   </div>
 }

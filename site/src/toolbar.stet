@@ -57,7 +57,12 @@ pub view Toolbar() {
         </button>
       }
     </div>
-    <button class="primary go" disabled={session.game.is_over()} on.click={session.pass_season()}>
+    // A button that was really disabled would lose the keyboard's focus in every replay.
+    <button
+      class="primary go"
+      aria-disabled={session.replay is not none or session.game.is_over()}
+      on.click={session.pass_season()}
+    >
       "End season"
     </button>
   </div>

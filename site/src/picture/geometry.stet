@@ -40,6 +40,21 @@ pub fn heading(site: Site, share: F64) -> F64 {
   along(site, share - 0.02).angle_to(along(site, share + 0.02))
 }
 
+// A point on a walk through joined branches. At a whole `progress` it's in the middle of a branch,
+// and half way to the next it's at the fork that they share.
+pub fn on_route(route: [Site], progress: F64) -> Point {
+  index = progress.round().to_int_clamped(0, route.size - 1)
+  offset = (progress - F64(index)).clamp(-0.5, 0.5)
+  site = route[index]
+  is_climbing = if index + 1 < route.size and (offset > 0.0 or index == 0) {
+    parent(route[index + 1]) == site
+  } else {
+    index == 0 or parent(route[index - 1]) != site
+  }
+
+  along(site, if is_climbing { 0.5 + offset } else { 0.5 - offset })
+}
+
 // Half a branch's thickness. It tapers to the thickness at which its shoots begin.
 pub fn girth(site: Site, share: F64) -> F64 {
   forks = F64(site + 1).log2().floor()

@@ -1,3 +1,5 @@
+import ../rules/wood { route }
+
 test "every branch runs from its parent's tip to its own" (site: Site) {
   expect site == trunk or along(site, 0).distance_to(tip_of(parent(site))) < 0.001
   expect along(site, 1).distance_to(tip_of(site)) < 0.001
@@ -7,4 +9,12 @@ test "a wide canvas centers the tree, and stands it near the bottom" {
   camera = Camera { width: 2000, height: 345 }
   expect camera.to_canvas(Point(100, -200)) == Point(1050, 210)
   expect camera.to_scene(1050, 210) == Point(100, -200)
+}
+
+test "a walking ant never jumps from one branch to another" (from: Site, to: Site) {
+  way = route(from, to)
+  for step in -10..way.size * 20 {
+    progress = F64(step) / 20.0
+    expect on_route(way, progress).distance_to(on_route(way, progress + 0.05)) < 8.0
+  }
 }

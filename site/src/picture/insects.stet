@@ -4,7 +4,7 @@ import math { pi }
 import ../rules/ants { Colony }
 import ../rules/tree { Tenants }
 import ../rules/wood { Site }
-import ./geometry { Point, along, girth, heading, scatter }
+import ./geometry { Point, along, girth, heading, on_route, scatter }
 import ./livery { color_of, emblem }
 import ./shapes { Pen, disc, oval, polygon, write }
 
@@ -42,4 +42,15 @@ pub fn draw_emblem(pen: Pen, center: Point, tenants: Tenants) {
   polygon(pen, emblem(tenants.colony, center, 12), "#fffaf0")
   polygon(pen, emblem(tenants.colony, center, 10), color_of(tenants.colony))
   write(pen, "{tenants.ants}", center, 14, "white")
+}
+
+// Ants in single file. `progress` is how many branches along the route their leader has come.
+pub data Column { colony: Colony, ants: Int, route: List<Site>, progress: F64 }
+
+pub fn draw_column(pen: Pen, column: Column, clock: F64) {
+  for n in 0..column.ants {
+    progress = column.progress - F64(n) * 0.1
+    at = on_route(column.route, progress)
+    draw_ant(pen, column.colony, at, at.angle_to(on_route(column.route, progress + 0.03)), clock)
+  }
 }

@@ -7,20 +7,29 @@ import ../rules/tree { Tree }
 import ../rules/wood { Site }
 import ./acacia { draw_fittings, draw_foliage, draw_wood }
 import ./beast { Pose, draw_body, draw_head }
+import ./encounter { Encounter }
 import ./geometry { Camera, Point, tip_of }
 import ./growth { Growth }
-import ./insects { draw_emblem, draw_patrol }
+import ./insects { Column, draw_column, draw_emblem, draw_patrol }
 import ./land { Climate, draw_land }
 import ./marks { center_of, draw_challenger, draw_cursor, draw_reach, draw_shoots }
-import ./shapes { Pen }
+import ./shapes { Pen, label }
+
+pub data Caption { words: Text, at: Point, color: Text }
 
 pub data Scene {
   tree: Tree,
   climate: Climate,
+  far_giraffes: List<Giraffe> = [],
+  // These show while the player plans.
   cursor: Site? = none,
   shows_shoots: Bool = false,
   expected: List<Visit> = [],
   challengers: List<Takeover> = [],
+  // These show while a season passes.
+  columns: List<Column> = [],
+  encounter: Encounter? = none,
+  captions: List<Caption> = [],
 }
 
 // `clock` is in seconds, and drives the wind, the rain and the ants' patrols.
@@ -30,24 +39,34 @@ pub fn draw_scene(pen: Pen, camera: Camera, scene: Scene, growth: Growth, clock:
   pen.line_cap = :round
   pen.line_join = :round
   draw_land(pen, camera.to_scene(0, 0), scene.climate, clock)
-  for visit in scene.expected {
-    draw_reach(pen, visit)
-    draw_far_giraffe(pen, visit.giraffe, clock)
-  }
-
+  for visit in scene.expected { draw_reach(pen, visit) }
+  for giraffe in scene.far_giraffes { draw_far_giraffe(pen, giraffe, clock) }
   draw_foliage(pen, growth, clock)
+  if scene.encounter is some(encounter) { draw_body(pen, encounter.pose(), clock) }
   if scene.cursor is some(site) { draw_cursor(pen, site) }
   if scene.shows_shoots { draw_shoots(pen, scene.tree) }
   draw_wood(pen, scene.tree, growth)
+  draw_branch_life(pen, scene, clock)
+  for takeover in scene.challengers { draw_challenger(pen, takeover, clock) }
+  for column in scene.columns { draw_column(pen, column, clock) }
+  if scene.encounter is some(encounter) {
+    draw_head(pen, encounter.pose(), clock)
+    encounter.draw_swarm(pen)
+    encounter.draw_scales(pen)
+  }
+
+  for caption in scene.captions { label(pen, caption.words, caption.at, caption.color) }
+}
+
+fn draw_branch_life(pen: Pen, scene: Scene, clock: F64) {
+  swarming = scene.encounter.map(it => it.visit.swarm.map(party => party.route[0])) else []
   for site, grown in scene.tree.sites {
     branch = grown else continue
     draw_fittings(pen, site, branch)
     tenants = branch.tenants else continue
-    draw_patrol(pen, site, tenants, clock)
+    if not swarming.has(site) { draw_patrol(pen, site, tenants, clock) }
     draw_emblem(pen, tip_of(site), tenants)
   }
-
-  for takeover in scene.challengers { draw_challenger(pen, takeover, clock) }
 }
 
 fn draw_far_giraffe(pen: Pen, giraffe: Giraffe, clock: F64) {

@@ -18,7 +18,7 @@ pub fn Visit.stings(self) -> Int { stings_after(@swarm, @bites.size) }
 pub fn Visit.leaves_left(self) -> Int { @leaves - @bites.size }
 
 // A giraffe works from the top down.
-fn next_bite(tree: Tree, giraffe: Giraffe) -> Site? {
+pub fn next_bite(tree: Tree, giraffe: Giraffe) -> Site? {
   claim if result is some(site) { giraffe.can_reach(site) and tree.leaves_at(site) > 0 }
   claim if result is none { giraffe.leaves_in_reach(tree) == 0 }
 

@@ -14,6 +14,9 @@ pub table Weather | is_wet: Bool {
 
 pub fn weather_of(season: Season) -> Weather { Weather.all[(season - 1) % 4] }
 
+// The last season's weather stays once the game is over.
+pub fn weather_after(season: Season) -> Weather { weather_of(min(season + 1, season_count)) }
+
 pub fn year_of(season: Season) -> Int { (season - 1) / 4 + 1 }
 
 expect (weather_of(1), year_of(1)) == (Weather.long_rains, 1)

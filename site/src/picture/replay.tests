@@ -1,0 +1,25 @@
+import ../rules/gardeners { Habits, play }
+
+fn replay_of(before: Game) -> Replay {
+  var game = copy before
+  report = game.pass_season() else panic("The game isn't over.")
+  Replay { before, report, after: game.tree }
+}
+
+test "the first season's scales go from no stings to six against five" {
+  replay = replay_of(Game(1))
+  weights = [1.3, 2.6, 4.0].map(time => replay.scene_at(time).encounter?.weights())
+  expect weights == [(0, 6), (6, 6), (6, 5)]
+}
+
+test "the scales always count the leaves that are drawn" {
+  set_time_limit(120s)
+  for seasons in [5, 17, 31, 39] {
+    replay = replay_of(play(3, Habits { thorns: 3 }, seasons: seasons))
+    for tick in 0..80 {
+      scene = replay.scene_at(F64(tick) / 4.0)
+      encounter = scene.encounter else continue
+      expect encounter.weights().1 == encounter.visit.giraffe.leaves_in_reach(scene.tree)
+    }
+  }
+}
