@@ -1,3 +1,5 @@
+import widgets/dialog
+import widgets/tooltips
 import ./masthead { Masthead }
 import ./notes { Notes }
 import ./stage { Stage }
@@ -9,5 +11,7 @@ view Page() {
     <Stage/>
     <Toolbar/>
     <Notes/>
+    <dialog.ConfirmDialog/>
+    <tooltips.Tooltips/>
   </main>
 }

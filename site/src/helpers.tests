@@ -1,11 +1,15 @@
+import json
 import test_tabs { BrowserTab, css, open_blank_tab }
 import ./picture/geometry { Camera, Point, tip_of }
+import ./rules/game { Game }
 import ./rules/wood { Site }
+import ./session { Saved }
 
 // Few frames are drawn, which keeps the tests quick.
-pub fn open_game() -> BrowserTab {
+pub fn open_game(saved: Game? = none) -> BrowserTab {
   tab = open_blank_tab()
   tab.set_frame_rate(4)
+  if saved is some(game) { tab.store(:local, "acacia", json.encode(Saved { game })) }
   tab.visit("/")
   tab
 }

@@ -19,6 +19,10 @@
 .figures dd { margin: 0; font-size: 1.4rem; font-weight: 700; line-height: 1.2 }
 .figures small { font-size: 0.9rem; font-weight: 400; color: #d5c3a4 }
 
+.commands { display: flex; gap: 0.125rem }
+.commands button { color: var(--paper) }
+.commands button:hover { background: #55402d }
+
 @media (max-width: 56rem) {
   .masthead { padding-inline: 0.75rem; justify-content: space-between }
   .masthead h1 { font-size: 1.25rem }

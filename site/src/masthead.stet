@@ -1,7 +1,27 @@
 // The bar along the top: the season, the sugar and the score.
+import icons { Icon }
+import widgets/dialog
 import ./rules/calendar { season_count, weather_of, year_of }
 import ./session
 import ./words { weather_name }
+
+action ask_to_start_over() {
+  skip if running
+
+  detail = "This tree and its seeds will be lost."
+  is_sure = session.game.is_over()
+    or await dialog.confirm(
+      "Plant a new tree?",
+      detail: detail,
+      accept: "Plant",
+      is_destructive: true,
+    )
+  if is_sure { session.start_over() }
+}
+
+view IconButton(label: Str, icon: icons.Drawing, ...button) {
+  <button class="ghost icon" aria-label={label} data-tip={label} ...><Icon name={icon}/></button>
+}
 
 pub view Masthead() {
   live season = session.shown.season()
@@ -16,5 +36,8 @@ pub view Masthead() {
       <div class="sugar"><dt>"Sugar"</dt><dd>"{session.shown.purse.sugar()}"</dd></div>
       <div class="seeds"><dt>"Seeds"</dt><dd>"{session.shown.seeds()}"</dd></div>
     </dl>
+    <div class="commands">
+      <IconButton label="New tree" icon={icons.sprout} on.click={ask_to_start_over()}/>
+    </div>
   </header>
 }

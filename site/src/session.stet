@@ -1,10 +1,21 @@
 // The game that's being played, and what the player is doing to it.
+import json { Json }
+import storage
 import ./picture/replay { Replay }
 import ./rules/game { Game }
 import ./rules/spending { Order, Refusal }
 import ./rules/wood { Site }
 
-pub var game = Game(Random.below(1_000_000))
+pub data Saved { game: Game, best: Int = 0 }
+pub Saved is Json
+
+live saved = storage.slot("acacia", Saved { game: Game(0) }, on.outside_change: follow_other_tab())
+
+// The game is a var of its own, so that play can go on in a browser that won't save.
+pub var game: Game = @saved.found?.game else new_game()
+
+// The most seeds that any finished game has set.
+pub live best = max(@saved.value.best, if @game.is_over() { @game.seeds() } else { 0 })
 
 // A season passes at once, and is then replayed for the player to watch.
 pub var replay: Replay? = none
@@ -17,11 +28,33 @@ pub live forecast = @shown.forecast()
 // What a press on a branch orders. With no tool in hand, a press only looks.
 pub var tool: Order? = :branch
 
-// The branch that the player last pointed at.
-pub var cursor: Site = 3
+// The branch that the player last pointed at. It starts on the one that the first calf is after.
+const first_cursor: Site = 3
+pub var cursor: Site = first_cursor
 
 // Why the latest order was refused, if it was.
 pub var refusal: Refusal? = none
+
+fn new_game() -> Game { Game(Random.below(1_000_000)) }
+
+fn save() { @saved.set(Saved { game: @game, best: @best }) }
+
+fn follow_other_tab() {
+  if @saved.found is some(found) { switch_to(found.game) }
+}
+
+fn switch_to(game: Game) {
+  @game = game
+  @replay = none
+  @refusal = none
+}
+
+pub fn start_over() {
+  switch_to(new_game())
+  @tool = :branch
+  @cursor = first_cursor
+  save()
+}
 
 pub fn choose_tool(order: Order?) {
   @tool = order
@@ -34,7 +67,12 @@ pub fn use_tool() {
   if @replay is not none { return }
   order = @tool else return
   @refusal = none
-  @game.spend(order, @cursor) catch reason { @refusal = reason }
+  @game.spend(order, @cursor) catch reason {
+    @refusal = reason
+    return
+  }
+
+  save()
 }
 
 pub fn pass_season() {
@@ -44,6 +82,7 @@ pub fn pass_season() {
   @replay = Replay { before, report, after: @game.tree }
   @replay_time = 0.0
   @refusal = none
+  save()
 }
 
 pub fn end_replay() { @replay = none }

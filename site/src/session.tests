@@ -1,5 +1,5 @@
 import test_tabs { css, wait }
-import ./helpers { open_game, press_branch, sugar, text_of }
+import ./helpers { open_game, press_branch, skip_season, sugar, text_of }
 
 with test_tabs
 
@@ -20,4 +20,56 @@ test "nothing is bought during a replay" {
   press_branch(tab, 6)
   tab.click("Skip")
   expect sugar(tab) == 53
+}
+
+test "a reload keeps what was bought, and a season that was being replayed" {
+  tab = open_game()
+  press_branch(tab, 6)
+  tab.reload()
+  expect sugar(tab) == 24
+  tab.click("End season")
+  tab.reload()
+  expect (text_of(tab, ".season dd"), sugar(tab)) == ("Season 2 of 40", 47)
+}
+
+test "a save that has spent more sugar than it made is not believed" {
+  tab = open_game()
+  press_branch(tab, 6)
+  text = tab.stored(:local, "acacia") else ""
+  tab.store(:local, "acacia", text.replace(`"spent":6`, `"spent":60`))
+  tab.reload()
+  expect sugar(tab) == 30
+}
+
+test "two tabs play one game" {
+  (first, second) = (open_game(), open_game())
+  press_branch(first, 6)
+  press_branch(second, 7)
+  expect (sugar(first), sugar(second)) == (18, 18)
+  first.click("End season")
+  skip_season(second)
+  expect text_of(first, ".season dd") == "Season 3 of 40"
+}
+
+test "play goes on when nothing can be saved" {
+  tab = open_game()
+  tab.set_storage_full(true)
+  press_branch(tab, 6)
+  press_branch(tab, 7)
+  expect sugar(tab) == 18
+}
+
+test "a new tree is planted only if the player is sure" {
+  tab = open_game()
+  tab.click("End season")
+  tab.click("New tree")
+  tab.click("Cancel")
+  tab.click("Skip")
+  expect sugar(tab) == 53
+  tab.click("End season")
+  tab.click("New tree")
+  tab.click("Plant")
+  expect (text_of(tab, ".season dd"), sugar(tab)) == ("Season 1 of 40", 30)
+  tab.reload()
+  expect sugar(tab) == 30
 }

@@ -1,4 +1,5 @@
 // A whole game: the tree spends, a season passes, and so on forty times.
+import json { Json }
 import ./ants { Colony }
 import ./browsing { Visit, browse }
 import ./calendar { Season, season_count, weather_of }
@@ -35,6 +36,8 @@ pub type Game {
   pub readonly ledger: List<Entry> = [],
 }
   claim @ledger.size <= season_count
+
+pub Game is Json
 
 // Every game opens with a calf at the guards' branch, to show what good tenants are for.
 pub fn Game.new(luck: Int) -> Game {

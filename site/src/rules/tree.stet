@@ -1,4 +1,5 @@
 // The branches that have grown, and what is on each.
+import json { Json }
 import ./ants { AntCount, Colony, Nectar, Thorns }
 import ./wood { Site, all_sites, parent, site_count, trunk }
 
@@ -24,6 +25,8 @@ pub type Tree { pub readonly sites: List<Branch?> }
   claim @sites.size == site_count
   // The wood is all in one piece, since every branch grows from another.
   claim every site in 1..site_count { @sites[site] is none or @sites[parent(site)] is not none }
+
+pub Tree is Json
 
 // A bare trunk.
 pub fn Tree.new() -> Tree {
