@@ -37,6 +37,7 @@ pub view Masthead() {
       <div class="seeds"><dt>"Seeds"</dt><dd>"{session.shown.seeds()}"</dd></div>
     </dl>
     <div class="commands">
+      <IconButton label="Undo" icon={icons.undo_2} disabled={not session.can_undo} on.click={session.undo_order()}/>
       <IconButton label="New tree" icon={icons.sprout} on.click={ask_to_start_over()}/>
     </div>
   </header>

@@ -29,7 +29,7 @@ pub view Notes() {
 }
 
 view Inspector(tree: Tree, site: Site) {
-  <section class="inspector">
+  <section class="inspector" aria-live="polite">
     <h2>{site_title(site)}</h2>
     if tree.sites[site] is some(branch) {
       <dl>

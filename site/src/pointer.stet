@@ -1,6 +1,6 @@
 // A press uses the tool on a branch, and a sweep uses it once on each branch that it crosses.
 import ./picture/geometry { Camera, Point, nearest_site }
-import ./rules/wood { Site, all_sites, parent }
+import ./rules/wood { Site }
 import ./session
 
 // A hand that slips by fewer pixels than this is still making one press.
@@ -10,13 +10,9 @@ data Sweep { pointer: Int, start: Point, visited: List<Site> }
 
 var sweep: Sweep? = none
 
-// A shoot can be picked only with the tool that grows it.
 fn site_under(event: PointerEvent) -> Site? {
   point = Camera { width: event.width, height: event.height }.to_scene(event.x, event.y)
-  is_growing = session.tool is some(:branch)
-  sites =
-    all_sites().filter(site => session.game.tree.has(if is_growing { parent(site) } else { site }))
-  nearest_site(point, sites)
+  nearest_site(point, session.targets)
 }
 
 pub fn press(event: PointerEvent) {

@@ -1,10 +1,11 @@
 // The game that's being played, and what the player is doing to it.
 import json { Json }
 import storage
+import extra/undo
 import ./picture/replay { Replay }
 import ./rules/game { Game }
 import ./rules/spending { Order, Refusal }
-import ./rules/wood { Site }
+import ./rules/wood { Site, all_sites, parent }
 
 pub data Saved { game: Game, best: Int = 0 }
 pub Saved is Json
@@ -32,6 +33,15 @@ pub var tool: Order? = :branch
 const first_cursor: Site = 3
 pub var cursor: Site = first_cursor
 
+// The branches that can be pointed at. A shoot is one only for the tool that grows it.
+pub live targets = all_sites().filter(site => {
+  @game.tree.has(if @tool is some(:branch) { parent(site) } else { site })
+})
+
+// Only this season's orders can be undone.
+var history = undo.History<Game>.new()
+pub live can_undo = @history.can_undo()
+
 // Why the latest order was refused, if it was.
 pub var refusal: Refusal? = none
 
@@ -45,6 +55,7 @@ fn follow_other_tab() {
 
 fn switch_to(game: Game) {
   @game = game
+  @history.clear()
   @replay = none
   @refusal = none
 }
@@ -67,12 +78,19 @@ pub fn use_tool() {
   if @replay is not none { return }
   order = @tool else return
   @refusal = none
+  before = copy @game
   @game.spend(order, @cursor) catch reason {
     @refusal = reason
     return
   }
 
+  @history.record(before)
   save()
+}
+
+pub fn undo_order() {
+  @refusal = none
+  if @history.undo(edit @game) { save() }
 }
 
 pub fn pass_season() {
@@ -81,6 +99,7 @@ pub fn pass_season() {
   report = @game.pass_season() else return
   @replay = Replay { before, report, after: @game.tree }
   @replay_time = 0.0
+  @history.clear()
   @refusal = none
   save()
 }

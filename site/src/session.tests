@@ -46,6 +46,9 @@ test "two tabs play one game" {
   press_branch(first, 6)
   press_branch(second, 7)
   expect (sugar(first), sugar(second)) == (18, 18)
+
+  // An undo here would erase the other tab's branch.
+  expect first.is_disabled("Undo")
   first.click("End season")
   skip_season(second)
   expect text_of(first, ".season dd") == "Season 3 of 40"
@@ -72,4 +75,17 @@ test "a new tree is planted only if the player is sure" {
   expect (text_of(tab, ".season dd"), sugar(tab)) == ("Season 1 of 40", 30)
   tab.reload()
   expect sugar(tab) == 30
+}
+
+test "undo takes back this season's orders, but not a refusal or a season" {
+  tab = open_game()
+  for site in [6, 7, 7] { press_branch(tab, site) }
+  tab.click("Undo")
+  expect sugar(tab) == 24
+  skip_season(tab)
+  expect tab.is_disabled("Undo")
+  press_branch(tab, 7)
+  tab.click("Undo")
+  tab.reload()
+  expect sugar(tab) == 47
 }

@@ -1,5 +1,6 @@
 // The canvas, and the loop that paints it.
 import browser
+import ./keys
 import ./picture/geometry { Camera }
 import ./picture/growth { Growth }
 import ./picture/land { Climate }
@@ -50,8 +51,10 @@ pub view Stage() {
   <div class="stage">
     <canvas
       id="tree"
-      role="img"
-      aria-label="Your acacia"
+      role="application"
+      tabindex="0"
+      aria-label="Your acacia. The arrow keys choose a branch, and Enter uses the tool on it."
+      on.keydown={keys.press_on_tree(event)}
       on.mount={await animate(element)}
       on.pointerdown={pointer.press(event)}
       on.pointermove={pointer.move(event)}

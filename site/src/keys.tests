@@ -1,0 +1,15 @@
+import test_tabs
+import ./helpers { open_game, sugar, text_of }
+
+with test_tabs
+
+test "a season can be played with the keys alone" {
+  tab = open_game()
+  for key in ["1", "up", "right", "enter", "2", "space"] { tab.press(key) }
+  expect text_of(tab, ".inspector h2") == "Branch 2"
+  expect text_of(tab, ".inspector dd") == "6/6 | 0/3 | 0/3 | none"
+  expect sugar(tab) == 6
+  for key in ["ctrl+z", "down", "left", "e", "e", "s"] { tab.press(key) }
+  expect text_of(tab, ".inspector h2") == "The right bough"
+  expect (text_of(tab, ".season dd"), sugar(tab)) == ("Season 2 of 40", 47)
+}
