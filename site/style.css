@@ -23,6 +23,8 @@
 .stage canvas { position: absolute; width: 100%; height: 100%; cursor: pointer; touch-action: none }
 .skip { position: absolute; right: 1rem; top: 0.75rem }
 
+dialog.ledger { width: 36rem }
+
 @media (max-width: 56rem) {
   .game { display: block; height: auto; min-height: 100dvh }
   .stage { width: 100%; aspect-ratio: 98 / 80; max-height: 80dvh }

@@ -1,8 +1,10 @@
 import widgets/dialog
 import widgets/tooltips
+import ./ending { Ending }
 import ./keys
 import ./masthead { Masthead }
 import ./notes { Notes }
+import ./session
 import ./stage { Stage }
 import ./toolbar { Toolbar }
 
@@ -12,6 +14,7 @@ view Page() {
     <Stage/>
     <Toolbar/>
     <Notes/>
+    if session.shows_ending { <Ending game={session.game} on.close={session.put_ending_aside(true)}/> }
     <dialog.ConfirmDialog/>
     <tooltips.Tooltips/>
   </main>

@@ -1,6 +1,7 @@
 // The bar along the top: the season, the sugar and the score.
 import icons { Icon }
 import widgets/dialog
+import ./ledger { Ledger }
 import ./rules/calendar { season_count, weather_of, year_of }
 import ./session
 import ./words { weather_name }
@@ -24,6 +25,7 @@ view IconButton(label: Str, icon: icons.Drawing, ...button) {
 }
 
 pub view Masthead() {
+  var shows_ledger = false
   live season = session.shown.season()
 
   <header class="masthead">
@@ -38,7 +40,9 @@ pub view Masthead() {
     </dl>
     <div class="commands">
       <IconButton label="Undo" icon={icons.undo_2} disabled={not session.can_undo} on.click={session.undo_order()}/>
+      <IconButton label="Ledger" icon={icons.scroll_text} on.click={@shows_ledger = true}/>
       <IconButton label="New tree" icon={icons.sprout} on.click={ask_to_start_over()}/>
     </div>
   </header>
+  if @shows_ledger { <Ledger entries={session.shown.ledger} on.close={@shows_ledger = false}/> }
 }

@@ -26,6 +26,9 @@ pub var replay_time = 0.0
 pub live shown: Game = @replay?.before else @game
 pub live forecast = @shown.forecast()
 
+var is_ending_aside = false
+pub live shows_ending = @shown.is_over() and not @is_ending_aside
+
 // What a press on a branch orders. With no tool in hand, a press only looks.
 pub var tool: Order? = :branch
 
@@ -55,6 +58,7 @@ fn follow_other_tab() {
 
 fn switch_to(game: Game) {
   @game = game
+  @is_ending_aside = false
   @history.clear()
   @replay = none
   @refusal = none
@@ -103,6 +107,8 @@ pub fn pass_season() {
   @refusal = none
   save()
 }
+
+pub fn put_ending_aside(is_aside: Bool) { @is_ending_aside = is_aside }
 
 pub fn end_replay() { @replay = none }
 

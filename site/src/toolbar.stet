@@ -57,13 +57,13 @@ pub view Toolbar() {
         </button>
       }
     </div>
-    // A button that was really disabled would lose the keyboard's focus in every replay.
-    <button
-      class="primary go"
-      aria-disabled={session.replay is not none or session.game.is_over()}
-      on.click={session.pass_season()}
-    >
-      "End season"
-    </button>
+    if session.shown.is_over() {
+      <button class="primary go" on.click={session.put_ending_aside(false)}>"See the count"</button>
+    } else {
+      // A button that was really disabled would lose the keyboard's focus in every replay.
+      <button class="primary go" aria-disabled={session.replay is not none} on.click={session.pass_season()}>
+        "End season"
+      </button>
+    }
   </div>
 }

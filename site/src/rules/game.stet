@@ -68,7 +68,9 @@ pub fn Game.season(self) -> Season { min(@ledger.size + 1, season_count) }
 pub fn Game.seeds(self) -> Int { @ledger.sum(entry => entry.seeds) }
 
 pub fn Game.refusal(self, order: Order, site: Site) -> Refusal? {
-  if @is_over() { :game_over } else { refusal(@tree, @purse.sugar(), order, site) }
+  if @is_over() { return :game_over }
+  if order == :bud and @season() == season_count { return :too_late_to_ripen }
+  refusal(@tree, @purse.sugar(), order, site)
 }
 
 pub fn Game.spend(edit self, order: Order, site: Site) {
@@ -76,7 +78,7 @@ pub fn Game.spend(edit self, order: Order, site: Site) {
   claim if fails { identical(self, old self) }
   claim identical(self, Game { ..old self, tree: @tree, purse: @purse })
 
-  if @is_over() { fail Refusal.game_over }
+  if @refusal(order, site) is some(reason) { fail reason }
   carry_out(edit @tree, edit @purse, order, site)
 }
 

@@ -25,6 +25,7 @@ pub type Refusal =
   | already_dry
   | already_in_blossom
   | too_little_sugar
+  | too_late_to_ripen
   | game_over
 
 // Why this order can't be carried out, if it can't.

@@ -1,0 +1,43 @@
+import test_tabs { css, role }
+import ./helpers { open_game, skip_season, sugar, text_of, use_on }
+import ./rules/gardeners { Habits, play }
+
+with test_tabs
+
+test "the fortieth season ends with a count, which stands as the best in the next game" {
+  set_time_limit(120s)
+  var game = play(1, Habits { thorns: 1, nectar: 1, evicts: true }, seasons: 39)
+  tab = open_game(saved: game)
+  use_on(tab, "bud", 0)
+  expect text_of(tab, ".hint") == "A bud needs two seasons, and this is your last."
+  skip_season(tab)
+  expect text_of(tab, ".ending h2") == "1,197 seeds"
+  tab.click("Look at the tree")
+  use_on(tab, "thorn", 0)
+  expect text_of(tab, ".hint") == "Your forty seasons are over."
+  tab.click("See the count")
+
+  _ = game.pass_season()
+  var crops = [0; 10], rent = 0, eaten = 0
+  for index, entry in game.ledger {
+    crops[index / 4] += entry.seeds
+    rent += entry.rent
+    eaten += entry.eaten
+  }
+
+  expect crops.sum() == 1197
+  expect tab.texts(css(".crops b")) == crops.map(crop => "{crop}")
+  expect text_of(tab, ".ending dd") == "{rent} | {eaten} | 1,197"
+  tab.click("Plant another")
+  expect sugar(tab) == 30
+  expect not tab.is_visible(role(:dialog))
+  expect (tab.stored(:local, "acacia") else "").contains(`"best":1197`)
+}
+
+test "a tree that never flowered ends with no seeds" {
+  var game = Game(1)
+  for _ in 0..40 { _ = game.pass_season() }
+  tab = open_game(saved: game)
+  expect text_of(tab, ".ending h2") == "0 seeds"
+  expect text_of(tab, ".verdict") == "All leaf and no legacy. Next time, buy some buds."
+}
