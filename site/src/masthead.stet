@@ -1,6 +1,7 @@
 // The bar along the top: the season, the sugar and the score.
 import icons { Icon }
 import widgets/dialog
+import ./help { Help }
 import ./ledger { Ledger }
 import ./rules/calendar { season_count, weather_of, year_of }
 import ./session
@@ -25,6 +26,7 @@ view IconButton(label: Str, icon: icons.Drawing, ...button) {
 }
 
 pub view Masthead() {
+  var shows_help = false
   var shows_ledger = false
   live season = session.shown.season()
 
@@ -42,7 +44,9 @@ pub view Masthead() {
       <IconButton label="Undo" icon={icons.undo_2} disabled={not session.can_undo} on.click={session.undo_order()}/>
       <IconButton label="Ledger" icon={icons.scroll_text} on.click={@shows_ledger = true}/>
       <IconButton label="New tree" icon={icons.sprout} on.click={ask_to_start_over()}/>
+      <IconButton label="How to play" icon={icons.circle_question_mark} on.click={@shows_help = true}/>
     </div>
   </header>
+  if @shows_help { <Help on.close={@shows_help = false}/> }
   if @shows_ledger { <Ledger entries={session.shown.ledger} on.close={@shows_ledger = false}/> }
 }

@@ -18,6 +18,7 @@ li, p { margin: 0 }
 .outlook li { padding-inline-start: 0.6rem; border-inline-start: 4px solid #cdbb97 }
 .outlook .tone-good { border-color: #4a8539 }
 .outlook .tone-bad { border-color: #d2601a }
+.advice { margin-top: 0.75rem; padding: 0.6rem 0.75rem; border-radius: 0.6rem; background: #e4eecb }
 
 .inspector { flex: none; min-height: 9.25rem; background: #fff1c7 }
 .inspector dl { display: grid; grid-template-columns: repeat(4, 1fr); gap: 0; margin: 0 0 0.4rem }

@@ -1,4 +1,5 @@
 // The notes beside the picture: the season to come, the branch in hand and the four colonies.
+import ./advice { advice }
 import ./outlook { outlook }
 import ./picture/geometry { Point }
 import ./picture/livery { color_of, emblem }
@@ -21,6 +22,7 @@ pub view Notes() {
             <li class="tone-{line.tone.name}">{line.words}</li>
           }
         </ul>
+        if advice(session.shown) is some(words) { <p class="advice">{words}</p> }
       </section>
     }
     <Inspector tree={session.shown.tree} site={session.cursor}/>

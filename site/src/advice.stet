@@ -1,0 +1,27 @@
+// A word of advice for a new player, chosen by the state of the tree.
+import ./rules/game { Game }
+
+pub fn advice(game: Game) -> Text? {
+  has_flowered = game.seeds() > 0 or game.tree.sites.any(branch => branch?.blossom is not none)
+  match game.season() {
+    1 => {
+      "You are a thorn tree with forty seasons to set seed, and a giraffe is coming. Give "
+        + "the branch in its dashed box a Thorn and some Nectar, and more guards will meet it."
+    }
+    2 => {
+      "Leaves are your income, so grow branches and fill them. One thorn and one drop keep "
+        + "three guards, which is about enough for one branch."
+    }
+    3..=6 if game.tree.branches_held(:nippers) > 0 => {
+      "Nothing grows from a nipper's branch. To evict them, breed guards next door, and put"
+        + " three drops on the nippers' own branch."
+    }
+    14..=39 if not has_flowered => {
+      "Only seeds count in the end. Buy buds on leafy branches that have no nippers."
+    }
+    39 => {
+      "This is your last chance to buy buds. Sugar that's left over counts for nothing."
+    }
+    else => none
+  }
+}

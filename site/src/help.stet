@@ -1,0 +1,44 @@
+// How to play.
+import widgets/dialog
+import widgets/shortcuts
+import ./keys
+
+pub view Help(on.close) {
+  <dialog.Dialog class="help" aria-label="How to play" on.close={on.close()}>
+    <h2 tabindex="-1" autofocus>"How to play"</h2>
+    <p>
+      "You are a thorn tree, with sunlight for income and giraffes for a problem. Set as many seeds "
+      "as you can in forty seasons. Choose a tool and press a branch, or drag across several."
+    </p>
+    <h3>"When a season ends"</h3>
+    <ol>
+      <li>
+        <b>"Ants contest every branch. "</b>
+        "A colony fights with its ants there and half of those on each branch that's joined to it. "
+        "The nectar on the branch sets how hard each kind fights, and tenants win a tie. Then "
+        "they breed, by up to two ants. A wandering band may come up the trunk too."
+      </li>
+      <li>
+        <b>"Giraffes browse. "</b>
+        "Each eats until its stings outweigh the leaves within reach. Ants within reach sting at "
+        "once. The rest run one branch for every six leaves eaten, and can't cross a rival's wood."
+      </li>
+      <li><b>"Buds open, and flowers set seed, "</b>"unless nippers hold the branch."</li>
+      <li>
+        <b>"Leaves make sugar, "</b>
+        "and your bark makes 4 more. Then you refill your nectar, at 1 sugar a drop."
+      </li>
+    </ol>
+    <h3>"To evict a freeloader"</h3>
+    <p>
+      "Breed guards next door with thorns and nectar, and then put three drops on the freeloader's "
+      "branch. A small emblem with a ! shows who is about to move in."
+    </p>
+    <details>
+      <summary>"Keys"</summary>
+      <p>"On the tree, the arrows choose a branch and Enter uses the tool."</p>
+      <shortcuts.Sheet commands={keys.commands}/>
+    </details>
+    <footer><button class="primary" on.click={on.close()}>"Back to the tree"</button></footer>
+  </dialog.Dialog>
+}

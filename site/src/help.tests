@@ -1,0 +1,14 @@
+import test_tabs { role }
+import ./helpers { open_game, text_of }
+
+with test_tabs
+
+test "keys don't play the game behind the help" {
+  tab = open_game()
+  expect text_of(tab, ".advice").starts_with("You are a thorn tree")
+  tab.click("How to play")
+  expect tab.is_visible(role(:dialog))
+  tab.press("e")
+  tab.press("escape")
+  expect not tab.is_visible(role(:dialog)) and not tab.is_visible("Skip")
+}
