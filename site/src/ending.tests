@@ -11,7 +11,7 @@ test "the fortieth season ends with a count, which stands as the best in the nex
   use_on(tab, "bud", 0)
   expect text_of(tab, ".hint") == "A bud needs two seasons, and this is your last."
   skip_season(tab)
-  expect text_of(tab, ".ending h2") == "1,197 seeds"
+  expect text_of(tab, ".ending h2") == "1,347 seeds"
   tab.click("Look at the tree")
   use_on(tab, "thorn", 0)
   expect text_of(tab, ".hint") == "Your forty seasons are over."
@@ -25,13 +25,13 @@ test "the fortieth season ends with a count, which stands as the best in the nex
     eaten += entry.eaten
   }
 
-  expect crops.sum() == 1197
+  expect crops.sum() == 1347
   expect tab.texts(css(".crops b")) == crops.map(crop => "{crop}")
-  expect text_of(tab, ".ending dd") == "{rent} | {eaten} | 1,197"
+  expect text_of(tab, ".ending dd") == "{rent} | {eaten} | 1,347"
   tab.click("Plant another")
   expect sugar(tab) == 30
   expect not tab.is_visible(role(:dialog))
-  expect (tab.stored(:local, "acacia") else "").contains(`"best":1197`)
+  expect (tab.stored(:local, "acacia") else "").contains(`"best":1347`)
 }
 
 test "a tree that never flowered ends with no seeds" {

@@ -29,7 +29,7 @@ pub fn Colony.room(self, thorns: Thorns, nectar: Nectar) -> AntCount {
 // How hard each ant fights for a branch that offers this much nectar.
 pub fn Colony.zeal(self, nectar: Nectar) -> Int {
   by_nectar = match self {
-    :guards => [1, 2, 4, 8]
+    :guards => [1, 2, 4, 12]
     :nippers => [1, 3, 3, 3]
     :hermits => [3, 1, 1, 1]
     :borers => [2, 1, 1, 1]

@@ -38,3 +38,9 @@ test "guards breed by two a season while they're fed, and dwindle when they aren
 
   expect counts == [4, 5, 5, 3, 1, 1]
 }
+
+test "seven guards and three drops evict even the best entrenched nippers" {
+  nest = held(:nippers, Colony.nippers.room(3, 3), thorns: 3, nectar: 3)
+  tree = tree_of([(1, held(:guards, 7)), (3, nest), (4, nest), (7, nest), (8, nest)])
+  expect victor(tree, 3) == Colony.guards
+}
