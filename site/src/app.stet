@@ -14,7 +14,9 @@ view Page() {
     <Stage/>
     <Toolbar/>
     <Notes/>
-    if session.shows_ending { <Ending game={session.game} on.close={session.put_ending_aside(true)}/> }
+    if session.shows_ending {
+      <Ending game={session.game} on.close={session.put_ending_aside(true)}/>
+    }
     <dialog.ConfirmDialog/>
     <tooltips.Tooltips/>
   </main>

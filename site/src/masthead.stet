@@ -41,12 +41,23 @@ pub view Masthead() {
       <div class="seeds"><dt>"Seeds"</dt><dd>"{session.shown.seeds()}"</dd></div>
     </dl>
     <div class="commands">
-      <IconButton label="Undo" icon={icons.undo_2} disabled={not session.can_undo} on.click={session.undo_order()}/>
+      <IconButton
+        label="Undo"
+        icon={icons.undo_2}
+        disabled={not session.can_undo}
+        on.click={session.undo_order()}
+      />
       <IconButton label="Ledger" icon={icons.scroll_text} on.click={@shows_ledger = true}/>
       <IconButton label="New tree" icon={icons.sprout} on.click={ask_to_start_over()}/>
-      <IconButton label="How to play" icon={icons.circle_question_mark} on.click={@shows_help = true}/>
+      <IconButton
+        label="How to play"
+        icon={icons.circle_question_mark}
+        on.click={@shows_help = true}
+      />
     </div>
   </header>
   if @shows_help { <Help on.close={@shows_help = false}/> }
-  if @shows_ledger { <Ledger entries={session.shown.ledger} on.close={@shows_ledger = false}/> }
+  if @shows_ledger {
+    <Ledger entries={session.shown.ledger} on.close={@shows_ledger = false}/>
+  }
 }

@@ -1,6 +1,7 @@
 // The canvas, and the loop that paints it.
 import browser
 import ./keys
+import ./picture/foliage { Foliage }
 import ./picture/geometry { Camera }
 import ./picture/growth { Growth }
 import ./picture/land { Climate }
@@ -26,6 +27,7 @@ fn planning_scene() -> Scene {
 fn animate(canvas: HTMLCanvasElement) {
   pen = canvas.get_context("2d") else return
   is_calm = Window.matches_media("(prefers-reduced-motion: reduce)")
+  foliage = Foliage()
   var growth = Growth {}, last_frame = -1.0
   loop {
     now = await Window.next_frame() / 1000.0
@@ -33,7 +35,7 @@ fn animate(canvas: HTMLCanvasElement) {
     growth.follow(scene.tree, now - last_frame)
     last_frame = now
     camera = fit_to_screen(canvas) else continue
-    draw_scene(pen, camera, scene, growth, if is_calm { 0.0 } else { now })
+    draw_scene(pen, camera, scene, foliage, growth, if is_calm { 0.0 } else { now })
   }
 }
 

@@ -61,7 +61,11 @@ pub view Toolbar() {
       <button class="primary go" on.click={session.put_ending_aside(false)}>"See the count"</button>
     } else {
       // A button that was really disabled would lose the keyboard's focus in every replay.
-      <button class="primary go" aria-disabled={session.replay is not none} on.click={session.pass_season()}>
+      <button
+        class="primary go"
+        aria-disabled={session.replay is not none}
+        on.click={session.pass_season()}
+      >
         "End season"
       </button>
     }

@@ -1,4 +1,4 @@
-// The tree itself: its wood, leaves, thorns, nectar and blossoms.
+// The tree itself: its wood, thorns, nectar and blossoms.
 import browser
 import math { pi, tau }
 import ../rules/tree { Blossom, Branch, Tree }
@@ -10,45 +10,6 @@ import ./shapes { Pen, disc, line, oval, polygon }
 
 const bark = "#6b4c33"
 const sunlit_bark = "#a07c54"
-const leaf_greens = ["#5c9a3f", "#498637", "#79b04b"]
-
-// Where each of a branch's leaves hangs from its tip, in the order that they grow.
-const leaf_places = [
-  (-15.0, -10.0), (16.0, -11.0), (-38.0, -4.0), (39.0, -5.0), (-20.0, -24.0), (17.0, -25.0),
-]
-
-pub fn draw_foliage(pen: Pen, growth: Growth, clock: F64) {
-  oval(pen, Point(0, 5), 70.0 + growth.leaves.sum() * 1.8, 14, "rgb(40 50 20 / 0.17)")
-  for site, leaves in reverse growth.leaves {
-    for n, (x, y) in reverse leaf_places {
-      size = min(leaves - F64(n), 1.0)
-      if size <= 0.0 { continue }
-      tilt = x * 0.003
-        + (scatter(site * 6 + n) - 0.5) * 0.24
-        + (clock * 1.4 + F64(site + n)).sin() * 0.04
-      angle = if x < 0.0 { tilt + pi } else { tilt }
-      draw_leaf(pen, tip_of(site).plus(x * size, y * size), angle, size, leaf_greens[n / 2])
-    }
-  }
-}
-
-// An acacia's leaf is a feather of tiny leaflets. Each pair of them is drawn as a V.
-fn draw_leaf(pen: Pen, center: Point, angle: F64, size: F64, color: Str) {
-  oval(pen, center.plus(0, 1.5), 24.0 * size, 9.0 * size, "#2f5f2e", tilt: angle)
-  pen.begin_path()
-  for pair, length in [8.0, 11.5, 13.0, 13.5, 13.0, 11.0, 8.0] {
-    stem = center.step(angle, (F64(pair) * 6.4 - 23.0) * size)
-    (upper, lower) =
-      (stem.step(angle - 0.95, length * size), stem.step(angle + 0.95, length * size))
-    pen.move_to(upper.x, upper.y)
-    pen.line_to(stem.x, stem.y)
-    pen.line_to(lower.x, lower.y)
-  }
-
-  pen.line_width = 3.7 * size
-  pen.stroke_style = color
-  pen.stroke()
-}
 
 // A branch is edged in the color of the colony that holds it.
 pub fn draw_wood(pen: Pen, tree: Tree, growth: Growth) {

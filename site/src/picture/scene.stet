@@ -5,9 +5,10 @@ import ../rules/giraffe { Giraffe }
 import ../rules/takeovers { Takeover }
 import ../rules/tree { Tree }
 import ../rules/wood { Site }
-import ./acacia { draw_fittings, draw_foliage, draw_wood }
+import ./acacia { draw_fittings, draw_wood }
 import ./beast { Pose, draw_body, draw_head }
 import ./encounter { Encounter }
+import ./foliage { Foliage }
 import ./geometry { Camera, Point, tip_of }
 import ./growth { Growth }
 import ./insects { Column, draw_column, draw_emblem, draw_patrol }
@@ -33,7 +34,14 @@ pub data Scene {
 }
 
 // `clock` is in seconds, and drives the wind, the rain and the ants' patrols.
-pub fn draw_scene(pen: Pen, camera: Camera, scene: Scene, growth: Growth, clock: F64) {
+pub fn draw_scene(
+  pen: Pen,
+  camera: Camera,
+  scene: Scene,
+  foliage: Foliage,
+  growth: Growth,
+  clock: F64,
+) {
   origin = camera.to_canvas(Point(0, 0))
   pen.set_transform(camera.scale(), 0, 0, camera.scale(), origin.x, origin.y)
   pen.line_cap = :round
@@ -41,7 +49,7 @@ pub fn draw_scene(pen: Pen, camera: Camera, scene: Scene, growth: Growth, clock:
   draw_land(pen, camera.to_scene(0, 0), scene.climate, clock)
   for visit in scene.expected { draw_reach(pen, visit) }
   for giraffe in scene.far_giraffes { draw_far_giraffe(pen, giraffe, clock) }
-  draw_foliage(pen, growth, clock)
+  foliage.draw(pen, growth, clock)
   if scene.encounter is some(encounter) { draw_body(pen, encounter.pose(), clock) }
   if scene.cursor is some(site) { draw_cursor(pen, site) }
   if scene.shows_shoots { draw_shoots(pen, scene.tree) }

@@ -1,0 +1,53 @@
+// The leaves. A full tree has 186, so each shade is drawn once and then stamped.
+import browser
+import math { pi }
+import ./geometry { Point, scatter, tip_of }
+import ./growth { Growth }
+import ./shapes { Pen, line, oval }
+
+// Where each of a branch's leaves hangs from its tip, in the order that they grow.
+const leaf_places = [
+  (-15.0, -10.0), (16.0, -11.0), (-38.0, -4.0), (39.0, -5.0), (-20.0, -24.0), (17.0, -25.0),
+]
+
+pub type Foliage { stamps: List<HTMLCanvasElement> }
+
+pub fn Foliage.new() -> Foliage {
+  Foliage { stamps: [leaf_stamp("#5c9a3f"), leaf_stamp("#498637"), leaf_stamp("#79b04b")] }
+}
+
+// An acacia's leaf is a feather of tiny leaflets. A stamp is 56 by 28, at two pixels to the unit.
+fn leaf_stamp(color: Str) -> HTMLCanvasElement {
+  stamp = document.create_element("canvas")
+  stamp.width = 112
+  stamp.height = 56
+  pen = stamp.get_context("2d") else return stamp
+  pen.set_transform(2, 0, 0, 2, 56, 28)
+  pen.line_cap = :round
+  pen.line_join = :round
+  oval(pen, Point(0, 0), 24, 9, "#2f5f2e")
+  for pair, length in [8.0, 11.5, 13.0, 13.5, 13.0, 11.0, 8.0] {
+    stem = Point(F64(pair) * 6.4 - 23.0, 0)
+    line(pen, [stem.step(-0.95, length), stem, stem.step(0.95, length)], 3.7, color)
+  }
+
+  stamp
+}
+
+pub fn Foliage.draw(self, pen: Pen, growth: Growth, clock: F64) {
+  oval(pen, Point(0, 5), 70.0 + growth.leaves.sum() * 1.8, 14, "rgb(40 50 20 / 0.17)")
+  for site, leaves in reverse growth.leaves {
+    for n, (x, y) in reverse leaf_places {
+      size = min(leaves - F64(n), 1.0)
+      if size <= 0.0 { continue }
+      center = tip_of(site).plus(x * size, y * size)
+      droop = x * 0.003 + (scatter(site * 6 + n) - 0.5) * 0.24
+      sway = (clock * 1.4 + F64(site + n)).sin() * 0.04
+      pen.save()
+      pen.translate(center.x, center.y)
+      pen.rotate(droop + sway + (if x < 0.0 { pi } else { 0.0 }))
+      pen.draw_image(@stamps[n / 2], -28.0 * size, -14.0 * size, 56.0 * size, 28.0 * size)
+      pen.restore()
+    }
+  }
+}
