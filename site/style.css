@@ -23,7 +23,7 @@
 .stage canvas { position: absolute; width: 100%; height: 100%; cursor: pointer; touch-action: none }
 .skip { position: absolute; right: 1rem; top: 0.75rem }
 
-dialog.ledger, dialog.help { width: 36rem; background: var(--paper) }
+dialog.ledger, dialog.help { width: 36rem; background: var(--paper); --background: var(--paper); --popover: var(--paper); --card: var(--paper) }
 
 @media (max-width: 56rem) {
   .game { display: block; height: auto; min-height: 100dvh }

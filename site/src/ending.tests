@@ -13,7 +13,9 @@ test "the fortieth season ends with a count, which stands as the best in the nex
   skip_season(tab)
   expect text_of(tab, ".ending h2") == "1,347 seeds"
   tab.click("Look at the tree")
+  left_over = sugar(tab)
   use_on(tab, "thorn", 0)
+  expect sugar(tab) == left_over
   expect text_of(tab, ".hint") == "Your forty seasons are over."
   tab.click("See the count")
 

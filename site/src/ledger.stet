@@ -16,11 +16,11 @@ fn rows_of(entries: [Entry]) -> List<Row> {
 
 pub view Ledger(entries: List<Entry>, on.close) {
   live columns = [
-    data_table.column("season", "Season", numeric: true),
-    data_table.column("made", "Sugar", numeric: true),
-    data_table.column("rent", "Rent", numeric: true),
-    data_table.column("eaten", "Eaten", numeric: true),
-    data_table.column("seeds", "Seeds", numeric: true),
+    data_table.column("season", "Season", width: 104, numeric: true),
+    data_table.column("made", "Sugar", width: 104, numeric: true),
+    data_table.column("rent", "Rent", width: 104, numeric: true),
+    data_table.column("eaten", "Eaten", width: 104, numeric: true),
+    data_table.column("seeds", "Seeds", width: 104, numeric: true),
   ]
   live table = data_table.table(
     rows_of(entries),
@@ -39,7 +39,6 @@ pub view Ledger(entries: List<Entry>, on.close) {
       table={@table}
       label="Seasons"
       empty="No season has passed yet."
-      cards={false}
       style.max-height="55dvh"
     />
     <footer><button on.click={on.close()}>"Close"</button></footer>

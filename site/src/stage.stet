@@ -16,9 +16,10 @@ fn planning_scene() -> Scene {
   Scene {
     tree: session.game.tree,
     climate: Climate { from: weather, to: weather },
+    seeds: session.game.seeds(),
     far_giraffes: session.game.visitors.giraffes,
     cursor: session.cursor,
-    shows_shoots: session.tool is some(:branch),
+    tool: if session.game.is_over() { none } else { session.tool },
     expected: session.forecast?.visits else [],
     challengers: session.forecast.map(report => takeovers(session.game.tree, report)) else [],
   }

@@ -1,5 +1,5 @@
 import test_tabs { css, wait }
-import ./helpers { open_game, paint_at, use_on }
+import ./helpers { open_game, paint_at, sugar, use_on }
 import ./picture/acacia { drop_place, thorn_place }
 import ./picture/geometry { Point, tip_of }
 
@@ -32,4 +32,19 @@ test "the calf's label turns green once the guards can keep it off" {
   use_on(tab, "nectar", 3)
   wait(1s)
   expect paint_at(tab, Point(-300, 46)) == "#2f6b2a"
+}
+
+test "the Leaves tool marks the branches that are short of leaves" {
+  tab = open_game()
+  tab.click(css(".tool-leaves"))
+  wait(1s)
+  expect [1, 3, 4].filter(site => paint_at(tab, tip_of(site).plus(-8, -35)) == "#23481f") == [4]
+}
+
+test "the game fits a phone, and can be played there" {
+  tab = open_game()
+  tab.resize(360, 740)
+  use_on(tab, "branch", 6)
+  expect sugar(tab) == 24
+  expect not tab.overflows_horizontally(css("html"))
 }

@@ -38,6 +38,8 @@ pub view Toolbar() {
     <p class="hint" class.refused={session.refusal is not none} role="status">
       if session.refusal is some(refusal) {
         {explain(refusal)}
+      } else if session.shown.is_over() {
+        {explain(:game_over)}
       } else if session.tool is some(order) {
         {purpose(order)}
       } else {

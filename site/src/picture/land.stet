@@ -146,3 +146,15 @@ fn draw_rain(pen: Pen, corner: Point, wetness: F64, clock: F64) {
   pen.stroke_style = "rgb(255 255 255 / {0.4 * wetness})"
   pen.stroke()
 }
+
+// A seedling comes up for every twenty seeds that the tree has set.
+pub fn draw_seedlings(pen: Pen, seeds: Int) {
+  for n in 0..min(seeds / 20, 150) {
+    root = Point(blend(-480, 480, scatter(n + 900)), blend(-30, 60, scatter(n + 1100)))
+    size = 7.0 + root.y * 0.06
+    top = root.plus(0, -size * 2.0)
+    line(pen, [root, top], 1.8, "#6b4c33")
+    oval(pen, top.plus(-size * 0.7, 0), size, size * 0.36, "#3f7a33", tilt: 0.25)
+    oval(pen, top.plus(size * 0.7, -2), size, size * 0.36, "#2f5f2e", tilt: -0.25)
+  }
+}

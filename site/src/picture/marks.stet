@@ -4,7 +4,7 @@ import ../rules/browsing { Visit }
 import ../rules/giraffe { Side }
 import ../rules/spending { Refusal, misfit }
 import ../rules/takeovers { Takeover }
-import ../rules/tree { Tree }
+import ../rules/tree { Tree, max_leaves }
 import ../rules/wood { Site, all_sites }
 import ./geometry { Point, along, girth, tip_of }
 import ./livery { color_of, emblem }
@@ -67,4 +67,14 @@ pub fn draw_challenger(pen: Pen, takeover: Takeover, clock: F64) {
   polygon(pen, emblem(takeover.colony, at, 12.0 + (clock * 4.0).sin() * 1.5), "#fffaf0")
   polygon(pen, emblem(takeover.colony, at, 8.5), color_of(takeover.colony))
   write(pen, "!", at, 13, "white")
+}
+
+// One missing leaf is hard to see, so each branch that's short says by how many.
+pub fn draw_missing_leaves(pen: Pen, tree: Tree) {
+  for site in tree.grown_sites() {
+    missing = max_leaves - tree.leaves_at(site)
+    if missing > 0 {
+      label(pen, "+{missing}", tip_of(site).plus(-8, -26), "#23481f", size: 14)
+    }
+  }
 }

@@ -49,8 +49,11 @@ pub fn Replay.scene_at(self, time: F64) -> Scene {
   @harvest_scene(1)
 }
 
-fn Replay.climate(self, change: F64) -> Climate {
-  Climate { from: weather_of(@before.season()), to: weather_after(@before.season()), change }
+// The tree in its landscape, with nothing going on.
+fn Replay.setting(self, tree: Tree, change: F64 = 0.0) -> Scene {
+  season = @before.season()
+  climate = Climate { from: weather_of(season), to: weather_after(season), change }
+  Scene { tree, climate, seeds: @before.seeds() }
 }
 
 fn Replay.moving_scene(self, share: F64) -> Scene {
@@ -68,7 +71,7 @@ fn Replay.moving_scene(self, share: F64) -> Scene {
   }
 
   waiting = @before.visitors.giraffes
-  Scene { tree: @before.tree, climate: @climate(0), columns, far_giraffes: waiting }
+  Scene { ..@setting(@before.tree), columns, far_giraffes: waiting }
 }
 
 fn Replay.visit_scene(self, index: Int, time: F64) -> Scene {
@@ -80,7 +83,7 @@ fn Replay.visit_scene(self, index: Int, time: F64) -> Scene {
   encounter = Encounter(@report.visits[index], tree, time)
   for site in encounter.visit.bites[..encounter.eaten()] { eat_leaf(edit tree, site) }
   waiting = @report.visits[index + 1..].map(visit => visit.giraffe)
-  Scene { tree, climate: @climate(0), far_giraffes: waiting, encounter }
+  Scene { ..@setting(tree), far_giraffes: waiting, encounter }
 }
 
 fn Replay.harvest_scene(self, share: F64) -> Scene {
@@ -98,5 +101,5 @@ fn Replay.harvest_scene(self, share: F64) -> Scene {
     }
   }
 
-  Scene { tree: @after, climate: @climate(share), captions }
+  Scene { ..@setting(@after, change: share), captions }
 }

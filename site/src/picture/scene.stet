@@ -2,6 +2,7 @@
 import browser
 import ../rules/browsing { Visit }
 import ../rules/giraffe { Giraffe }
+import ../rules/spending { Order }
 import ../rules/takeovers { Takeover }
 import ../rules/tree { Tree }
 import ../rules/wood { Site }
@@ -12,8 +13,10 @@ import ./foliage { Foliage }
 import ./geometry { Camera, Point, tip_of }
 import ./growth { Growth }
 import ./insects { Column, draw_column, draw_emblem, draw_patrol }
-import ./land { Climate, draw_land }
-import ./marks { center_of, draw_challenger, draw_cursor, draw_reach, draw_shoots }
+import ./land { Climate, draw_land, draw_seedlings }
+import ./marks {
+  center_of, draw_challenger, draw_cursor, draw_missing_leaves, draw_reach, draw_shoots,
+}
 import ./shapes { Pen, label }
 
 pub data Caption { words: Text, at: Point, color: Text }
@@ -21,10 +24,11 @@ pub data Caption { words: Text, at: Point, color: Text }
 pub data Scene {
   tree: Tree,
   climate: Climate,
+  seeds: Int,
   far_giraffes: List<Giraffe> = [],
   // These show while the player plans.
   cursor: Site? = none,
-  shows_shoots: Bool = false,
+  tool: Order? = none,
   expected: List<Visit> = [],
   challengers: List<Takeover> = [],
   // These show while a season passes.
@@ -47,14 +51,16 @@ pub fn draw_scene(
   pen.line_cap = :round
   pen.line_join = :round
   draw_land(pen, camera.to_scene(0, 0), scene.climate, clock)
+  draw_seedlings(pen, scene.seeds)
   for visit in scene.expected { draw_reach(pen, visit) }
   for giraffe in scene.far_giraffes { draw_far_giraffe(pen, giraffe, clock) }
   foliage.draw(pen, growth, clock)
   if scene.encounter is some(encounter) { draw_body(pen, encounter.pose(), clock) }
   if scene.cursor is some(site) { draw_cursor(pen, site) }
-  if scene.shows_shoots { draw_shoots(pen, scene.tree) }
+  if scene.tool is some(:branch) { draw_shoots(pen, scene.tree) }
   draw_wood(pen, scene.tree, growth)
   draw_branch_life(pen, scene, clock)
+  if scene.tool is some(:leaves) { draw_missing_leaves(pen, scene.tree) }
   for takeover in scene.challengers { draw_challenger(pen, takeover, clock) }
   for column in scene.columns { draw_column(pen, column, clock) }
   if scene.encounter is some(encounter) {
@@ -78,7 +84,7 @@ fn draw_branch_life(pen: Pen, scene: Scene, clock: F64) {
 }
 
 fn draw_far_giraffe(pen: Pen, giraffe: Giraffe, clock: F64) {
-  (height, ground) = (F64(giraffe.stature.reach) * 0.27, -26.0)
+  (height, ground) = (F64(giraffe.stature.reach) * 0.2, -16.0)
   facing = if giraffe.side == :right { -1.0 } else { 1.0 }
   mouth = Point(center_of(giraffe.side) - facing * 38.0, ground - height * 0.92)
   pose = Pose { mouth, height, facing, ground }
