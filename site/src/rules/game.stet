@@ -98,7 +98,8 @@ pub fn Game.pass_season(edit self) -> Report? {
   claim if result is some(report) {
     every site: Site {
       if @tree.colony_at(site) is some(colony) {
-        is_at_or_beside((old self).tree, site, colony) or report.newcomers_home == site
+        is_at_or_beside((old self).tree, site, colony)
+          or (report.newcomers_home == site and (old self).visitors.band?.colony == colony)
       }
     }
   }

@@ -2,7 +2,7 @@
 import ./ants { AntCount, Colony }
 import ./contest { strength }
 import ./tree { Branch, Tenants, Tree }
-import ./wood { Site, all_sites }
+import ./wood { Site, all_sites, parent, route, trunk }
 
 pub data Band { colony: Colony, ants: AntCount }
 
@@ -27,4 +27,13 @@ pub fn Band.move_in(self, edit tree: Tree) -> Site? {
   ants = min(@ants, @colony.room(branch.thorns, branch.nectar))
   tree.set(site, Branch { ..branch, tenants: Tenants { colony: @colony, ants } })
   site
+}
+
+// Whichever branch a band picks, its way there from the trunk is all grown wood.
+pub proof fn way_up_is_grown(tree: Tree, site: Site) {
+  require tree.has(site)
+  claim every step in route(trunk, site) { tree.has(step) }
+  decreases site
+
+  if site != trunk { way_up_is_grown(tree, parent(site)) }
 }

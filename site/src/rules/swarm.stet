@@ -2,7 +2,7 @@
 import ./ants { AntCount, Colony }
 import ./giraffe { Giraffe }
 import ./tree { Tree }
-import ./wood { Site, all_sites, is_walk, route }
+import ./wood { Site, all_sites, is_walk, route, site_count }
 
 // A giraffe eats this many leaves while an ant runs the length of one branch.
 pub const leaves_per_branch_run = 6
@@ -41,10 +41,19 @@ fn party_from(home: Site, tree: Tree, giraffe: Giraffe) -> Party? {
     party.route[0] == home and keeps_to_the_wood(party, tree, giraffe)
   }
 
+  // Ants that can sting never stand by while a giraffe is at their own branch.
+  claim if giraffe.can_reach(home) and tree.colony_at(home) is some(colony) and colony != :borers {
+    result is some(party) and party.delay() == 0
+  }
+
   tenants = try tree.sites[home]?.tenants
   if tenants.colony.stings == 0 { return none }
   var nearest: Party? = none
-  for goal in all_sites() {
+  for goal in 0..site_count {
+    invariant if home < goal and giraffe.can_reach(home) {
+      nearest is some(party) and party.route.size == 1
+    }
+
     invariant if nearest is some(party) {
       party.route[0] == home and keeps_to_the_wood(party, tree, giraffe)
     }
@@ -62,6 +71,9 @@ fn party_from(home: Site, tree: Tree, giraffe: Giraffe) -> Party? {
 
 pub fn muster(tree: Tree, giraffe: Giraffe) -> List<Party> {
   claim every party in result { keeps_to_the_wood(party, tree, giraffe) }
+
+  // No branch's ants are counted twice.
+  claim every n in 1..result.size { result[n - 1].route[0] < result[n].route[0] }
 
   all_sites().filter_map(home => party_from(home, tree, giraffe))
 }

@@ -52,6 +52,7 @@ pub spec fn is_walk(sites: [Site]) -> Bool {
 pub fn route(from: Site, to: Site) -> List<Site> {
   claim result.size > 0 and result[0] == from and result[result.size - 1] == to
   claim is_walk(result)
+  claim from != to or result.size == 1
 
   if from == to { return [from] }
   if are_joined(from, to) { return [from, to] }
