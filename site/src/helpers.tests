@@ -51,3 +51,9 @@ pub fn skip_season(tab: BrowserTab) {
   tab.click("End season")
   tab.click("Skip")
 }
+
+pub fn is_green_at(tab: BrowserTab, point: Point) -> Bool {
+  at = on_canvas(tab, point)
+  color = tab.color_at(css("canvas"), at.x, at.y)
+  Int(color.g) > Int(color.r) + 35 and Int(color.g) > Int(color.b) + 35
+}

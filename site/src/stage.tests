@@ -1,5 +1,5 @@
 import test_tabs { css, wait }
-import ./helpers { open_game, paint_at, sugar, use_on }
+import ./helpers { is_green_at, open_game, paint_at, skip_season, sugar, use_on }
 import ./picture/acacia { drop_place, thorn_place }
 import ./picture/geometry { Point, tip_of }
 
@@ -47,4 +47,29 @@ test "the game fits a phone, and can be played there" {
   use_on(tab, "branch", 6)
   expect sugar(tab) == 24
   expect not tab.overflows_horizontally(css("html"))
+}
+
+test "a replay shows the giraffe's scales, and then the leaf that it ate is gone" {
+  set_time_limit(120s)
+  (scales, sixth_leaf) = (Point(-300, 57), tip_of(3).plus(26, -30))
+  tab = open_game()
+  wait(1s)
+  expect is_green_at(tab, sixth_leaf) and paint_at(tab, scales) != "#47301f"
+  tab.click("End season")
+  wait(2s)
+  expect paint_at(tab, scales) == "#47301f"
+  tab.click("Skip")
+  wait(500ms)
+  expect not is_green_at(tab, sixth_leaf)
+}
+
+test "a bud is pink, and opens to a yellow flower" {
+  set_time_limit(120s)
+  tab = open_game()
+  use_on(tab, "bud", 4)
+  wait(500ms)
+  expect paint_at(tab, tip_of(4).plus(0, -29)) == "#f5a3b5"
+  skip_season(tab)
+  wait(500ms)
+  expect paint_at(tab, tip_of(4).plus(0, -29)) == "#ffe680"
 }
