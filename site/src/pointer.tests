@@ -62,3 +62,15 @@ test "the open sky, a nipped shoot and the Look tool all cost nothing" {
   use_on(tab, "look", 4)
   expect sugar(tab) == 30
 }
+
+test "a press that slips onto the next branch buys only once" {
+  tab = open_game()
+  tab.click(css(".tool-thorn"))
+  (start, end) = (on_canvas(tab, along(4, 0.16)), on_canvas(tab, along(4, 0.24)))
+  tab.point_at(css("canvas"), start.x, start.y)
+  expect text_of(tab, ".inspector h2") == "The left bough"
+  tab.pointer_down()
+  tab.point_at(css("canvas"), end.x, end.y)
+  tab.pointer_up()
+  expect (text_of(tab, ".inspector h2"), sugar(tab)) == ("Limb 2", 27)
+}

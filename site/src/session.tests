@@ -11,6 +11,7 @@ test "a double click passes one season, whose figures show when its replay ends"
   expect (text_of(tab, ".season dd"), sugar(tab)) == ("Season 1 of 40", 30)
   wait(5s)
   expect (text_of(tab, ".season dd"), sugar(tab)) == ("Season 2 of 40", 53)
+  expect text_of(tab, ".season dt").lower_ascii() == "year 1 · cool and dry"
   expect not tab.is_visible("Skip")
 }
 

@@ -63,6 +63,7 @@ pub view Stage() {
       on.pointermove={pointer.move(event)}
       on.pointerup={pointer.release()}
       on.pointercancel={pointer.release()}
+      on.contextmenu={pointer.release()}
     ></canvas>
     if session.replay is not none {
       <button class="skip" on.click={session.end_replay()}>"Skip"</button>

@@ -42,6 +42,10 @@ pub fn draw_cursor(pen: Pen, site: Site) {
 
 pub fn center_of(side: Side) -> F64 { F64(side.from + side.to) / 2.0 }
 
+fn warning(visit: Visit) -> Text {
+  "A {visit.giraffe.stature.name} will eat {visit.bites.size} of {visit.leaves}"
+}
+
 // Shades all that a giraffe will reach, and says what it will eat if nothing changes.
 pub fn draw_reach(pen: Pen, visit: Visit) {
   (side, reach) = (visit.giraffe.side, F64(visit.giraffe.stature.reach))
@@ -55,8 +59,7 @@ pub fn draw_reach(pen: Pen, visit: Visit) {
   pen.stroke_style = color
   pen.stroke()
   pen.set_line_dash([])
-  words = "A {visit.giraffe.stature.name} will eat {visit.bites.size} of {visit.leaves}"
-  label(pen, words, Point(center_of(side), 36), color)
+  label(pen, warning(visit), Point(center_of(side), 36), color)
 }
 
 pub fn challenger_place(site: Site) -> Point { tip_of(site).plus(16, -13) }

@@ -23,3 +23,11 @@ test "the scales always count the leaves that are drawn" {
     }
   }
 }
+
+test "a replay begins with the guards' march, and ends with the sugar and the nipped bud" {
+  var game = Game(1)
+  game.spend(:bud, 5)
+  replay = replay_of(game)
+  expect replay.scene_at(0.5).columns.map(it => (it.colony, it.route)) == [(:guards, [1, 4])]
+  expect replay.scene_at(replay.length()).captions.map(it => it.words) == ["+26 sugar", "Nipped"]
+}
