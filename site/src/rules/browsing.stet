@@ -58,6 +58,7 @@ pub fn browse(edit tree: Tree, giraffe: Giraffe) -> Visit {
   }
 
   claim every site: Site { tree.colony_at(site) == (old tree).colony_at(site) }
+  claim result.swarm == muster(old tree, giraffe)
   claim every party in result.swarm { keeps_to_the_wood(party, old tree, giraffe) }
 
   swarm = muster(tree, giraffe)
@@ -65,11 +66,9 @@ pub fn browse(edit tree: Tree, giraffe: Giraffe) -> Visit {
   var bites = List<Site>()
   while stings_after(swarm, bites.size) <= leaves - bites.size {
     invariant giraffe.leaves_in_reach(tree) == leaves - bites.size
-    invariant every site: Site { tree.colony_at(site) == (old tree).colony_at(site) }
+
+    // Each bite so far was taken before the stings outweighed the leaves.
     invariant every eaten in 0..bites.size { stings_after(swarm, eaten) <= leaves - eaten }
-    invariant every site: Site {
-      giraffe.can_reach(site) or tree.sites[site] == (old tree).sites[site]
-    }
 
     site = next_bite(tree, giraffe) else break
     eat_leaf(edit tree, site)

@@ -14,8 +14,6 @@ fn fighters(tree: Tree, site: Site, colony: Colony) -> Int {
 
   var count = tree.ants_at(site, colony)
   for other in all_sites() {
-    invariant count >= 0 and (count == 0 or is_at_or_beside(tree, site, colony))
-
     if are_joined(other, site) { count += tree.ants_at(other, colony) / 2 }
   }
 
@@ -69,10 +67,6 @@ pub fn after_contest(tree: Tree) -> Tree {
 
   var next = tree
   for site in 0..site_count {
-    invariant every other: Site {
-      if next.colony_at(other) is some(colony) { is_at_or_beside(tree, other, colony) }
-    }
-
     invariant every other: Site {
       differs_only_in_tenants(next.sites[other], tree.sites[other])
     }

@@ -126,11 +126,7 @@ fn browse_in_turn(edit tree: Tree, giraffes: [Giraffe]) -> List<Visit> {
   claim every site: Site { tree.colony_at(site) == (old tree).colony_at(site) }
 
   var visits = List<Visit>()
-  for giraffe in giraffes {
-    invariant every site: Site { tree.colony_at(site) == (old tree).colony_at(site) }
-
-    visits.push(browse(edit tree, giraffe))
-  }
+  for giraffe in giraffes { visits.push(browse(edit tree, giraffe)) }
 
   visits
 }

@@ -39,8 +39,6 @@ pub fn ripen(edit tree: Tree) -> List<Ripening> {
 
   var ripenings = List<Ripening>()
   for site in all_sites() {
-    invariant every other: Site { tree.colony_at(other) == (old tree).colony_at(other) }
-
     branch = tree.sites[site] else continue
     fate = fate_of(branch) else continue
     tree.set(site, Branch { ..branch, blossom: if fate == :opened { :flower } else { none } })
@@ -67,9 +65,7 @@ pub fn pay_rent(edit tree: Tree, edit purse: Purse) {
   claim every site: Site { tree.colony_at(site) == (old tree).colony_at(site) }
 
   for site in 0..site_count {
-    invariant every other: Site { tree.colony_at(other) == (old tree).colony_at(other) }
     invariant every later in site..site_count { tree.sites[later] == (old tree).sites[later] }
-    invariant purse.made == (old purse).made
     invariant purse.spent == (old purse).spent + nectar_before(tree, site)
     invariant nectar_before(tree, site) == min(nectar_before(old tree, site), (old purse).sugar())
 

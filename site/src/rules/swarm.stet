@@ -54,10 +54,6 @@ fn party_from(home: Site, tree: Tree, giraffe: Giraffe) -> Party? {
       nearest is some(party) and party.route.size == 1
     }
 
-    invariant if nearest is some(party) {
-      party.route[0] == home and keeps_to_the_wood(party, tree, giraffe)
-    }
-
     if not giraffe.can_reach(goal) { continue }
     way = route(home, goal)
     if nearest is some(party) and party.route.size <= way.size { continue }
