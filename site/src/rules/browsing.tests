@@ -32,6 +32,21 @@ test "guards from two branches away arrive after twelve leaves" {
   expect (visit.bites.size, visit.stings(), visit.leaves_left()) == (12, 14, 6)
 }
 
+test "guards come from the far side of the tree, to the nearest branch in reach" {
+  leafy = Branch { leaves: 6 }
+  var tree =
+    tree_of([(30, held(:guards, 7))] + [3, 7, 8, 9, 15, 16, 17].map(site => (Site(site), leafy)))
+  visit = browse(edit tree, Giraffe { stature: :cow, side: :left })
+  expect visit.swarm.map(party => party.route) == [[30, 14, 6, 2, 1, 3]]
+  expect (visit.bites.size, visit.stings(), visit.leaves_left()) == (30, 14, 12)
+}
+
+test "ants whose nearest way is barred by a rival take a longer one" {
+  var tree = tree_of([(1, held(:guards, 3)), (3, held(:borers, 2)), (9, Branch { leaves: 6 })])
+  visit = browse(edit tree, Giraffe { stature: :cow, side: :left })
+  expect visit.swarm.map(party => party.route) == [[1, 4, 9]]
+}
+
 test "borers don't sting, and don't let the guards past" {
   visit = visit_to([(3, Branch { leaves: 6 }), (1, held(:borers, 2)), (2, held(:guards, 7))])
   expect (visit.swarm.size, visit.bites.size) == (0, 6)

@@ -1,3 +1,16 @@
+import ./helpers { held, tree_of }
+import ./newcomers { Band }
+
+const calf = Giraffe { stature: :calf, side: :left }
+const cow = Giraffe { stature: :cow, side: :right }
+
+// The long rains pass over a tree that has no sugar saved.
+fn season_with(branches: [(Site, Branch)], visitors: Visitors) -> Report {
+  var game = Game { ..Game(1), tree: tree_of(branches), visitors }
+  game.purse.spend(game.purse.sugar())
+  game.pass_season() else panic("The game has just begun.")
+}
+
 test "the first season, left to itself" {
   var game = Game(1)
   report = game.pass_season() else panic("The game has just begun.")
@@ -8,6 +21,41 @@ test "the first season, left to itself" {
   // There are 23 leaves left, the bark makes 4, and the borers' beetles drink 1.
   expect report.entry == Entry { made: 26, rent: 3, eaten: 1, seeds: 0 }
   expect (game.season(), game.purse.sugar()) == (2, 53)
+}
+
+test "both of a season's giraffes browse, before the leaves make sugar" {
+  report = season_with(
+    [(1, Branch { leaves: 5 }), (3, Branch { leaves: 2 }), (12, Branch { leaves: 3 })],
+    Visitors { giraffes: [cow, calf] },
+  )
+  expect report.visits.map(visit => visit.bites) == [[12, 12, 12], [3, 3]]
+  expect report.entry == Entry { made: 9, rent: 0, eaten: 5, seeds: 0 }
+}
+
+test "a flower sets seed only for the leaves that the giraffe left" {
+  branch = Branch { ..held(:hermits, 3, thorns: 3, leaves: 6), blossom: :flower }
+  report = season_with([(3, branch), (1, held(:borers, 1))], Visitors { giraffes: [calf] })
+
+  // Three stings outweigh the last two leaves.
+  expect (report.entry.eaten, report.entry.seeds) == (4, 2)
+}
+
+test "a band moves in after the contest, and in time to sting and to nip" {
+  branch = Branch { leaves: 6, thorns: 3, nectar: 1, blossom: :flower }
+  report = season_with([(3, branch)], Visitors {
+    giraffes: [calf],
+    band: Band { colony: :nippers, ants: 3 },
+  })
+
+  // Had they been there for the contest, they would have bred to four and spread.
+  expect (report.settled.ants_at(3, :nippers), report.settled.branches_held(:nippers)) == (3, 1)
+  expect (report.entry.eaten, report.entry.seeds) == (4, 0)
+}
+
+test "the rent is paid from the sugar that the season has just made" {
+  report =
+    season_with([(1, Branch { leaves: 1, nectar: 3 }), (2, Branch { nectar: 3 })], Visitors {})
+  expect report.entry == Entry { made: 5, rent: 5, eaten: 0, seeds: 0 }
 }
 
 test "the game ends after forty seasons, and then takes no more orders" (luck: Int) {
