@@ -18,7 +18,25 @@ pub table Side | from: Int | to: Int {
 
 pub data Giraffe { stature: Stature, side: Side }
 
+// What the centimeters have to come to, as README.md lists it.
+spec fn smallest_to_reach(side: Side, site: Site) -> Stature? {
+  match (side, site) {
+    (:left, 3 | 7 | 15 | 16) => :calf
+    (:left, 8 | 9 | 17) => :cow
+    (:left, 18 | 19 | 20) => :bull
+    (:middle, 0 | 1 | 2 | 4 | 5) => :calf
+    (:middle, 10 | 11) => :cow
+    (:middle, 21 | 24) => :bull
+    (:right, 6 | 14 | 29 | 30) => :calf
+    (:right, 12 | 13 | 28) => :cow
+    (:right, 25 | 26 | 27) => :bull
+    else => none
+  }
+}
+
 pub fn Giraffe.can_reach(self, site: Site) -> Bool {
+  claim result == (smallest_to_reach(@side, site) is some(least) and Int(@stature) >= Int(least))
+
   place = tip(site)
   @side.from <= place.x < @side.to and place.height <= @stature.reach
 }

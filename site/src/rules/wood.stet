@@ -40,6 +40,10 @@ pub fn parent(site: Site) -> Site {
 
 // Two branches are joined if they meet at a fork.
 pub fn are_joined(a: Site, b: Site) -> Bool {
+  spec low = min(a, b)
+  spec high = max(a, b)
+  claim result == (high == 2 * low + 1 or high == 2 * low + 2 or (low % 2 == 1 and high == low + 1))
+
   a != b and (parent(a) == b or parent(b) == a or parent(a) == parent(b))
 }
 
@@ -59,4 +63,26 @@ pub fn route(from: Site, to: Site) -> List<Site> {
   if from == to { return [from] }
   if are_joined(from, to) { return [from, to] }
   if from > to { [from] + route(parent(from), to) } else { route(from, parent(to)) + [to] }
+}
+
+// The wood offers no way round: every walk passes all the sites of the route between its ends, and
+// none is shorter.
+pub proof fn route_is_unavoidable(walk: [Site]) {
+  require walk.size > 0 and is_walk(walk)
+  claim route(walk[0], walk[walk.size - 1]).size <= walk.size
+  claim every site in route(walk[0], walk[walk.size - 1]) { walk.has(site) }
+
+  if walk.size > 1 {
+    route_is_unavoidable(walk[1..])
+    step_is_no_shortcut(walk[0], walk[1], walk[walk.size - 1])
+  }
+}
+
+proof fn step_is_no_shortcut(from: Site, next: Site, to: Site) {
+  require are_joined(from, next)
+  claim route(from, to).size <= route(next, to).size + 1
+  claim every site in route(from, to) { site == from or route(next, to).has(site) }
+  decreases to
+
+  if to > from and to > next { step_is_no_shortcut(from, next, parent(to)) }
 }
