@@ -2,7 +2,7 @@
 import ./ants { AntCount, Colony }
 import ./giraffe { Giraffe }
 import ./tree { Tree }
-import ./wood { Site, all_sites, is_walk, route, site_count }
+import ./wood { Site, all_sites, is_walk, route, route_is_unavoidable, site_count }
 
 // A giraffe eats this many leaves while an ant runs the length of one branch.
 pub const leaves_per_branch_run = 6
@@ -11,12 +11,26 @@ pub const leaves_per_branch_run = 6
 pub data Party { colony: Colony, ants: AntCount, route: List<Site> } where route.size > 0
 
 // How many leaves the giraffe has eaten when the party gets to it.
-pub fn Party.delay(self) -> Int { (@route.size - 1) * leaves_per_branch_run }
+pub fn Party.delay(self) -> Int {
+  claim result == 6 * (@route.size - 1)
 
-pub fn Party.stings(self) -> Int { @ants * @colony.stings }
+  (@route.size - 1) * leaves_per_branch_run
+}
+
+pub fn Party.stings(self) -> Int {
+  claim result == match @colony {
+    :guards => 2 * @ants
+    :nippers | :hermits => @ants
+    :borers => 0
+  }
+
+  @ants * @colony.stings
+}
 
 // The stings that a giraffe has taken by the time it has eaten this many leaves.
 pub fn stings_after(swarm: [Party], eaten: Int) -> Int {
+  claim result == swarm.filter(party => party.delay() <= eaten).sum(party => party.stings())
+
   swarm.sum(party => if party.delay() <= eaten { party.stings() } else { 0 })
 }
 
@@ -25,14 +39,17 @@ fn can_cross(tree: Tree, colony: Colony, site: Site) -> Bool {
   tree.has(site) and (tree.colony_at(site) else colony) == colony
 }
 
-// The party is a branch's real tenants, and walks to the giraffe on grown wood that no rival holds.
+// A walk to the giraffe, on grown wood that no rival holds.
+pub spec fn is_clear_way(way: [Site], colony: Colony, tree: Tree, giraffe: Giraffe) -> Bool {
+  way.size > 0 and giraffe.can_reach(way[way.size - 1]) and is_walk(way) and every site in way {
+    tree.has(site) and (tree.colony_at(site) is none or tree.colony_at(site) == colony)
+  }
+}
+
+// The party is a branch's real tenants, and its way is clear.
 pub spec fn keeps_to_the_wood(party: Party, tree: Tree, giraffe: Giraffe) -> Bool {
   tree.ants_at(party.route[0], party.colony) == party.ants
-    and giraffe.can_reach(party.route[party.route.size - 1])
-    and is_walk(party.route)
-    and every site in party.route {
-      tree.has(site) and (tree.colony_at(site) is none or tree.colony_at(site) == party.colony)
-    }
+    and is_clear_way(party.route, party.colony, tree, giraffe)
 }
 
 // Returns none if nobody at this site stings, or if they have no way through.
@@ -46,12 +63,27 @@ fn party_from(home: Site, tree: Tree, giraffe: Giraffe) -> Party? {
     result is some(party) and party.delay() == 0
   }
 
+  // Nor while any route to it is clear, and they take the shortest.
+  claim if tree.colony_at(home) is some(colony) and colony != :borers {
+    every goal: Site {
+      if is_clear_way(route(home, goal), colony, tree, giraffe) {
+        result is some(party) and party.route.size <= route(home, goal).size
+      }
+    }
+  }
+
   tenants = try tree.sites[home]?.tenants
   if tenants.colony.stings == 0 { return none }
   var nearest: Party? = none
   for goal in 0..site_count {
     invariant if home < goal and giraffe.can_reach(home) {
       nearest is some(party) and party.route.size == 1
+    }
+
+    invariant every tried in 0..goal {
+      if is_clear_way(route(home, tried), tenants.colony, tree, giraffe) {
+        nearest is some(party) and party.route.size <= route(home, tried).size
+      }
     }
 
     if not giraffe.can_reach(goal) { continue }
@@ -72,4 +104,18 @@ pub fn muster(tree: Tree, giraffe: Giraffe) -> List<Party> {
   claim every n in 1..result.size { result[n - 1].route[0] < result[n].route[0] }
 
   all_sites().filter_map(home => party_from(home, tree, giraffe))
+}
+
+// Ants that can sting all come if there's any clear way from their branch, however long or winding,
+// and the way that they take is no longer.
+pub proof fn nobody_stays_home(tree: Tree, giraffe: Giraffe, colony: Colony, way: [Site]) {
+  require is_clear_way(way, colony, tree, giraffe)
+  require tree.colony_at(way[0]) == colony and colony != :borers
+  claim any party in muster(tree, giraffe) {
+    party.route[0] == way[0] and party.route.size <= way.size
+  }
+
+  route_is_unavoidable(way)
+  prove is_clear_way(route(way[0], way[way.size - 1]), colony, tree, giraffe)
+  prove party_from(way[0], tree, giraffe) is some(party) and party.route.size <= way.size
 }
