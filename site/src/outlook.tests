@@ -1,4 +1,6 @@
 import ./rules/giraffe { Giraffe }
+import ./rules/helpers { tree_of }
+import ./rules/tree { Branch }
 
 fn words_for(game: Game) -> List<Text> {
   outlook(game, game.forecast() else panic("The game isn't over.")).map(line => line.words)
@@ -6,7 +8,8 @@ fn words_for(game: Game) -> List<Text> {
 
 test "a giraffe that strips all it can reach isn't said to be driven off" {
   giraffe = Giraffe { stature: :bull, side: :right }
-  line = visit_line(Visit { giraffe, swarm: [], leaves: 2, bites: [6, 6] })
+  found = tree_of([(6, Branch { leaves: 2 })])
+  line = visit_line(Visit { giraffe, found, swarm: [], leaves: 2, bites: [6, 6] })
   expect line.words == "A giraffe bull on the right eats all it can reach: 2 leaves, for 0 stings."
 }
 

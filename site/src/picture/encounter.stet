@@ -2,7 +2,7 @@
 import browser
 import ../rules/browsing { Visit, next_bite }
 import ../rules/swarm { leaves_per_branch_run, stings_after }
-import ../rules/tree { Tenants, Tree }
+import ../rules/tree { Tenants }
 import ../rules/wood { Site, trunk }
 import ./beast { Pose }
 import ./geometry { Point, blend, scatter, tip_of }
@@ -27,8 +27,8 @@ pub fn length_of_visit(visit: Visit) -> F64 {
 
 pub type Encounter { pub readonly visit: Visit, first_stop: Site, time: F64 }
 
-pub fn Encounter.new(visit: Visit, tree: Tree, time: F64) -> Encounter {
-  Encounter { visit, first_stop: next_bite(tree, visit.giraffe) else trunk, time }
+pub fn Encounter.new(visit: Visit, time: F64) -> Encounter {
+  Encounter { visit, first_stop: next_bite(visit.found, visit.giraffe) else trunk, time }
 }
 
 // How many leaves it has eaten, counting the part of the one that it's chewing.

@@ -75,12 +75,8 @@ fn Replay.moving_scene(self, share: F64) -> Scene {
 }
 
 fn Replay.visit_scene(self, index: Int, time: F64) -> Scene {
-  var tree = @report.settled
-  for earlier in @report.visits[..index] {
-    for site in earlier.bites { eat_leaf(edit tree, site) }
-  }
-
-  encounter = Encounter(@report.visits[index], tree, time)
+  encounter = Encounter(@report.visits[index], time)
+  var tree = copy encounter.visit.found
   for site in encounter.visit.bites[..encounter.eaten()] { eat_leaf(edit tree, site) }
   waiting = @report.visits[index + 1..].map(visit => visit.giraffe)
   Scene { ..@setting(tree), far_giraffes: waiting, encounter }

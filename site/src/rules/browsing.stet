@@ -6,6 +6,8 @@ import ./wood { Site, all_sites, tip }
 
 pub data Visit {
   giraffe: Giraffe,
+  // The tree as it was when the giraffe came.
+  found: Tree,
   swarm: List<Party>,
   // The leaves that were within reach when it came.
   leaves: Int,
@@ -17,10 +19,49 @@ pub fn Visit.stings(self) -> Int { stings_after(@swarm, @bites.size) }
 
 pub fn Visit.leaves_left(self) -> Int { @leaves - @bites.size }
 
+// The visit's figures are true of the tree that it found, and of the tree `after` it.
+pub spec fn Visit.is_true(self, after: Tree) -> Bool {
+  @swarm == muster(@found, @giraffe)
+    and @leaves == @giraffe.leaves_in_reach(@found)
+    and @leaves_left() == @giraffe.leaves_in_reach(after)
+}
+
+// It goes when its stings outweigh the leaves within reach, or when there are none to eat, and it
+// never takes a bite once they do.
+pub spec fn Visit.ends_when_outweighed(self) -> Bool {
+  (@stings() > @leaves_left() or @leaves_left() == 0)
+    and every eaten in 0..@bites.size { stings_after(@swarm, eaten) <= @leaves - eaten }
+}
+
+// Each bite is within reach and costs its branch one leaf, and nothing else changes.
+pub spec fn Visit.costs_only_its_bites(self, after: Tree) -> Bool {
+  @bites.all(site => @giraffe.can_reach(site)) and every site: Site {
+    differs_only_in_leaves(after.sites[site], @found.sites[site])
+      and after.leaves_at(site) == @found.leaves_at(site) - @bites.count(it => it == site)
+  }
+}
+
+pub spec fn differs_only_in_leaves(after: Branch?, before: Branch?) -> Bool {
+  match (after, before) {
+    (some(a), some(b)) => a == Branch { ..b, leaves: a.leaves }
+    else => after == before
+  }
+}
+
+// No leaf within reach is higher than this site.
+spec fn has_nothing_above(site: Site, tree: Tree, giraffe: Giraffe) -> Bool {
+  every other: Site {
+    if giraffe.can_reach(other) and tree.leaves_at(other) > 0 {
+      tip(other).height <= tip(site).height
+    }
+  }
+}
+
 // A giraffe works from the top down.
 pub fn next_bite(tree: Tree, giraffe: Giraffe) -> Site? {
   claim if result is some(site) { giraffe.can_reach(site) and tree.leaves_at(site) > 0 }
   claim if result is none { giraffe.leaves_in_reach(tree) == 0 }
+  claim if result is some(site) { has_nothing_above(site, tree, giraffe) }
 
   all_sites()
     .filter(site => giraffe.can_reach(site) and tree.leaves_at(site) > 0)
@@ -31,6 +72,8 @@ pub fn eat_leaf(edit tree: Tree, site: Site) {
   require tree.leaves_at(site) > 0
   claim tree.colony_at(site) == (old tree).colony_at(site)
   claim tree.leaves_at(site) == (old tree).leaves_at(site) - 1
+  claim differs_only_in_leaves(tree.sites[site], (old tree).sites[site])
+  claim tree.leaves() == (old tree).leaves() - 1
   claim every other: Site {
     other == site or tree.sites[other] == (old tree).sites[other]
   }
@@ -40,17 +83,14 @@ pub fn eat_leaf(edit tree: Tree, site: Site) {
 }
 
 pub fn browse(edit tree: Tree, giraffe: Giraffe) -> Visit {
-  // The visit's figures are true.
-  claim result.leaves == giraffe.leaves_in_reach(old tree)
-  claim result.leaves_left() == giraffe.leaves_in_reach(tree)
+  claim result.giraffe == giraffe and result.found == old tree
+  claim result.is_true(tree)
+  claim result.ends_when_outweighed()
+  claim result.costs_only_its_bites(tree)
+  claim tree.leaves() == (old tree).leaves() - result.bites.size
 
-  // It goes when its stings outweigh the leaves within reach, or when there are none to eat.
-  claim result.stings() > result.leaves_left() or result.leaves_left() == 0
-
-  // It never takes a bite once they do.
-  claim every eaten in 0..result.bites.size {
-    stings_after(result.swarm, eaten) <= result.leaves - eaten
-  }
+  // It never passes over a leaf for a lower one.
+  claim every site in result.bites { has_nothing_above(site, tree, giraffe) }
 
   // Nothing beyond its reach is harmed.
   claim every site: Site {
@@ -61,11 +101,18 @@ pub fn browse(edit tree: Tree, giraffe: Giraffe) -> Visit {
   claim result.swarm == muster(old tree, giraffe)
   claim every party in result.swarm { keeps_to_the_wood(party, old tree, giraffe) }
 
+  found = copy tree
   swarm = muster(tree, giraffe)
   leaves = giraffe.leaves_in_reach(tree)
   var bites = List<Site>()
   while stings_after(swarm, bites.size) <= leaves - bites.size {
     invariant giraffe.leaves_in_reach(tree) == leaves - bites.size
+    invariant tree.leaves() == found.leaves() - bites.size
+    invariant every bite in bites { has_nothing_above(bite, tree, giraffe) }
+    invariant every other: Site {
+      differs_only_in_leaves(tree.sites[other], found.sites[other])
+        and tree.leaves_at(other) == found.leaves_at(other) - bites.count(it => it == other)
+    }
 
     // Each bite so far was taken before the stings outweighed the leaves.
     invariant every eaten in 0..bites.size { stings_after(swarm, eaten) <= leaves - eaten }
@@ -75,5 +122,5 @@ pub fn browse(edit tree: Tree, giraffe: Giraffe) -> Visit {
     bites.push(site)
   }
 
-  Visit { giraffe, swarm, leaves, bites }
+  Visit { giraffe, found, swarm, leaves, bites }
 }
