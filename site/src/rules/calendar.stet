@@ -12,7 +12,11 @@ pub table Weather | is_wet: Bool {
   hot_dry         | false
 }
 
-pub fn weather_of(season: Season) -> Weather { Weather.all[(season - 1) % 4] }
+pub fn weather_of(season: Season) -> Weather {
+  claim result.is_wet == (season % 2 == 1)
+
+  Weather.all[(season - 1) % 4]
+}
 
 // The last season's weather stays once the game is over.
 pub fn weather_after(season: Season) -> Weather { weather_of(min(season + 1, season_count)) }

@@ -20,6 +20,7 @@ pub fn Ripening.seeds(self) -> Size {
 // again, as a tree under stress does.
 fn fate_of(branch: Branch) -> Fate? {
   claim (result is none) == (branch.blossom is none)
+  claim if result is some(fate) { (fate == :nipped) == (branch.colony() == Colony.nippers) }
   claim if result is some(:seeded(seeds)) {
     branch.blossom is some(:flower)
       and branch.colony() != Colony.nippers
@@ -34,7 +35,29 @@ fn fate_of(branch: Branch) -> Fate? {
   }
 }
 
+// The seeds that a site sets.
+pub spec fn crop(site: Branch?) -> Int {
+  branch = site else return 0
+  if branch.blossom is not some(:flower) or branch.colony() == Colony.nippers { return 0 }
+  branch.leaves + (if branch.colony() == Colony.borers { branch.leaves / 2 } else { 0 })
+}
+
+// A bud that nippers spare is now a flower, any other blossom is gone, and the rest is the same.
+pub spec fn ripened(site: Branch?) -> Branch? {
+  branch = try site
+  opens = branch.blossom is some(:bud) and branch.colony() != Colony.nippers
+  Branch { ..branch, blossom: if opens { :flower } else { none } }
+}
+
+// What becomes of each of a tree's blossoms.
+pub spec fn fates(tree: Tree) -> [Ripening] {
+  all_sites().filter_map(site => Ripening { site, fate: try fate_of(try tree.sites[site]) })
+}
+
 pub fn ripen(edit tree: Tree) -> List<Ripening> {
+  claim result == fates(old tree)
+  claim result.sum(it => it.seeds()) == (old tree).sites.sum(crop)
+  claim every site: Site { tree.sites[site] == ripened((old tree).sites[site]) }
   claim every site: Site { tree.colony_at(site) == (old tree).colony_at(site) }
 
   var ripenings = List<Ripening>()
@@ -52,6 +75,9 @@ pub fn ripen(edit tree: Tree) -> List<Ripening> {
 // one from each of their branches.
 pub fn sunlight(tree: Tree, weather: Weather) -> Sugar {
   claim sugar_from_bark <= result <= sugar_from_bark + tree.leaves()
+  spec leaves_per_sugar = if weather is :long_rains | :short_rains { 1 } else { 2 }
+  spec beetles = all_sites().count(site => tree.colony_at(site) == Colony.borers)
+  claim result == max(4, 4 + tree.leaves() / leaves_per_sugar - beetles)
 
   from_leaves = if weather.is_wet { tree.leaves() } else { tree.leaves() / 2 }
   sugar_from_bark + max(0, from_leaves - tree.branches_held(:borers))
@@ -63,8 +89,15 @@ pub fn pay_rent(edit tree: Tree, edit purse: Purse) {
   claim purse.spent == (old purse).spent + tree.nectar() and purse.made == (old purse).made
   claim tree.nectar() == min((old tree).nectar(), (old purse).sugar())
   claim every site: Site { tree.colony_at(site) == (old tree).colony_at(site) }
+  claim every site: Site {
+    tree.sites[site] == refilled(old tree, site, (old purse).sugar())
+  }
 
   for site in 0..site_count {
+    invariant every earlier in 0..site {
+      tree.sites[earlier] == refilled(old tree, earlier, (old purse).sugar())
+    }
+
     invariant every later in site..site_count { tree.sites[later] == (old tree).sites[later] }
     invariant purse.spent == (old purse).spent + nectar_before(tree, site)
     invariant nectar_before(tree, site) == min(nectar_before(old tree, site), (old purse).sugar())
@@ -74,6 +107,12 @@ pub fn pay_rent(edit tree: Tree, edit purse: Purse) {
     purse.spend(nectar)
     tree.set(site, Branch { ..branch, nectar })
   }
+}
+
+// A site keeps as much nectar as the sites before it leave sugar for, and the rest is the same.
+pub spec fn refilled(tree: Tree, site: Site, sugar: Int) -> Branch? {
+  branch = try tree.sites[site]
+  Branch { ..branch, nectar: min(branch.nectar, max(0, sugar - nectar_before(tree, site))) }
 }
 
 spec fn nectar_before(tree: Tree, site: Int) -> Int {
