@@ -50,8 +50,10 @@ pub spec fn ripened(site: Branch?) -> Branch? {
 }
 
 // What becomes of each of a tree's blossoms.
-pub spec fn fates(tree: Tree) -> [Ripening] {
-  all_sites().filter_map(site => Ripening { site, fate: try fate_of(try tree.sites[site]) })
+pub spec fn fates(tree: Tree) -> [Ripening] { all_sites().filter_map(it => ripening_at(tree, it)) }
+
+spec fn ripening_at(tree: Tree, site: Site) -> Ripening? {
+  Ripening { site, fate: try fate_of(try tree.sites[site]) }
 }
 
 pub fn ripen(edit tree: Tree) -> List<Ripening> {
@@ -61,7 +63,10 @@ pub fn ripen(edit tree: Tree) -> List<Ripening> {
   claim every site: Site { tree.colony_at(site) == (old tree).colony_at(site) }
 
   var ripenings = List<Ripening>()
-  for site in all_sites() {
+  for site in 0..site_count {
+    invariant every later in site..site_count { tree.sites[later] == (old tree).sites[later] }
+    invariant ripenings == all_sites()[..site].filter_map(it => ripening_at(old tree, it))
+
     branch = tree.sites[site] else continue
     fate = fate_of(branch) else continue
     tree.set(site, Branch { ..branch, blossom: if fate == :opened { :flower } else { none } })
