@@ -27,6 +27,19 @@ test "tenants keep their branch in a tie, and lose it to one more drop" {
   expect victor(tree, 1) == Colony.guards
 }
 
+test "challengers that tie are ranked guards, nippers, hermits, borers, whichever side they're on" {
+  (first, second, nectar) = each(
+    (held(:guards, 6), held(:nippers, 4), 1),
+    (held(:nippers, 6), held(:hermits, 2), 0),
+    (held(:hermits, 2), held(:borers, 2), 1),
+  )
+  (here, there) = each((1, 2), (2, 1))
+  tree = tree_of([(0, Branch { nectar }), (here, first), (there, second)])
+  strengths = Colony.all.map(colony => strength(tree, 0, colony)).sorted()
+  expect strengths[2] == strengths[3]
+  expect victor(tree, 0) == first.colony()
+}
+
 test "guards breed by two a season while they're fed, and dwindle when they aren't" {
   var tree = tree_of([(0, held(:guards, 2, thorns: 3, nectar: 2))])
   var counts = List<Int>()
