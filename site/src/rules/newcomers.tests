@@ -17,3 +17,14 @@ test "newcomers are turned away when they can only tie" {
   var tree = tree_of([(0, held(:guards, 3, thorns: 1, nectar: 2))])
   expect nippers.move_in(edit tree) is none
 }
+
+test "of equal branches, a band takes the one furthest from the trunk, and then the rightmost" {
+  sweet = Branch { nectar: 1 }
+  var tree = tree_of([(6, sweet), (7, sweet), (8, sweet), (15, Branch {})])
+  expect nippers.move_in(edit tree) == 8
+}
+
+test "a band passes over its own colony's branch" {
+  var tree = tree_of([(1, held(:nippers, 1, nectar: 1))])
+  expect nippers.move_in(edit tree) == 0
+}
