@@ -73,7 +73,13 @@ pub fn eat_leaf(edit tree: Tree, site: Site) {
   claim tree.colony_at(site) == (old tree).colony_at(site)
   claim tree.leaves_at(site) == (old tree).leaves_at(site) - 1
   claim differs_only_in_leaves(tree.sites[site], (old tree).sites[site])
-  claim tree.leaves() == (old tree).leaves() - 1
+  claim tree.leaves() == (old tree).leaves() - 1 and tree.nectar() == (old tree).nectar()
+  claim every giraffe: Giraffe {
+    if giraffe.can_reach(site) {
+      giraffe.leaves_in_reach(tree) == giraffe.leaves_in_reach(old tree) - 1
+    }
+  }
+
   claim every other: Site {
     other == site or tree.sites[other] == (old tree).sites[other]
   }
@@ -88,6 +94,7 @@ pub fn browse(edit tree: Tree, giraffe: Giraffe) -> Visit {
   claim result.ends_when_outweighed()
   claim result.costs_only_its_bites(tree)
   claim tree.leaves() == (old tree).leaves() - result.bites.size
+  claim tree.nectar() == (old tree).nectar()
 
   // It never passes over a leaf for a lower one.
   claim every site in result.bites { has_nothing_above(site, tree, giraffe) }

@@ -111,6 +111,7 @@ pub fn after_contest(tree: Tree) -> Tree {
   }
 
   // The fighting does the tree itself no harm.
+  claim result.leaves() == tree.leaves() and result.nectar() == tree.nectar()
   claim every site: Site {
     differs_only_in_tenants(result.sites[site], tree.sites[site])
   }

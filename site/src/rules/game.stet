@@ -5,7 +5,8 @@ import ./browsing { Visit, browse }
 import ./calendar { Season, season_count, weather_of }
 import ./contest { after_contest, is_at_or_beside }
 import ./giraffe { Giraffe }
-import ./harvest { Ripening, pay_rent, ripen, sunlight }
+import ./harvest { Ripening, crop, fates, pay_rent, refilled, ripen, ripened, sunlight }
+import ./newcomers { Band }
 import ./purse { Purse, Sugar }
 import ./spending { Order, Refusal, carry_out, refusal }
 import ./tree { Branch, Tenants, Tree }
@@ -23,6 +24,8 @@ pub data Report {
   newcomers_home: Site?,
   settled: Tree,
   visits: List<Visit>,
+  // The tree that the last giraffe left.
+  browsed: Tree,
   ripenings: List<Ripening>,
   entry: Entry,
 }
@@ -104,12 +107,41 @@ pub fn Game.pass_season(edit self) -> Report? {
     }
   }
 
+  // First the colonies contest the tree, and then any band moves in.
+  claim if result is some(report) {
+    report.contested == after_contest((old self).tree) and report.lodges((old self).visitors.band)
+  }
+
+  // Then every giraffe that was on its way browses, and the ledger counts the leaves that are lost.
+  claim if result is some(report) {
+    report.visits.map(visit => visit.giraffe) == (old self).visitors.giraffes
+      and are_in_turn(report.visits, report.settled, report.browsed)
+      and report.entry.eaten == (old self).tree.leaves() - @tree.leaves()
+  }
+
+  // Only the leaves that they leave set seed and make sugar.
+  claim if result is some(report) {
+    report.ripenings == fates(report.browsed)
+      and report.entry.seeds == report.browsed.sites.sum(crop)
+      and report.entry.made == sunlight(report.browsed, weather_of((old self).season()))
+      and @seeds() == (old self).seeds() + report.entry.seeds
+  }
+
+  // Last, the rent is paid from the old sugar and the new. Nothing else happens to the tree.
+  claim if result is some(report) {
+    sugar = (old self).purse.sugar() + report.entry.made
+    report.entry.rent == min((old self).tree.nectar(), sugar) and every site: Site {
+      @tree.sites[site] == ripened(refilled(report.browsed, site, sugar))
+    }
+  }
+
   if @is_over() { return none }
   contested = after_contest(@tree)
   @tree = contested
   newcomers_home = if @visitors.band is some(band) { band.move_in(edit @tree) } else { none }
   settled = copy @tree
   visits = browse_in_turn(edit @tree, @visitors.giraffes)
+  browsed = copy @tree
   ripenings = ripen(edit @tree)
   made = sunlight(@tree, weather_of(@season()))
   @purse.earn(made)
@@ -119,10 +151,36 @@ pub fn Game.pass_season(edit self) -> Report? {
   entry = Entry { made, rent: @tree.nectar(), eaten, seeds: ripenings.sum(it => it.seeds()) }
   @ledger.push(entry)
   @visitors = if @is_over() { Visitors {} } else { draw_visitors(@luck, @season(), @tree) }
-  Report { contested, newcomers_home, settled, visits, ripenings, entry }
+  Report { contested, newcomers_home, settled, visits, browsed, ripenings, entry }
+}
+
+// The band, if there is one, has the home that it chooses, and no other branch has changed.
+spec fn Report.lodges(self, newcomers: Band?) -> Bool {
+  band = newcomers else return @newcomers_home is none and @settled == @contested
+  band.chooses(@newcomers_home, @contested) and every site: Site {
+    before = @contested.sites[site]
+    @settled.sites[site] == if @newcomers_home == site { band.lodged_in(before) } else { before }
+  }
+}
+
+// Each visit keeps a giraffe's rules, and leaves the tree that the next one finds.
+spec fn are_in_turn(visits: [Visit], first: Tree, last: Tree) -> Bool {
+  tree_after(0, visits, last) == first and every n in 0..visits.size {
+    visits[n].is_true(tree_after(n + 1, visits, last))
+      and visits[n].ends_when_outweighed()
+      and visits[n].costs_only_its_bites(tree_after(n + 1, visits, last))
+  }
+}
+
+spec fn tree_after(count: Int, visits: [Visit], last: Tree) -> Tree {
+  if count < visits.size { visits[count].found } else { last }
 }
 
 fn browse_in_turn(edit tree: Tree, giraffes: [Giraffe]) -> List<Visit> {
+  claim result.map(visit => visit.giraffe) == giraffes
+  claim are_in_turn(result, old tree, tree)
+  claim tree.leaves() == (old tree).leaves() - result.sum(visit => visit.bites.size)
+  claim tree.nectar() == (old tree).nectar()
   claim every site: Site { tree.colony_at(site) == (old tree).colony_at(site) }
 
   var visits = List<Visit>()

@@ -1,5 +1,4 @@
 import ./helpers { held, tree_of }
-import ./newcomers { Band }
 
 const calf = Giraffe { stature: :calf, side: :left }
 const cow = Giraffe { stature: :cow, side: :right }

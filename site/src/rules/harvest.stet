@@ -60,7 +60,12 @@ pub fn ripen(edit tree: Tree) -> List<Ripening> {
   claim result == fates(old tree)
   claim result.sum(it => it.seeds()) == (old tree).sites.sum(crop)
   claim every site: Site { tree.sites[site] == ripened((old tree).sites[site]) }
+  claim tree.leaves() == (old tree).leaves() and tree.nectar() == (old tree).nectar()
   claim every site: Site { tree.colony_at(site) == (old tree).colony_at(site) }
+
+  // It makes no difference to the sugar or the rent, which are worked out after it.
+  claim every weather: Weather { sunlight(tree, weather) == sunlight(old tree, weather) }
+  claim every site: Site { nectar_before(tree, site) == nectar_before(old tree, site) }
 
   var ripenings = List<Ripening>()
   for site in 0..site_count {
@@ -93,6 +98,7 @@ pub fn sunlight(tree: Tree, weather: Weather) -> Sugar {
 pub fn pay_rent(edit tree: Tree, edit purse: Purse) {
   claim purse.spent == (old purse).spent + tree.nectar() and purse.made == (old purse).made
   claim tree.nectar() == min((old tree).nectar(), (old purse).sugar())
+  claim tree.leaves() == (old tree).leaves()
   claim every site: Site { tree.colony_at(site) == (old tree).colony_at(site) }
   claim every site: Site {
     tree.sites[site] == refilled(old tree, site, (old purse).sugar())

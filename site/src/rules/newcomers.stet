@@ -44,6 +44,7 @@ pub fn Band.move_in(self, edit tree: Tree) -> Site? {
   claim if result is some(site) { tree.sites[site] == @lodged_in((old tree).sites[site]) }
   claim every site: Site { result == site or tree.sites[site] == (old tree).sites[site] }
   claim if result is some(site) { (old tree).has(site) and tree.colony_at(site) == @colony }
+  claim tree.leaves() == (old tree).leaves() and tree.nectar() == (old tree).nectar()
 
   site = try all_sites()
     .filter(site => @advantage(tree, site) is not none)
