@@ -1,0 +1,43 @@
+import ./contest { after_contest }
+import ./game { Entry }
+import ./helpers { held, tree_of }
+import ./newcomers { Band }
+import ./tree { Branch }
+
+// The colony and the route of each takeover, in a season that has no giraffes.
+fn marches(branches: [(Site, Branch)], band: Band? = none) -> List<(Colony, List<Site>)> {
+  before = tree_of(branches)
+  contested = after_contest(before)
+  var settled = contested
+  newcomers_home = if band is some(newcomers) { newcomers.move_in(edit settled) } else { none }
+  entry = Entry { made: 0, rent: 0, eaten: 0, seeds: 0 }
+  report = Report {
+    contested,
+    newcomers_home,
+    settled,
+    visits: [],
+    browsed: settled,
+    ripenings: [],
+    entry,
+  }
+
+  takeovers(before, report).map(it => (it.colony, it.route))
+}
+
+test "a branch's new tenants walk from the largest of their nests next door" {
+  nests: List<(Site, Branch)> = [
+    (0, held(:hermits, 1)), (3, held(:guards, 4)), (4, held(:guards, 2)),
+  ]
+  expect marches(nests) == [(:guards, [3, 1])]
+}
+
+test "a band climbs from the trunk, past its rivals" {
+  branches: List<(Site, Branch)> = [(1, held(:guards, 1)), (7, Branch { nectar: 1 })]
+  expect marches(branches, band: Band { colony: :nippers, ants: 4 }) == [(:nippers, [0, 1, 3, 7])]
+}
+
+test "a band is seen to climb to a branch that its colony has only just lost" {
+  branches: List<(Site, Branch)> = [(1, held(:nippers, 1, nectar: 1)), (0, held(:guards, 4))]
+  expect marches(branches) == [(:guards, [0, 1])]
+  expect marches(branches, band: Band { colony: :nippers, ants: 4 }) == [(:nippers, [0, 1])]
+}
