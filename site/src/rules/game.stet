@@ -107,6 +107,8 @@ pub fn Game.pass_season(edit self) -> Report? {
     }
   }
 
+  claim if result is some(report) { report.follows((old self).tree) }
+
   // First the colonies contest the tree, and then any band moves in.
   claim if result is some(report) {
     report.contested == after_contest((old self).tree) and report.lodges((old self).visitors.band)
@@ -152,6 +154,17 @@ pub fn Game.pass_season(edit self) -> Report? {
   @ledger.push(entry)
   @visitors = if @is_over() { Visitors {} } else { draw_visitors(@luck, @season(), @tree) }
   Report { contested, newcomers_home, settled, visits, browsed, ripenings, entry }
+}
+
+// What it takes to trace the ants' marches from the tree as it was `before` the season.
+pub spec fn Report.follows(self, before: Tree) -> Bool {
+  every site: Site {
+    match @settled.colony_at(site) {
+      some(colony) =>
+        before.has(site) and (@newcomers_home == site or is_at_or_beside(before, site, colony))
+      none => @newcomers_home != site
+    }
+  }
 }
 
 // The band, if there is one, has the home that it chooses, and no other branch has changed.

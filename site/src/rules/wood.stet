@@ -57,6 +57,7 @@ pub fn route(from: Site, to: Site) -> List<Site> {
   claim result.size > 0 and result[0] == from and result[result.size - 1] == to
   claim is_walk(result)
   claim from != to or result.size == 1
+  claim if are_joined(from, to) { result.size == 2 }
   claim terminates
   decreases from + to
 
