@@ -8,7 +8,7 @@ import ./giraffe { Giraffe }
 import ./harvest { Ripening, crop, fates, pay_rent, refilled, ripen, ripened, sunlight }
 import ./newcomers { Band }
 import ./purse { Purse, Sugar }
-import ./spending { Order, Refusal, carry_out, refusal }
+import ./spending { Order, Refusal, carry_out, is_allowed, is_delivered, refusal, worth }
 import ./tree { Branch, Tenants, Tree }
 import ./visitors { Visitors, draw_visitors }
 import ./wood { Site }
@@ -44,7 +44,7 @@ pub Game is Json
 
 // Every game opens with a calf at the guards' branch, to show what good tenants are for.
 pub fn Game.new(luck: Int) -> Game {
-  claim result.ledger.is_empty()
+  claim result.ledger.is_empty() and result.purse.sugar() == 30 and result.luck == luck
 
   visitors = Visitors { giraffes: [Giraffe { stature: :calf, side: :left }] }
   Game { luck, tree: sapling(), purse: Purse(30), visitors }
@@ -71,6 +71,11 @@ pub fn Game.season(self) -> Season { min(@ledger.size + 1, season_count) }
 pub fn Game.seeds(self) -> Int { @ledger.sum(entry => entry.seeds) }
 
 pub fn Game.refusal(self, order: Order, site: Site) -> Refusal? {
+  spec seasons_needed = if order == :bud { 2 } else { 1 }
+  claim (result is none)
+    == (@ledger.size + seasons_needed <= 40
+      and is_allowed(@tree, @purse.made - @purse.spent, order, site))
+
   if @is_over() { return :game_over }
   if order == :bud and @season() == season_count { return :too_late_to_ripen }
   refusal(@tree, @purse.sugar(), order, site)
@@ -80,6 +85,19 @@ pub fn Game.spend(edit self, order: Order, site: Site) {
   claim fails == ((old self).refusal(order, site) is not none)
   claim if fails { identical(self, old self) }
   claim identical(self, Game { ..old self, tree: @tree, purse: @purse })
+
+  // The player gets what was ordered, where it was ordered, and pays just its price.
+  spec before = (old self).tree.sites[site]
+  claim if succeeds {
+    is_delivered(order, (old self).purse.sugar(), before, @tree.sites[site])
+  }
+
+  claim every other: Site {
+    other == site or @tree.sites[other] == (old self).tree.sites[other]
+  }
+
+  claim @purse.spent == (old self).purse.spent + max(0, worth(@tree.sites[site]) - worth(before))
+  claim @purse.made == (old self).purse.made
 
   if @refusal(order, site) is some(reason) { fail reason }
   carry_out(edit @tree, edit @purse, order, site)

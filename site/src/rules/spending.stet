@@ -28,8 +28,43 @@ pub type Refusal =
   | too_late_to_ripen
   | game_over
 
+// The site has room for the order, and there's sugar for it.
+pub spec fn is_allowed(tree: Tree, sugar: Int, order: Order, site: Site) -> Bool {
+  branch = tree.sites[site] else {
+    can_sprout = tree.has(parent(site)) and tree.colony_at(parent(site)) != Colony.nippers
+    return order == :branch and can_sprout and sugar >= 6
+  }
+
+  match order {
+    :branch => false
+    :leaves => branch.leaves < 6 and sugar >= 3
+    :thorn => branch.thorns < 3 and sugar >= 3
+    :nectar => branch.nectar < 3 and sugar >= 1
+    :less_nectar => branch.nectar > 0
+    :bud => branch.blossom is none and sugar >= 10
+  }
+}
+
+// The site has gained what was ordered, and nothing else.
+pub spec fn is_delivered(order: Order, sugar: Int, before: Branch?, after: Branch?) -> Bool {
+  was = before else return after == Branch {}
+  now = after else return false
+  now.leaves == (if order == :leaves { min(6, was.leaves + sugar / 3) } else { was.leaves })
+    and now.thorns == was.thorns + (if order == :thorn { 1 } else { 0 })
+    and now.nectar
+      == was.nectar + (match order {
+        :nectar => 1
+        :less_nectar => -1
+        else => 0
+      })
+    and now.blossom == (if order == :bud { some(:bud) } else { was.blossom })
+    and now.tenants == was.tenants
+}
+
 // Why this order can't be carried out, if it can't.
 pub fn refusal(tree: Tree, sugar: Sugar, order: Order, site: Site) -> Refusal? {
+  claim (result is none) == is_allowed(tree, sugar, order, site)
+
   if misfit(tree, order, site) is some(reason) { return reason }
   if sugar < order.price { :too_little_sugar } else { none }
 }
@@ -54,7 +89,7 @@ pub fn misfit(tree: Tree, order: Order, site: Site) -> Refusal? {
 }
 
 // What it would cost to build a site up from nothing.
-spec fn worth(site: Branch?) -> Int {
+pub spec fn worth(site: Branch?) -> Int {
   branch = site else return 0
   blossom = if branch.blossom is none { 0 } else { 10 }
   6 + 3 * branch.leaves + 3 * branch.thorns + branch.nectar + blossom
@@ -69,6 +104,9 @@ pub fn carry_out(edit tree: Tree, edit purse: Purse, order: Order, site: Site) {
   claim purse.spent - (old purse).spent
     == max(0, worth(tree.sites[site]) - worth((old tree).sites[site]))
   claim purse.made == (old purse).made
+  claim if succeeds {
+    is_delivered(order, (old purse).sugar(), (old tree).sites[site], tree.sites[site])
+  }
 
   // An order changes its own site and no other, and moves no ants.
   claim if succeeds { tree.sites[site] != (old tree).sites[site] }
