@@ -66,7 +66,11 @@ fn pair_of(colony: Colony) -> Tenants { Tenants { colony, ants: 2 } }
 pub fn Game.is_over(self) -> Bool { @ledger.size == season_count }
 
 // The season that's being planned, or the last one once the game is over.
-pub fn Game.season(self) -> Season { min(@ledger.size + 1, season_count) }
+pub fn Game.season(self) -> Season {
+  claim result == if @ledger.size == 40 { 40 } else { @ledger.size + 1 }
+
+  min(@ledger.size + 1, season_count)
+}
 
 pub fn Game.seeds(self) -> Int { @ledger.sum(entry => entry.seeds) }
 
@@ -107,6 +111,10 @@ pub fn Game.spend(edit self, order: Order, site: Site) {
 pub fn Game.pass_season(edit self) -> Report? {
   claim (result is none) == ((old self).ledger.size == 40)
   claim if result is none { identical(self, old self) }
+
+  // A season always passes, unless the sugar ever made overflows an Int.
+  claim terminates
+  claim never panics except [Purse.earn, "deep recursion"]
 
   // The ledger agrees with the purse.
   claim if result is some(report) {
@@ -153,6 +161,13 @@ pub fn Game.pass_season(edit self) -> Report? {
     report.entry.rent == min((old self).tree.nectar(), sugar) and every site: Site {
       @tree.sites[site] == ripened(refilled(report.browsed, site, sugar))
     }
+  }
+
+  // The next season's visitors are drawn for the tree as it now stands.
+  claim @luck == (old self).luck
+  claim if result is not none {
+    @visitors
+      == if @is_over() { Visitors {} } else { draw_visitors(@luck, @ledger.size + 1, @tree) }
   }
 
   if @is_over() { return none }

@@ -58,6 +58,7 @@ spec fn ripening_at(tree: Tree, site: Site) -> Ripening? {
 
 pub fn ripen(edit tree: Tree) -> List<Ripening> {
   claim result == fates(old tree)
+  claim result.size <= site_count and result.all(it => it.seeds() <= 9)
   claim result.sum(it => it.seeds()) == (old tree).sites.sum(crop)
   claim every site: Site { tree.sites[site] == ripened((old tree).sites[site]) }
   claim tree.leaves() == (old tree).leaves() and tree.nectar() == (old tree).nectar()

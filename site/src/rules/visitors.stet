@@ -8,7 +8,18 @@ import ./tree { Tree }
 
 pub data Visitors { giraffes: List<Giraffe> = [], band: Band? = none }
 
+// No band comes in the first year. One giraffe at most comes in the rains, and two in a dry season,
+// each to a side of its own where it has something to eat.
+pub spec fn Visitors.are_fair(self, season: Season, tree: Tree) -> Bool {
+  (season > 4 or @band is none)
+    and @giraffes.size <= (if weather_of(season).is_wet { 1 } else { 2 })
+    and @giraffes.all(giraffe => giraffe.leaves_in_reach(tree) > 0)
+    and every side: Side { @giraffes.count(giraffe => giraffe.side == side) <= 1 }
+}
+
 pub fn draw_visitors(luck: Int, season: Season, tree: Tree) -> Visitors {
+  claim result.are_fair(season, tree)
+
   var rng = random.stream(luck, season)
   band = draw_band(edit rng, season)
   Visitors { giraffes: draw_giraffes(edit rng, season, tree), band }
@@ -27,8 +38,11 @@ fn draw_band(edit rng: random.Rng, season: Season) -> Band? {
 // Giraffes go only where there's something to eat, and never two to one side.
 fn draw_giraffes(edit rng: random.Rng, season: Season, tree: Tree) -> List<Giraffe> {
   var herd = Side.all.map(side => Giraffe { stature: draw_stature(edit rng, season), side })
+  prove every side: Side { herd.count(giraffe => giraffe.side == side) <= 1 }
   herd.retain(giraffe => giraffe.leaves_in_reach(tree) > 0)
+  prove every side: Side { herd.count(giraffe => giraffe.side == side) <= 1 }
   rng.shuffle(edit herd)
+  prove every side: Side { herd.count(giraffe => giraffe.side == side) <= 1 }
   herd.truncate(herd_size(weather_of(season).is_wet, year_of(season) + rng.below(6)))
   herd
 }
