@@ -37,6 +37,8 @@ fn draw_band(edit rng: random.Rng, season: Season) -> Band? {
 
 // Giraffes go only where there's something to eat, and never two to one side.
 fn draw_giraffes(edit rng: random.Rng, season: Season, tree: Tree) -> List<Giraffe> {
+  claim every side: Side { result.count(giraffe => giraffe.side == side) <= 1 }
+
   var herd = Side.all.map(side => Giraffe { stature: draw_stature(edit rng, season), side })
   prove every side: Side { herd.count(giraffe => giraffe.side == side) <= 1 }
   herd.retain(giraffe => giraffe.leaves_in_reach(tree) > 0)
