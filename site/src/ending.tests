@@ -43,3 +43,11 @@ test "a tree that never flowered ends with no seeds" {
   expect text_of(tab, ".ending h2") == "0 seeds"
   expect text_of(tab, ".verdict") == "All leaf and no legacy. Next time, buy some buds."
 }
+
+test "a poorer count doesn't replace the best" {
+  tab = open_game(saved: play(1, Habits { first_buds: 40 }, seasons: 39), best: 500)
+  skip_season(tab)
+  tab.reload()
+  expect text_of(tab, ".ending h2") == "0 seeds"
+  expect tab.texts(css(".ending dd")).last() == "500"
+}

@@ -6,10 +6,13 @@ import ./rules/wood { Site }
 import ./session { Saved }
 
 // Few frames are drawn, which keeps the tests quick.
-pub fn open_game(saved: Game? = none) -> BrowserTab {
+pub fn open_game(saved: Game? = none, best: Int = 0) -> BrowserTab {
   tab = open_blank_tab()
   tab.set_frame_rate(4)
-  if saved is some(game) { tab.store(:local, "acacia", json.encode(Saved { game })) }
+  if saved is some(game) {
+    tab.store(:local, "acacia", json.encode(Saved { game, best }))
+  }
+
   tab.visit("/")
   tab
 }

@@ -13,3 +13,12 @@ test "a season can be played with the keys alone" {
   expect text_of(tab, ".inspector h2") == "The right bough"
   expect (text_of(tab, ".season dd"), sugar(tab)) == ("Season 2 of 40", 47)
 }
+
+test "holding Enter buys only once" {
+  tab = open_game()
+  tab.press("3")
+  tab.key_down("enter")
+  tab.key_repeat("enter")
+  tab.key_up("enter")
+  expect sugar(tab) == 27
+}

@@ -74,3 +74,23 @@ test "a press that slips onto the next branch buys only once" {
   tab.pointer_up()
   expect (text_of(tab, ".inspector h2"), sugar(tab)) == ("Limb 2", 27)
 }
+
+test "a sweep ends when the button is let go outside the canvas" {
+  tab = open_game()
+  tab.click(css(".tool-thorn"))
+  point_at_branch(tab, 3)
+  tab.pointer_down()
+  tab.point_at(css(".masthead h1"), 5, 5)
+  tab.pointer_up()
+  point_at_branch(tab, 4)
+  expect (text_of(tab, ".inspector h2"), sugar(tab)) == ("Limb 2", 27)
+}
+
+test "a right click buys nothing" {
+  tab = open_game()
+  point_at_branch(tab, 6)
+  tab.right_click(css("canvas"))
+  expect sugar(tab) == 30
+  press_branch(tab, 6)
+  expect sugar(tab) == 24
+}

@@ -48,6 +48,14 @@ pub live can_undo = @history.can_undo()
 // Why the latest order was refused, if it was.
 pub var refusal: Refusal? = none
 
+// What's replayed is the season that the outlook foretold, and it ends in the game that's played
+// on.
+tested claim if @replay is some(replay) {
+  @forecast == replay.report
+    and replay.after == @game.tree
+    and @game.ledger == replay.before.ledger + [replay.report.entry]
+}
+
 fn new_game() -> Game { Game(Random.below(1_000_000)) }
 
 fn save() { @saved.set(Saved { game: @game, best: @best }) }

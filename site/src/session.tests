@@ -42,6 +42,23 @@ test "a save that has spent more sugar than it made is not believed" {
   expect sugar(tab) == 30
 }
 
+test "a save that breaks a rule can't be read" {
+  text = json.encode(Saved { game: Game(1) })
+  entry = `{"made":0,"rent":0,"eaten":0,"seeds":0}`
+  seasons = List.filled(40, entry).join(",")
+  (original, lawful, unlawful) = each(
+    (`"spent":0`, `"spent":30`, `"spent":31`),
+    (`"spent":0`, `"spent":1`, `"spent":0.5`),
+    (`"spent":0`, `"spent":1`, `"spent":-1`),
+    (`"leaves":2`, `"leaves":6`, `"leaves":7`),
+    // The first of the empty sites grows from a bough, but the eighth would hang in the air.
+    ("},{"null,".repeat(8)}", "},\{},{"null,".repeat(7)}", "},{"null,".repeat(7)}\{},"),
+    (`"ledger":[`, "\"ledger\":[{seasons}", "\"ledger\":[{seasons},{entry}"),
+  )
+  expect json.try_decode<Saved>(text.replace(original, lawful)) is not none
+  expect json.try_decode<Saved>(text.replace(original, unlawful)) is none
+}
+
 test "two tabs play one game" {
   (first, second) = (open_game(), open_game())
   press_branch(first, 6)

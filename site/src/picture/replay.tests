@@ -1,4 +1,5 @@
 import ../rules/gardeners { Habits, play }
+import ../rules/giraffe { Giraffe }
 
 fn replay_of(before: Game) -> Replay {
   var game = copy before
@@ -22,6 +23,23 @@ test "the scales always count the leaves that are drawn" {
       expect encounter.weights().1 == encounter.visit.giraffe.leaves_in_reach(scene.tree)
     }
   }
+}
+
+test "a replay shows each giraffe in turn, and the second finds what the first has left" {
+  // The last dry season always brings two, if two sides have leaves.
+  replay = replay_of(play(3, Habits { thorns: 3 }, seasons: 39))
+  var seen = List<Giraffe>(), leaves = replay.before.tree.leaves()
+  for tick in 0..80 {
+    scene = replay.scene_at(F64(tick) / 4.0)
+    expect scene.tree.leaves() <= leaves
+    leaves = scene.tree.leaves()
+    giraffe = scene.encounter?.visit.giraffe else continue
+    if seen.last() != giraffe { seen.push(giraffe) }
+  }
+
+  expect seen.size == 2 and seen == replay.before.visitors.giraffes
+  expect replay.report.visits.all(visit => not visit.bites.is_empty())
+  expect leaves == replay.after.leaves()
 }
 
 test "a replay begins with the guards' march, and ends with the sugar and the nipped bud" {
