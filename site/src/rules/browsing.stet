@@ -15,7 +15,11 @@ pub data Visit {
   bites: List<Site>,
 }
 
-pub fn Visit.stings(self) -> Int { stings_after(@swarm, @bites.size) }
+pub fn Visit.stings(self) -> Int {
+  claim result == stings_after(@swarm, @bites.size)
+
+  stings_after(@swarm, @bites.size)
+}
 
 pub fn Visit.leaves_left(self) -> Int { @leaves - @bites.size }
 

@@ -44,7 +44,8 @@ pub Game is Json
 
 // Every game opens with a calf at the guards' branch, to show what good tenants are for.
 pub fn Game.new(luck: Int) -> Game {
-  claim result.ledger.is_empty() and result.purse.sugar() == 30 and result.luck == luck
+  claim result.ledger.is_empty() and result.luck == luck
+  claim result.purse.sugar() == 30 and result.seeds() == 0
 
   visitors = Visitors { giraffes: [Giraffe { stature: :calf, side: :left }] }
   Game { luck, tree: sapling(), purse: Purse(30), visitors }

@@ -43,6 +43,7 @@ pub fn Giraffe.can_reach(self, site: Site) -> Bool {
 
 pub fn Giraffe.leaves_in_reach(self, tree: Tree) -> Int {
   claim result >= 0
+  claim result == all_sites().filter(site => @can_reach(site)).sum(site => tree.leaves_at(site))
 
   all_sites().sum(site => if @can_reach(site) { tree.leaves_at(site) } else { 0 })
 }
