@@ -51,3 +51,11 @@ test "a poorer count doesn't replace the best" {
   expect text_of(tab, ".ending h2") == "0 seeds"
   expect tab.texts(css(".ending dd")).last() == "500"
 }
+
+test "the seeds of an unfinished game don't count as the best" {
+  game = play(1, Habits { first_buds: 1 }, seasons: 6)
+  expect game.seeds() > 0
+  tab = open_game(saved: game)
+  skip_season(tab)
+  expect (tab.stored(:local, "acacia") else "").contains(`"best":0`)
+}

@@ -1,3 +1,4 @@
+import ./rules/gardeners { Habits, play }
 import ./rules/giraffe { Giraffe }
 import ./rules/helpers { tree_of }
 import ./rules/tree { Branch }
@@ -11,6 +12,11 @@ test "a giraffe that strips all it can reach isn't said to be driven off" {
   found = tree_of([(6, Branch { leaves: 2 })])
   line = visit_line(Visit { giraffe, found, swarm: [], leaves: 2, bites: [6, 6] })
   expect line.words == "A giraffe bull on the right eats all it can reach: 2 leaves, for 0 stings."
+}
+
+test "each of two giraffes has its line" {
+  game = play(3, Habits { thorns: 3 }, seasons: 39)
+  expect words_for(game).count(words => words.starts_with("A giraffe")) == 2
 }
 
 test "several takeovers are counted in one line" {
@@ -28,6 +34,7 @@ test "a band is announced with the branch that it goes on to take" {
     site = home else continue
     expect words.contains("climbs the trunk and takes {site_name(site)}.")
     expect game.tree.colony_at(site) == band?.colony
+    expect not words.contains(" take {site_name(site)}.")
     homes += 1
   }
 

@@ -94,3 +94,12 @@ test "a right click buys nothing" {
   press_branch(tab, 6)
   expect sugar(tab) == 24
 }
+
+test "a mouse that moves while a finger is down buys nothing" {
+  tab = open_game()
+  tab.click(css(".tool-thorn"))
+  at = on_canvas(tab, tip_of(3))
+  tab.finger_down(css("canvas"), at.x, at.y)
+  point_at_branch(tab, 4)
+  expect (text_of(tab, ".inspector h2"), sugar(tab)) == ("Limb 2", 27)
+}

@@ -49,3 +49,17 @@ test "a replay begins with the guards' march, and ends with the sugar and the ni
   expect replay.scene_at(0.5).columns.map(it => (it.colony, it.route)) == [(:guards, [1, 4])]
   expect replay.scene_at(replay.length()).captions.map(it => it.words) == ["+26 sugar", "Nipped"]
 }
+
+test "a band's march goes all the way from the trunk to its new home" {
+  var longest = 0
+  for seasons in 4..40 {
+    replay = replay_of(play(1, Habits {}, seasons: seasons))
+    home = replay.report.newcomers_home else continue
+    band = replay.scene_at(1.99).columns.first_where(it => it.route.last() == home)
+      else panic("No band is drawn.")
+    expect band.route[0] == trunk and band.progress > F64(band.route.size) - 1.1
+    longest = max(longest, band.route.size)
+  }
+
+  expect longest > 2
+}

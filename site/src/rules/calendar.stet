@@ -25,3 +25,4 @@ pub fn year_of(season: Season) -> Int { (season - 1) / 4 + 1 }
 
 expect (weather_of(1), year_of(1)) == (Weather.long_rains, 1)
 expect (weather_of(40), year_of(40)) == (Weather.hot_dry, 10)
+expect [1, 4, 40].map(season => weather_after(season)) == [:cool_dry, :long_rains, :hot_dry]
