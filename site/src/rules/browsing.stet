@@ -16,7 +16,8 @@ pub data Visit {
 }
 
 pub fn Visit.stings(self) -> Int {
-  claim result == stings_after(@swarm, @bites.size)
+  spec arrived = @swarm.filter(party => party.route.size - 1 <= @bites.size / 6)
+  claim result == arrived.sum(party => party.stings())
 
   stings_after(@swarm, @bites.size)
 }
