@@ -118,6 +118,7 @@ pub fn browse(edit tree: Tree, giraffe: Giraffe) -> Visit {
   leaves = giraffe.leaves_in_reach(tree)
   var bites = List<Site>()
   while stings_after(swarm, bites.size) <= leaves - bites.size {
+    // The loop's condition counts the leaves that are really left within reach.
     invariant giraffe.leaves_in_reach(tree) == leaves - bites.size
     invariant tree.leaves() == found.leaves() - bites.size
     invariant every bite in bites { has_nothing_above(bite, tree, giraffe) }

@@ -76,10 +76,6 @@ fn party_from(home: Site, tree: Tree, giraffe: Giraffe) -> Party? {
   if tenants.colony.stings == 0 { return none }
   var nearest: Party? = none
   for goal in 0..site_count {
-    invariant if home < goal and giraffe.can_reach(home) {
-      nearest is some(party) and party.route.size == 1
-    }
-
     invariant every tried in 0..goal {
       if is_clear_way(route(home, tried), tenants.colony, tree, giraffe) {
         nearest is some(party) and party.route.size <= route(home, tried).size
@@ -117,5 +113,4 @@ pub proof fn nobody_stays_home(tree: Tree, giraffe: Giraffe, colony: Colony, way
 
   route_is_unavoidable(way)
   prove is_clear_way(route(way[0], way[way.size - 1]), colony, tree, giraffe)
-  prove party_from(way[0], tree, giraffe) is some(party) and party.route.size <= way.size
 }

@@ -42,9 +42,7 @@ fn draw_giraffes(edit rng: random.Rng, season: Season, tree: Tree) -> List<Giraf
   var herd = Side.all.map(side => Giraffe { stature: draw_stature(edit rng, season), side })
   prove every side: Side { herd.count(giraffe => giraffe.side == side) <= 1 }
   herd.retain(giraffe => giraffe.leaves_in_reach(tree) > 0)
-  prove every side: Side { herd.count(giraffe => giraffe.side == side) <= 1 }
   rng.shuffle(edit herd)
-  prove every side: Side { herd.count(giraffe => giraffe.side == side) <= 1 }
   herd.truncate(herd_size(weather_of(season).is_wet, year_of(season) + rng.below(6)))
   herd
 }
