@@ -53,6 +53,11 @@ pub spec fn differs_only_in_leaves(after: Branch?, before: Branch?) -> Bool {
   }
 }
 
+// It never passes over a leaf for a lower one.
+pub spec fn Visit.takes_the_highest(self, after: Tree) -> Bool {
+  every site in @bites { has_nothing_above(site, after, @giraffe) }
+}
+
 // No leaf within reach is higher than this site.
 spec fn has_nothing_above(site: Site, tree: Tree, giraffe: Giraffe) -> Bool {
   every other: Site {
@@ -98,11 +103,9 @@ pub fn browse(edit tree: Tree, giraffe: Giraffe) -> Visit {
   claim result.is_true(tree)
   claim result.ends_when_outweighed()
   claim result.costs_only_its_bites(tree)
+  claim result.takes_the_highest(tree)
   claim tree.leaves() == (old tree).leaves() - result.bites.size
   claim tree.nectar() == (old tree).nectar()
-
-  // It never passes over a leaf for a lower one.
-  claim every site in result.bites { has_nothing_above(site, tree, giraffe) }
 
   // Nothing beyond its reach is harmed.
   claim every site: Site {

@@ -113,7 +113,8 @@ pub fn Game.pass_season(edit self) -> Report? {
   claim (result is none) == ((old self).ledger.size == 40)
   claim if result is none { identical(self, old self) }
 
-  // A season always passes, unless the sugar ever made overflows an Int.
+  // A season always passes, unless the sugar ever made overflows an Int. The only recursion is
+  // `route`'s, which goes as deep as a route is long.
   claim terminates
   claim never panics except [Purse.earn, "deep recursion"]
 
@@ -216,6 +217,7 @@ spec fn are_in_turn(visits: [Visit], first: Tree, last: Tree) -> Bool {
     visits[n].is_true(tree_after(n + 1, visits, last))
       and visits[n].ends_when_outweighed()
       and visits[n].costs_only_its_bites(tree_after(n + 1, visits, last))
+      and visits[n].takes_the_highest(tree_after(n + 1, visits, last))
   }
 }
 
