@@ -15,11 +15,15 @@ It's written in Stet, whose pages are experimental.
 - **Does a tie outweigh?** No. Six stings against six leaves cost the tree one leaf.
 - **What if nothing stings?** A giraffe also goes when there's no leaf left within its reach.
 - **Can a colony that has died out come back?** Yes. A wandering band climbs the trunk and walks to the branch where it has the greatest advantage. It slips past rivals on its way, which ants running to a giraffe can't do.
+- **Who wins a tie between two challengers?** Guards, then nippers, then hermits, then borers.
+- **Where does a band settle if its advantage is tied?** On the branch that's the most forks from the ground, and of those, the rightmost.
 - **Where do seeds come from?** From buds, which are bought with sugar. A bud takes two seasons, so none is sold in the fortieth.
 
 ## The rules
 
-A branch costs 6 sugar, a leaf 3, a thorn 3 and a bud 10. A drop of nectar costs 1, and 1 more to refill after each season. A branch holds six leaves, three thorns, three drops and one blossom. Only this season's orders can be undone.
+The tree starts with 30 sugar. A branch costs 6, a leaf 3, a thorn 3 and a bud 10. A drop of nectar costs 1, and 1 more to refill after each season. A branch holds six leaves, three thorns, three drops and one blossom. Only this season's orders can be undone.
+
+The trunk forks into 2 boughs, and those into 4 limbs, 8 branches and 16 twigs, each numbered from the left. These rules call them all branches. Two are **joined** if they meet at a fork, so a branch is joined to the one that it grows from, to its twin, and to the two that grow from it. Hanging side by side doesn't count.
 
 | Colony | Stings per ant | Ants that a branch holds | Strength per ant on 0, 1, 2 or 3 drops | Habit |
 |-|-|-|-|-|
@@ -28,29 +32,53 @@ A branch costs 6 sugar, a leaf 3, a thorn 3 and a bud 10. A drop of nectar costs
 | Hermits | 1 | 1, or 2 with a thorn, or 3 with three | 3, 1, 1, 1 | |
 | Borers | 0 | 2 | 2, 1, 1, 1 | Cost 1 sugar a branch, but add half to its seeds |
 
+A giraffe stands on the left, in the middle or on the right, and **reaches** the branches there whose tips are low enough. None reaches twigs 8 and 9.
+
+| Giraffe | Left | Middle | Right |
+|-|-|-|-|
+| A calf (330 cm) reaches | limb 1, branch 1, twigs 1 and 2 | the trunk, both boughs, limbs 2 and 3 | limb 4, branch 8, twigs 15 and 16 |
+| A cow (430 cm) also reaches | branches 2 and 3, twig 3 | branches 4 and 5 | branches 6 and 7, twig 14 |
+| A bull (535 cm) also reaches | twigs 4 to 6 | twigs 7 and 10 | twigs 11 to 13 |
+
+Odd seasons are rainy, and bring one giraffe at most. Even ones are dry, and may bring two. Each goes to a side of its own, where it could reach a leaf when the season began. From the second year, about half the seasons bring a band of 3 to 7 ants. Herds, giraffes and bands all grow with the years.
+
 When a season ends:
 
-1. Each branch goes to the strongest colony, counting its ants there and half of those on each joined branch. Tenants win a tie. Ants then breed or dwindle by up to two, and a band may move in.
-2. Each giraffe eats from the top down, on its side of the tree. Ants within reach sting at once, and the rest run one branch for every six leaves eaten.
-3. Buds open, and flowers set a seed for each leaf on their branch.
-4. A leaf makes 1 sugar in the rains, and two leaves make 1 in a dry season. The bark makes 4. Nectar is refilled from the trunk outward, and what can't be paid for dries up.
+1. Each branch goes to the strongest colony, counting its ants there and half of those on each joined branch. Tenants win a tie. Ants then breed or dwindle by up to two, toward what the branch holds. New tenants breed from nothing, and their old branches lose no ants.
+2. A band may move in. Its advantage at a branch is its strength on that nectar, less the tenants'. It takes the branch where that's greatest, other than its own colony's, and leaves if it has no advantage anywhere. Ants that don't fit are lost.
+3. Each giraffe in turn eats from the top down. Ants within reach sting at once. All the other stinging ants take the shortest way into its reach, over their own and vacant branches, and run one branch for every six leaves eaten. They stay home if rivals bar every way. They sting a second giraffe as freshly as the first.
+4. Buds open, and flowers set a seed for each leaf that's left on their branch.
+5. A leaf makes 1 sugar in the rains, and two leaves make 1 in a dry season. The bark makes 4, which borers can't touch. Nectar is refilled from the trunk outward, and from the left, and what can't be paid for dries up.
 
 Halves are always rounded down.
 
 ## What's proved
 
-- **A branch belongs to at most one colony.** Its type has room for only one.
-- **Ants travel only along connected wood.** Every branch grows from another. After a season, a colony is only on a branch that it held, one joined to a branch that it held, or the one that its band took, and the way from the trunk to any branch is grown wood. Ants that run to a giraffe go from joined branch to joined branch, on grown wood that no rival holds.
-- **A giraffe leaves when its stings outweigh the leaves within reach.** It takes no bite after that, and goes no sooner unless those leaves are all gone. It harms nothing beyond its reach. No branch's ants are counted twice.
-- **Sugar is whole, and can't be spent before it is made.** An order costs exactly the price of what the tree gains, and one that's refused changes nothing. As much nectar is refilled as there is sugar for, and each season's line in the ledger agrees with the sugar made and the rent paid.
-- **A game lasts forty seasons.**
+The page plays by two functions, `Game.spend` and `Game.pass_season`, and the claims reach up to both.
+
+- **A branch belongs to at most one colony.** Its type has room for only one. It goes to the strongest, with ties and breeding as above. A band settles just where the rules say, or is turned away. Neither harms the tree.
+- **Ants travel only along connected wood.** Every branch grows from another, and is joined just as above. After a season, a colony is only on a branch that it held, one joined to a branch that it held, or the one that its band took. Each branch with new tenants has a route for the replay, on grown wood, from the trunk for a band and otherwise from the colony's own branch next door.
+- **All stinging ants with a clear way to a giraffe come, and no clear way is shorter than theirs.** They go from joined branch to joined branch, on grown wood that no rival holds. They sting as often, and arrive as late, as the rules say. No branch's ants are counted twice.
+- **A giraffe leaves when its stings outweigh the leaves within reach.** It takes no bite after that, and goes no sooner unless those leaves are all gone. It reaches just the branches in the table, and takes the highest leaves. Each bite costs one leaf, and nothing else is harmed.
+- **A season takes the five steps in order, and does nothing else to the tree.** Every giraffe that was on its way browses. Seeds and sugar come from just the leaves that are left, in the amounts above. The season's line in the ledger agrees with the leaves lost, the seeds set, the sugar made and the rent paid.
+- **Sugar is whole, and can't be spent before it is made.** An order is accepted exactly when the rules allow it. It then gives what was ordered, at its price, and one that's refused changes nothing. As much nectar is refilled as there is sugar for, in the order above.
+- **Visitors keep to their limits.** Those that are drawn for seasons 2 to 40 have no band in the first year, and no more giraffes than the weather allows, each at its own side with something to eat.
+- **A game lasts forty seasons.** Passing one always ends, and can't panic unless the sugar ever made overflows an integer, or the stack runs out.
+
+The proofs stop at site/src/rules/, and the other claims are about calls that return. They take the table's "ants that a branch holds" and "strength per ant" from the code.
+
+## What's checked as it runs
+
+A saved game is checked when it's read. One that has overspent or fractional sugar, a branch in the air, an overfull branch or more than forty seasons is set aside for a new game. Nothing checks that a save could have come from fair play.
 
 ## What's only tested
 
-- What those claims build on: which branches are joined, which a giraffe can reach, how many stings ants give and when they arrive, and which orders are refused.
-- Strength, ties and breeding, the sugar that leaves make, the count of seeds, and the drawing of visitors.
+- Those two columns of the colonies' table, in every cell.
+- The sapling and its first calf, the order of a giraffe's bites, and which reason is given for a refusal.
+- That visitors do come, how often, and how they grow with the years.
+- That the outlook and the replay are of the season that really passes. Page tests check this after every event.
 - The balance. A simple player who pays one drop a branch and evicts freeloaders sets over twice the seeds of one who pays nothing, never evicts or pays three drops everywhere.
-- All of the page: its figures, words and drawing, the pointer and keys, undo, saving, and two tabs on one game. The tests read chosen pixels of the canvas, but not the words painted on it. The page has been tried only in Chromium.
+- All of the page: its figures, words and drawing, the pointer and keys, undo, saving, the best count, and two tabs on one game. The tests read chosen pixels of the canvas, but not the words painted on it. The page has been tried only in Chromium.
 
 ## The code
 

@@ -47,3 +47,5 @@ pub fn Giraffe.leaves_in_reach(self, tree: Tree) -> Int {
 
   all_sites().sum(site => if @can_reach(site) { tree.leaves_at(site) } else { 0 })
 }
+
+expect Stature.all.map(stature => stature.reach) == [330, 430, 535]
