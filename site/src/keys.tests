@@ -1,4 +1,4 @@
-import test_tabs
+import test_tabs { wait }
 import ./helpers { open_game, sugar, text_of }
 
 with test_tabs
@@ -21,4 +21,15 @@ test "holding Enter buys only once" {
   tab.key_repeat("enter")
   tab.key_up("enter")
   expect sugar(tab) == 27
+}
+
+test "holding E ends one season" {
+  set_time_limit(120s)
+  tab = open_game()
+  tab.set_frame_rate(1)
+  tab.key_down("e")
+  wait(9s)
+  expect text_of(tab, ".season dd") == "Season 2 of 40"
+  tab.key_repeat("e")
+  expect text_of(tab, ".outlook h2") == "If the season ends now"
 }
