@@ -33,3 +33,25 @@ test "holding E ends one season" {
   tab.key_repeat("e")
   expect text_of(tab, ".outlook h2") == "If the season ends now"
 }
+
+test "no key plays a second move by being held" {
+  set_time_limit(120s)
+  tab = open_game()
+  letters = "a b c d e f g h i j k l m n o p q r s t u v w x y z"
+  var repeating = List<Text>()
+  for key in "{letters} 0 1 2 3 4 5 6 7 8 9 enter space up down left right".split(' ') {
+    // Nectar can be bought three times over, so a second use of the tool would show.
+    tab.press("4")
+    tab.key_down(key)
+    if tab.is_visible("Skip") { tab.click("Skip") }
+    after_one_press = tab.stored(:local, "acacia")
+    tab.key_repeat(key)
+    tab.key_up(key)
+    if tab.stored(:local, "acacia") != after_one_press { repeating.push(key) }
+    tab.press("s")
+    tab.press("ctrl+z")
+  }
+
+  expect repeating == []
+  expect (text_of(tab, ".season dd"), sugar(tab)) == ("Season 2 of 40", 53)
+}
