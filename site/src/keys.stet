@@ -25,7 +25,7 @@ pub fn press_anywhere(event: KeyEvent) {
       session.choose_tool(tool.order)
       Window.focus("tree")
     }
-    :end_season => session.pass_season()
+    :end_season => if not event.repeat { session.pass_season() }
     :skip => session.end_replay()
     :undo => session.undo_order()
   }

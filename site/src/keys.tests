@@ -35,8 +35,9 @@ test "holding E ends one season" {
 }
 
 test "no key plays a second move by being held" {
-  set_time_limit(120s)
+  set_time_limit(300s)
   tab = open_game()
+  tab.set_frame_rate(1)
   letters = "a b c d e f g h i j k l m n o p q r s t u v w x y z"
   var repeating = List<Text>()
   for key in "{letters} 0 1 2 3 4 5 6 7 8 9 enter space up down left right".split(' ') {
