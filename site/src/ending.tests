@@ -59,3 +59,17 @@ test "the seeds of an unfinished game don't count as the best" {
   skip_season(tab)
   expect (tab.stored(:local, "acacia") else "").contains(`"best":0`)
 }
+
+test "New tree asks first while the last season is being replayed" {
+  tab = open_game(saved: play(1, Habits {}, seasons: 39))
+  tab.click("End season")
+  tab.click("New tree")
+  expect text_of(tab, ".season dd") == "Season 40 of 40"
+  tab.click("Cancel")
+  tab.click("Skip")
+
+  // Once the count has been shown, there's nothing left to lose.
+  tab.click("Look at the tree")
+  tab.click("New tree")
+  expect text_of(tab, ".season dd") == "Season 1 of 40"
+}
