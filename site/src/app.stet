@@ -8,6 +8,11 @@ import ./session
 import ./stage { Stage }
 import ./toolbar { Toolbar }
 
+// A tree is thrown away only if the player has agreed, or has been shown its count of seeds.
+claim before session.start_over() {
+  dialog.confirm returned true or session.has_shown_count returned true
+}
+
 view Page() {
   <main class="game light" on.keydown={keys.press_anywhere(event)}>
     <Masthead/>

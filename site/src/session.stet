@@ -72,6 +72,8 @@ fn switch_to(game: Game) {
   @refusal = none
 }
 
+pub fn has_shown_count() -> Bool { @shown.is_over() }
+
 pub fn start_over() {
   switch_to(new_game())
   @tool = :branch
