@@ -36,7 +36,7 @@ pub view Ending(game: Game, on.close) {
     </dl>
     <footer>
       <button on.click={on.close()}>"Look at the tree"</button>
-      <button class="primary" on.click={session.start_over()}>"Plant another"</button>
+      <button class="primary" on.click={session.ask_to_start_over()}>"Plant another"</button>
     </footer>
   </dialog.Dialog>
 }

@@ -1,25 +1,10 @@
 // The bar along the top: the season, the sugar and the score.
 import icons { Icon }
-import widgets/dialog
 import ./help { Help }
 import ./ledger { Ledger }
 import ./rules/calendar { season_count, weather_of, year_of }
 import ./session
 import ./words { weather_name }
-
-action ask_to_start_over() {
-  skip if running
-
-  detail = "This tree and its seeds will be lost."
-  is_sure = session.game.is_over()
-    or await dialog.confirm(
-      "Plant a new tree?",
-      detail: detail,
-      accept: "Plant",
-      is_destructive: true,
-    )
-  if is_sure { session.start_over() }
-}
 
 view IconButton(label: Str, icon: icons.Drawing, ...button) {
   <button class="ghost icon" aria-label={label} data-tip={label} ...><Icon name={icon}/></button>
@@ -48,7 +33,7 @@ pub view Masthead() {
         on.click={session.undo_order()}
       />
       <IconButton label="Ledger" icon={icons.scroll_text} on.click={@shows_ledger = true}/>
-      <IconButton label="New tree" icon={icons.sprout} on.click={ask_to_start_over()}/>
+      <IconButton label="New tree" icon={icons.sprout} on.click={session.ask_to_start_over()}/>
       <IconButton
         label="How to play"
         icon={icons.circle_question_mark}

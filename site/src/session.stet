@@ -2,6 +2,7 @@
 import json { Json }
 import storage
 import extra/undo
+import widgets/dialog
 import ./picture/replay { Replay }
 import ./rules/game { Game }
 import ./rules/spending { Order, Refusal }
@@ -73,6 +74,20 @@ fn switch_to(game: Game) {
 }
 
 pub fn has_shown_count() -> Bool { @shown.is_over() }
+
+pub action ask_to_start_over() {
+  skip if running
+
+  detail = "This tree and its seeds will be lost."
+  is_sure = has_shown_count()
+    or await dialog.confirm(
+      "Plant a new tree?",
+      detail: detail,
+      accept: "Plant",
+      is_destructive: true,
+    )
+  if is_sure { start_over() }
+}
 
 pub fn start_over() {
   switch_to(new_game())
