@@ -4,6 +4,7 @@ import ./helpers {
   use_on,
 }
 import ./picture/geometry { along, tip_of }
+import ./picture/marks { missing_leaves_place }
 
 with test_tabs
 
@@ -102,4 +103,15 @@ test "a mouse that moves while a finger is down buys nothing" {
   tab.finger_down(css("canvas"), at.x, at.y)
   point_at_branch(tab, 4)
   expect (text_of(tab, ".inspector h2"), sugar(tab)) == ("Limb 2", 27)
+}
+
+test "pressing a branch's +1 buys that one leaf" {
+  tab = open_game()
+  press_branch(tab, 8)
+  skip_season(tab)
+  tab.click(css(".tool-leaves"))
+  at = on_canvas(tab, missing_leaves_place(3))
+  tab.point_at(css("canvas"), at.x, at.y)
+  tab.pointer_down()
+  expect (text_of(tab, ".inspector h2"), sugar(tab)) == ("Limb 1", 44)
 }

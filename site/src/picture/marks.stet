@@ -72,12 +72,14 @@ pub fn draw_challenger(pen: Pen, takeover: Takeover, clock: F64) {
   write(pen, "!", at, 13, "white")
 }
 
+pub fn missing_leaves_place(site: Site) -> Point { tip_of(site).plus(-8, -26) }
+
 // One missing leaf is hard to see, so each branch that's short says by how many.
 pub fn draw_missing_leaves(pen: Pen, tree: Tree) {
   for site in tree.grown_sites() {
     missing = max_leaves - tree.leaves_at(site)
     if missing > 0 {
-      label(pen, "+{missing}", tip_of(site).plus(-8, -26), "#23481f", size: 14)
+      label(pen, "+{missing}", missing_leaves_place(site), "#23481f", size: 14)
     }
   }
 }
