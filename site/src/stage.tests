@@ -2,6 +2,7 @@ import test_tabs { css, wait }
 import ./helpers { is_green_at, open_game, paint_at, skip_season, sugar, use_on }
 import ./picture/acacia { drop_place, thorn_place }
 import ./picture/geometry { Point, tip_of }
+import ./picture/marks { missing_leaves_place }
 
 with test_tabs
 
@@ -38,7 +39,9 @@ test "the Leaves tool marks the branches that are short of leaves" {
   tab = open_game()
   tab.click(css(".tool-leaves"))
   wait(1s)
-  expect [1, 3, 4].filter(site => paint_at(tab, tip_of(site).plus(-8, -35)) == "#23481f") == [4]
+  expect [1, 3, 4].filter(
+    site => paint_at(tab, missing_leaves_place(site).plus(0, -9)) == "#23481f"
+  ) == [4]
 }
 
 test "the game fits a phone, and can be played there" {

@@ -72,7 +72,8 @@ pub fn draw_challenger(pen: Pen, takeover: Takeover, clock: F64) {
   write(pen, "!", at, 13, "white")
 }
 
-pub fn missing_leaves_place(site: Site) -> Point { tip_of(site).plus(-8, -26) }
+// The count sits on the wood, since a press among the leaves may be nearer to the next branch up.
+pub fn missing_leaves_place(site: Site) -> Point { along(site, 0.62) }
 
 // One missing leaf is hard to see, so each branch that's short says by how many.
 pub fn draw_missing_leaves(pen: Pen, tree: Tree) {
