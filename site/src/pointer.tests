@@ -5,6 +5,8 @@ import ./helpers {
 }
 import ./picture/geometry { along, tip_of }
 import ./picture/marks { missing_leaves_place }
+import ./rules/game { Game }
+import ./rules/gardeners { Habits, play }
 
 with test_tabs
 
@@ -114,4 +116,19 @@ test "pressing a branch's +1 buys that one leaf" {
   tab.point_at(css("canvas"), at.x, at.y)
   tab.pointer_down()
   expect (text_of(tab, ".inspector h2"), sugar(tab)) == ("Limb 1", 44)
+}
+
+// Every branch has grown and has one thorn, and there's sugar to spare.
+fn full_grown() -> Game {
+  play(1, Habits { thorns: 1, nectar: 1, evicts: true }, seasons: 39)
+}
+
+test "a quick sweep over four twigs buys for all four" {
+  game = full_grown()
+  tab = open_game(saved: game)
+  tab.click(css(".tool-thorn"))
+  point_at_branch(tab, 21)
+  tab.pointer_down()
+  point_at_branch(tab, 24)
+  expect sugar(tab) == game.purse.sugar() - 12
 }
