@@ -1,3 +1,5 @@
+import json
+import random
 import test_tabs { css, wait }
 import ./helpers {
   on_canvas, open_game, paint_at, point_at_branch, press_branch, skip_season, sugar, text_of,
@@ -7,6 +9,7 @@ import ./picture/geometry { along, tip_of }
 import ./picture/marks { missing_leaves_place }
 import ./rules/game { Game }
 import ./rules/gardeners { Habits, play }
+import ./rules/wood { all_sites, site_count }
 
 with test_tabs
 
@@ -131,4 +134,34 @@ test "a quick sweep over four twigs buys for all four" {
   tab.pointer_down()
   point_at_branch(tab, 24)
   expect sugar(tab) == game.purse.sugar() - 12
+}
+
+// How near a straight sweep between two tips comes to the outer half of a branch, in centimeters.
+fn clearance(from: Site, to: Site, site: Site) -> F64 {
+  path = List.filled_by(201, n => tip_of(from).toward(tip_of(to), F64(n) / 200.0))
+  wood = List.filled_by(11, n => along(site, 0.5 + F64(n) / 20.0))
+  path.flat_map(point => wood.map(it => it.distance_to(point))).min()
+    else panic("Neither is empty.")
+}
+
+test "any sweep buys once for each branch that it crosses, and for none that's far from it" {
+  set_time_limit(300s)
+  game = full_grown()
+  tab = open_game()
+  tab.click(css(".tool-thorn"))
+  var rng = random.new(1)
+  for _ in 0..12 {
+    tab.store(:local, "acacia", json.encode(session.Saved { game }))
+    (from, to) = (Site(rng.below(site_count)), Site(rng.below(site_count)))
+    point_at_branch(tab, from)
+    tab.pointer_down()
+    point_at_branch(tab, to)
+    tab.pointer_up()
+    after = json.decode<session.Saved>(tab.stored(:local, "acacia") else "").game
+    bought = all_sites().filter(site => after.tree.sites[site] != game.tree.sites[site])
+    missed = all_sites().filter(site => clearance(from, to, site) < 6.0 and not bought.has(site))
+    expect missed == []
+    expect bought.filter(site => clearance(from, to, site) > 70.0) == []
+    expect after.purse.spent == game.purse.spent + 3 * bought.size
+  }
 }
