@@ -6,30 +6,46 @@ import ./session
 // A hand that slips by fewer pixels than this is still making one press.
 const slip = 14.0
 
-data Sweep { pointer: Int, start: Point, visited: List<Site> }
+// A quick pointer is reported only now and then, so the way between is tried every few pixels.
+const stride = 4.0
+
+// Its points are in the canvas's pixels.
+data Sweep { pointer: Int, start: Point, latest: Point, visited: List<Site> }
 
 var sweep: Sweep? = none
 
-fn site_under(event: PointerEvent) -> Site? {
-  point = Camera { width: event.width, height: event.height }.to_scene(event.x, event.y)
+fn site_at(pixel: Point, event: PointerEvent) -> Site? {
+  point = Camera { width: event.width, height: event.height }.to_scene(pixel.x, pixel.y)
   nearest_site(point, session.targets)
 }
 
 pub fn press(event: PointerEvent) {
   if event.button != 0 { return }
-  site = site_under(event) else return
-  @sweep = Sweep { pointer: event.id, start: Point(event.x, event.y), visited: [site] }
+  here = Point(event.x, event.y)
+  site = site_at(here, event) else return
+  @sweep = Sweep { pointer: event.id, start: here, latest: here, visited: [site] }
   session.point_at(site)
   session.use_tool()
 }
 
 pub fn move(event: PointerEvent) {
-  site = site_under(event) else return
-  session.point_at(site)
+  here = Point(event.x, event.y)
+  if @sweep is some(sweep) and sweep.pointer == event.id {
+    from = copy sweep.latest
+    steps = (from.distance_to(here) / stride).ceil().to_int_clamped(1, 1000)
+    for step in 1..=steps { sweep_over(from.toward(here, F64(step) / F64(steps)), event) }
+  }
+
+  if site_at(here, event) is some(site) { session.point_at(site) }
+}
+
+fn sweep_over(pixel: Point, event: PointerEvent) {
   if edit @sweep is some(sweep) {
-    has_moved = sweep.start.distance_to(Point(event.x, event.y)) > slip
-    if sweep.pointer != event.id or not has_moved or sweep.visited.has(site) { return }
+    sweep.latest = pixel
+    site = site_at(pixel, event) else return
+    if sweep.start.distance_to(pixel) <= slip or sweep.visited.has(site) { return }
     sweep.visited.push(site)
+    session.point_at(site)
     session.use_tool()
   }
 }
