@@ -42,6 +42,20 @@ test "a save that has spent more sugar than it made is not believed" {
   expect sugar(tab) == 30
 }
 
+test "a save with sugar or seeds that no season could have made is not believed" {
+  set_time_limit(120s)
+  seasons = List.filled(40, `{"made":0,"rent":0,"eaten":0,"seeds":72057594037927935}`).join(",")
+  (original, damaged) = each(
+    (`"made":30`, `"made":9223372036854775807`),
+    (`"made":30`, `"made":31`),
+    (`"ledger":[`, "\"ledger\":[{seasons}"),
+  )
+  tab = open_game()
+  tab.store(:local, "acacia", json.encode(Saved { game: Game(1) }).replace(original, damaged))
+  tab.reload()
+  expect (text_of(tab, ".season dd"), sugar(tab)) == ("Season 1 of 40", 30)
+}
+
 test "a save that breaks a rule can't be read" {
   text = json.encode(Saved { game: Game(1) })
   entry = `{"made":0,"rent":0,"eaten":0,"seeds":0}`
