@@ -75,6 +75,16 @@ pub fn Game.season(self) -> Season {
 
 pub fn Game.seeds(self) -> Int { @ledger.sum(entry => entry.seeds) }
 
+// These hold of any game at all, so of one that was read from a save too.
+pub proof fn nothing_comes_from_nowhere(game: Game) {
+  // All that it has spent was made by the sapling, or in a season that has passed.
+  claim game.purse.spent <= 30 + game.ledger.sum(entry => entry.made)
+
+  // No season has done better than 31 full branches could.
+  claim game.purse.made <= 30 + 190 * game.ledger.size
+  claim game.seeds() <= 279 * game.ledger.size
+}
+
 pub fn Game.refusal(self, order: Order, site: Site) -> Refusal? {
   spec seasons_needed = if order == :bud { 2 } else { 1 }
   claim (result is none)
@@ -113,10 +123,9 @@ pub fn Game.pass_season(edit self) -> Report? {
   claim (result is none) == ((old self).ledger.size == 40)
   claim if result is none { identical(self, old self) }
 
-  // A season always passes, unless the sugar ever made overflows an Int. The only recursion is
-  // `route`'s, which goes as deep as a route is long.
+  // A season always passes. The only recursion is `route`'s, which goes as deep as a route is long.
   claim terminates
-  claim never panics except [Purse.earn, "deep recursion"]
+  claim never panics except ["deep recursion"]
 
   // The ledger agrees with the purse.
   claim if result is some(report) {
