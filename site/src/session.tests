@@ -1,5 +1,7 @@
 import test_tabs { css, wait }
 import ./helpers { open_game, press_branch, skip_season, sugar, text_of }
+import ./rules/gardeners { Habits, play }
+import ./rules/tree { Tree }
 
 with test_tabs
 
@@ -60,17 +62,30 @@ test "a save that breaks a rule can't be read" {
   text = json.encode(Saved { game: Game(1) })
   entry = `{"made":0,"rent":0,"eaten":0,"seeds":0}`
   seasons = List.filled(40, entry).join(",")
+  cow = `{"stature":"cow","side":"right"}`
   (original, lawful, unlawful) = each(
     (`"spent":0`, `"spent":30`, `"spent":31`),
     (`"spent":0`, `"spent":1`, `"spent":0.5`),
     (`"spent":0`, `"spent":1`, `"spent":-1`),
     (`"leaves":2`, `"leaves":6`, `"leaves":7`),
+    (`"giraffes":[`, "\"giraffes\":[{cow},", "\"giraffes\":[{cow},{cow},"),
     // The first of the empty sites grows from a bough, but the eighth would hang in the air.
     ("},{"null,".repeat(8)}", "},\{},{"null,".repeat(7)}", "},{"null,".repeat(7)}\{},"),
     (`"ledger":[`, "\"ledger\":[{seasons}", "\"ledger\":[{seasons},{entry}"),
   )
   expect json.try_decode<Saved>(text.replace(original, lawful)) is not none
   expect json.try_decode<Saved>(text.replace(original, unlawful)) is none
+}
+
+test "a saved tree needs a trunk, and a place for every branch" {
+  (first, others) = (each("\{}", "null"), each(0, 29, 30, 31))
+  tree = json.try_decode<Tree>("\{\"sites\":[{first}{",null".repeat(others)}]}")
+  expect (tree is not none) == (first != "null" and others == 30)
+}
+
+test "a game that was really played is read back from every season's save" {
+  played = play(1, Habits { thorns: 1, nectar: 1, evicts: true }, seasons: each(0..=40))
+  expect json.try_decode<Saved>(json.encode(Saved { game: played }))?.game == played
 }
 
 test "two tabs play one game" {

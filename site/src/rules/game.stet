@@ -13,8 +13,15 @@ import ./tree { Branch, Tenants, Tree }
 import ./visitors { Visitors, draw_visitors }
 import ./wood { Site }
 
+const sapling_sugar = 30
+
 // A season's line in the ledger.
 pub data Entry { made: Sugar, rent: Sugar, eaten: Size, seeds: Size }
+
+// No figure is beyond what 31 full branches could come to.
+fn Entry.is_possible(self) -> Bool {
+  @made <= 4 + 31 * 6 and @rent <= 31 * 3 and @eaten <= 31 * 6 and @seeds <= 31 * 9
+}
 
 // What happened in a season, in order.
 pub data Report {
@@ -39,6 +46,10 @@ pub type Game {
   pub readonly ledger: List<Entry> = [],
 }
   claim @ledger.size <= season_count
+  // All of its sugar was made by the sapling, or in a season that has passed.
+  claim @purse.made == sapling_sugar + @ledger.sum(entry => entry.made)
+  claim @ledger.all(entry => entry.is_possible())
+  claim @visitors.giraffes.size <= 2
 
 pub Game is Json
 
@@ -48,7 +59,7 @@ pub fn Game.new(luck: Int) -> Game {
   claim result.purse.sugar() == 30 and result.seeds() == 0
 
   visitors = Visitors { giraffes: [Giraffe { stature: :calf, side: :left }] }
-  Game { luck, tree: sapling(), purse: Purse(30), visitors }
+  Game { luck, tree: sapling(), purse: Purse(sapling_sugar), visitors }
 }
 
 fn sapling() -> Tree {
@@ -182,6 +193,7 @@ pub fn Game.pass_season(edit self) -> Report? {
   }
 
   if @is_over() { return none }
+  proof nothing_comes_from_nowhere(self)
   contested = after_contest(@tree)
   @tree = contested
   newcomers_home = if @visitors.band is some(band) { band.move_in(edit @tree) } else { none }
@@ -195,6 +207,10 @@ pub fn Game.pass_season(edit self) -> Report? {
 
   eaten = visits.sum(visit => visit.bites.size)
   entry = Entry { made, rent: @tree.nectar(), eaten, seeds: ripenings.sum(it => it.seeds()) }
+  prove entry.made <= 190
+  prove entry.rent <= 93
+  prove entry.eaten <= 186
+  prove entry.seeds <= 279
   @ledger.push(entry)
   @visitors = if @is_over() { Visitors {} } else { draw_visitors(@luck, @season(), @tree) }
   Report { contested, newcomers_home, settled, visits, browsed, ripenings, entry }

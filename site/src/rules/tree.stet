@@ -23,7 +23,8 @@ pub fn Branch.colony(self) -> Colony? { @tenants?.colony }
 
 pub type Tree { pub readonly sites: List<Branch?> }
   claim @sites.size == site_count
-  // The wood is all in one piece, since every branch grows from another.
+  // The wood is all in one piece, since it has a trunk and every other branch grows from another.
+  claim @sites[trunk] is not none
   claim every site in 1..site_count { @sites[site] is none or @sites[parent(site)] is not none }
 
 pub Tree is Json
