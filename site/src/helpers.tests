@@ -50,6 +50,10 @@ pub fn text_of(tab: BrowserTab, selector: Str) -> Text { tab.texts(css(selector)
 
 pub fn sugar(tab: BrowserTab) -> Int? { text_of(tab, ".sugar dd").to_int() }
 
+pub fn stored_best(tab: BrowserTab) -> Int? {
+  json.try_decode<Saved>(try tab.stored(:local, "acacia"))?.best
+}
+
 pub fn skip_season(tab: BrowserTab) {
   tab.click("End season")
   tab.click("Skip")

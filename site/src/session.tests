@@ -1,5 +1,5 @@
 import test_tabs { css, wait }
-import ./helpers { open_game, press_branch, skip_season, sugar, text_of }
+import ./helpers { open_game, press_branch, skip_season, stored_best, sugar, text_of }
 import ./rules/gardeners { Habits, play }
 import ./rules/tree { Tree }
 
@@ -42,6 +42,15 @@ test "a save that has spent more sugar than it made is not believed" {
   tab.store(:local, "acacia", text.replace(`"spent":6`, `"spent":60`))
   tab.reload()
   expect sugar(tab) == 30
+}
+
+test "a game that can't be read doesn't take the best count with it" {
+  tab = open_game()
+  text = json.encode(Saved { game: Game(1), best: 900 })
+  tab.store(:local, "acacia", text.replace(`"spent":0`, `"spent":31`))
+  tab.reload()
+  press_branch(tab, 6)
+  expect stored_best(tab) == 900
 }
 
 test "a save with sugar or seeds that no season could have made is not believed" {
