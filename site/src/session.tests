@@ -53,6 +53,21 @@ test "a game that can't be read doesn't take the best count with it" {
   expect stored_best(tab) == 900
 }
 
+test "whichever part of a game is unreadable, the player is told and keeps the best count" {
+  set_time_limit(300s)
+  (part, reloads) = (each("game", "luck", "tree", "purse", "visitors"), each(true, false))
+  damaged = json.encode(Saved { game: Game(1), best: 900 }).replace("\"{part}\"", `"lost"`)
+  tab = open_game()
+  expect not text_of(tab, ".hint").starts_with("Your saved game couldn't be read")
+  tab.store(:local, "acacia", damaged)
+  if reloads { tab.reload() }
+  expect text_of(tab, ".hint").starts_with("Your saved game couldn't be read")
+  press_branch(tab, 6)
+  expect text_of(tab, ".hint").starts_with("Press a +")
+  expect stored_best(tab) == 900
+  expect tab.stored(:local, "acacia.unread") == damaged
+}
+
 test "a save with sugar or seeds that no season could have made is not believed" {
   set_time_limit(120s)
   seasons = List.filled(40, `{"made":0,"rent":0,"eaten":0,"seeds":72057594037927935}`).join(",")
