@@ -11,7 +11,14 @@ import ./rules/wood { Site, all_sites, parent }
 pub data Saved { game: Game, best: Int = 0 }
 pub Saved is Json
 
-live saved = storage.slot("acacia", Saved { game: Game(0) }, on.outside_change: follow_other_tab())
+// What can still be read of a save whose game can't.
+data Remnant { best: Int }
+Remnant is Json
+
+const save_key = "acacia"
+
+live saved = storage.slot(save_key, Saved { game: Game(0) }, on.outside_change: follow_other_tab())
+pub live is_save_unreadable = @saved.is_unreadable
 
 // The game is a var of its own, so that play can go on in a browser that won't save.
 pub var game: Game = @saved.found?.game else new_game()
@@ -59,7 +66,10 @@ tested claim if @replay is some(replay) {
 
 fn new_game() -> Game { Game(Random.below(1_000_000)) }
 
-fn save() { @saved.set(Saved { game: @game, best: @best }) }
+fn save() {
+  remnant = json.try_decode<Remnant>(Storage.get(:local, save_key) else "")
+  @saved.set(Saved { game: @game, best: max(@best, remnant?.best else 0) })
+}
 
 fn follow_other_tab() {
   if @saved.found is some(found) { switch_to(found.game) }

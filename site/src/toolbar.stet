@@ -35,9 +35,11 @@ fn price_tag(tool: Tool) -> Text {
 
 pub view Toolbar() {
   <div class="toolbar">
-    <p class="hint" class.refused={session.refusal is not none} role="status">
+    <p class="hint" class.refused={session.refusal is not none or session.is_save_unreadable} role="status">
       if session.refusal is some(refusal) {
         {explain(refusal)}
+      } else if session.is_save_unreadable {
+        "Your saved game couldn't be read. Your next move will save this tree in its place."
       } else if session.shown.is_over() {
         {explain(:game_over)}
       } else if session.tool is some(order) {
