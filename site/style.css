@@ -21,6 +21,8 @@
 
 .stage { grid-area: stage; position: relative; overflow: hidden }
 .stage canvas { position: absolute; width: 100%; height: 100%; cursor: pointer; touch-action: none }
+/* The stage would cut off a ring outside the canvas. */
+.stage canvas:focus-visible { outline: 3px solid var(--ink); outline-offset: -6px }
 .skip { position: absolute; right: 1rem; top: 0.75rem }
 
 dialog.ledger, dialog.help { width: 36rem; background: var(--paper); --background: var(--paper); --popover: var(--paper); --card: var(--paper) }
