@@ -35,7 +35,11 @@ fn price_tag(tool: Tool) -> Text {
 
 pub view Toolbar() {
   <div class="toolbar">
-    <p class="hint" class.refused={session.refusal is not none or session.is_save_unreadable} role="status">
+    <p
+      class="hint"
+      class.refused={session.refusal is not none or session.is_save_unreadable}
+      role="status"
+    >
       if session.refusal is some(refusal) {
         {explain(refusal)}
       } else if session.is_save_unreadable {

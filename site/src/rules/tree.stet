@@ -58,6 +58,24 @@ pub fn Tree.leaves(self) -> Int { @sites.sum(branch => branch?.leaves else 0) }
 
 pub fn Tree.nectar(self) -> Int { @sites.sum(branch => branch?.nectar else 0) }
 
+// The rules and their claims both read a tree by the functions above, so a slip in one of those
+// would fool both. This ties them to what's really on the branches.
+pub proof fn is_read_truly(tree: Tree, site: Site, colony: Colony) {
+  claim match tree.sites[site] {
+    some(branch) => tree.has(site) and tree.leaves_at(site) == branch.leaves
+    none => not tree.has(site) and tree.leaves_at(site) == 0
+  }
+
+  claim if tree.sites[site]?.tenants is some(tenants) and tenants.colony == colony {
+    tree.colony_at(site) == colony and tree.ants_at(site, colony) == tenants.ants
+  } else {
+    tree.colony_at(site) != colony and tree.ants_at(site, colony) == 0
+  }
+
+  claim tree.leaves() == all_sites().sum(it => tree.leaves_at(it))
+  claim tree.nectar() == all_sites().sum(it => tree.sites[it]?.nectar else 0)
+}
+
 // Grows a branch, or replaces the one that's there.
 pub fn Tree.set(edit self, site: Site, take branch: Branch) {
   proved require @has(site) or @has(parent(site))
