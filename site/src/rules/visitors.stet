@@ -17,8 +17,25 @@ pub spec fn Visitors.are_fair(self, season: Season, tree: Tree) -> Bool {
     and every side: Side { @giraffes.count(giraffe => giraffe.side == side) <= 1 }
 }
 
+// The sides that have a leaf which even a calf could reach.
+spec fn tempting_sides(tree: Tree) -> Int {
+  Side.all.count(side => Giraffe { stature: :calf, side }.leaves_in_reach(tree) > 0)
+}
+
+// A dry season always brings a giraffe, and two from the ninth year. The rains always bring one
+// from the eighth.
+spec fn fewest_giraffes(season: Season) -> Int {
+  if season % 2 == 0 {
+    if season > 32 { 2 } else { 1 }
+  } else {
+    if season > 28 { 1 } else { 0 }
+  }
+}
+
 pub fn draw_visitors(luck: Int, season: Season, tree: Tree) -> Visitors {
   claim result.are_fair(season, tree)
+  claim if result.band is some(band) { 3 <= band.ants - (season + 3) / 12 <= 4 }
+  claim result.giraffes.size >= min(tempting_sides(tree), fewest_giraffes(season))
 
   var rng = random.stream(luck, season)
   band = draw_band(edit rng, season)
@@ -38,10 +55,16 @@ fn draw_band(edit rng: random.Rng, season: Season) -> Band? {
 // Giraffes go only where there's something to eat, and never two to one side.
 fn draw_giraffes(edit rng: random.Rng, season: Season, tree: Tree) -> List<Giraffe> {
   claim every side: Side { result.count(giraffe => giraffe.side == side) <= 1 }
+  claim result.size >= min(tempting_sides(tree), fewest_giraffes(season))
 
   var herd = Side.all.map(side => Giraffe { stature: draw_stature(edit rng, season), side })
   prove every side: Side { herd.count(giraffe => giraffe.side == side) <= 1 }
+  prove every giraffe in herd {
+    giraffe.leaves_in_reach(tree) >= Giraffe { ..giraffe, stature: :calf }.leaves_in_reach(tree)
+  }
+
   herd.retain(giraffe => giraffe.leaves_in_reach(tree) > 0)
+  prove herd.size >= tempting_sides(tree)
   rng.shuffle(edit herd)
   herd.truncate(herd_size(weather_of(season).is_wet, year_of(season) + rng.below(6)))
   herd
