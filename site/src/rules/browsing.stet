@@ -55,7 +55,8 @@ pub spec fn differs_only_in_leaves(after: Branch?, before: Branch?) -> Bool {
 
 // It never passes over a leaf for a lower one.
 pub spec fn Visit.takes_the_highest(self, after: Tree) -> Bool {
-  every site in @bites { has_nothing_above(site, after, @giraffe) }
+  (every site in @bites { has_nothing_above(site, after, @giraffe) })
+    and every n in 1..@bites.size { tip(@bites[n]).height <= tip(@bites[n - 1]).height }
 }
 
 // No leaf within reach is higher than this site.
