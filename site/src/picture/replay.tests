@@ -1,5 +1,11 @@
+import json
 import ../rules/gardeners { Habits, play }
 import ../rules/giraffe { Giraffe }
+import ../rules/helpers { tree_of }
+import ../rules/purse { Purse }
+import ../rules/tree { Branch }
+import ../rules/visitors { Visitors }
+import ../rules/wood { Site }
 
 fn replay_of(before: Game) -> Replay {
   var game = copy before
@@ -62,4 +68,25 @@ test "a band's march goes all the way from the trunk to its new home" {
   }
 
   expect longest > 2
+}
+
+// A game's fields, without its claims.
+data Unchecked { luck: Int, tree: Tree, purse: Purse, visitors: Visitors }
+Unchecked is json.Json
+
+test "any tree and visitors that a save can hold are replayed truly" (
+  branches: List<(Site, Branch)>,
+  visitors: Visitors,
+) {
+  text = json.encode(Unchecked { luck: 1, tree: tree_of(branches), purse: Purse(30), visitors })
+  game = json.try_decode<Game>(text)
+  expect (game is none) == (visitors.giraffes.size > 2)
+  replay = replay_of(game else return)
+  for tick in 0..=20 {
+    scene = replay.scene_at(replay.length() * F64(tick) / 20.0)
+    expect scene.columns.all(column => column.route.all(site => scene.tree.has(site)))
+    encounter = scene.encounter else continue
+    expect encounter.weights().1 == encounter.visit.giraffe.leaves_in_reach(scene.tree)
+    expect encounter.pose().mouth.y < 0.0
+  }
 }
