@@ -18,6 +18,9 @@ It's written in Stet, whose pages are experimental.
 - **Who wins a tie between two challengers?** Guards, then nippers, then hermits, then borers.
 - **Where does a band settle if its advantage is tied?** On the branch that's the most forks from the ground, and of those, the rightmost.
 - **Where do seeds come from?** From buds, which are bought with sugar. A bud takes two seasons, so none is sold in the fortieth.
+- **Is a bud sold on a nipper's branch?** Yes, since they may be evicted before it opens. If they won't be, the outlook says so, and the order can be undone.
+- **Is rent due after the last season?** Yes. It counts as rent paid, but can't change the seeds.
+- **Which branch does a press mean?** The one whose wood is nearest, even if another's leaves or blossoms hang there. A drag has to begin on a branch.
 
 ## The rules
 
@@ -59,26 +62,34 @@ The page plays by two functions, `Game.spend` and `Game.pass_season`, and the cl
 - **A branch belongs to at most one colony.** Its type has room for only one. It goes to the strongest, with ties and breeding as above. A band settles just where the rules say, or is turned away. Neither harms the tree.
 - **Ants travel only along connected wood.** Every branch grows from another, and is joined just as above. After a season, a colony is only on a branch that it held, one joined to a branch that it held, or the one that its band took. Each branch with new tenants has a route for the replay, on grown wood, from the trunk for a band and otherwise from the colony's own branch next door.
 - **All stinging ants with a clear way to a giraffe come, and no clear way is shorter than theirs.** They go from joined branch to joined branch, on grown wood that no rival holds. They sting as often, and arrive as late, as the rules say. No branch's ants are counted twice.
-- **A giraffe leaves when its stings outweigh the leaves within reach.** It takes no bite after that, and goes no sooner unless those leaves are all gone. It reaches just the branches in the table, and takes the highest leaves. Each bite costs one leaf, and nothing else is harmed.
+- **A giraffe leaves when its stings outweigh the leaves within reach.** It takes no bite after that, and goes no sooner unless those leaves are all gone. It reaches just the branches in the table, and takes the highest leaves first. Each bite costs one leaf, and nothing else is harmed.
 - **A season takes the five steps in order, and does nothing else to the tree.** Every giraffe that was on its way browses. Seeds and sugar come from just the leaves that are left, in the amounts above. The season's line in the ledger agrees with the leaves lost, the seeds set, the sugar made and the rent paid.
-- **Sugar is whole, and can't be spent before it is made.** An order is accepted exactly when the rules allow it. It then gives what was ordered, at its price, and one that's refused changes nothing. As much nectar is refilled as there is sugar for, in the order above.
-- **Visitors keep to their limits.** Those that are drawn for seasons 2 to 40 have no band in the first year, and no more giraffes than the weather allows, each at its own side with something to eat.
-- **A game lasts forty seasons.** Passing one always ends, and can't panic unless the sugar ever made overflows an integer, or the stack runs out.
+- **Sugar is whole, and can't be spent before it is made.** In any game, even a saved one, all the sugar is the first 30 or was made in a season of the ledger. An order is accepted exactly when the rules allow it. It then gives what was ordered, at its price, and one that's refused changes nothing. As much nectar is refilled as there is sugar for, in the order above.
+- **Visitors keep to their limits.** Those that are drawn for seasons 2 to 40 have no band in the first year, and no more giraffes than the weather allows, each at its own side with something to eat. A band has 3 or 4 ants, and one more from each of years 3, 6 and 9. If enough sides have a leaf that a calf could reach, a dry season always brings a giraffe, and two from year 9, and the rains bring one from year 8.
+- **A game lasts forty seasons.** Passing one always ends, and can't panic unless the stack runs out.
+- **No control starts a new game** unless the player has said yes, or the page has found that the final count was shown. That it finds this rightly is only tested.
 
-The proofs stop at site/src/rules/, and the other claims are about calls that return. They take the table's "ants that a branch holds" and "strength per ant" from the code.
+But for that last, the proofs stop at site/src/rules/. Apart from passing a season, the claims are about calls that return. They take the table's "ants that a branch holds" and "strength per ant" from the code.
 
 ## What's checked as it runs
 
-A saved game is checked when it's read. One that has overspent or fractional sugar, a branch in the air, an overfull branch or more than forty seasons is set aside for a new game. Nothing checks that a save could have come from fair play.
+A saved game is checked when it's read. It's set aside if it has:
+
+- sugar that's overspent, fractional or not accounted for by its ledger
+- more than forty seasons, or one that did better than a full tree could
+- no trunk, a branch in the air or an overfull branch
+- more than two giraffes on their way
+
+The player is then told, and gets a new tree, and the best count is kept if it can still be read. This guards against damage, and not against cheating: someone who edits a save within those limits can still give themselves leaves or seeds.
 
 ## What's only tested
 
 - Those two columns of the colonies' table, in every cell.
-- The sapling and its first calf, the order of a giraffe's bites, and which reason is given for a refusal.
-- That visitors do come, how often, and how they grow with the years.
+- The sapling and its first calf, and which reason is given for a refusal.
+- That bands do come, how often visitors come within the limits above, and how giraffes grow with the years.
 - That the outlook and the replay are of the season that really passes. Page tests check this after every event.
 - The balance. A simple player who pays one drop a branch and evicts freeloaders sets over twice the seeds of one who pays nothing, never evicts or pays three drops everywhere.
-- All of the page: its figures, words and drawing, the pointer and keys, undo, saving, the best count, and two tabs on one game. The tests read chosen pixels of the canvas, but not the words painted on it. The page has been tried only in Chromium.
+- All of the page: its figures, words and drawing, the pointer and keys, undo, saving, the best count, and two tabs on one game. The tests read chosen pixels of the canvas, but not the words painted on it, or its focus ring. The page has been tried only in Chromium.
 
 ## The code
 
