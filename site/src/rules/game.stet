@@ -202,12 +202,12 @@ pub fn Game.pass_season(edit self) -> Report? {
   browsed = copy @tree
   ripenings = ripen(edit @tree)
   made = sunlight(@tree, weather_of(@season()))
+  prove made <= 190 and @purse.made <= 30 + 190 * 40
   @purse.earn(made)
   pay_rent(edit @tree, edit @purse)
 
   eaten = visits.sum(visit => visit.bites.size)
   entry = Entry { made, rent: @tree.nectar(), eaten, seeds: ripenings.sum(it => it.seeds()) }
-  prove entry.made <= 190
   prove entry.rent <= 93
   prove entry.eaten <= 186
   prove entry.seeds <= 279
