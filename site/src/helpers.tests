@@ -29,16 +29,20 @@ pub fn paint_at(tab: BrowserTab, point: Point) -> Text {
   "#{[color.r, color.g, color.b].map(channel => Int(channel).hex(2)).join("")}"
 }
 
-pub fn point_at_branch(tab: BrowserTab, site: Site) {
-  at = on_canvas(tab, tip_of(site))
+pub fn hover_at(tab: BrowserTab, point: Point) {
+  at = on_canvas(tab, point)
   tab.point_at(css("canvas"), at.x, at.y)
 }
 
-pub fn press_branch(tab: BrowserTab, site: Site) {
-  point_at_branch(tab, site)
+pub fn press_at(tab: BrowserTab, point: Point) {
+  hover_at(tab, point)
   tab.pointer_down()
   tab.pointer_up()
 }
+
+pub fn point_at_branch(tab: BrowserTab, site: Site) { hover_at(tab, tip_of(site)) }
+
+pub fn press_branch(tab: BrowserTab, site: Site) { press_at(tab, tip_of(site)) }
 
 // Takes up a tool, such as "leaves", and presses a branch with it.
 pub fn use_on(tab: BrowserTab, tool: Str, site: Site) {
@@ -49,6 +53,10 @@ pub fn use_on(tab: BrowserTab, tool: Str, site: Site) {
 pub fn text_of(tab: BrowserTab, selector: Str) -> Text { tab.texts(css(selector)).join(" | ") }
 
 pub fn sugar(tab: BrowserTab) -> Int? { text_of(tab, ".sugar dd").to_int() }
+
+pub fn stored_game(tab: BrowserTab) -> Game {
+  json.decode<Saved>(tab.stored(:local, "acacia") else "").game
+}
 
 pub fn stored_best(tab: BrowserTab) -> Int? {
   json.try_decode<Saved>(try tab.stored(:local, "acacia"))?.best

@@ -2,8 +2,8 @@ import json
 import random
 import test_tabs { css, wait }
 import ./helpers {
-  on_canvas, open_game, paint_at, point_at_branch, press_branch, skip_season, sugar, text_of,
-  use_on,
+  hover_at, on_canvas, open_game, paint_at, point_at_branch, press_at, press_branch, skip_season,
+  stored_game, sugar, text_of, use_on,
 }
 import ./picture/geometry { along, tip_of }
 import ./picture/marks { missing_leaves_place }
@@ -121,6 +121,31 @@ test "pressing a branch's +1 buys that one leaf" {
   expect (text_of(tab, ".inspector h2"), sugar(tab)) == ("Limb 1", 44)
 }
 
+test "pressing a bough's leaf or bud buys for that bough, and not for the limb beside it" {
+  tab = open_game()
+  tab.click(css(".tool-bud"))
+  press_at(tab, tip_of(2).plus(-30, -24))
+  expect [2, 5].map(site => stored_game(tab).tree.sites[site]?.blossom) == [some(:bud), none]
+  expect sugar(tab) == 20
+  press_branch(tab, 1)
+  tab.click(css(".tool-thorn"))
+  press_at(tab, tip_of(1).plus(-30, -17))
+  expect [1, 3].map(site => stored_game(tab).tree.sites[site]?.thorns) == [2, 1]
+  expect sugar(tab) == 7
+}
+
+test "hovering over a leaf shows its bough, and a press there is refused for that bough" {
+  tab = open_game()
+  tab.click(css(".tool-leaves"))
+  leaf = tip_of(1).plus(28, -25)
+  hover_at(tab, leaf)
+  expect text_of(tab, ".inspector h2") == "The left bough"
+  press_at(tab, leaf)
+  expect (text_of(tab, ".hint"), sugar(tab)) == ("That branch already has all six leaves.", 30)
+  press_at(tab, along(4, 0.5))
+  expect (stored_game(tab).tree.leaves_at(4), sugar(tab)) == (6, 18)
+}
+
 // Every branch has grown and has one thorn, and there's sugar to spare.
 fn full_grown() -> Game {
   play(1, Habits { thorns: 1, nectar: 1, evicts: true }, seasons: 39)
@@ -157,7 +182,7 @@ test "any sweep buys once for each branch that it crosses, and for none that's f
     tab.pointer_down()
     point_at_branch(tab, to)
     tab.pointer_up()
-    after = json.decode<session.Saved>(tab.stored(:local, "acacia") else "").game
+    after = stored_game(tab)
     bought = all_sites().filter(site => after.tree.sites[site] != game.tree.sites[site])
     missed = all_sites().filter(site => clearance(from, to, site) < 6.0 and not bought.has(site))
     expect missed == []
