@@ -6,9 +6,10 @@ import ./rules/wood { Site }
 import ./session { Saved }
 
 // Few frames are drawn, which keeps the tests quick.
-pub fn open_game(saved: Game? = none, best: Int = 0) -> BrowserTab {
+pub fn open_game(saved: Game? = none, best: Int = 0, is_calm: Bool = false) -> BrowserTab {
   tab = open_blank_tab()
   tab.set_frame_rate(4)
+  if is_calm { tab.set_reduced_motion(true) }
   if saved is some(game) {
     tab.store(:local, "acacia", json.encode(Saved { game, best }))
   }
@@ -23,8 +24,9 @@ pub fn on_canvas(tab: BrowserTab, point: Point) -> Point {
 }
 
 // The color that's painted at a point of the scene, such as "#cf3a22".
-pub fn paint_at(tab: BrowserTab, point: Point) -> Text {
-  at = on_canvas(tab, point)
+pub fn paint_at(tab: BrowserTab, point: Point) -> Text { paint_of_pixel(tab, on_canvas(tab, point)) }
+
+pub fn paint_of_pixel(tab: BrowserTab, at: Point) -> Text {
   color = tab.color_at(css("canvas"), at.x, at.y)
   "#{[color.r, color.g, color.b].map(channel => Int(channel).hex(2)).join("")}"
 }

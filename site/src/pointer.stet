@@ -1,5 +1,6 @@
 // A press uses the tool on a branch, and a sweep uses it once on each branch that it crosses.
 import ./picture/geometry { Camera, Point, nearest_site }
+import ./picture/scene { Scene }
 import ./rules/wood { Site }
 import ./session
 
@@ -14,21 +15,30 @@ data Sweep { pointer: Int, start: Point, latest: Point, visited: List<Site> }
 
 var sweep: Sweep? = none
 
-fn site_at(pixel: Point, event: PointerEvent) -> Site? {
-  point = Camera { width: event.width, height: event.height }.to_scene(pixel.x, pixel.y)
-  nearest_site(point, session.targets)
+fn in_scene(pixel: Point, event: PointerEvent) -> Point {
+  Camera { width: event.width, height: event.height }.to_scene(pixel.x, pixel.y)
 }
 
-pub fn press(event: PointerEvent) {
+fn nearest_wood(pixel: Point, event: PointerEvent) -> Site? {
+  nearest_site(in_scene(pixel, event), session.targets)
+}
+
+// The Branch tool is aimed at shoots, which stand among other branches' leaves.
+fn site_to_press(pixel: Point, event: PointerEvent, scene: Scene) -> Site? {
+  if session.tool is some(:branch) { return nearest_wood(pixel, event) }
+  scene.site_at(in_scene(pixel, event))
+}
+
+pub fn press(event: PointerEvent, scene: Scene) {
   if event.button != 0 { return }
   here = Point(event.x, event.y)
-  site = site_at(here, event) else return
+  site = site_to_press(here, event, scene) else return
   @sweep = Sweep { pointer: event.id, start: here, latest: here, visited: [site] }
   session.point_at(site)
   session.use_tool()
 }
 
-pub fn move(event: PointerEvent) {
+pub fn move(event: PointerEvent, scene: Scene) {
   here = Point(event.x, event.y)
   if @sweep is some(sweep) and sweep.pointer == event.id {
     from = copy sweep.latest
@@ -36,13 +46,13 @@ pub fn move(event: PointerEvent) {
     for step in 1..=steps { sweep_over(from.toward(here, F64(step) / F64(steps)), event) }
   }
 
-  if site_at(here, event) is some(site) { session.point_at(site) }
+  if site_to_press(here, event, scene) is some(site) { session.point_at(site) }
 }
 
 fn sweep_over(pixel: Point, event: PointerEvent) {
   if edit @sweep is some(sweep) {
     sweep.latest = pixel
-    site = site_at(pixel, event) else return
+    site = nearest_wood(pixel, event) else return
     if sweep.start.distance_to(pixel) <= slip or sweep.visited.has(site) { return }
     sweep.visited.push(site)
     session.point_at(site)

@@ -25,6 +25,8 @@ fn planning_scene() -> Scene {
   }
 }
 
+fn current_scene() -> Scene { session.replay?.scene_at(session.replay_time) else planning_scene() }
+
 fn animate(canvas: HTMLCanvasElement) {
   pen = canvas.get_context("2d") else return
   is_calm = Window.matches_media("(prefers-reduced-motion: reduce)")
@@ -32,7 +34,7 @@ fn animate(canvas: HTMLCanvasElement) {
   var growth = Growth {}, last_frame = -1.0
   loop {
     now = await Window.next_frame() / 1000.0
-    scene = session.replay?.scene_at(session.replay_time) else planning_scene()
+    scene = current_scene()
     growth.follow(scene.tree, now - last_frame)
     last_frame = now
     camera = fit_to_screen(canvas) else continue
@@ -59,8 +61,8 @@ pub view Stage() {
       aria-label="Your acacia. The arrow keys choose a branch, and Enter uses the tool on it."
       on.keydown={keys.press_on_tree(event)}
       on.mount={await animate(element)}
-      on.pointerdown={pointer.press(event)}
-      on.pointermove={pointer.move(event)}
+      on.pointerdown={pointer.press(event, current_scene())}
+      on.pointermove={pointer.move(event, current_scene())}
       on.pointerup={pointer.release()}
       on.pointercancel={pointer.release()}
       on.contextmenu={pointer.release()}

@@ -1,8 +1,6 @@
-import json
 import ../rules/gardeners { Habits, play }
 import ../rules/giraffe { Giraffe }
-import ../rules/helpers { tree_of }
-import ../rules/purse { Purse }
+import ../rules/helpers { game_with, tree_of }
 import ../rules/tree { Branch }
 import ../rules/visitors { Visitors }
 import ../rules/wood { Site }
@@ -70,16 +68,11 @@ test "a band's march goes all the way from the trunk to its new home" {
   expect longest > 2
 }
 
-// A game's fields, without its claims.
-data Unchecked { luck: Int, tree: Tree, purse: Purse, visitors: Visitors }
-Unchecked is json.Json
-
 test "any tree and visitors that a save can hold are replayed truly" (
   branches: List<(Site, Branch)>,
   visitors: Visitors,
 ) {
-  text = json.encode(Unchecked { luck: 1, tree: tree_of(branches), purse: Purse(30), visitors })
-  game = json.try_decode<Game>(text)
+  game = game_with(tree_of(branches), visitors: visitors)
   expect (game is none) == (visitors.giraffes.size > 2)
   replay = replay_of(game else return)
   for tick in 0..=20 {

@@ -10,7 +10,7 @@ import ./acacia { draw_fittings, draw_wood }
 import ./beast { Pose, draw_body, draw_head }
 import ./encounter { Encounter }
 import ./foliage { Foliage }
-import ./geometry { Camera, Point, tip_of }
+import ./geometry { Camera, Point, nearest_site, tip_of }
 import ./growth { Growth }
 import ./insects { Column, draw_column, draw_emblem, draw_patrol }
 import ./land { Climate, draw_land, draw_seedlings }
@@ -82,6 +82,9 @@ fn draw_branch_life(pen: Pen, scene: Scene, clock: F64) {
     draw_emblem(pen, tip_of(site), tenants)
   }
 }
+
+// The grown branch that a press at this point means.
+pub fn Scene.site_at(self, point: Point) -> Site? { nearest_site(point, @tree.grown_sites()) }
 
 fn draw_far_giraffe(pen: Pen, giraffe: Giraffe, clock: F64) {
   (height, ground) = (F64(giraffe.stature.reach) * 0.2, -16.0)
