@@ -20,7 +20,7 @@ It's written in Stet, whose pages are experimental.
 - **Where do seeds come from?** From buds, which are bought with sugar. A bud takes two seasons, so none is sold in the fortieth.
 - **Is a bud sold on a nipper's branch?** Yes, since they may be evicted before it opens. If they won't be, the outlook says so, and the order can be undone.
 - **Is rent due after the last season?** Yes. It counts as rent paid, but can't change the seeds.
-- **Which branch does a press mean?** The one whose wood is nearest, even if another's leaves or blossoms hang there. A drag has to begin on a branch.
+- **Which branch does a press mean?** The one whose own part is painted on top there: its wood, emblem, marks, thorns, drops, blossom or leaves. Anywhere else, it's the one whose wood is nearest. Hovering shows which. A leaf counts as a plain oval, parts that sway, throb or unfold count as they are at rest, and the ants and the pointer's glow don't count. The Branch tool, and a drag after its first press, go by the nearest wood alone. A drag has to begin on a branch.
 
 ## The rules
 

@@ -24,7 +24,9 @@ pub fn on_canvas(tab: BrowserTab, point: Point) -> Point {
 }
 
 // The color that's painted at a point of the scene, such as "#cf3a22".
-pub fn paint_at(tab: BrowserTab, point: Point) -> Text { paint_of_pixel(tab, on_canvas(tab, point)) }
+pub fn paint_at(tab: BrowserTab, point: Point) -> Text {
+  paint_of_pixel(tab, on_canvas(tab, point))
+}
 
 pub fn paint_of_pixel(tab: BrowserTab, at: Point) -> Text {
   color = tab.color_at(css("canvas"), at.x, at.y)

@@ -40,13 +40,16 @@ pub fn press(event: PointerEvent, scene: Scene) {
 
 pub fn move(event: PointerEvent, scene: Scene) {
   here = Point(event.x, event.y)
+  var is_sweeping = false
   if @sweep is some(sweep) and sweep.pointer == event.id {
+    is_sweeping = sweep.start.distance_to(here) > slip
     from = copy sweep.latest
     steps = (from.distance_to(here) / stride).ceil().to_int_clamped(1, 1000)
     for step in 1..=steps { sweep_over(from.toward(here, F64(step) / F64(steps)), event) }
   }
 
-  if site_to_press(here, event, scene) is some(site) { session.point_at(site) }
+  under = if is_sweeping { nearest_wood(here, event) } else { site_to_press(here, event, scene) }
+  if under is some(site) { session.point_at(site) }
 }
 
 fn sweep_over(pixel: Point, event: PointerEvent) {

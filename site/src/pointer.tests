@@ -6,7 +6,7 @@ import ./helpers {
   stored_game, sugar, text_of, use_on,
 }
 import ./picture/geometry { along, tip_of }
-import ./picture/marks { missing_leaves_place }
+import ./picture/marks { challenger_place, missing_leaves_place }
 import ./rules/game { Game }
 import ./rules/gardeners { Habits, play }
 import ./rules/wood { all_sites, site_count }
@@ -72,7 +72,7 @@ test "the open sky, a nipped shoot and the Look tool all cost nothing" {
 test "a press that slips onto the next branch buys only once" {
   tab = open_game()
   tab.click(css(".tool-thorn"))
-  (start, end) = (on_canvas(tab, along(4, 0.16)), on_canvas(tab, along(4, 0.24)))
+  (start, end) = (on_canvas(tab, along(4, 0.09)), on_canvas(tab, along(4, 0.215)))
   tab.point_at(css("canvas"), start.x, start.y)
   expect text_of(tab, ".inspector h2") == "The left bough"
   tab.pointer_down()
@@ -144,6 +144,33 @@ test "hovering over a leaf shows its bough, and a press there is refused for tha
   expect (text_of(tab, ".hint"), sugar(tab)) == ("That branch already has all six leaves.", 30)
   press_at(tab, along(4, 0.5))
   expect (stored_game(tab).tree.leaves_at(4), sugar(tab)) == (6, 18)
+}
+
+test "the Branch tool goes by the nearest wood, even among another branch's leaves" {
+  tab = open_game()
+  press_at(tab, tip_of(2).plus(45, -8))
+  expect (text_of(tab, ".inspector h2"), sugar(tab)) == ("Limb 4", 24)
+}
+
+test "a drag that begins on a leaf stays there as it slips, and then goes by the nearest wood" {
+  tab = open_game()
+  tab.click(css(".tool-thorn"))
+  hover_at(tab, tip_of(2).plus(-30, -24))
+  tab.pointer_down()
+  hover_at(tab, tip_of(2).plus(-33, -26))
+  expect (text_of(tab, ".inspector h2"), sugar(tab)) == ("The right bough", 27)
+
+  // This is still on the bough's leaves, but nearer to limb 3.
+  hover_at(tab, tip_of(2).plus(18, -32))
+  expect (text_of(tab, ".inspector h2"), sugar(tab)) == ("Limb 3", 24)
+}
+
+test "a challenger's emblem means its branch, even over the wood of the next" {
+  tab = open_game()
+  use_on(tab, "branch", 10)
+  tab.click(css(".tool-thorn"))
+  press_at(tab, challenger_place(4).plus(-7, -6))
+  expect (text_of(tab, ".inspector h2"), sugar(tab)) == ("Limb 2", 21)
 }
 
 // Every branch has grown and has one thorn, and there's sugar to spare.

@@ -25,7 +25,9 @@ fn planning_scene() -> Scene {
   }
 }
 
-fn current_scene() -> Scene { session.replay?.scene_at(session.replay_time) else planning_scene() }
+fn current_scene() -> Scene {
+  session.replay?.scene_at(session.replay_time) else planning_scene()
+}
 
 fn animate(canvas: HTMLCanvasElement) {
   pen = canvas.get_context("2d") else return

@@ -1,6 +1,8 @@
 // The leaves. A full tree has 186, so each shade is drawn once and then stamped.
 import browser
 import math { pi }
+import ../rules/tree { Tree }
+import ../rules/wood { Site }
 import ./geometry { Point, scatter, tip_of }
 import ./growth { Growth }
 import ./shapes { Pen, line, oval }
@@ -9,6 +11,14 @@ import ./shapes { Pen, line, oval }
 const leaf_places = [
   (-15.0, -10.0), (16.0, -11.0), (-38.0, -4.0), (39.0, -5.0), (-20.0, -24.0), (17.0, -25.0),
 ]
+
+// Half of a leaf's length, and half of its width.
+const half_length = 28.0
+const half_width = 14.0
+
+fn droop(site: Int, n: Int) -> F64 {
+  leaf_places[n].0 * 0.003 + (scatter(site * 6 + n) - 0.5) * 0.24
+}
 
 pub type Foliage { stamps: List<HTMLCanvasElement> }
 
@@ -41,13 +51,28 @@ pub fn Foliage.draw(self, pen: Pen, growth: Growth, clock: F64) {
       size = min(leaves - F64(n), 1.0)
       if size <= 0.0 { continue }
       center = tip_of(site).plus(x * size, y * size)
-      droop = x * 0.003 + (scatter(site * 6 + n) - 0.5) * 0.24
       sway = (clock * 1.4 + F64(site + n)).sin() * 0.04
       pen.save()
       pen.translate(center.x, center.y)
-      pen.rotate(droop + sway + (if x < 0.0 { pi } else { 0.0 }))
-      pen.draw_image(@stamps[n / 2], -28.0 * size, -14.0 * size, 56.0 * size, 28.0 * size)
+      pen.rotate(droop(site, n) + sway + (if x < 0.0 { pi } else { 0.0 }))
+      pen.scale(size, size)
+      pen.draw_image(@stamps[n / 2], -half_length, -half_width, half_length * 2.0, half_width * 2.0)
       pen.restore()
     }
   }
+}
+
+// The branch whose leaf is on top at a point. A leaf counts as a plain oval, in still air.
+pub fn foliage_at(tree: Tree, point: Point) -> Site? {
+  for site in tree.grown_sites() {
+    for n, (x, y) in leaf_places[..tree.leaves_at(site)] {
+      center = tip_of(site).plus(x, y)
+      (angle, distance) = (center.angle_to(point) - droop(site, n), center.distance_to(point))
+      if distance * (angle.cos() / half_length).hypot(angle.sin() / half_width) <= 1.0 {
+        return site
+      }
+    }
+  }
+
+  none
 }

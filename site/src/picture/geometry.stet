@@ -20,6 +20,31 @@ pub fn Point.toward(self, other: Point, share: F64) -> Point {
   Point(blend(@x, other.x, share), blend(@y, other.y, share))
 }
 
+// Whether it's inside this outline, or within `margin` of its edge. One corner makes a disc, and
+// two make a pill.
+pub fn Point.is_within(self, corners: [Point], margin: F64 = 0.0) -> Bool {
+  var is_inside = false
+  for n, from in corners {
+    to = corners[(n + 1) % corners.size]
+    if @distance_to_line(from, to) <= margin { return true }
+
+    // A ray to the right from inside an outline crosses it an odd number of times.
+    is_level = (from.y > @y) != (to.y > @y)
+    if is_level and @x < blend(from.x, to.x, (@y - from.y) / (to.y - from.y)) {
+      is_inside = not is_inside
+    }
+  }
+
+  is_inside
+}
+
+fn Point.distance_to_line(self, from: Point, to: Point) -> F64 {
+  if from == to { return @distance_to(from) }
+  (x, y) = (to.x - from.x, to.y - from.y)
+  share = ((@x - from.x) * x + (@y - from.y) * y) / (x * x + y * y)
+  @distance_to(from.toward(to, share.clamp(0, 1)))
+}
+
 pub fn blend(from: F64, to: F64, share: F64) -> F64 { from + (to - from) * share }
 
 // A number from 0 to 1 that looks random, and is the same in every frame.
@@ -71,7 +96,7 @@ fn distance_to_branch(point: Point, site: Site) -> F64 {
   nearest
 }
 
-// The branch that a press at this point means, or none if the press is on open sky.
+// The branch whose wood is nearest, or none if the point is in open sky.
 pub fn nearest_site(point: Point, sites: [Site]) -> Site? {
   site = try sites.min_by(site => distance_to_branch(point, site))
   if distance_to_branch(point, site) < 52.0 { site } else { none }

@@ -38,8 +38,14 @@ pub fn draw_patrol(pen: Pen, site: Site, tenants: Tenants, clock: F64) {
   }
 }
 
+const emblem_size = 12.0
+
+pub fn is_on_emblem(point: Point, center: Point, tenants: Tenants) -> Bool {
+  point.is_within(emblem(tenants.colony, center, emblem_size))
+}
+
 pub fn draw_emblem(pen: Pen, center: Point, tenants: Tenants) {
-  polygon(pen, emblem(tenants.colony, center, 12), "#fffaf0")
+  polygon(pen, emblem(tenants.colony, center, emblem_size), "#fffaf0")
   polygon(pen, emblem(tenants.colony, center, 10), color_of(tenants.colony))
   write(pen, "{tenants.ants}", center, 14, "white")
 }

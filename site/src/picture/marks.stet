@@ -64,23 +64,45 @@ pub fn draw_reach(pen: Pen, visit: Visit) {
 
 pub fn challenger_place(site: Site) -> Point { tip_of(site).plus(16, -13) }
 
+// It throbs a little to either side of this.
+const challenger_size = 12.0
+
+pub fn is_on_challenger(point: Point, takeover: Takeover) -> Bool {
+  point.is_within(emblem(takeover.colony, challenger_place(takeover.site), challenger_size))
+}
+
 // A branch that's about to change hands has its next tenants' emblem beside its own.
 pub fn draw_challenger(pen: Pen, takeover: Takeover, clock: F64) {
   at = challenger_place(takeover.site)
-  polygon(pen, emblem(takeover.colony, at, 12.0 + (clock * 4.0).sin() * 1.5), "#fffaf0")
+  polygon(pen, emblem(takeover.colony, at, challenger_size + (clock * 4.0).sin() * 1.5), "#fffaf0")
   polygon(pen, emblem(takeover.colony, at, 8.5), color_of(takeover.colony))
   write(pen, "!", at, 13, "white")
 }
 
-// The count sits on the wood, since a press among the leaves may be nearer to the next branch up.
+// The count sits on the wood, since a drag among the leaves may be nearer to the next branch up.
 pub fn missing_leaves_place(site: Site) -> Point { along(site, 0.62) }
+
+// The count's pill is the same in any font, so that a press can find it.
+const pill_radius = 12.25
+
+fn pill_ends(site: Site) -> List<Point> {
+  [-10.5, 10.5].map(x => missing_leaves_place(site).plus(x, 0))
+}
+
+// The branch whose count of missing leaves is on top at a point.
+pub fn missing_leaves_at(tree: Tree, point: Point) -> Site? {
+  tree.grown_sites().last_where(site => {
+    tree.leaves_at(site) < max_leaves and point.is_within(pill_ends(site), margin: pill_radius)
+  })
+}
 
 // One missing leaf is hard to see, so each branch that's short says by how many.
 pub fn draw_missing_leaves(pen: Pen, tree: Tree) {
   for site in tree.grown_sites() {
     missing = max_leaves - tree.leaves_at(site)
     if missing > 0 {
-      label(pen, "+{missing}", missing_leaves_place(site), "#23481f", size: 14)
+      line(pen, pill_ends(site), pill_radius * 2.0, "#23481f")
+      write(pen, "+{missing}", missing_leaves_place(site), 14, "white")
     }
   }
 }

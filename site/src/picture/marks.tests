@@ -13,7 +13,7 @@ fn marks_of(site: Site) -> List<Point> {
 }
 
 // A full-grown tree is the hardest case, since a smaller one has fewer branches to be nearer.
-test "a press on any of a branch's marks means that branch" {
+test "each of a branch's marks is nearest to its own wood, so a drag over it means that branch" {
   astray = all_sites().filter(site => {
     marks_of(site).any(mark => nearest_site(mark, all_sites()) != site)
   })

@@ -5,17 +5,18 @@ import ../rules/giraffe { Giraffe }
 import ../rules/spending { Order }
 import ../rules/takeovers { Takeover }
 import ../rules/tree { Tree }
-import ../rules/wood { Site }
-import ./acacia { draw_fittings, draw_wood }
+import ../rules/wood { Site, all_sites }
+import ./acacia { draw_fittings, draw_wood, is_on_fittings, wood_at }
 import ./beast { Pose, draw_body, draw_head }
 import ./encounter { Encounter }
-import ./foliage { Foliage }
+import ./foliage { Foliage, foliage_at }
 import ./geometry { Camera, Point, nearest_site, tip_of }
 import ./growth { Growth }
-import ./insects { Column, draw_column, draw_emblem, draw_patrol }
+import ./insects { Column, draw_column, draw_emblem, draw_patrol, is_on_emblem }
 import ./land { Climate, draw_land, draw_seedlings }
 import ./marks {
   center_of, draw_challenger, draw_cursor, draw_missing_leaves, draw_reach, draw_shoots,
+  is_on_challenger, missing_leaves_at,
 }
 import ./shapes { Pen, label }
 
@@ -83,8 +84,24 @@ fn draw_branch_life(pen: Pen, scene: Scene, clock: F64) {
   }
 }
 
-// The grown branch that a press at this point means.
-pub fn Scene.site_at(self, point: Point) -> Site? { nearest_site(point, @tree.grown_sites()) }
+// The grown branch whose own part is painted on top at a point, or else the one whose wood is
+// nearest. These are the layers of `draw_scene`, from the front to the back.
+pub fn Scene.site_at(self, point: Point) -> Site? {
+  if @challengers.last_where(it => is_on_challenger(point, it)) is some(it) { return it.site }
+  if @tool is some(:leaves) and missing_leaves_at(@tree, point) is some(site) { return site }
+  branch_life_at(@tree, point)
+    else wood_at(@tree, point)
+    else foliage_at(@tree, point)
+    else nearest_site(point, @tree.grown_sites())
+}
+
+fn branch_life_at(tree: Tree, point: Point) -> Site? {
+  all_sites().last_where(site => {
+    branch = tree.sites[site] else return false
+    is_on_fittings(point, site, branch)
+      or (branch.tenants is some(tenants) and is_on_emblem(point, tip_of(site), tenants))
+  })
+}
 
 fn draw_far_giraffe(pen: Pen, giraffe: Giraffe, clock: F64) {
   (height, ground) = (F64(giraffe.stature.reach) * 0.2, -16.0)

@@ -1,6 +1,6 @@
 import random
 import test_tabs { css, wait }
-import ../helpers { open_game, paint_of_pixel }
+import ../helpers { open_game, paint_at, paint_of_pixel }
 import ../rules/ants { Colony }
 import ../rules/helpers as trees { game_with, tree_of }
 import ../rules/takeovers { takeovers }
@@ -8,6 +8,55 @@ import ../rules/tree { Blossom, Branch, Tenants }
 import ../rules/wood { all_sites, trunk }
 import ./geometry { along, girth }
 import ./livery { color_of }
+import ./marks { missing_leaves_place }
+
+fn scene_of(tree: Tree, tool: Order?) -> Scene {
+  Scene { tree, climate: Climate { from: :long_rains, to: :long_rains }, seeds: 0, tool }
+}
+
+fn site_meant(branches: [(Site, Branch)], point: Point, tool: Order? = none) -> Site? {
+  scene_of(tree_of(branches), tool).site_at(point)
+}
+
+// Each of these points is nearer to a limb's wood than to its bough's.
+test "only leaves and blossoms that are really there count" {
+  (fifth_leaf, blossom) = (tip_of(2).plus(-30, -30), tip_of(1).plus(-30, -17))
+  expect [4, 5].map(leaves => site_meant([(2, Branch { leaves }), (5, Branch {})], fifth_leaf))
+    == [5, 2]
+
+  // A flower is wider than a bud.
+  for (offset, expected) in [(0.0, [3, 1, 1]), (-8.0, [3, 3, 1])] {
+    meant = [none, some(Blossom.bud), some(Blossom.flower)].map(it => {
+      site_meant([(1, Branch { blossom: it }), (3, Branch {})], blossom.plus(offset, 0))
+    })
+
+    expect meant == expected.map(site => some(Site(site)))
+  }
+}
+
+test "a count of missing leaves counts only while it shows" {
+  // The end of branch 1's count covers one of limb 1's leaves.
+  point = missing_leaves_place(7).plus(14, -9)
+  meant = [(5, Order.leaves), (5, Order.thorn), (6, Order.leaves)].map(((leaves, tool)) => {
+    site_meant([(3, Branch { leaves: 6 }), (7, Branch { leaves })], point, tool: tool)
+  })
+
+  expect meant == [7, 3, 3]
+}
+
+test "where two branches' leaves overlap, a press means the one in front" with test_tabs {
+  // Twig 8's fourth leaf covers part of twig 9's first, which is of another green.
+  branches: List<(Site, Branch)> = [(22, Branch { leaves: 4 }), (23, Branch { leaves: 1 })]
+  point = tip_of(22).plus(44, -14)
+  tab = open_game(saved: game_with(tree_of(branches)), is_calm: true)
+  wait(1s)
+  expect site_meant(branches[1..] + [(22, Branch {})], point) == 23
+  expect (paint_at(tab, point), site_meant(branches, point)) == ("#498637", 22)
+}
+
+test "the roots are the trunk's, and the open sky is nobody's" {
+  expect [Point(34, 6), Point(60, 6)].map(point => site_meant([], point)) == [some(0), none]
+}
 
 // Every site has grown, and most lack any one part, so that a part's color hints at its owner.
 fn motley_tree(seed: Int) -> Tree {
@@ -18,7 +67,7 @@ fn motley_tree(seed: Int) -> Tree {
     if rng.below(3) == 0 { branch.nectar = rng.below(3) + 1 }
     if rng.below(2) == 0 { branch.blossom = Blossom.all[rng.below(2)] }
     if rng.below(2) == 0 {
-      branch.tenants = Tenants { colony: Colony.all[rng.below(4)], ants: 1 }
+      branch.tenants = Tenants { colony: Colony.all[rng.below(4)], ants: rng.below(4) + 1 }
     }
 
     branches.push((site, branch))
@@ -68,8 +117,8 @@ test "a press on any painted part means a branch that has such a part" with test
   (seed, tool) = each((1, Order.leaves), (2, Order.thorn))
   game = game_with(motley_tree(seed)) else panic("The tree is whole.")
   challengers = game.forecast().map(report => takeovers(game.tree, report)) else []
-  climate = Climate { from: :long_rains, to: :long_rains }
-  scene = Scene { tree: game.tree, climate, seeds: 0, tool, challengers }
+  expect challengers.size > 3
+  scene = Scene { ..scene_of(game.tree, tool), challengers }
   tab = open_game(saved: game, is_calm: true)
   tab.click(css(".tool-{tool.name}"))
   wait(1s)
@@ -90,6 +139,6 @@ test "a press on any painted part means a branch that has such a part" with test
     }
   }
 
-  expect (astray.size, astray.first()) == (0, none)
+  expect astray == []
   expect seen.size == if tool == :leaves { 12 } else { 11 }
 }

@@ -46,7 +46,8 @@ pub fn write(pen: Pen, words: Str, center: Point, size: F64, color: Str) {
 }
 
 // White words on a colored pill.
-pub fn label(pen: Pen, words: Str, center: Point, color: Str, size: F64 = 16.0) {
+pub fn label(pen: Pen, words: Str, center: Point, color: Str) {
+  size = 16.0
   set_font(pen, size)
   half = pen.measure_text(words).width / 2.0
   line(pen, [center.plus(-half, 0), center.plus(half, 0)], size * 1.75, color)
