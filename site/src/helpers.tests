@@ -6,10 +6,15 @@ import ./rules/wood { Site }
 import ./session { Saved }
 
 // Few frames are drawn, which keeps the tests quick.
-pub fn open_game(saved: Game? = none, best: Int = 0, is_calm: Bool = false) -> BrowserTab {
+pub fn open_game(saved: Game? = none, best: Int = 0, is_calm: Bool = false, is_phone: Bool = false) -> BrowserTab {
   tab = open_blank_tab()
   tab.set_frame_rate(4)
   if is_calm { tab.set_reduced_motion(true) }
+  if is_phone {
+    tab.add_touch_screen()
+    tab.resize(390, 800)
+  }
+
   if saved is some(game) {
     tab.store(:local, "acacia", json.encode(Saved { game, best }))
   }

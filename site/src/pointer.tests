@@ -1,6 +1,6 @@
 import json
 import random
-import test_tabs { css, wait }
+import test_tabs { BrowserTab, css, wait }
 import ./helpers {
   hover_at, on_canvas, open_game, paint_at, point_at_branch, press_at, press_branch, skip_season,
   stored_game, sugar, text_of, use_on,
@@ -216,4 +216,30 @@ test "any sweep buys once for each branch that it crosses, and for none that's f
     expect bought.filter(site => clearance(from, to, site) > 70.0) == []
     expect after.purse.spent == game.purse.spent + 3 * bought.size
   }
+}
+
+fn touch(tab: BrowserTab, point: Point, finger: Int = 1) {
+  at = on_canvas(tab, point)
+  tab.finger_down(css("canvas"), at.x, at.y, finger: finger)
+}
+
+fn slide(tab: BrowserTab, point: Point, finger: Int = 1) {
+  at = on_canvas(tab, point)
+  tab.finger_move(css("canvas"), at.x, at.y, finger: finger)
+}
+
+test "a pinch on two boughs buys nothing, and leaves an earlier tap to undo" {
+  tab = open_game(is_phone: true)
+  tab.click(css(".tool-thorn"))
+  touch(tab, tip_of(4))
+  tab.finger_up()
+  expect sugar(tab) == 27
+  for site in [1, 2] { touch(tab, tip_of(Site(site)), finger: site) }
+  slide(tab, tip_of(1).plus(-150, 0), finger: 1)
+  slide(tab, tip_of(2).plus(150, 0), finger: 2)
+  for finger in [1, 2] { tab.finger_up(finger: finger) }
+  expect sugar(tab) == 27
+  expect [1, 2].map(site => stored_game(tab).tree.sites[site]?.thorns) == [1, 1]
+  tab.click("Undo")
+  expect sugar(tab) == 30 and tab.is_disabled("Undo")
 }
