@@ -243,3 +243,61 @@ test "a pinch on two boughs buys nothing, and leaves an earlier tap to undo" {
   tab.click("Undo")
   expect sugar(tab) == 30 and tab.is_disabled("Undo")
 }
+
+// All that a touch could change: the page's account of the game, the save, and whether Undo is on.
+fn standing(tab: BrowserTab) -> (Text, Text?, Bool) {
+  words = text_of(tab, ".figures dd, .hint, .outlook li")
+  (words, tab.stored(:local, "acacia"), tab.is_enabled("Undo"))
+}
+
+type Start = unsaved | unreadable | played
+
+test "any touch with two or more fingers leaves the game as it was" {
+  set_time_limit(300s)
+  start = each(Start.unsaved, Start.unreadable, Start.played)
+  tab = open_game(is_phone: true)
+  if start == :unreadable { tab.store(:local, "acacia", "damaged") }
+  if start == :played { press_branch(tab, 6) }
+  var rng = random.new(Int(start))
+  for tool in ["thorn", "branch", "leaves", "nectar", "dry_up", "bud"] {
+    tab.click(css(".tool-{tool}"))
+    before = standing(tab)
+
+    // Three fingers land, slide and lift in any order, and the third lands outside the canvas.
+    var down = List<Int>(), has_joined = false, steps = 0
+    while not (has_joined and down.is_empty()) {
+      steps += 1
+      finger = if steps > 9 and has_joined { down[0] } else { rng.below(3) + 1 }
+      place = tip_of(Site(rng.below(7))).plus(F64(finger) * 3.0, 0)
+      if not down.has(finger) {
+        if finger == 3 {
+          tab.finger_down(css("h1"), 5, 5, finger: 3)
+        } else {
+          touch(tab, place, finger: finger)
+        }
+
+        down.push(finger)
+      } else if has_joined and (steps > 9 or rng.below(2) == 0) {
+        tab.finger_up(finger: finger)
+        down.retain(it => it != finger)
+      } else if finger != 3 {
+        slide(tab, place, finger: finger)
+      }
+
+      has_joined = has_joined or down.size > 1
+      if has_joined { expect standing(tab) == before }
+    }
+  }
+
+  // One finger still buys, and Undo finds that order and the mouse's, and no others.
+  tab.click(css(".tool-thorn"))
+  touch(tab, tip_of(1))
+  tab.finger_up()
+  sugars: List<Int> = if start == :played { [21, 24] } else { [27] }
+  for left in sugars {
+    expect sugar(tab) == left
+    tab.click("Undo")
+  }
+
+  expect sugar(tab) == 30 and tab.is_disabled("Undo")
+}
