@@ -20,7 +20,7 @@
 }
 
 .stage { grid-area: stage; position: relative; overflow: hidden }
-.stage canvas { position: absolute; width: 100%; height: 100%; cursor: pointer; touch-action: none }
+.stage canvas { position: absolute; width: 100%; height: 100%; cursor: pointer; touch-action: pinch-zoom }
 /* The stage would cut off a ring outside the canvas. */
 .stage canvas:focus-visible { outline: 3px solid var(--ink); outline-offset: -6px }
 .skip { position: absolute; right: 1rem; top: 0.75rem }

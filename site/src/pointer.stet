@@ -1,4 +1,6 @@
 // A press uses the tool on a branch, and a sweep uses it once on each branch that it crosses.
+// A pinch is left to the browser.
+import browser
 import ./picture/geometry { Camera, Point, nearest_site }
 import ./picture/scene { Scene }
 import ./rules/wood { Site }
@@ -30,12 +32,14 @@ fn site_to_press(pixel: Point, event: PointerEvent, scene: Scene) -> Site? {
 }
 
 pub fn press(event: PointerEvent, scene: Scene) {
-  if event.button != 0 { return }
+  // A finger that joins another is never the primary pointer.
+  is_primary = browser.event_of(event.handle)?.as<browser.PointerEvent>()?.is_primary
+  if event.button != 0 or is_primary == false { return }
   here = Point(event.x, event.y)
   site = site_to_press(here, event, scene) else return
   @sweep = Sweep { pointer: event.id, start: here, latest: here, visited: [site] }
   session.point_at(site)
-  session.use_tool()
+  session.use_tool(by_finger: event.touch)
 }
 
 pub fn move(event: PointerEvent, scene: Scene) {
@@ -59,8 +63,25 @@ fn sweep_over(pixel: Point, event: PointerEvent) {
     if sweep.start.distance_to(pixel) <= slip or sweep.visited.has(site) { return }
     sweep.visited.push(site)
     session.point_at(site)
-    session.use_tool()
+    session.use_tool(by_finger: event.touch)
   }
 }
 
 pub fn release() { @sweep = none }
+
+// A second finger may land anywhere on the page, and the pointer's events stop once the browser
+// begins to zoom. So fingers are counted from the window's touch events.
+pub fn watch_fingers(canvas: HTMLCanvasElement) {
+  window.on_touchstart(event => count_fingers(event.touches, canvas))
+  window.on_touchend(event => count_fingers(event.touches, canvas))
+  window.on_touchcancel(event => count_fingers(event.touches, canvas))
+}
+
+fn count_fingers(fingers: [Touch], canvas: HTMLCanvasElement) {
+  if not fingers.any(finger => finger.target == canvas) {
+    session.end_touch()
+  } else if fingers.size > 1 {
+    release()
+    session.begin_pinch()
+  }
+}

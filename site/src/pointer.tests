@@ -244,6 +244,75 @@ test "a pinch on two boughs buys nothing, and leaves an earlier tap to undo" {
   expect sugar(tab) == 30 and tab.is_disabled("Undo")
 }
 
+test "one finger sweeps in any direction, and the browser takes a pinch" {
+  tab = open_game(is_phone: true)
+  tab.click(css(".tool-thorn"))
+  touch(tab, tip_of(3))
+  for site in [1, 4] { slide(tab, tip_of(Site(site))) }
+  tab.finger_up()
+  expect sugar(tab) == 21
+
+  // A test can't read the zoom. But once the browser zooms, the page isn't told where a finger
+  // goes.
+  touch(tab, tip_of(0))
+  touch(tab, tip_of(2), finger: 2)
+  slide(tab, tip_of(5), finger: 2)
+  slide(tab, tip_of(3))
+  expect text_of(tab, ".inspector h2") != "Limb 1"
+}
+
+test "a second finger takes back a whole sweep, and the keys buy nothing until both have lifted" {
+  (tab, other) = (open_game(saved: Game(1), is_phone: true), open_game())
+  tab.press("3")
+  touch(tab, tip_of(3))
+  slide(tab, tip_of(1))
+  expect (sugar(tab), sugar(other)) == (24, 24)
+  touch(tab, tip_of(2), finger: 2)
+  tab.finger_up(finger: 1)
+  tab.press("enter")
+  expect (sugar(tab), sugar(other)) == (30, 30)
+  tab.cancel_touch()
+  tab.press("enter")
+  expect sugar(tab) == 27
+}
+
+test "a second finger takes back nothing from before a season's end, or another tab's move" {
+  (tab, other) = (open_game(is_phone: true), open_game())
+  tab.press("3")
+  touch(tab, tip_of(4))
+  if each(true, false) {
+    press_branch(other, 6)
+  } else {
+    for key in ["e", "s"] { tab.press(key) }
+  }
+
+  before = standing(tab)
+  expect sugar(tab) != 27
+  slide(tab, tip_of(1))
+  expect standing(tab) != before
+  touch(tab, tip_of(2), finger: 2)
+  expect standing(tab) == before
+}
+
+test "two tabs with no save can each pinch in turn, and neither keeps an order" {
+  tabs = [open_game(is_phone: true), open_game(is_phone: true)]
+  for tab in tabs {
+    touch(tab, tip_of(6))
+    expect tabs.map(sugar) == [24, 24]
+    touch(tab, tip_of(2), finger: 2)
+    for finger in [1, 2] { tab.finger_up(finger: finger) }
+    expect tabs.map(sugar) == [30, 30] and tab.stored(:local, "acacia") is none
+  }
+}
+
+test "a second finger doesn't buy even for a moment, which would cost another tab its Undo" {
+  (tab, other) = (open_game(is_phone: true), open_game())
+  press_branch(other, 6)
+  touch(tab, Point(-400, -500))
+  touch(tab, tip_of(7), finger: 2)
+  expect text_of(tab, ".inspector h2") == "Limb 1" and other.is_enabled("Undo")
+}
+
 // All that a touch could change: the page's account of the game, the save, and whether Undo is on.
 fn standing(tab: BrowserTab) -> (Text, Text?, Bool) {
   words = text_of(tab, ".figures dd, .hint, .outlook li")

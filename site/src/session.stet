@@ -23,6 +23,9 @@ pub live is_save_unreadable = @saved.is_unreadable
 // The game is a var of its own, so that play can go on in a browser that won't save.
 pub var game: Game = @saved.found?.game else new_game()
 
+// This tab's game from when there was no save to read, until it saves one itself.
+var unsaved_game: Game? = if @saved.found is none { @game } else { none }
+
 // The most seeds that any finished game has set.
 pub live best = max(@saved.value.best, if @game.is_over() { @game.seeds() } else { 0 })
 
@@ -56,6 +59,11 @@ pub live can_undo = @history.can_undo()
 // Why the latest order was refused, if it was.
 pub var refusal: Refusal? = none
 
+// A finger buys at once, so what it changes is kept in case a second finger joins it.
+data Checkpoint { game: Game, history: undo.History<Game>, refusal: Refusal?, save: Text? }
+var before_touch: Checkpoint? = none
+var is_pinching = false
+
 // What's replayed is the season that the outlook foretold, and it ends in the game that's played
 // on.
 tested claim if @replay is some(replay) {
@@ -67,19 +75,33 @@ tested claim if @replay is some(replay) {
 fn new_game() -> Game { Game(Random.below(1_000_000)) }
 
 fn save() {
+  @unsaved_game = none
   remnant = json.try_decode<Remnant>(Storage.get(:local, save_key) else "")
   @saved.set(Saved { game: @game, best: max(@best, remnant?.best else 0) })
 }
 
 fn follow_other_tab() {
-  if @saved.found is some(found) { switch_to(found.game) }
+  if @saved.found is some(found) {
+    switch_to(found.game)
+  } else if @unsaved_game is some(own) and own.season() == @game.season() {
+    // A pinch in the other tab has taken back the first save, along with its orders.
+    switch_to(own)
+  } else {
+    @unsaved_game = @game
+  }
 }
 
 fn switch_to(game: Game) {
   @game = game
   @is_ending_aside = false
-  @history.clear()
   @replay = none
+  settle_orders()
+}
+
+// Nothing that has been ordered so far can be taken back.
+fn settle_orders() {
+  @history.clear()
+  @before_touch = none
   @refusal = none
 }
 
@@ -113,9 +135,14 @@ pub fn choose_tool(order: Order?) {
 
 pub fn point_at(site: Site) { @cursor = site }
 
-pub fn use_tool() {
-  if @replay is not none { return }
+pub fn use_tool(by_finger: Bool = false) {
+  if @replay is not none or @is_pinching { return }
   order = @tool else return
+  if by_finger and @before_touch is none {
+    text = Storage.get(:local, save_key)
+    @before_touch = Checkpoint { game: @game, history: @history, refusal: @refusal, save: text }
+  }
+
   @refusal = none
   before = copy @game
   @game.spend(order, @cursor) catch reason {
@@ -125,6 +152,26 @@ pub fn use_tool() {
 
   @history.record(before)
   save()
+}
+
+// Takes back all that the touch has bought, and buys nothing until it ends.
+pub fn begin_pinch() {
+  @is_pinching = true
+  before = @before_touch.take() else return
+  @game = before.game
+  @history = before.history
+  @refusal = before.refusal
+  save()
+
+  // A save that was missing or unreadable is put back as it was.
+  if json.try_decode<Saved>(before.save else "") is none {
+    _ = Storage.set(:local, save_key, before.save)
+  }
+}
+
+pub fn end_touch() {
+  @before_touch = none
+  @is_pinching = false
 }
 
 pub fn undo_order() {
@@ -138,8 +185,7 @@ pub fn pass_season() {
   report = @game.pass_season() else return
   @replay = Replay { before, report, after: @game.tree }
   @replay_time = 0.0
-  @history.clear()
-  @refusal = none
+  settle_orders()
   save()
 }
 

@@ -62,7 +62,10 @@ pub view Stage() {
       tabindex="0"
       aria-label="Your acacia. The arrow keys choose a branch, and Enter uses the tool on it."
       on.keydown={keys.press_on_tree(event)}
-      on.mount={await animate(element)}
+      on.mount={
+        pointer.watch_fingers(element)
+        await animate(element)
+      }
       on.pointerdown={pointer.press(event, current_scene())}
       on.pointermove={pointer.move(event, current_scene())}
       on.pointerup={pointer.release()}
