@@ -44,6 +44,12 @@ test "a tree that never flowered ends with no seeds" {
   expect text_of(tab, ".verdict") == "All leaf and no legacy. Next time, buy some buds."
 }
 
+test "with reduced motion, the fortieth season shows the count at once" {
+  tab = open_game(saved: play(1, Habits { first_buds: 40 }, seasons: 39), is_calm: true)
+  tab.click("End season")
+  expect text_of(tab, ".ending h2") == "0 seeds"
+}
+
 test "a poorer count doesn't replace the best" {
   tab = open_game(saved: play(1, Habits { first_buds: 40 }, seasons: 39), best: 500)
   skip_season(tab)

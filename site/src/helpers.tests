@@ -6,7 +6,12 @@ import ./rules/wood { Site }
 import ./session { Saved }
 
 // Few frames are drawn, which keeps the tests quick.
-pub fn open_game(saved: Game? = none, best: Int = 0, is_calm: Bool = false, is_phone: Bool = false) -> BrowserTab {
+pub fn open_game(
+  saved: Game? = none,
+  best: Int = 0,
+  is_calm: Bool = false,
+  is_phone: Bool = false,
+) -> BrowserTab {
   tab = open_blank_tab()
   tab.set_frame_rate(4)
   if is_calm { tab.set_reduced_motion(true) }

@@ -17,6 +17,13 @@ test "a double click passes one season, whose figures show when its replay ends"
   expect not tab.is_visible("Skip")
 }
 
+test "with reduced motion, a season's result shows at once" {
+  tab = open_game(is_calm: true)
+  tab.click("End season")
+  expect (text_of(tab, ".season dd"), sugar(tab)) == ("Season 2 of 40", 53)
+  expect not tab.is_visible("Skip")
+}
+
 test "nothing is bought during a replay" {
   tab = open_game()
   tab.click("End season")
