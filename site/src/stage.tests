@@ -1,8 +1,9 @@
-import test_tabs { css, wait }
-import ./helpers { is_green_at, open_game, paint_at, skip_season, sugar, use_on }
+import test_tabs { BrowserTab, css, wait }
+import ./helpers { is_green_at, open_game, paint_at, paint_of_pixel, skip_season, sugar, use_on }
 import ./picture/acacia { drop_place, thorn_place }
 import ./picture/geometry { Point, tip_of }
 import ./picture/marks { missing_leaves_place }
+import ./rules/gardeners { Habits, play }
 
 with test_tabs
 
@@ -75,4 +76,32 @@ test "a bud is pink, and opens to a yellow flower" {
   skip_season(tab)
   wait(500ms)
   expect paint_at(tab, tip_of(4).plus(0, -29)) == "#ffe680"
+}
+
+// Pixels from across the sky, the crown and the ground where the giraffes walk.
+fn glimpse(tab: BrowserTab) -> List<Text> {
+  List.filled_by(
+    90,
+    n => paint_of_pixel(tab, Point(20.0 + F64(n % 15) * 60.0, 60.0 + F64(n / 15) * 105.0)),
+  )
+}
+
+test "with reduced motion the picture holds still, however and whenever a season is ended" {
+  set_time_limit(300s)
+  (seasons, by_key, is_set_late) =
+    each((0, false, false), (9, true, true), (30, true, false), (39, false, true))
+  tab = open_game(saved: play(3, Habits { thorns: 3 }, seasons: seasons), is_calm: not is_set_late)
+  wait(1s)
+  tab.set_reduced_motion(true)
+  if by_key { tab.press("e") } else { tab.click("End season") }
+  wait(500ms)
+  first = glimpse(tab)
+  wait(2s)
+  expect glimpse(tab) == first
+  expect not tab.is_visible("Skip")
+
+  // The same pixels do show motion when it's allowed.
+  tab.set_reduced_motion(false)
+  wait(1s)
+  expect glimpse(tab) != first
 }
