@@ -29,7 +29,7 @@ var unsaved_game: Game? = if @saved.found is none { @game } else { none }
 // The most seeds that any finished game has set.
 pub live best = max(@saved.value.best, if @game.is_over() { @game.seeds() } else { 0 })
 
-// A season passes at once, and is then replayed for the player to watch.
+// A season passes at once, and is then replayed for the player to watch, unless motion is reduced.
 pub var replay: Replay? = none
 pub var replay_time = 0.0
 
@@ -179,11 +179,13 @@ pub fn undo_order() {
   if @history.undo(edit @game) { save() }
 }
 
+pub fn is_calm() -> Bool { Window.matches_media("(prefers-reduced-motion: reduce)") }
+
 pub fn pass_season() {
   if @replay is not none { return }
   before = copy @game
   report = @game.pass_season() else return
-  @replay = Replay { before, report, after: @game.tree }
+  if not is_calm() { @replay = Replay { before, report, after: @game.tree } }
   @replay_time = 0.0
   settle_orders()
   save()

@@ -24,6 +24,19 @@ test "with reduced motion, a season's result shows at once" {
   expect not tab.is_visible("Skip")
 }
 
+test "with no replay in the way, a double click or a held key still ends just one season" {
+  tab = open_game(is_calm: true)
+  tab.double_click("End season")
+  expect text_of(tab, ".season dd") == "Season 2 of 40"
+  for n, key in ["enter", "space", "e"] {
+    tab.focus("End season")
+    tab.key_down(key)
+    tab.key_repeat(key)
+    tab.key_up(key)
+    expect text_of(tab, ".season dd") == "Season {n + 3} of 40"
+  }
+}
+
 test "nothing is bought during a replay" {
   tab = open_game()
   tab.click("End season")

@@ -31,7 +31,6 @@ fn current_scene() -> Scene {
 
 fn animate(canvas: HTMLCanvasElement) {
   pen = canvas.get_context("2d") else return
-  is_calm = Window.matches_media("(prefers-reduced-motion: reduce)")
   foliage = Foliage()
   var growth = Growth {}, last_frame = -1.0
   loop {
@@ -40,7 +39,7 @@ fn animate(canvas: HTMLCanvasElement) {
     growth.follow(scene.tree, now - last_frame)
     last_frame = now
     camera = fit_to_screen(canvas) else continue
-    draw_scene(pen, camera, scene, foliage, growth, if is_calm { 0.0 } else { now })
+    draw_scene(pen, camera, scene, foliage, growth, if session.is_calm() { 0.0 } else { now })
   }
 }
 

@@ -69,10 +69,12 @@ pub view Toolbar() {
       <button class="primary go" on.click={session.put_ending_aside(false)}>"See the count"</button>
     } else {
       // A button that was really disabled would lose the keyboard's focus in every replay.
+      // Reduced motion has no replay to absorb a double click or a held Enter.
       <button
         class="primary go"
         aria-disabled={session.replay is not none}
-        on.click={session.pass_season()}
+        on.click={if event.click_count <= 1 { session.pass_season() }}
+        on.keydown={if event.key == "Enter" and event.repeat { event.prevent_default() }}
       >
         "End season"
       </button>
