@@ -1,6 +1,7 @@
 import test_tabs { css, wait }
 import ./helpers { open_game, paint_at, point_at_branch, skip_season, text_of, use_on }
 import ./picture/marks { challenger_place }
+import ./rules/game { Game }
 
 with test_tabs
 
@@ -45,4 +46,15 @@ test "one drop invites the nippers, and a second gives the branch to the guards"
   expect text_of(tab, ".holdings") == "2 branches | 1 branch | 1 branch | 1 branch"
   skip_season(tab)
   expect text_of(tab, ".holdings") == "4 branches | 1 branch | 0 branches | 1 branch"
+}
+
+test "a tree that has never budded is told of its last chance in season 39" {
+  var game = Game(1)
+  for _ in 0..37 { _ = game.pass_season() }
+  tab = open_game(saved: game)
+  expect text_of(tab, ".season dd") == "Season 38 of 40"
+  expect text_of(tab, ".advice").starts_with("Only seeds count in the end.")
+  skip_season(tab)
+  expect text_of(tab, ".advice")
+    == "This is your last chance to buy buds. Sugar that's left over counts for nothing."
 }
