@@ -1,7 +1,13 @@
 // A word of advice for a new player, chosen by the state of the tree.
+import ./rules/calendar { season_count }
 import ./rules/game { Game }
 
 pub fn advice(game: Game) -> Text? {
+  // Every tree is warned in the last season in which buds are sold, and in no other.
+  claim (result
+      == "This is your last chance to buy buds. Sugar that's left over counts for nothing.")
+    == (game.ledger.size + 2 == season_count)
+
   has_flowered = game.seeds() > 0 or game.tree.sites.any(branch => branch?.blossom is not none)
   match game.season() {
     1 => {
