@@ -69,9 +69,10 @@ The page plays by two functions, `Game.spend` and `Game.pass_season`, and the cl
 - **Sugar is whole, and can't be spent before it is made.** In any game, even a saved one, all the sugar is the first 30 or was made in a season of the ledger. An order is accepted exactly when the rules allow it. It then gives what was ordered, at its price, and one that's refused changes nothing. As much nectar is refilled as there is sugar for, in the order above.
 - **Visitors keep to their limits.** Those that are drawn for seasons 2 to 40 have no band in the first year, and no more giraffes than the weather allows, each at its own side with something to eat. A band has 3 or 4 ants, and one more from each of years 3, 6 and 9. If enough sides have a leaf that a calf could reach, a dry season always brings a giraffe, and two from year 9, and the rains bring one from year 8.
 - **A game lasts forty seasons.** Passing one always ends, and can't panic unless the stack runs out.
+- **Every tree gets the advice that it's the last chance to buy buds** in season 39, and in no other. That the notes show it is only tested.
 - **No control starts a new game** unless the player has said yes, or the page has found that the final count was shown. That it finds this rightly is only tested.
 
-But for that last, the proofs stop at site/src/rules/. Apart from passing a season, the claims are about calls that return. They take the table's "ants that a branch holds" and "strength per ant" from the code.
+But for those last two, the proofs stop at site/src/rules/. Apart from passing a season, the claims are about calls that return. They take the table's "ants that a branch holds" and "strength per ant" from the code.
 
 ## What's checked as it runs
 

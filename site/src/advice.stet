@@ -22,7 +22,7 @@ pub fn advice(game: Game) -> Text? {
       "Nothing grows from a nipper's branch. To evict them, breed guards next door, and put"
         + " three drops on the nippers' own branch."
     }
-    14..=39 if not has_flowered => {
+    14..=38 if not has_flowered => {
       "Only seeds count in the end. Buy buds on leafy branches that have no nippers."
     }
     39 => {
