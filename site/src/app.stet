@@ -4,9 +4,12 @@ import ./ending { Ending }
 import ./keys
 import ./masthead { Masthead }
 import ./notes { Notes }
+import ./picture/shapes { CanvasLettering, Lettering }
 import ./session
 import ./stage { Stage }
 import ./toolbar { Toolbar }
+
+with Lettering = CanvasLettering {}
 
 // A tree is thrown away only if the player has agreed, or has been shown its count of seeds.
 claim before session.start_over() {

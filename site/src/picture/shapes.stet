@@ -39,10 +39,23 @@ fn set_font(pen: Pen, size: F64) {
   pen.text_align = :center
 }
 
+// Words reach the canvas through a port, since a test can't read them back from the pixels.
+pub port Lettering {
+  paint(pen: Pen, words: Str, center: Point, size: F64)
+}
+
+pub data CanvasLettering {}
+
+pub CanvasLettering is Lettering {
+  fn paint(self, pen: Pen, words: Str, center: Point, size: F64) {
+    set_font(pen, size)
+    pen.fill_text(words, center.x, center.y + size * 0.36)
+  }
+}
+
 pub fn write(pen: Pen, words: Str, center: Point, size: F64, color: Str) {
-  set_font(pen, size)
   pen.fill_style = color
-  pen.fill_text(words, center.x, center.y + size * 0.36)
+  Lettering.paint(pen, words, center, size)
 }
 
 // White words on a colored pill.

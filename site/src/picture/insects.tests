@@ -1,0 +1,33 @@
+import test_tabs
+import ../helpers { open_game, skip_season }
+import ../rules/gardeners { Habits, play }
+import ../rules/wood { all_sites }
+import ./geometry { tip_of }
+import ./shapes { Lettering, NoLettering, next_words }
+
+with test_tabs, Lettering = NoLettering {}
+
+// Each bare number in the picture, with the branch at whose tip it stands.
+fn emblems() -> List<(Site?, Int)> {
+  next_words().filter_map(it => {
+    (
+      all_sites().first_where(site => tip_of(site).distance_to(it.at) < 1.0),
+      try it.words.parse_digits(10),
+    )
+  })
+}
+
+test "the sapling's emblems all read 2, and then follow the first season" {
+  tab = open_game()
+  expect emblems() == [(0, 2), (1, 2), (2, 2), (3, 2), (5, 2)]
+  skip_season(tab)
+  expect emblems() == [(0, 2), (1, 3), (2, 2), (3, 3), (4, 1), (5, 3)]
+}
+
+test "every emblem of a played game shows its branch's ants" {
+  set_time_limit(120s)
+  game = play(2, Habits { thorns: 3, nectar: each(1, 3) }, seasons: each(12, 36))
+  _ = open_game(saved: game)
+  expect emblems()
+    == all_sites().filter_map(site => (some(site), Int(try game.tree.sites[site]?.tenants?.ants)))
+}
