@@ -1,6 +1,11 @@
+import test_tabs { css }
+import ../helpers { open_game }
 import ../rules/game { Game }
+import ../rules/helpers as trees { game_with, tree_of }
+import ../rules/tree { Branch }
 import ./acacia { drop_place, thorn_place }
 import ./geometry { nearest_site }
+import ./shapes { Lettering, NoLettering, next_words }
 
 expect Game(1).forecast()?.visits.map(warning) == ["A calf will eat 1 of 6"]
 
@@ -19,4 +24,26 @@ test "each of a branch's marks is nearest to its own wood, so a drag over it mea
   })
 
   expect astray == []
+}
+
+// Each count in the picture, with the branch whose wood it's on.
+fn counts() -> List<(Site?, Text)> {
+  next_words()
+    .filter(it => it.words.starts_with("+") and it.words != "+")
+    .map(it => (nearest_site(it.at, all_sites()), it.words))
+}
+
+test "the Leaves tool shows what the sapling's branches lack"
+    with test_tabs, Lettering = NoLettering {} {
+  tab = open_game()
+  expect counts() == []
+  tab.click(css(".tool-leaves"))
+  expect counts() == [(0, "+6"), (4, "+4"), (5, "+2")]
+}
+
+test "each count is what would fill its branch" with test_tabs, Lettering = NoLettering {} {
+  tree = tree_of(all_sites()[..7].map(site => (site, Branch { leaves: site })))
+  tab = open_game(saved: game_with(tree))
+  tab.click(css(".tool-leaves"))
+  expect counts() == [(0, "+6"), (1, "+5"), (2, "+4"), (3, "+3"), (4, "+2"), (5, "+1")]
 }
