@@ -92,11 +92,14 @@ The player is then told, and gets a new tree, and the best count is kept if it c
 - That bands do come, how often visitors come within the limits above, and how giraffes grow with the years.
 - That the outlook and the replay are of the season that really passes. Page tests check this after every event.
 - The balance. A simple player who pays one drop a branch and evicts freeloaders sets over twice the seeds of one who pays nothing, never evicts or pays three drops everywhere.
-- All of the page: its figures, words and drawing, the pointer and keys, undo, saving, the best count, and two tabs on one game. The tests read chosen pixels of the canvas, but not the words painted on it, or its focus ring. The page has been tried only in Chromium.
+- That a press on a visible part of a branch means that branch. A test checks thousands of the canvas's own pixels.
+- That a touch with two or more fingers leaves the game as it was. The tests see the browser take over a pinch, but can't read the zoom.
+- That the figures on the scales, the emblems and the Leaves tool's marks are the game's own, and that the scales tip toward the heavier end.
+- The rest of the page: its figures, words and drawing, reduced motion, the pointer and keys, undo, saving, the best count, and two tabs on one game. The tests read chosen pixels of the canvas, but not its focus ring. The page has been tried only in Chromium, and its touches only with simulated fingers.
 
 ## The code
 
-site/src/rules/ has the rules and their claims, with no vars or views. site/src/picture/ draws a scene and turns a season's report into a replay. In site/src/, session.stet has the state, and the other files have the controls and the words.
+site/src/rules/ has the rules and their claims, with no vars or views. site/src/picture/ draws a scene and turns a season's report into a replay. Each part that can be pressed has its hit test beside its drawing, and `Scene.site_at` has to follow the layers of `draw_scene`. Words are painted through the port `Lettering`, where tests read them. In site/src/, session.stet has the state, and the other files have the controls and the words.
 
 The page uses Stet's look, icons, dialog, tooltips, shortcuts, undo and data_table. It leaves out three parts that might have fitted:
 
