@@ -1,8 +1,8 @@
 # Rent Paid in Nectar
 
-A game on a canvas. You are an acacia with forty seasons in which to set seed. Leaves make sugar, giraffes eat leaves, and four rival ant colonies want your branches. Where you put thorns and nectar decides who moves in.
+A game on a canvas. You are an acacia with forty seasons in which to set seed. Leaves make sugar, giraffes eat leaves, and four rival ant colonies want your branches. Where you put thorns and nectar decides who moves in. From season 13, aphids come for the guards' branches. Hermits keep them off, and the Shed tool gets rid of them.
 
-Choose a tool and press a branch, or drag across several. The notes beside the tree say just what the season will bring, and follow each purchase. Then end the season and watch. By keyboard, 1 to 7 choose a tool, the arrows choose a branch, Enter uses the tool, E ends the season, S skips its replay and Ctrl+Z undoes. The game is saved in the browser.
+Choose a tool and press a branch, or drag across several. The notes beside the tree say just what the season will bring, and follow each purchase. Then end the season and watch. By keyboard, 1 to 8 choose a tool, the arrows choose a branch, Enter uses the tool, E ends the season, S skips its replay and Ctrl+Z undoes. The game is saved in the browser.
 
     stet run --watch    # serves the page
     stet test           # runs the tests, which need Node 22.15 or later, and Chromium
@@ -28,13 +28,15 @@ It's written in Stet, whose pages are experimental.
 
 The tree starts with 30 sugar. A branch costs 6, a leaf 3, a thorn 3 and a bud 10. A drop of nectar costs 1, and 1 more to refill after each season. A branch holds six leaves, three thorns, three drops and one blossom. Only this season's orders can be undone.
 
+**Shed** is free. A branch with aphids drops them and all its leaves, and keeps everything else. Nothing is refunded, and those leaves don't count as eaten. A branch without aphids can't be shed.
+
 The trunk forks into 2 boughs, and those into 4 limbs, 8 branches and 16 twigs, each numbered from the left. These rules call them all branches. Two are **joined** if they meet at a fork, so a branch is joined to the one that it grows from, to its twin, and to the two that grow from it. Hanging side by side doesn't count.
 
 | Colony | Stings per ant | Ants that a branch holds | Strength per ant on 0, 1, 2 or 3 drops | Habit |
 |-|-|-|-|-|
-| Guards | 2 | 1, and 2 for each thorn that has a drop | 1, 2, 4, 12 | |
+| Guards | 2, or 1 if their own branch has aphids | 1, and 2 for each thorn that has a drop | 1, 2, 4, 12 | Farm aphids |
 | Nippers | 1 | 2, and 1 for each thorn, up to one more than the drops | 1, 3, 3, 3 | Destroy blossoms, and stop new branches |
-| Hermits | 1 | 1, or 2 with a thorn, or 3 with three | 3, 1, 1, 1 | |
+| Hermits | 1 | 1, or 2 with a thorn, or 3 with three | 3, 1, 1, 1 | Keep aphids off every branch that's joined to theirs |
 | Borers | 0 | 2 | 2, 1, 1, 1 | Cost 1 sugar a branch, but add half to its seeds |
 
 A giraffe stands on the left, in the middle or on the right, and **reaches** the branches there whose tips are low enough. None reaches twigs 8 and 9.
@@ -47,15 +49,28 @@ A giraffe stands on the left, in the middle or on the right, and **reaches** the
 
 Odd seasons are rainy, and bring one giraffe at most. Even ones are dry, and may bring two. Each goes to a side of its own, where it could reach a leaf when the season began. From the second year, about half the seasons bring a band of 3 to 7 ants. Herds, giraffes and bands all grow with the years.
 
+From season 13, every season brings a **flight of aphids**, bound for one branch, for two from season 21, and for three from season 29. They're different grown branches, all equally likely, or every branch if there are too few. They're drawn with the other visitors, before the player spends. From season 13 too, a season that would have had no band brings a band of hermits, which a dry branch lures.
+
+A branch has aphids or it hasn't. It **suits** them if guards hold it, it has a leaf, and hermits hold no branch that's joined to it.
+
 When a season ends:
 
 1. Each branch goes to the strongest colony, counting its ants there and half of those on each joined branch. Tenants win a tie. Ants then breed or dwindle by up to two, toward what the branch holds. New tenants breed from nothing, and their old branches lose no ants.
 2. A band may move in. Its advantage at a branch is its strength on that nectar, less the tenants'. It takes the branch where that's greatest, other than its own colony's, and leaves if it has no advantage anywhere. Ants that don't fit are lost.
-3. Each giraffe in turn eats from the top down. Ants within reach sting at once. All the other stinging ants take the shortest way into its reach, over their own and vacant branches, and run one branch for every six leaves eaten. They stay home if rivals bar every way. They sting a second giraffe as freshly as the first.
-4. Buds open, and flowers set a seed for each leaf that's left on their branch.
-5. A leaf makes 1 sugar in the rains, and two leaves make 1 in a dry season. The bark makes 4, which borers can't touch. Nectar is refilled from the trunk outward, and from the left, and what can't be paid for dries up.
+3. Aphids die on every branch that doesn't suit them. The survivors spread to each joined branch that suits them, and no farther. Then the flight settles on those of its branches that suit it. Aphids on a branch that a giraffe goes on to strip stay until this step comes again.
+4. Each giraffe in turn eats from the top down. Ants within reach sting at once. All the other stinging ants take the shortest way into its reach, over their own and vacant branches, and run one branch for every six leaves eaten. They stay home if rivals bar every way. They sting a second giraffe as freshly as the first.
+5. Buds open, and flowers set a seed for each leaf that's left on their branch.
+6. A leaf makes 1 sugar in the rains, and two leaves make 1 in a dry season. Each branch with borers or aphids costs 1 of that. The bark makes 4, which neither can touch. Nectar is refilled from the trunk outward, and from the left, and what can't be paid for dries up.
 
-Halves are always rounded down.
+Halves are always rounded down. The top two verdicts begin at 900 and 1,100 seeds.
+
+Aphids and the flight are saved. A save from before there were aphids opens with none, and keeps its best count and the visitors that were on their way. Its later seasons follow these rules.
+
+These must always hold:
+
+- Aphids appear only where a flight was bound, or on a branch joined to one where they survived that season's step.
+- Only guards' branches ever have aphids, and never one that's joined to a hermits' branch.
+- The outlook and the replay, aphids included, are of the season that really passes.
 
 ## What's proved
 
