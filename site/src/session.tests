@@ -1,7 +1,9 @@
 import test_tabs { css, wait }
 import ./helpers { open_game, press_branch, skip_season, stored_best, sugar, text_of }
+import ./rules/newcomers { Band }
 import ./rules/gardeners { Habits, play }
 import ./rules/tree { Tree }
+import ./rules/visitors { Visitors }
 
 with test_tabs
 
@@ -130,6 +132,24 @@ test "a saved tree needs a trunk, and a place for every branch" {
 test "a game that was really played is read back from every season's save" {
   played = play(1, Habits { thorns: 1, nectar: 1, evicts: true }, seasons: each(0..=40))
   expect json.try_decode<Saved>(json.encode(Saved { game: played }))?.game == played
+}
+
+// The game wrote this before it had aphids.
+const older_save: [u8] = embed "samples/save_before_aphids.json"
+
+test "an older save opens with its tree, sugar, visitors and best count" {
+  tab = open_game()
+  tab.store(:local, "acacia", older_save.utf8_lossy())
+  tab.reload()
+  expect text_of(tab, ".figures dd") == "Season 25 of 40 | 238 | 180"
+  expect text_of(tab, ".holdings") == "31 branches | 0 branches | 0 branches | 0 branches"
+
+  // Nothing has been added to it, and nothing lost.
+  older = json.decode<Saved>(older_save).game
+  expect older.visitors == Visitors { band: Band { colony: :nippers, ants: 6 } }
+  expect (older.tree.leaves(), older.tree.nectar()) == (182, 33)
+  skip_season(tab)
+  expect stored_best(tab) == 1347
 }
 
 test "two tabs play one game" {

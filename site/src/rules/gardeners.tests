@@ -60,3 +60,20 @@ test "a fair rent and a firm hand beat stinginess, neglect and overpaying" {
   expect fair > 2 * seeds_in_four_games(Habits { thorns: 1, nectar: 1 })
   expect fair > 2 * seeds_in_four_games(Habits { thorns: 3, nectar: 3 })
 }
+
+// The sugar made and spent, the leaves eaten and the guards' branches, after twelve seasons.
+fn first_twelve(luck: Int, habits: Habits) -> List<Int> {
+  game = play(luck, habits, seasons: 12)
+  eaten = game.ledger.sum(entry => entry.eaten)
+  [game.purse.made, game.purse.spent, eaten, game.tree.branches_held(:guards)]
+}
+
+// These figures were taken from the game as it was before it had aphids.
+test first_twelve {
+  1, Habits { thorns: 1, nectar: 1, evicts: true } => [627, 584, 9, 19]
+  2, Habits { thorns: 1, nectar: 1, evicts: true } => [612, 573, 10, 19]
+  3, Habits { thorns: 1, nectar: 1, evicts: true } => [603, 564, 11, 18]
+  4, Habits { thorns: 1, nectar: 1, evicts: true } => [623, 580, 9, 19]
+  1, Habits { first_buds: 1 }                      => [329, 308, 66, 0]
+  2, Habits { first_buds: 1 }                      => [242, 232, 85, 0]
+}
