@@ -1,6 +1,7 @@
 // A whole game: the tree spends, a season passes, and so on forty times.
 import json { Json }
 import ./ants { Colony }
+import ./aphids { after_aphids, after_their_step, are_aphids_in_bounds }
 import ./browsing { Visit, browse }
 import ./calendar { Season, season_count, weather_of }
 import ./contest { after_contest, is_at_or_beside }
@@ -11,7 +12,7 @@ import ./purse { Purse, Sugar }
 import ./spending { Order, Refusal, carry_out, is_allowed, is_delivered, refusal, worth }
 import ./tree { Branch, Tenants, Tree }
 import ./visitors { Visitors, draw_visitors }
-import ./wood { Site }
+import ./wood { Site, are_joined }
 
 const sapling_sugar = 30
 
@@ -27,9 +28,11 @@ fn Entry.is_possible(self) -> Bool {
 pub data Report {
   // The tree once the colonies had contested it.
   contested: Tree,
-  // Where the newcomers settled, and the tree that the first giraffe then found.
+  // Where the newcomers settled, and the tree once they had.
   newcomers_home: Site?,
   settled: Tree,
+  // The tree after the aphids' step, which is what the first giraffe found.
+  infested: Tree,
   visits: List<Visit>,
   // The tree that the last giraffe left.
   browsed: Tree,
@@ -57,6 +60,7 @@ pub Game is Json
 pub fn Game.new(luck: Int) -> Game {
   claim result.ledger.is_empty() and result.luck == luck
   claim result.purse.sugar() == 30 and result.seeds() == 0
+  claim every site: Site { not result.tree.has_aphids(site) }
 
   visitors = Visitors { giraffes: [Giraffe { stature: :calf, side: :left }] }
   Game { luck, tree: sapling(), purse: Purse(sapling_sugar), visitors }
@@ -157,15 +161,34 @@ pub fn Game.pass_season(edit self) -> Report? {
 
   claim if result is some(report) { report.follows((old self).tree) }
 
+  // Aphids appear only where the flight was bound, or beside some that were there and still are.
+  claim every site: Site {
+    if @tree.has_aphids(site) and not (old self).tree.has_aphids(site) {
+      (old self).visitors.flight.has(site) or any other: Site {
+        are_joined(other, site) and (old self).tree.has_aphids(other) and @tree.has_aphids(other)
+      }
+    }
+  }
+
+  claim if result is not none { are_aphids_in_bounds(@tree) }
+
   // First the colonies contest the tree, and then any band moves in.
   claim if result is some(report) {
     report.contested == after_contest((old self).tree) and report.lodges((old self).visitors.band)
   }
 
+  // Then aphids die, spread and settle.
+  claim if result is some(report) {
+    every site: Site {
+      report.infested.sites[site]
+        == after_their_step(report.settled, (old self).visitors.flight, site)
+    }
+  }
+
   // Then every giraffe that was on its way browses, and the ledger counts the leaves that are lost.
   claim if result is some(report) {
     report.visits.map(visit => visit.giraffe) == (old self).visitors.giraffes
-      and are_in_turn(report.visits, report.settled, report.browsed)
+      and are_in_turn(report.visits, report.infested, report.browsed)
       and report.entry.eaten == (old self).tree.leaves() - @tree.leaves()
   }
 
@@ -198,6 +221,8 @@ pub fn Game.pass_season(edit self) -> Report? {
   @tree = contested
   newcomers_home = if @visitors.band is some(band) { band.move_in(edit @tree) } else { none }
   settled = copy @tree
+  @tree = after_aphids(settled, @visitors.flight)
+  infested = copy @tree
   visits = browse_in_turn(edit @tree, @visitors.giraffes)
   browsed = copy @tree
   ripenings = ripen(edit @tree)
@@ -213,7 +238,7 @@ pub fn Game.pass_season(edit self) -> Report? {
   prove entry.seeds <= 279
   @ledger.push(entry)
   @visitors = if @is_over() { Visitors {} } else { draw_visitors(@luck, @season(), @tree) }
-  Report { contested, newcomers_home, settled, visits, browsed, ripenings, entry }
+  Report { contested, newcomers_home, settled, infested, visits, browsed, ripenings, entry }
 }
 
 // What it takes to trace the ants' marches from the tree as it was `before` the season.

@@ -15,6 +15,7 @@ fn marches(branches: [(Site, Branch)], band: Band? = none) -> List<(Colony, List
     contested,
     newcomers_home,
     settled,
+    infested: settled,
     visits: [],
     browsed: settled,
     ripenings: [],

@@ -17,6 +17,7 @@ pub data Branch {
   nectar: Nectar = 0,
   blossom: Blossom? = none,
   tenants: Tenants? = none,
+  has_aphids: Bool = false,
 }
 
 pub fn Branch.colony(self) -> Colony? { @tenants?.colony }
@@ -41,6 +42,8 @@ pub fn Tree.has(self, site: Site) -> Bool { @sites[site] is not none }
 pub fn Tree.colony_at(self, site: Site) -> Colony? { (try @sites[site]).colony() }
 
 pub fn Tree.leaves_at(self, site: Site) -> Leaves { @sites[site]?.leaves else 0 }
+
+pub fn Tree.has_aphids(self, site: Site) -> Bool { @sites[site]?.has_aphids else false }
 
 // How many of this colony's ants live at a site.
 pub fn Tree.ants_at(self, site: Site, colony: Colony) -> Int {
@@ -72,6 +75,7 @@ pub proof fn is_read_truly(tree: Tree, site: Site, colony: Colony) {
     tree.colony_at(site) != colony and tree.ants_at(site, colony) == 0
   }
 
+  claim tree.has_aphids(site) == (tree.sites[site] is some(branch) and branch.has_aphids)
   claim tree.leaves() == all_sites().sum(it => tree.leaves_at(it))
   claim tree.nectar() == all_sites().sum(it => tree.sites[it]?.nectar else 0)
 }

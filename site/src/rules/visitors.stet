@@ -5,8 +5,10 @@ import ./calendar { Season, weather_of, year_of }
 import ./giraffe { Giraffe, Side, Stature }
 import ./newcomers { Band }
 import ./tree { Tree }
+import ./wood { Site }
 
-pub data Visitors { giraffes: List<Giraffe> = [], band: Band? = none }
+// `flight` has the branches that a flight of aphids is bound for.
+pub data Visitors { giraffes: List<Giraffe> = [], band: Band? = none, flight: List<Site> = [] }
 
 // No band comes in the first year. One giraffe at most comes in the rains, and two in a dry season,
 // each to a side of its own where it has something to eat.
@@ -39,7 +41,7 @@ pub fn draw_visitors(luck: Int, season: Season, tree: Tree) -> Visitors {
 
   var rng = random.stream(luck, season)
   band = draw_band(edit rng, season)
-  Visitors { giraffes: draw_giraffes(edit rng, season, tree), band }
+  Visitors { giraffes: draw_giraffes(edit rng, season, tree), band, flight: [] }
 }
 
 // Bands come from the second year on, and grow as the years go by.

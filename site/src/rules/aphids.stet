@@ -1,0 +1,70 @@
+// Aphids thrive among the guards, who farm them, and can't live next door to hermits.
+import ./ants { Colony }
+import ./tree { Branch, Tree }
+import ./wood { Site, all_sites, are_joined, site_count }
+
+pub fn suits(tree: Tree, site: Site) -> Bool {
+  claim result
+    == (tree.colony_at(site) == Colony.guards and tree.leaves_at(site) >= 1 and every other: Site {
+      not are_joined(other, site) or tree.colony_at(other) != Colony.hermits
+    })
+
+  tree.colony_at(site) == Colony.guards
+    and tree.leaves_at(site) > 0
+    and not all_sites().any(it => are_joined(it, site) and tree.colony_at(it) == Colony.hermits)
+}
+
+// A joined branch whose aphids will survive their step, if there is one.
+pub fn survivors_beside(tree: Tree, site: Site) -> Site? {
+  claim (result is not none) == is_beside_survivors(tree, site)
+  claim if result is some(from) { are_joined(from, site) and survives(tree, from) }
+
+  all_sites().first_where(it => are_joined(it, site) and tree.has_aphids(it) and suits(tree, it))
+}
+
+pub spec fn survives(tree: Tree, site: Site) -> Bool { tree.has_aphids(site) and suits(tree, site) }
+
+pub spec fn is_beside_survivors(tree: Tree, site: Site) -> Bool {
+  any other: Site { are_joined(other, site) and survives(tree, other) }
+}
+
+// A site has aphids if they survive there, spread there or settle there, and the rest is the same.
+pub spec fn after_their_step(tree: Tree, flight: [Site], site: Site) -> Branch? {
+  branch = try tree.sites[site]
+  spreads = is_beside_survivors(tree, site) and suits(tree, site)
+  settles = flight.has(site) and suits(tree, site)
+  Branch { ..branch, has_aphids: survives(tree, site) or spreads or settles }
+}
+
+// Every branch is judged as the tree stood, so aphids that have just arrived go no farther.
+pub fn after_aphids(tree: Tree, flight: [Site]) -> Tree {
+  claim every site: Site { result.sites[site] == after_their_step(tree, flight, site) }
+  claim result.leaves() == tree.leaves() and result.nectar() == tree.nectar()
+  claim every site: Site { result.colony_at(site) == tree.colony_at(site) }
+
+  var next = tree
+  for site in 0..site_count {
+    invariant every earlier in 0..site {
+      next.sites[earlier] == after_their_step(tree, flight, earlier)
+    }
+
+    invariant every later in site..site_count { next.sites[later] == tree.sites[later] }
+
+    branch = tree.sites[site] else continue
+    is_exposed = branch.has_aphids or survivors_beside(tree, site) is not none or flight.has(site)
+    next.set(site, Branch { ..branch, has_aphids: is_exposed and suits(tree, site) })
+  }
+
+  next
+}
+
+// Only guards' branches have aphids, and never one that's joined to a hermits' branch.
+pub spec fn are_aphids_in_bounds(tree: Tree) -> Bool {
+  every site: Site {
+    if tree.has_aphids(site) {
+      tree.colony_at(site) == Colony.guards and every other: Site {
+        not are_joined(other, site) or tree.colony_at(other) != Colony.hermits
+      }
+    }
+  }
+}
