@@ -7,7 +7,7 @@ pub type Thorns = Int where 0 <= it <= max_thorns
 pub type Nectar = Int where 0 <= it <= max_nectar
 pub type AntCount = Int where 1 <= it <= 7
 
-// `stings` is how many times each ant stings a giraffe.
+// `stings` is how many times each ant stings a giraffe, unless it's a guard with aphids to tend.
 pub table Colony | stings: Size {
   guards         | 2
   nippers        | 1

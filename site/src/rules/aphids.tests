@@ -1,49 +1,96 @@
 import random
 import ./game { Game }
-import ./helpers { aphid_sites, farmed, full_game, guarded, held, tree_of }
+import ./giraffe { Giraffe }
+import ./swarm { stings_after }
+import ./helpers { aphid_sites, farmed, full_game, game_with, guarded, held, tree_of }
 import ./newcomers { Band }
 import ./visitors { Visitors }
 
 // Limb n is site n + 2, branch n is site n + 6, and twig n is site n + 14.
 
-// Where the aphids are after a season.
-fn outcome(before: Game) -> List<Site> {
+// Where the aphids are after a season, and the sugar that it made.
+fn outcome(before: Game) -> (List<Site>, Int) {
   var game = copy before
-  _ = game.pass_season()
-  aphid_sites(game.tree)
+  report = game.pass_season() else panic("The game isn't over.")
+  (aphid_sites(game.tree), report.entry.made)
 }
 
 fn dry(colony: Colony) -> Branch { held(colony, 2, thorns: 1, leaves: 6) }
 
 test "a flight settles on its branch, and spreads one fork in the next season" {
   var game = full_game([], visitors: Visitors { flight: [3] })
-  expect outcome(game) == [3]
+  expect outcome(game) == ([3], 189)
   _ = game.pass_season()
   next = full_game([(3, game.tree.sites[3] else guarded)], season: 14)
   expect next.tree == game.tree
-  expect outcome(next) == [1, 3, 4, 7, 8]
+  expect outcome(next) == ([1, 3, 4, 7, 8], 92)
 }
 
 test "aphids die beside hermits before they can spread, and a flight can't settle there" {
   branches: List<(Site, Branch)> = [(3, farmed), (7, dry(:hermits))]
-  expect outcome(full_game(branches, visitors: Visitors { flight: [17] })) == [17]
-  expect outcome(full_game(branches, visitors: Visitors { flight: [15] })) == []
+  expect outcome(full_game(branches, visitors: Visitors { flight: [17] })) == ([17], 189)
+  expect outcome(full_game(branches, visitors: Visitors { flight: [15] })) == ([], 190)
 }
 
 test "aphids spread neither to borers nor to a bare branch" {
   game = full_game([(3, farmed), (1, dry(:borers)), (8, Branch { ..guarded, leaves: 0 })])
-  expect outcome(game) == [3, 4, 7]
+  expect outcome(game) == ([3, 4, 7], 180)
 }
 
 test "a dry branch lures a band of hermits in time to kill the aphids beside it" {
   visitors = Visitors { band: Band { colony: :hermits, ants: 4 } }
   var game = full_game([(19, farmed)], visitors: visitors)
   expect game.forecast()?.newcomers_home is none
-  expect outcome(game) == [9, 19, 20]
+  expect outcome(game) == ([9, 19, 20], 187)
   game.spend(:less_nectar, 9)
-  expect outcome(game) == []
+  expect outcome(game) == ([], 190)
   expect game.pass_season()?.entry.rent == 30
   expect game.tree.ants_at(9, :hermits) == 2
+}
+
+test "a bull eats twelve leaves where every branch has aphids, and one where none has" {
+  visitors = Visitors { giraffes: [Giraffe { stature: :bull, side: :left }] }
+  game = full_game(all_sites().map(site => (site, farmed)), visitors: visitors)
+  visit = game.forecast()?.visits.first() else panic("A bull is coming.")
+  expect (stings_after(visit.swarm, 0), visit.leaves) == (30, 60)
+  expect (visit.bites.size, visit.stings()) == (12, 51)
+  expect outcome(game) == (all_sites(), 147)
+  expect full_game([], visitors: visitors).forecast()?.entry.eaten == 1
+}
+
+test "aphids land in time to weaken the guards, and outlast a stripping until their next step" {
+  visitors = Visitors { giraffes: [Giraffe { stature: :calf, side: :left }], flight: [3] }
+  var game = game_with(tree_of([(3, held(:guards, 1, leaves: 1))]), visitors: visitors)
+    else panic("The game is lawful.")
+
+  // Two stings would have saved the leaf.
+  expect game.pass_season()?.entry.eaten == 1
+  expect (game.tree.leaves(), aphid_sites(game.tree)) == (0, [3])
+  expect outcome(game) == ([], 4)
+}
+
+test "aphids die on a branch that the guards lose" {
+  nippers = Band { colony: :nippers, ants: 7 }
+  expect outcome(full_game([(30, farmed)], visitors: Visitors { band: nippers })) == ([], 190)
+}
+
+test "aphids make no difference to the contest, the breeding or the blossoms" (
+  branches: List<(Site, Branch)>,
+) {
+  (with_aphids, without) = (
+    tree_of(
+      branches.map(
+        ((site, it)) => (site, Branch { ..it, has_aphids: it.colony() == Colony.guards })
+      )
+    ),
+    tree_of(branches.map(((site, it)) => (site, Branch { ..it, has_aphids: false }))),
+  )
+  reports = [with_aphids, without].map(
+    tree => game_with(tree)?.forecast() else panic("The game is lawful.")
+  )
+  expect reports[0].settled.sites.map(it => it?.tenants)
+    == reports[1].settled.sites.map(it => it?.tenants)
+  expect reports[0].ripenings == reports[1].ripenings
 }
 
 // The step as the rules tell it, in three parts, with its own idea of which branches are joined.

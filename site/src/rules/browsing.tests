@@ -57,6 +57,16 @@ test "the stings of rival colonies add up" {
   expect (visit.stings(), visit.bites.size) == (7, 6)
 }
 
+test "guards sting once if their own branch has aphids, whatever the branch that they run to has" {
+  (home_has, goal_has, stings) = each((true, false, 3 + 2), (false, true, 6 + 1))
+  visit = visit_to([
+    (1, Branch { ..held(:guards, 3), has_aphids: home_has }),
+    (3, Branch { ..held(:guards, 1, leaves: 6), has_aphids: goal_has }),
+    (7, Branch { leaves: 6 }),
+  ])
+  expect stings_after(visit.swarm, 6) == stings
+}
+
 test "only the two topmost twigs are above every giraffe" {
   bulls = Side.all.map(side => Giraffe { stature: :bull, side })
   expect all_sites().filter(site => not bulls.any(bull => bull.can_reach(site))) == [22, 23]

@@ -83,15 +83,26 @@ pub fn ripen(edit tree: Tree) -> List<Ripening> {
 }
 
 // A leaf makes one sugar in the rains, and it takes two in a dry season. The borers' beetles drink
-// one from each of their branches.
+// one from each of their branches, and so do aphids.
 pub fn sunlight(tree: Tree, weather: Weather) -> Sugar {
   claim sugar_from_bark <= result <= sugar_from_bark + tree.leaves()
   spec leaves_per_sugar = if weather is :long_rains | :short_rains { 1 } else { 2 }
   spec beetles = all_sites().count(site => tree.colony_at(site) == Colony.borers)
-  claim result == max(4, 4 + tree.leaves() / leaves_per_sugar - beetles)
+  spec aphids = all_sites().count(site => tree.has_aphids(site))
+  claim result == max(4, 4 + tree.leaves() / leaves_per_sugar - beetles - aphids)
 
+  sugar_from_bark + sap(tree, weather) - lost_to_aphids(tree, weather)
+}
+
+// The leaves' sugar that the beetles leave.
+fn sap(tree: Tree, weather: Weather) -> Sugar {
   from_leaves = if weather.is_wet { tree.leaves() } else { tree.leaves() / 2 }
-  sugar_from_bark + max(0, from_leaves - tree.branches_held(:borers))
+  max(0, from_leaves - tree.branches_held(:borers))
+}
+
+// How much more sugar the same tree would make if it had no aphids.
+pub fn lost_to_aphids(tree: Tree, weather: Weather) -> Sugar {
+  min(tree.branches_with_aphids(), sap(tree, weather))
 }
 
 // Refills the nectar for the next season, at one sugar a drop, from the trunk outward. A drop that

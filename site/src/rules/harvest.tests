@@ -25,6 +25,13 @@ test "leaves make half as much in a dry season, and beetles take their share" {
   expect sunlight(tree_of([(0, held(:borers, 2))]), :hot_dry) == 4
 }
 
+test "aphids drink one sugar a branch after the beetles, but never the bark's" {
+  farm = Branch { ..held(:guards, 1, leaves: 1), has_aphids: true }
+  tree = tree_of([(0, held(:borers, 2, leaves: 2)), (1, farm), (2, farm), (3, farm)])
+  expect (sunlight(tree, :long_rains), lost_to_aphids(tree, :long_rains)) == (5, 3)
+  expect (sunlight(tree, :hot_dry), lost_to_aphids(tree, :hot_dry)) == (4, 1)
+}
+
 test "when sugar runs short, the outer branches go dry first" {
   var tree =
     tree_of([(1, Branch { nectar: 3 }), (2, Branch { nectar: 2 }), (5, Branch { nectar: 1 })])

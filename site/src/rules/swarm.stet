@@ -8,7 +8,8 @@ import ./wood { Site, all_sites, is_walk, route, route_is_unavoidable, site_coun
 pub const leaves_per_branch_run = 6
 
 // The ants of one branch. Their route begins at home, and ends within the giraffe's reach.
-pub data Party { colony: Colony, ants: AntCount, route: List<Site> } where route.size > 0
+pub data Party { colony: Colony, ants: AntCount, has_aphids_at_home: Bool, route: List<Site> }
+  where route.size > 0
 
 // How many leaves the giraffe has eaten when the party gets to it.
 pub fn Party.delay(self) -> Int {
@@ -19,12 +20,12 @@ pub fn Party.delay(self) -> Int {
 
 pub fn Party.stings(self) -> Int {
   claim result == match @colony {
-    :guards => 2 * @ants
+    :guards => if @has_aphids_at_home { @ants } else { 2 * @ants }
     :nippers | :hermits => @ants
     :borers => 0
   }
 
-  @ants * @colony.stings
+  if @colony == :guards and @has_aphids_at_home { @ants } else { @ants * @colony.stings }
 }
 
 // The stings that a giraffe has taken by the time it has eaten this many leaves.
@@ -49,6 +50,7 @@ pub spec fn is_clear_way(way: [Site], colony: Colony, tree: Tree, giraffe: Giraf
 // The party is a branch's real tenants, and its way is clear.
 pub spec fn keeps_to_the_wood(party: Party, tree: Tree, giraffe: Giraffe) -> Bool {
   tree.ants_at(party.route[0], party.colony) == party.ants
+    and party.has_aphids_at_home == tree.has_aphids(party.route[0])
     and is_clear_way(party.route, party.colony, tree, giraffe)
 }
 
@@ -86,7 +88,12 @@ fn party_from(home: Site, tree: Tree, giraffe: Giraffe) -> Party? {
     way = route(home, goal)
     if nearest is some(party) and party.route.size <= way.size { continue }
     if way.all(site => can_cross(tree, tenants.colony, site)) {
-      nearest = Party { colony: tenants.colony, ants: tenants.ants, route: way }
+      nearest = Party {
+        colony: tenants.colony,
+        ants: tenants.ants,
+        has_aphids_at_home: tree.has_aphids(home),
+        route: way,
+      }
     }
   }
 

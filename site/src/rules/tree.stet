@@ -57,6 +57,8 @@ pub fn Tree.branches_held(self, colony: Colony) -> Int {
   all_sites().count(site => @colony_at(site) == colony)
 }
 
+pub fn Tree.branches_with_aphids(self) -> Int { all_sites().count(site => @has_aphids(site)) }
+
 pub fn Tree.leaves(self) -> Int { @sites.sum(branch => branch?.leaves else 0) }
 
 pub fn Tree.nectar(self) -> Int { @sites.sum(branch => branch?.nectar else 0) }
