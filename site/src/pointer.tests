@@ -9,6 +9,7 @@ import ./picture/geometry { along, tip_of }
 import ./picture/marks { challenger_place, missing_leaves_place }
 import ./rules/game { Game }
 import ./rules/gardeners { Habits, play }
+import ./rules/helpers as trees { aphid_sites, farmed, full_game }
 import ./rules/wood { all_sites, site_count }
 
 with test_tabs
@@ -274,6 +275,17 @@ test "a second finger takes back a whole sweep, and the keys buy nothing until b
   tab.cancel_touch()
   tab.press("enter")
   expect sugar(tab) == 27
+}
+
+test "a sweep sheds each branch with aphids that it crosses, and a second finger takes that back" {
+  game = full_game([(21, farmed), (23, farmed), (24, farmed), (30, farmed)])
+  tab = open_game(saved: game, is_phone: true)
+  tab.press("8")
+  touch(tab, tip_of(21))
+  slide(tab, tip_of(24))
+  expect (aphid_sites(stored_game(tab).tree), stored_game(tab).tree.leaves()) == ([30], 186 - 18)
+  touch(tab, tip_of(2), finger: 2)
+  expect stored_game(tab) == game and tab.is_disabled("Undo")
 }
 
 test "a second finger takes back nothing from before a season's end, or another tab's move" {

@@ -12,6 +12,7 @@ pub table Tool | order: Order? | label: Str | icon: icons.Drawing {
   dry_up       | :less_nectar  | "Dry up"   | icons.droplet_off
   bud          | :bud          | "Bud"      | icons.flower
   look         | none          | "Look"     | icons.search
+  shed         | :shed         | "Shed"     | icons.wind
 }
 
 table purpose(order: Order) -> Str {
@@ -21,12 +22,13 @@ table purpose(order: Order) -> Str {
   :nectar      => "Add a drop, which costs 1 now and 1 every season. Two or three drops favor guards."
   :less_nectar => "Take a drop away to cut your rent. A dry branch favors hermits and borers."
   :bud         => "A bud opens this season. At the end of the next, it sets a seed per leaf on its branch."
+  :shed        => "Rid a branch of its aphids by dropping all its leaves. Nothing is refunded."
 }
 
 fn price_tag(tool: Tool) -> Text {
   order = tool.order else return "free"
   match order {
-    :less_nectar => "free"
+    :less_nectar | :shed => "free"
     :leaves => "{order.price} a leaf"
     :nectar => "{order.price} a season"
     else => "{order.price} sugar"

@@ -28,7 +28,11 @@ pub fn length_of_visit(visit: Visit) -> F64 {
 pub type Encounter { pub readonly visit: Visit, first_stop: Site, time: F64 }
 
 pub fn Encounter.new(visit: Visit, time: F64) -> Encounter {
-  Encounter { visit, first_stop: next_bite(visit.found, visit.giraffe) else trunk, time }
+  // If all the leaves that drew it have been shed, it still comes to its own side.
+  first_stop = next_bite(visit.found, visit.giraffe)
+    else visit.found.grown_sites().last_where(site => visit.giraffe.can_reach(site))
+    else trunk
+  Encounter { visit, first_stop, time }
 }
 
 // How many leaves it has eaten, counting the part of the one that it's chewing.

@@ -14,6 +14,12 @@ test "a giraffe flinches if stings drive it off, and not if it has just run out 
   expect (Encounter(visit, length_of_visit(visit)).pose().flinch < 0.0) == flinches
 }
 
+test "a giraffe that finds its leaves shed still comes to its own side" {
+  var tree = tree_of([(3, held(:guards, 1))])
+  visit = browse(edit tree, Giraffe { stature: :calf, side: :left })
+  expect Encounter(visit, arrival).pose().mouth.distance_to(tip_of(3)) < 20.0
+}
+
 type End = stings | leaves
 data Reading { stings: Text, leaves: Text, lower: End? }
 

@@ -129,6 +129,13 @@ pub fn Game.spend(edit self, order: Order, site: Site) {
   claim @purse.spent == (old self).purse.spent + max(0, worth(@tree.sites[site]) - worth(before))
   claim @purse.made == (old self).purse.made
 
+  // No order brings aphids, or leaves them where they can't be.
+  claim every other: Site {
+    not @tree.has_aphids(other) or (old self).tree.has_aphids(other)
+  }
+
+  claim if are_aphids_in_bounds((old self).tree) { are_aphids_in_bounds(@tree) }
+
   if @refusal(order, site) is some(reason) { fail reason }
   carry_out(edit @tree, edit @purse, order, site)
 }

@@ -4,7 +4,8 @@ import ./purse { Purse, Sugar }
 import ./tree { Branch, Tree, max_leaves }
 import ./wood { Site, parent }
 
-// The price of `leaves` is for each leaf. `less_nectar` takes a drop away.
+// The price of `leaves` is for each leaf. `less_nectar` takes a drop away, and `shed` drops a
+// branch's aphids along with its leaves.
 pub table Order | price: Sugar {
   branch        | 6
   leaves        | 3
@@ -12,6 +13,7 @@ pub table Order | price: Sugar {
   nectar        | 1
   less_nectar   | 0
   bud           | 10
+  shed          | 0
 }
 
 pub type Refusal =
@@ -24,6 +26,7 @@ pub type Refusal =
   | full_of_nectar
   | already_dry
   | already_in_blossom
+  | no_aphids
   | too_little_sugar
   | too_late_to_ripen
   | game_over
@@ -42,13 +45,15 @@ pub spec fn is_allowed(tree: Tree, sugar: Int, order: Order, site: Site) -> Bool
     :nectar => branch.nectar < 3 and sugar >= 1
     :less_nectar => branch.nectar > 0
     :bud => branch.blossom is none and sugar >= 10
+    :shed => branch.has_aphids
   }
 }
 
-// The site has gained what was ordered, and nothing else.
+// The site has gained or lost what was ordered, and nothing else.
 pub spec fn is_delivered(order: Order, sugar: Int, before: Branch?, after: Branch?) -> Bool {
   was = before else return after == Branch {}
   now = after else return false
+  if order == :shed { return now == Branch { ..was, leaves: 0, has_aphids: false } }
   now.leaves == (if order == :leaves { min(6, was.leaves + sugar / 3) } else { was.leaves })
     and now.thorns == was.thorns + (if order == :thorn { 1 } else { 0 })
     and now.nectar
@@ -59,6 +64,7 @@ pub spec fn is_delivered(order: Order, sugar: Int, before: Branch?, after: Branc
       })
     and now.blossom == (if order == :bud { some(:bud) } else { was.blossom })
     and now.tenants == was.tenants
+    and now.has_aphids == was.has_aphids
 }
 
 // Why this order can't be carried out, if it can't.
@@ -84,6 +90,7 @@ pub fn misfit(tree: Tree, order: Order, site: Site) -> Refusal? {
     :nectar if branch.nectar == max_nectar => :full_of_nectar
     :less_nectar if branch.nectar == 0 => :already_dry
     :bud if branch.blossom is not none => :already_in_blossom
+    :shed if not branch.has_aphids => :no_aphids
     else => none
   }
 }
@@ -131,6 +138,7 @@ pub fn carry_out(edit tree: Tree, edit purse: Purse, order: Order, site: Site) {
     :nectar => branch.nectar += 1
     :less_nectar => branch.nectar -= 1
     :bud => branch.blossom = :bud
+    :shed => branch = Branch { ..branch, leaves: 0, has_aphids: false }
   }
 
   purse.spend(count * order.price)

@@ -3,13 +3,23 @@ import ./helpers { held, tree_of }
 test "each order has its price" {
   var tree = Tree(), purse = Purse(40)
   var left = List<Int>()
-  for order in Order.all {
+  for order in Order.all.filter(it => it != :shed) {
     carry_out(edit tree, edit purse, order, 2)
     left.push(purse.sugar())
   }
 
   expect left == [34, 16, 13, 12, 12, 2]
   expect tree.sites[2] == Branch { leaves: 6, thorns: 1, blossom: :bud }
+}
+
+test "shedding is free, and takes just the leaves and the aphids" {
+  kept = Branch { ..held(:guards, 3, thorns: 1, nectar: 1), blossom: :flower }
+  var tree = tree_of([(1, Branch { ..kept, leaves: each(0, 6), has_aphids: true })])
+  var purse = Purse(0)
+  carry_out(edit tree, edit purse, :shed, 1)
+  expect (tree.sites[1], purse.sugar()) == (kept, 0)
+  expect refusal(tree, 99, :shed, 1) == Refusal.no_aphids
+  expect refusal(tree, 99, :shed, 2) == Refusal.no_branch
 }
 
 test "eight sugar buys two leaves, and the last two buy none" {

@@ -1,0 +1,44 @@
+import test_tabs { css }
+import ./helpers { open_game, press_branch, skip_season, stored_game, sugar, text_of, use_on }
+import ./rules/helpers as trees { farmed, full_game }
+import ./rules/tree { Branch }
+
+with test_tabs
+
+test "Shed takes a branch's leaves and aphids for nothing, and they don't count as eaten" {
+  set_time_limit(120s)
+  twig = Branch { ..farmed, blossom: :flower }
+  game = full_game([(15, twig)])
+  tab = open_game(saved: game)
+  tab.press("8")
+  press_branch(tab, 16)
+  expect text_of(tab, ".hint") == "That branch has no aphids."
+  expect stored_game(tab) == game and tab.is_disabled("Undo")
+
+  press_branch(tab, 15)
+  expect stored_game(tab).tree.sites[15] == Branch { ..twig, leaves: 0, has_aphids: false }
+  expect (text_of(tab, ".inspector dd"), sugar(tab)) == ("0/6 | 1/3 | 1/3 | flower", 20)
+  tab.click("Undo")
+  expect stored_game(tab) == game
+
+  press_branch(tab, 15)
+  use_on(tab, "leaves", 15)
+  expect sugar(tab) == 2
+  skip_season(tab)
+  tab.click("Ledger")
+  expect tab.texts(css(".ledger td"))[..5] == ["13", "190", "31", "0", "6"]
+}
+
+test "all eight tools fit the screen, and their words fit them" {
+  set_time_limit(120s)
+  tab = open_game()
+  for width in [320, 390, 580, 780, 900, 1120, 1280] {
+    tab.resize(width, 800)
+    expect not tab.overflows_horizontally(css("html"))
+    for tool in Tool.all {
+      box = tab.bounding_box(css(".tool-{tool.name}"))
+      expect box.x >= 0.0 and box.x + box.width <= F64(width)
+      expect not tab.overflows_horizontally(css(".tool-{tool.name}"))
+    }
+  }
+}
