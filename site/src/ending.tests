@@ -1,17 +1,17 @@
 import test_tabs { css, role }
 import ./helpers { open_game, skip_season, sugar, text_of, use_on }
-import ./rules/gardeners { Habits, play }
+import ./rules/gardeners { Habits, play, shrewd }
 
 with test_tabs
 
 test "the fortieth season ends with a count, which stands as the best in the next game" {
   set_time_limit(120s)
-  var game = play(1, Habits { thorns: 1, nectar: 1, evicts: true }, seasons: 39)
+  var game = play(9, shrewd, seasons: 39)
   tab = open_game(saved: game)
   use_on(tab, "bud", 0)
   expect text_of(tab, ".hint") == "A bud needs two seasons, and this is your last."
   skip_season(tab)
-  expect text_of(tab, ".ending h2") == "1,347 seeds"
+  expect text_of(tab, ".ending h2") == "1,086 seeds"
   tab.click("Look at the tree")
   left_over = sugar(tab)
   use_on(tab, "thorn", 0)
@@ -27,13 +27,13 @@ test "the fortieth season ends with a count, which stands as the best in the nex
     eaten += entry.eaten
   }
 
-  expect crops.sum() == 1347
+  expect crops.sum() == 1086
   expect tab.texts(css(".crops b")) == crops.map(crop => "{crop}")
-  expect text_of(tab, ".ending dd") == "{rent} | {eaten} | 1,347"
+  expect text_of(tab, ".ending dd") == "{rent} | {eaten} | 1,086"
   tab.click("Plant another")
   expect sugar(tab) == 30
   expect not tab.is_visible(role(:dialog))
-  expect (tab.stored(:local, "acacia") else "").contains(`"best":1347`)
+  expect (tab.stored(:local, "acacia") else "").contains(`"best":1086`)
 }
 
 test "a tree that never flowered ends with no seeds" {

@@ -1,5 +1,5 @@
 import test_tabs { css, wait }
-import ./helpers { open_game, press_branch, skip_season, stored_best, sugar, text_of }
+import ./helpers { open_game, press_branch, skip_season, stored_best, stored_game, sugar, text_of }
 import ./rules/newcomers { Band }
 import ./rules/gardeners { Habits, play }
 import ./rules/tree { Tree }
@@ -137,19 +137,20 @@ test "a game that was really played is read back from every season's save" {
 // The game wrote this before it had aphids.
 const older_save: [u8] = embed "samples/save_before_aphids.json"
 
-test "an older save opens with its tree, sugar, visitors and best count" {
+test "an older save opens as it was, and its next season has a flight" {
   tab = open_game()
   tab.store(:local, "acacia", older_save.utf8_lossy())
   tab.reload()
   expect text_of(tab, ".figures dd") == "Season 25 of 40 | 238 | 180"
   expect text_of(tab, ".holdings") == "31 branches | 0 branches | 0 branches | 0 branches"
 
-  // Nothing has been added to it, and nothing lost.
   older = json.decode<Saved>(older_save).game
   expect older.visitors == Visitors { band: Band { colony: :nippers, ants: 6 } }
   expect (older.tree.leaves(), older.tree.nectar()) == (182, 33)
+  expect (older.tree.branches_with_aphids(), older.visitors.flight.size) == (0, 0)
   skip_season(tab)
   expect stored_best(tab) == 1347
+  expect (stored_game(tab).season(), stored_game(tab).visitors.flight.size) == (26, 2)
 }
 
 test "two tabs play one game" {

@@ -1,11 +1,13 @@
 // Who is on the way. This is the game's only chance, and it's drawn before the player spends.
 import random
-import ./ants { Colony }
+import ./ants { AntCount, Colony }
 import ./calendar { Season, weather_of, year_of }
 import ./giraffe { Giraffe, Side, Stature }
 import ./newcomers { Band }
 import ./tree { Tree }
 import ./wood { Site }
+
+pub const first_aphid_season = 13
 
 // `flight` has the branches that a flight of aphids is bound for.
 pub data Visitors { giraffes: List<Giraffe> = [], band: Band? = none, flight: List<Site> = [] }
@@ -17,6 +19,11 @@ pub spec fn Visitors.are_fair(self, season: Season, tree: Tree) -> Bool {
     and @giraffes.size <= (if weather_of(season).is_wet { 1 } else { 2 })
     and @giraffes.all(giraffe => giraffe.leaves_in_reach(tree) > 0)
     and every side: Side { @giraffes.count(giraffe => giraffe.side == side) <= 1 }
+}
+
+// It's bound for no more than three branches, all of them grown, and for none twice.
+pub fn Visitors.has_lawful_flight(self, tree: Tree) -> Bool {
+  @flight.size <= 3 and @flight.all(site => tree.has(site) and @flight.count(it => it == site) == 1)
 }
 
 // The sides that have a leaf which even a calf could reach.
@@ -39,19 +46,46 @@ pub fn draw_visitors(luck: Int, season: Season, tree: Tree) -> Visitors {
   claim if result.band is some(band) { 3 <= band.ants - (season + 3) / 12 <= 4 }
   claim result.giraffes.size >= min(tempting_sides(tree), fewest_giraffes(season))
 
+  // From season 13 there's always a band, and a flight that grows every eight seasons.
+  spec targets = if season < 13 { 0 } else { min(3, 1 + (season - 13) / 8) }
+  claim season < 13 or result.band is not none
+  claim result.flight.size == min(targets, tree.grown_sites().size)
+  claim result.has_lawful_flight(tree)
+
+  // What came with the aphids is drawn last, so a saved game's luck still brings the same giraffes.
   var rng = random.stream(luck, season)
-  band = draw_band(edit rng, season)
-  Visitors { giraffes: draw_giraffes(edit rng, season, tree), band, flight: [] }
+  var band = draw_band(edit rng, season)
+  giraffes = draw_giraffes(edit rng, season, tree)
+  if band is none and season >= first_aphid_season {
+    band = Band { colony: :hermits, ants: draw_band_size(edit rng, season) }
+  }
+
+  Visitors { giraffes, band, flight: draw_flight(edit rng, season, tree) }
+}
+
+table flight_size(season: Season) -> Size {
+  1..=12  => 0
+  13..=20 => 1
+  21..=28 => 2
+  else    => 3
+}
+
+fn draw_flight(edit rng: random.Rng, season: Season, tree: Tree) -> List<Site> {
+  var sites = tree.grown_sites()
+  rng.shuffle(edit sites)
+  sites.truncate(flight_size(season))
+  sites.sorted()
 }
 
 // Bands come from the second year on, and grow as the years go by.
 fn draw_band(edit rng: random.Rng, season: Season) -> Band? {
   if year_of(season) == 1 or rng.below(2) == 0 { return none }
   wanderers = [Colony.guards, :guards, :nippers, :nippers, :nippers, :hermits, :borers, :borers]
-  Band {
-    colony: wanderers[rng.below(wanderers.size)],
-    ants: 3 + year_of(season) / 3 + rng.below(2),
-  }
+  Band { colony: wanderers[rng.below(wanderers.size)], ants: draw_band_size(edit rng, season) }
+}
+
+fn draw_band_size(edit rng: random.Rng, season: Season) -> AntCount {
+  3 + year_of(season) / 3 + rng.below(2)
 }
 
 // Giraffes go only where there's something to eat, and never two to one side.

@@ -1,4 +1,4 @@
-import ./helpers { tree_of }
+import ./helpers { full_game, guarded, tree_of }
 import ./tree { Branch }
 
 test "a dry season always brings a giraffe, to the side that has leaves" (
@@ -70,4 +70,47 @@ test "giraffes come to every side, and bands of every colony come in about half 
   expect Side.all.all(side => visitors.any(it => it.giraffes[0].side == side))
   expect Colony.all.all(colony => bands.any(it => it.colony == colony))
   expect 125 < bands.size < 175
+}
+
+fn flight_sizes(season: Season) -> List<Int> {
+  sizes = List.filled_by(50, luck => draw_visitors(luck, season, full_game([]).tree).flight.size)
+  [0, 1, 2, 3, 4].filter(size => sizes.has(size))
+}
+
+test flight_sizes {
+  12 => [0]
+  13 => [1]
+  20 => [1]
+  21 => [2]
+  28 => [2]
+  29 => [3]
+  40 => [3]
+}
+
+test "a flight is bound for every branch of a tree that has too few" (luck: Int) {
+  expect draw_visitors(luck, 29, tree_of([(2, Branch {})])).flight == [0, 2]
+}
+
+test "every grown branch is about as likely as any other to draw the flight" {
+  tree = tree_of([(30, Branch {}), (15, Branch { leaves: 6 }), (4, guarded)])
+  targets = List.filled_by(3000, luck => draw_visitors(luck, 21, tree)).flat_map(it => it.flight)
+
+  // Ten branches share 6,000 draws, with a standard deviation of 22.
+  expect tree.grown_sites().all(site => 530 < targets.count(it => it == site) < 670)
+}
+
+test "from season 13, hermits come where no band would have, and the other visitors are the same" (
+  luck: Int,
+  season: Season,
+) {
+  tree = full_game([]).tree
+  var rng = random.stream(luck, season)
+  usual = draw_band(edit rng, season)
+  visitors = draw_visitors(luck, season, tree)
+  expect visitors.giraffes == draw_giraffes(edit rng, season, tree)
+  if season >= 13 and usual is none {
+    expect visitors.band?.colony == Colony.hermits
+  } else {
+    expect visitors.band == usual
+  }
 }
