@@ -1,5 +1,6 @@
 import test_tabs { css, wait }
 import ./helpers { open_game, press_branch, skip_season, stored_best, stored_game, sugar, text_of }
+import ./rules/helpers as trees { farmed, full_game }
 import ./rules/newcomers { Band }
 import ./rules/gardeners { Habits, play }
 import ./rules/tree { Tree }
@@ -55,6 +56,19 @@ test "a reload keeps what was bought, and a season that was being replayed" {
   tab.click("End season")
   tab.reload()
   expect (text_of(tab, ".season dd"), sugar(tab)) == ("Season 2 of 40", 47)
+}
+
+test "a reload keeps the aphids and the flight" {
+  var expected = full_game([(3, farmed)], visitors: Visitors { flight: [30] })
+  tab = open_game(saved: expected)
+  skip_season(tab)
+  _ = expected.pass_season()
+  tab.reload()
+  skip_season(tab)
+  _ = expected.pass_season()
+  expect stored_game(tab) == expected
+    and expected.tree.has_aphids(29)
+    and expected.tree.has_aphids(15)
 }
 
 test "a save that has spent more sugar than it made is not believed" {
@@ -115,6 +129,14 @@ test "a save that breaks a rule can't be read" {
     (`"spent":0`, `"spent":1`, `"spent":-1`),
     (`"leaves":2`, `"leaves":6`, `"leaves":7`),
     (`"giraffes":[`, "\"giraffes\":[{cow},", "\"giraffes\":[{cow},{cow},"),
+    (`"flight":[`, `"flight":[0,1,2`, `"flight":[0,1,2,3`),
+    (`"flight":[`, `"flight":[1,2`, `"flight":[1,1`),
+    (`"flight":[`, `"flight":[5`, `"flight":[6`),
+    (
+      `"hermits","ants":2},"has_aphids":false`,
+      `"guards","ants":2},"has_aphids":true`,
+      `"hermits","ants":2},"has_aphids":true`,
+    ),
     // The first of the empty sites grows from a bough, but the eighth would hang in the air.
     ("},{"null,".repeat(8)}", "},\{},{"null,".repeat(7)}", "},{"null,".repeat(7)}\{},"),
     (`"ledger":[`, "\"ledger\":[{seasons}", "\"ledger\":[{seasons},{entry}"),

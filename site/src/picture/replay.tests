@@ -1,6 +1,6 @@
 import ../rules/gardeners { Habits, play }
 import ../rules/giraffe { Giraffe }
-import ../rules/helpers { game_with, tree_of }
+import ../rules/helpers { lawful_game }
 import ../rules/tree { Branch }
 import ../rules/visitors { Visitors }
 import ../rules/wood { Site }
@@ -72,7 +72,7 @@ test "any tree and visitors that a save can hold are replayed truly" (
   branches: List<(Site, Branch)>,
   visitors: Visitors,
 ) {
-  game = game_with(tree_of(branches), visitors: visitors)
+  game = lawful_game(branches, visitors)
   expect (game is none) == (visitors.giraffes.size > 2)
   replay = replay_of(game else return)
   for tick in 0..=20 {

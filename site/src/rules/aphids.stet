@@ -41,6 +41,8 @@ pub fn after_aphids(tree: Tree, flight: [Site]) -> Tree {
   claim every site: Site { result.sites[site] == after_their_step(tree, flight, site) }
   claim result.leaves() == tree.leaves() and result.nectar() == tree.nectar()
   claim every site: Site { result.colony_at(site) == tree.colony_at(site) }
+  claim are_aphids_in_bounds(result)
+  claim arise_lawfully(tree, flight, result)
 
   var next = tree
   for site in 0..site_count {
@@ -56,6 +58,17 @@ pub fn after_aphids(tree: Tree, flight: [Site]) -> Tree {
   }
 
   next
+}
+
+// Aphids appear only where the flight was bound, or beside some that were there and still are.
+pub spec fn arise_lawfully(before: Tree, flight: [Site], after: Tree) -> Bool {
+  every site: Site {
+    if after.has_aphids(site) and not before.has_aphids(site) {
+      flight.has(site) or any other: Site {
+        are_joined(other, site) and before.has_aphids(other) and after.has_aphids(other)
+      }
+    }
+  }
 }
 
 // Only guards' branches have aphids, and never one that's joined to a hermits' branch.

@@ -1,7 +1,7 @@
 // A whole game: the tree spends, a season passes, and so on forty times.
 import json { Json }
 import ./ants { Colony }
-import ./aphids { after_aphids, after_their_step, are_aphids_in_bounds }
+import ./aphids { after_aphids, after_their_step, are_aphids_in_bounds, arise_lawfully }
 import ./browsing { Visit, browse }
 import ./calendar { Season, season_count, weather_of }
 import ./contest { after_contest, is_at_or_beside }
@@ -12,7 +12,7 @@ import ./purse { Purse, Sugar }
 import ./spending { Order, Refusal, carry_out, is_allowed, is_delivered, refusal, worth }
 import ./tree { Branch, Tenants, Tree }
 import ./visitors { Visitors, draw_visitors }
-import ./wood { Site, are_joined }
+import ./wood { Site, site_count }
 
 const sapling_sugar = 30
 
@@ -53,6 +53,11 @@ pub type Game {
   claim @purse.made == sapling_sugar + @ledger.sum(entry => entry.made)
   claim @ledger.all(entry => entry.is_possible())
   claim @visitors.giraffes.size <= 2
+  claim @visitors.has_lawful_flight(@tree)
+  // Aphids beside hermits are ruled out by what each move claims. A save may start with some.
+  claim every site in 0..site_count {
+    not @tree.has_aphids(site) or @tree.colony_at(site) == Colony.guards
+  }
 
 pub Game is Json
 
@@ -168,15 +173,8 @@ pub fn Game.pass_season(edit self) -> Report? {
 
   claim if result is some(report) { report.follows((old self).tree) }
 
-  // Aphids appear only where the flight was bound, or beside some that were there and still are.
-  claim every site: Site {
-    if @tree.has_aphids(site) and not (old self).tree.has_aphids(site) {
-      (old self).visitors.flight.has(site) or any other: Site {
-        are_joined(other, site) and (old self).tree.has_aphids(other) and @tree.has_aphids(other)
-      }
-    }
-  }
-
+  // Aphids come only by flight or from next door, and live only where they can.
+  claim arise_lawfully((old self).tree, (old self).visitors.flight, @tree)
   claim if result is not none { are_aphids_in_bounds(@tree) }
 
   // First the colonies contest the tree, and then any band moves in.
@@ -224,19 +222,24 @@ pub fn Game.pass_season(edit self) -> Report? {
 
   if @is_over() { return none }
   proof nothing_comes_from_nowhere(self)
+  weather = weather_of(@season())
+  visitors = replace(edit @visitors, Visitors {})
   contested = after_contest(@tree)
   @tree = contested
-  newcomers_home = if @visitors.band is some(band) { band.move_in(edit @tree) } else { none }
+  newcomers_home = if visitors.band is some(band) { band.move_in(edit @tree) } else { none }
   settled = copy @tree
-  @tree = after_aphids(settled, @visitors.flight)
+  @tree = after_aphids(settled, visitors.flight)
   infested = copy @tree
-  visits = browse_in_turn(edit @tree, @visitors.giraffes)
+  prove every site: Site { settled.has_aphids(site) == (old self).tree.has_aphids(site) }
+  visits = browse_in_turn(edit @tree, visitors.giraffes)
   browsed = copy @tree
   ripenings = ripen(edit @tree)
-  made = sunlight(@tree, weather_of(@season()))
+  made = sunlight(@tree, weather)
   prove made <= 190 and @purse.made <= 30 + 190 * 40
   @purse.earn(made)
   pay_rent(edit @tree, edit @purse)
+  prove every site: Site { @tree.has_aphids(site) == infested.has_aphids(site) }
+  prove are_aphids_in_bounds(@tree)
 
   eaten = visits.sum(visit => visit.bites.size)
   entry = Entry { made, rent: @tree.nectar(), eaten, seeds: ripenings.sum(it => it.seeds()) }
@@ -244,7 +247,7 @@ pub fn Game.pass_season(edit self) -> Report? {
   prove entry.eaten <= 186
   prove entry.seeds <= 279
   @ledger.push(entry)
-  @visitors = if @is_over() { Visitors {} } else { draw_visitors(@luck, @season(), @tree) }
+  if not @is_over() { @visitors = draw_visitors(@luck, @season(), @tree) }
   Report { contested, newcomers_home, settled, infested, visits, browsed, ripenings, entry }
 }
 
@@ -288,6 +291,7 @@ fn browse_in_turn(edit tree: Tree, giraffes: [Giraffe]) -> List<Visit> {
   claim tree.leaves() == (old tree).leaves() - result.sum(visit => visit.bites.size)
   claim tree.nectar() == (old tree).nectar()
   claim every site: Site { tree.colony_at(site) == (old tree).colony_at(site) }
+  claim every site: Site { tree.has_aphids(site) == (old tree).has_aphids(site) }
 
   var visits = List<Visit>()
   for giraffe in giraffes { visits.push(browse(edit tree, giraffe)) }

@@ -64,3 +64,14 @@ pub fn full_game(
 }
 
 pub fn aphid_sites(tree: Tree) -> List<Site> { all_sites().filter(site => tree.has_aphids(site)) }
+
+// A game with this tree and these visitors, less any aphids that no save could hold.
+pub fn lawful_game(branches: [(Site, Branch)], visitors: Visitors) -> Game? {
+  tree = tree_of(branches.map(((site, branch)) => {
+    (site, Branch { ..branch, has_aphids: branch.has_aphids and branch.colony() == Colony.guards })
+  }))
+
+  var flight = tree.grown_sites().filter(site => visitors.flight.has(site))
+  flight.truncate(3)
+  game_with(tree, visitors: Visitors { ..visitors, flight })
+}

@@ -5,7 +5,7 @@ import ./calendar { Season, weather_of, year_of }
 import ./giraffe { Giraffe, Side, Stature }
 import ./newcomers { Band }
 import ./tree { Tree }
-import ./wood { Site }
+import ./wood { Site, all_sites }
 
 pub const first_aphid_season = 13
 
@@ -71,9 +71,17 @@ table flight_size(season: Season) -> Size {
 }
 
 fn draw_flight(edit rng: random.Rng, season: Season, tree: Tree) -> List<Site> {
+  claim result.size == min(flight_size(season), tree.grown_sites().size)
+  claim every site in result { tree.has(site) }
+  claim every site: Site { result.count(it => it == site) <= 1 }
+
   var sites = tree.grown_sites()
+  prove every site: Site { all_sites().count(it => it == site) <= 1 }
+  prove every site: Site { sites.count(it => it == site) <= 1 }
   rng.shuffle(edit sites)
+  prove every site: Site { sites.count(it => it == site) <= 1 }
   sites.truncate(flight_size(season))
+  prove every site: Site { sites.count(it => it == site) <= 1 }
   sites.sorted()
 }
 
