@@ -24,6 +24,7 @@ li, p { margin: 0 }
 .inspector dl { display: grid; grid-template-columns: repeat(4, 1fr); gap: 0; margin: 0 0 0.4rem }
 .inspector dt { font-size: 0.75rem; color: var(--faded-ink) }
 .inspector dd { margin: 0; font-weight: 700 }
+.aphids { font-weight: 700; color: #096354 }
 .rivals { display: flex; flex-wrap: wrap; column-gap: 0.6rem }
 
 .colonies li { display: grid; grid-template-columns: 1.25rem 1fr auto; column-gap: 0.5rem }

@@ -41,6 +41,9 @@ view Inspector(tree: Tree, site: Site) {
         <div><dt>"Blossom"</dt><dd>{branch.blossom?.name else "none"}</dd></div>
       </dl>
       <p class="tenancy">{tenancy(branch)}</p>
+      if branch.has_aphids {
+        <p class="aphids">"It has aphids, so its guards sting only once."</p>
+      }
       <p class="rivals">
         "Strength here:"
         rivals = Colony.all.filter(colony => strength(tree, site, colony) > 0)

@@ -2,6 +2,9 @@ import test_tabs { css, wait }
 import ./helpers { open_game, paint_at, point_at_branch, skip_season, text_of, use_on }
 import ./picture/marks { challenger_place }
 import ./rules/game { Game }
+import ./rules/helpers as trees { farmed, full_game }
+import ./rules/newcomers { Band }
+import ./rules/visitors { Visitors }
 
 with test_tabs
 
@@ -57,4 +60,30 @@ test "a tree that has never budded is told of its last chance in season 39" {
   skip_season(tab)
   expect text_of(tab, ".advice")
     == "This is your last chance to buy buds. Sugar that's left over counts for nothing."
+}
+
+test "the outlook turns against the aphids as soon as a branch is dried for the hermits" {
+  band = Band { colony: :hermits, ants: 4 }
+  tab = open_game(saved: full_game([(19, farmed)], visitors: Visitors { band }))
+  expect tab.texts(css(".outlook li")) == [
+    "A band of 4 hermits climbs the trunk, but finds no home.",
+    "Aphids gain 2 branches.",
+    "Aphids cost you 3 sugar.",
+    "You make 187 sugar, and pay 31 in nectar.",
+  ]
+  use_on(tab, "dry_up", 9)
+  expect tab.texts(css(".outlook li")) == [
+    "A band of 4 hermits climbs the trunk and takes branch 3.",
+    "Aphids lose twig 5.",
+    "You make 190 sugar, and pay 30 in nectar.",
+  ]
+}
+
+test "a branch's notes say if it has aphids" {
+  tab = open_game(saved: full_game([(19, farmed)]))
+  tab.click(css(".tool-look"))
+  point_at_branch(tab, 19)
+  expect text_of(tab, ".inspector .aphids") == "It has aphids, so its guards sting only once."
+  point_at_branch(tab, 20)
+  expect text_of(tab, ".inspector .aphids") == ""
 }

@@ -1,16 +1,23 @@
 // What the season will bring if the player changes nothing more.
 import ./rules/ants { Colony }
 import ./rules/browsing { Visit }
+import ./rules/calendar { weather_of }
 import ./rules/game { Game, Report }
+import ./rules/harvest { lost_to_aphids }
 import ./rules/takeovers { takeovers }
+import ./rules/wood { Site }
 import ./words { colony_name, side_name, site_name }
 
 pub type Tone = good | bad | neutral
 
-pub data Line { tone: Tone, words: Text }
+// `named` has the branches that the words name.
+pub data Line { tone: Tone, words: Text, named: List<Site> = [] }
 
 pub fn outlook(game: Game, report: Report) -> List<Line> {
-  report.visits.map(visit_line) + colony_lines(game, report) + harvest_lines(game, report)
+  report.visits.map(visit_line)
+    + colony_lines(game, report)
+    + aphid_lines(game, report)
+    + harvest_lines(game, report)
 }
 
 fn visit_line(visit: Visit) -> Line {
@@ -35,25 +42,62 @@ table welcome(colony: Colony) -> Tone {
   _        => :neutral
 }
 
+// One branch is named, several are counted, and none get no line.
+fn tally(tone: Tone, opening: Str, sites: [Site]) -> List<Line> {
+  match sites {
+    [] => []
+    [only] => [Line { tone, words: "{opening} {site_name(only)}.", named: [only] }]
+    else => [Line { tone, words: "{opening} {sites.size} branches." }]
+  }
+}
+
 fn colony_lines(game: Game, report: Report) -> List<Line> {
   var lines = List<Line>()
   gains = takeovers(game.tree, report).filter(it => report.newcomers_home != it.site)
   for colony in Colony.all {
-    prize = match gains.filter(it => it.colony == colony) {
-      [] => continue
-      [only] => site_name(only.site)
-      several => "{several.size} branches"
-    }
-
-    lines.push(Line { tone: welcome(colony), words: "{colony_name(colony)} take {prize}." })
+    prizes = gains.filter(it => it.colony == colony).map(it => it.site)
+    lines.extend(tally(welcome(colony), "{colony_name(colony)} take", prizes))
   }
 
   band = game.visitors.band else return lines
   who = "A band of {band.ants} {band.colony.name} climbs the trunk"
   lines.push(match report.newcomers_home {
-    some(site) => Line { tone: welcome(band.colony), words: "{who} and takes {site_name(site)}." }
+    some(site) => Line {
+      tone: welcome(band.colony),
+      words: "{who} and takes {site_name(site)}.",
+      named: [site],
+    }
     none => Line { tone: :neutral, words: "{who}, but finds no home." }
   })
+
+  lines
+}
+
+fn in_a_row(names: [Text]) -> Text {
+  [_, .., last] = names else return names.join("")
+  "{names[..names.size - 1].join(", ")} and {last}"
+}
+
+fn aphid_lines(game: Game, report: Report) -> List<Line> {
+  var lines = List<Line>()
+  flight = game.visitors.flight
+  if not flight.is_empty() {
+    names = in_a_row(flight.map(site_name))
+    tone: Tone = if flight.any(site => report.infested.has_aphids(site)) { :bad } else { :neutral }
+    lines.push(Line { tone, words: "A flight of aphids is bound for {names}.", named: flight })
+  }
+
+  changes = report.aphid_changes()
+  lines.extend(
+    tally(:good, "Aphids lose", changes.filter(it => it.turn == :dies).map(it => it.site))
+  )
+  lines.extend(
+    tally(:bad, "Aphids gain", changes.filter(it => it.turn != :dies).map(it => it.site))
+  )
+  if report.browsed.branches_with_aphids() > 0 {
+    cost = lost_to_aphids(report.browsed, weather_of(game.season()))
+    lines.push(Line { tone: :bad, words: "Aphids cost you {cost} sugar." })
+  }
 
   lines
 }

@@ -1,7 +1,8 @@
-import ./rules/gardeners { Habits, play }
+import ./rules/gardeners { Habits, play, shrewd }
 import ./rules/giraffe { Giraffe }
-import ./rules/helpers { tree_of }
+import ./rules/helpers { aphid_sites, farmed, full_game, game_with, held, tree_of }
 import ./rules/tree { Branch }
+import ./rules/visitors { Visitors }
 
 fn words_for(game: Game) -> List<Text> {
   outlook(game, game.forecast() else panic("The game isn't over.")).map(line => line.words)
@@ -53,4 +54,49 @@ test "nectar that can't be refilled gets a warning" {
 
   // One sugar is left, a dry season makes 15 with the borers gone, and 27 drops are due.
   expect words_for(game).has("You can't refill 11 drops of nectar.")
+}
+
+test "the flight's branches are all named, and so is a lone gain or loss" {
+  hermits = held(:hermits, 2, thorns: 1, leaves: 6)
+  game = full_game([(3, farmed), (7, hermits)], visitors: Visitors { flight: [1, 15, 16] })
+  expect words_for(game) == [
+    "A flight of aphids is bound for the left bough, twig 1 and twig 2.",
+    "Aphids lose limb 1.",
+    "Aphids gain the left bough.",
+    "Aphids cost you 1 sugar.",
+    "You make 189 sugar, and pay 30 in nectar.",
+  ]
+}
+
+test "aphids are said to cost only the sugar that there is for them to drink" {
+  farm = Branch { ..held(:guards, 1, leaves: 1), has_aphids: true }
+  game = game_with(tree_of([(0, farm), (1, farm), (2, farm)]), season: 14)
+  expect game.map(words_for)
+    == ["Aphids cost you 1 sugar.", "You make 4 sugar, and pay 0 in nectar."]
+}
+
+test "through a whole game, the outlook tells what aphids go on to gain, lose and cost" {
+  set_time_limit(120s)
+  var game = play(1, shrewd, seasons: 24), said = Set<Text>()
+  while not game.is_over() {
+    (words, before, is_wet) = (words_for(game), aphid_sites(game.tree), game.season() % 2 == 1)
+    made = game.pass_season()?.entry.made else panic("The game isn't over.")
+    after = aphid_sites(game.tree)
+    var expected = List<Text>()
+    for (verb, from, to) in [("lose", after, before), ("gain", before, after)] {
+      sites = to.filter(site => not from.has(site))
+      if sites.is_empty() { continue }
+      said.add(verb)
+      expected.push(
+        "Aphids {verb} {if sites.size == 1 { site_name(sites[0]) } else { "{sites.size} branches" }}."
+      )
+    }
+
+    unharmed = 4
+      + max(0, game.tree.leaves() / (if is_wet { 1 } else { 2 }) - game.tree.branches_held(:borers))
+    if not after.is_empty() { expected.push("Aphids cost you {unharmed - made} sugar.") }
+    expect words.filter(it => it.starts_with("Aphids")) == expected
+  }
+
+  expect said.size == 2
 }

@@ -81,3 +81,31 @@ pub spec fn are_aphids_in_bounds(tree: Tree) -> Bool {
     }
   }
 }
+
+pub type Turn = dies | spreads(from: Site) | lands
+
+// A branch that loses or gains aphids in their step.
+pub data AphidChange { site: Site, turn: Turn }
+
+// What the step did, for the outlook, the marks and the replay.
+pub fn aphid_changes(before: Tree, after: Tree) -> List<AphidChange> {
+  claim result.map(it => it.site)
+    == all_sites().filter(site => before.has_aphids(site) != after.has_aphids(site))
+  claim every change in result {
+    match change.turn {
+      :dies => before.has_aphids(change.site)
+      :spreads(from) =>
+        after.has_aphids(change.site) and are_joined(from, change.site) and survives(before, from)
+      :lands => after.has_aphids(change.site) and not is_beside_survivors(before, change.site)
+    }
+  }
+
+  all_sites()
+    .filter(site => before.has_aphids(site) != after.has_aphids(site))
+    .map(site => AphidChange { site, turn: turn_at(site, before) })
+}
+
+fn turn_at(site: Site, before: Tree) -> Turn {
+  if before.has_aphids(site) { return :dies }
+  if survivors_beside(before, site) is some(from) { :spreads(from) } else { :lands }
+}

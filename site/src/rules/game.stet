@@ -1,7 +1,9 @@
 // A whole game: the tree spends, a season passes, and so on forty times.
 import json { Json }
 import ./ants { Colony }
-import ./aphids { after_aphids, after_their_step, are_aphids_in_bounds, arise_lawfully }
+import ./aphids {
+  AphidChange, after_aphids, after_their_step, aphid_changes, are_aphids_in_bounds, arise_lawfully,
+}
 import ./browsing { Visit, browse }
 import ./calendar { Season, season_count, weather_of }
 import ./contest { after_contest, is_at_or_beside }
@@ -39,6 +41,8 @@ pub data Report {
   ripenings: List<Ripening>,
   entry: Entry,
 }
+
+pub fn Report.aphid_changes(self) -> List<AphidChange> { aphid_changes(@settled, @infested) }
 
 pub type Game {
   // The seed from which every season's visitors are drawn.
