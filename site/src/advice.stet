@@ -22,6 +22,11 @@ pub fn advice(game: Game) -> Text? {
       "Nothing grows from a nipper's branch. To evict them, breed guards next door, and put"
         + " three drops on the nippers' own branch."
     }
+    13 => {
+      "Aphids are coming. They spread among guards, halve their stings and drink your sugar. "
+        + "They die next to hermits, so Dry up a branch when a band of hermits comes. Or Shed "
+        + "them, and lose the branch's leaves."
+    }
     14..=38 if not has_flowered => {
       "Only seeds count in the end. Buy buds on leafy branches that have no nippers."
     }

@@ -19,6 +19,12 @@ pub view Help(on.close) {
         "they breed, by up to two ants. A wandering band may come up the trunk too."
       </li>
       <li>
+        <b>"Aphids die, spread and land. "</b>
+        "A branch suits them if guards hold it, it has a leaf, and hermits hold no branch that's "
+        "joined to it. They die wherever it doesn't, and then spread to each joined branch that "
+        "does. From season 13, a flight of them comes every season."
+      </li>
+      <li>
         <b>"Giraffes browse. "</b>
         "Each eats until its stings outweigh the leaves within reach. Ants within reach sting at "
         "once. The rest run one branch for every six leaves eaten, and can't cross a rival's wood."
@@ -33,6 +39,13 @@ pub view Help(on.close) {
     <p>
       "Breed guards next door with thorns and nectar, and then put three drops on the freeloader's "
       "branch. A small emblem with a ! shows who is about to move in."
+    </p>
+    <h3>"To be rid of aphids"</h3>
+    <p>
+      "A branch with aphids costs 1 sugar a season, and its guards sting once instead of twice. "
+      "Shed is free, and drops the aphids with all of the branch's leaves. Or dry up a branch when "
+      "a band of hermits comes, and leave them there in peace. An aphid in a dashed ring shows "
+      "where they're about to arrive, and one that's struck out shows where they'll die."
     </p>
     <details>
       <summary>"Keys"</summary>

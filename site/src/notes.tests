@@ -87,3 +87,14 @@ test "a branch's notes say if it has aphids" {
   point_at_branch(tab, 20)
   expect text_of(tab, ".inspector .aphids") == ""
 }
+
+test "season 13's advice, the tenants' descriptions and the help explain aphids, hermits and Shed" {
+  tab = open_game(saved: full_game([], season: 12))
+  expect text_of(tab, ".advice") == ""
+  skip_season(tab)
+  tab.click("How to play")
+  for part in [".advice", ".colonies", ".help ol, .help > p"] {
+    words = text_of(tab, part).lower_ascii()
+    expect words.contains("aphids") and words.contains("hermits") and words.contains("shed")
+  }
+}

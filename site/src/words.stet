@@ -36,9 +36,9 @@ pub table colony_name(colony: Colony) -> Str {
 }
 
 pub table character(colony: Colony) -> Str {
-  :guards  => "Sting twice. Want a drop per thorn. The keenest fighters on two or three drops."
+  :guards  => "Sting twice, or once if they farm aphids, which you can Shed. Want a drop per thorn. The keenest fighters on two or three drops."
   :nippers => "Sting once, and bite off your buds and shoots. The keenest fighters on one drop."
-  :hermits => "Sting once, and need no nectar, but they're few. The keenest fighters on a dry branch."
+  :hermits => "Sting once, need no nectar and keep aphids off joined branches, but they're few. The keenest fighters on a dry branch."
   :borers  => "Never sting, and cost 1 sugar a branch. But flowers there set 50% more seeds."
 }
 
