@@ -4,12 +4,12 @@ import ./rules/game { Game }
 import ./session
 
 table verdict(seeds: Int) -> Str {
-  0           => "All leaf and no legacy. Next time, buy some buds."
-  1..=299     => "The giraffes will remember you fondly."
-  300..=699   => "A few of your children will see the rains."
-  700..=1099  => "A sound landlord, with a thicket of heirs."
-  1100..=1399 => "The ants speak well of you, and the giraffes don't."
-  else        => "In fifty years, this whole plain will be yours."
+  0          => "All leaf and no legacy. Next time, buy some buds."
+  1..=299    => "The giraffes will remember you fondly."
+  300..=699  => "A few of your children will see the rains."
+  700..=899  => "A sound landlord, with a thicket of heirs."
+  900..=1099 => "The ants speak well of you, and the giraffes don't."
+  else       => "In fifty years, this whole plain will be yours."
 }
 
 pub view Ending(game: Game, on.close) {

@@ -79,3 +79,10 @@ test "New tree asks first while the last season is being replayed" {
   tab.click("New tree")
   expect text_of(tab, ".season dd") == "Season 1 of 40"
 }
+
+test verdict {
+  899  => "A sound landlord, with a thicket of heirs."
+  900  => "The ants speak well of you, and the giraffes don't."
+  1099 => "The ants speak well of you, and the giraffes don't."
+  1100 => "In fifty years, this whole plain will be yours."
+}
