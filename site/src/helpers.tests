@@ -66,7 +66,7 @@ pub fn use_on(tab: BrowserTab, tool: Str, site: Site) {
 
 pub fn text_of(tab: BrowserTab, selector: Str) -> Text { tab.texts(css(selector)).join(" | ") }
 
-pub fn sugar(tab: BrowserTab) -> Int? { text_of(tab, ".sugar dd").to_int() }
+pub fn sugar(tab: BrowserTab) -> Int? { text_of(tab, ".sugar dd").replace(",", "").to_int() }
 
 pub fn stored_game(tab: BrowserTab) -> Game {
   json.decode<Saved>(tab.stored(:local, "acacia") else "").game

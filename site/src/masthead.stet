@@ -22,8 +22,8 @@ pub view Masthead() {
         <dt>"Year {year_of(@season)} · {weather_name(weather_of(@season))}"</dt>
         <dd>"Season {@season} " <small>"of {season_count}"</small></dd>
       </div>
-      <div class="sugar"><dt>"Sugar"</dt><dd>"{session.shown.purse.sugar()}"</dd></div>
-      <div class="seeds"><dt>"Seeds"</dt><dd>"{session.shown.seeds()}"</dd></div>
+      <div class="sugar"><dt>"Sugar"</dt><dd>{session.shown.purse.sugar().with_commas()}</dd></div>
+      <div class="seeds"><dt>"Seeds"</dt><dd>{session.shown.seeds().with_commas()}</dd></div>
     </dl>
     <div class="commands">
       <IconButton
