@@ -1,6 +1,7 @@
 // The tools under the picture, and the button that lets a season pass.
 import icons { Icon }
 import ./rules/spending { Order }
+import ./rules/wood { site_count }
 import ./session
 import ./words { explain }
 
@@ -35,7 +36,12 @@ fn price_tag(tool: Tool) -> Text {
   }
 }
 
+const full_tree = "The tree is full, with no shoot left to grow."
+
 pub view Toolbar() {
+  // A full tree has no + for a hint to point to.
+  live is_full = session.shown.tree.grown_sites().size == site_count
+
   <div class="toolbar">
     <p
       class="hint"
@@ -43,13 +49,13 @@ pub view Toolbar() {
       role="status"
     >
       if session.refusal is some(refusal) {
-        {explain(refusal)}
+        if refusal == :already_grown and @is_full { {full_tree} } else { {explain(refusal)} }
       } else if session.is_save_unreadable {
         "Your saved game couldn't be read. Your next move will save this tree in its place."
       } else if session.shown.is_over() {
         {explain(:game_over)}
       } else if session.tool is some(order) {
-        {purpose(order)}
+        if order == :branch and @is_full { {full_tree} } else { {purpose(order)} }
       } else {
         "Press a branch to see who lives there, and who wants to."
       }

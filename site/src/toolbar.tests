@@ -1,7 +1,8 @@
 import test_tabs { css }
 import ./helpers { open_game, press_branch, skip_season, stored_game, sugar, text_of, use_on }
-import ./rules/helpers as trees { farmed, full_game }
+import ./rules/helpers as trees { farmed, full_game, game_with, tree_of }
 import ./rules/tree { Branch }
+import ./rules/wood { all_sites }
 
 with test_tabs
 
@@ -41,4 +42,18 @@ test "all eight tools fit the screen, and their words fit them" {
       expect not tab.overflows_horizontally(css(".tool-{tool.name}"))
     }
   }
+}
+
+test "the Branch tool's hint says that the tree is full, once the last shoot has grown" {
+  tab = open_game(saved: game_with(tree_of(all_sites()[..30].map(site => (site, Branch {})))))
+  expect text_of(tab, ".hint").starts_with("Press a +")
+
+  // The second press is refused.
+  for _ in 0..2 {
+    press_branch(tab, 30)
+    expect text_of(tab, ".hint") == "The tree is full, with no shoot left to grow."
+  }
+
+  tab.click("Undo")
+  expect text_of(tab, ".hint").starts_with("Press a +")
 }
