@@ -2,7 +2,7 @@
 import browser
 import ./keys
 import ./picture/foliage { Foliage }
-import ./picture/geometry { Camera }
+import ./picture/geometry { Camera, Print }
 import ./picture/growth { Growth }
 import ./picture/land { Climate }
 import ./picture/scene { Scene, draw_scene }
@@ -10,6 +10,9 @@ import ./pointer
 import ./rules/calendar { weather_of }
 import ./rules/takeovers { takeovers }
 import ./session
+
+// It follows the canvas's size, so that a press goes by what was last painted.
+var print = Print {}
 
 fn planning_scene() -> Scene {
   weather = weather_of(session.game.season())
@@ -26,7 +29,7 @@ fn planning_scene() -> Scene {
 }
 
 fn current_scene() -> Scene {
-  session.replay?.scene_at(session.replay_time) else planning_scene()
+  Scene { ..(session.replay?.scene_at(session.replay_time) else planning_scene()), print: @print }
 }
 
 fn animate(canvas: HTMLCanvasElement) {
@@ -35,10 +38,10 @@ fn animate(canvas: HTMLCanvasElement) {
   var growth = Growth {}, last_frame = -1.0
   loop {
     now = await Window.next_frame() / 1000.0
+    camera = fit_to_screen(canvas) else continue
     scene = current_scene()
     growth.follow(scene.tree, now - last_frame)
     last_frame = now
-    camera = fit_to_screen(canvas) else continue
     draw_scene(pen, camera, scene, foliage, growth, if session.is_calm() { 0.0 } else { now })
   }
 }
@@ -50,6 +53,7 @@ fn fit_to_screen(canvas: HTMLCanvasElement) -> Camera? {
   if width == 0 or height == 0 { return none }
   if canvas.width != width { canvas.width = width }
   if canvas.height != height { canvas.height = height }
+  @print = Camera { width: F64(canvas.client_width), height: F64(canvas.client_height) }.print()
   Camera { width: F64(width), height: F64(height) }
 }
 

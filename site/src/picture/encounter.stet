@@ -5,7 +5,7 @@ import ../rules/swarm { leaves_per_branch_run, stings_after }
 import ../rules/tree { Tenants }
 import ../rules/wood { Site, trunk }
 import ./beast { Pose }
-import ./geometry { Point, blend, scatter, tip_of }
+import ./geometry { Point, Print, blend, scatter, tip_of }
 import ./insects { Column, draw_ant, draw_column, draw_patrol }
 import ./marks { center_of }
 import ./shapes { Pen, label, line, polygon }
@@ -108,12 +108,25 @@ pub fn Encounter.draw_swarm(self, pen: Pen) {
 }
 
 // A seesaw with the stings on one end and the leaves on the other.
-pub fn Encounter.draw_scales(self, pen: Pen) {
+pub fn Encounter.draw_scales(self, pen: Pen, print: Print) {
   (stings, leaves) = @weights()
   pivot = Point(center_of(@visit.giraffe.side), 42)
   tilt = F64((leaves - stings).clamp(-1, 1)) * 0.09 + F64((leaves - stings).clamp(-10, 10)) * 0.01
   polygon(pen, [pivot, pivot.plus(12, 20), pivot.plus(-12, 20)], "#47301f")
   line(pen, [pivot.step(tilt, -105), pivot.step(tilt, 105)], 5, "#47301f")
-  label(pen, stings.with_noun("sting", "stings"), pivot.step(tilt, -72).plus(0, -21), "#cf3a22")
-  label(pen, leaves.with_noun("leaf", "leaves"), pivot.step(tilt, 72).plus(0, -21), "#2f6b2a")
+  arm = 72.0 * print.swell()
+  label(
+    pen,
+    stings.with_noun("sting", "stings"),
+    pivot.step(tilt, -arm).plus(0, -21),
+    "#cf3a22",
+    print,
+  )
+  label(
+    pen,
+    leaves.with_noun("leaf", "leaves"),
+    pivot.step(tilt, arm).plus(0, -21),
+    "#2f6b2a",
+    print,
+  )
 }

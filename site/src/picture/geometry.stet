@@ -118,3 +118,20 @@ pub fn Camera.to_canvas(self, point: Point) -> Point {
 pub fn Camera.to_scene(self, x: F64, y: F64) -> Point {
   Point((x - @width / 2.0) / @scale(), (y - @height) / @scale() + foreground)
 }
+
+// Words don't shrink with the picture below this many CSS pixels.
+const least_pixels = 9.1
+
+// How large the picture's words have to be. `least` is in the picture's own units.
+pub data Print { least: F64 = 0.0 }
+
+// This takes a camera that measures in CSS pixels.
+pub fn Camera.print(self) -> Print { Print { least: least_pixels / @scale() } }
+
+pub fn Print.size(self, usual: F64) -> F64 { max(usual, @least) }
+
+// Print this large needs fewer words, or neighboring labels would collide.
+pub fn Print.is_large(self) -> Bool { @least > 18.0 }
+
+// How much a badge grows to hold its figure. That's less than the figure does, to spare the leaves.
+pub fn Print.swell(self) -> F64 { blend(1, @size(14) / 14.0, 0.5) }

@@ -4,7 +4,7 @@ import math { pi }
 import ../rules/ants { Colony }
 import ../rules/tree { Tenants }
 import ../rules/wood { Site }
-import ./geometry { Point, along, girth, heading, on_route, scatter }
+import ./geometry { Point, Print, along, girth, heading, on_route, scatter }
 import ./livery { color_of, emblem }
 import ./shapes { Pen, disc, oval, polygon, write }
 
@@ -40,14 +40,14 @@ pub fn draw_patrol(pen: Pen, site: Site, tenants: Tenants, clock: F64) {
 
 const emblem_size = 12.0
 
-pub fn is_on_emblem(point: Point, center: Point, tenants: Tenants) -> Bool {
-  point.is_within(emblem(tenants.colony, center, emblem_size))
+pub fn is_on_emblem(point: Point, center: Point, tenants: Tenants, print: Print) -> Bool {
+  point.is_within(emblem(tenants.colony, center, emblem_size * print.swell()))
 }
 
-pub fn draw_emblem(pen: Pen, center: Point, tenants: Tenants) {
-  polygon(pen, emblem(tenants.colony, center, emblem_size), "#fffaf0")
-  polygon(pen, emblem(tenants.colony, center, 10), color_of(tenants.colony))
-  write(pen, "{tenants.ants}", center, 14, "white")
+pub fn draw_emblem(pen: Pen, center: Point, tenants: Tenants, print: Print) {
+  polygon(pen, emblem(tenants.colony, center, emblem_size * print.swell()), "#fffaf0")
+  polygon(pen, emblem(tenants.colony, center, 10.0 * print.swell()), color_of(tenants.colony))
+  write(pen, "{tenants.ants}", center, print.size(14), "white")
 }
 
 // Ants in single file. `progress` is how many branches along the route their leader has come.

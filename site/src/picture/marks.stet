@@ -6,12 +6,12 @@ import ../rules/spending { Refusal, misfit }
 import ../rules/takeovers { Takeover }
 import ../rules/tree { Tree, max_leaves }
 import ../rules/wood { Site, all_sites }
-import ./geometry { Point, along, girth, tip_of }
+import ./geometry { Point, Print, along, girth, tip_of }
 import ./livery { color_of, emblem }
 import ./shapes { Pen, disc, label, line, polygon, write }
 
 // Shows a + where a branch can grow, and a × where nippers would bite it off.
-pub fn draw_shoots(pen: Pen, tree: Tree) {
+pub fn draw_shoots(pen: Pen, tree: Tree, print: Print) {
   for site in all_sites() {
     (sign, color) = match misfit(tree, :branch, site) {
       none => ("+", "#2f6b2a")
@@ -24,7 +24,7 @@ pub fn draw_shoots(pen: Pen, tree: Tree) {
     pen.set_line_dash([])
     disc(pen, tip_of(site), 15, color)
     disc(pen, tip_of(site), 13, "#fffaf0")
-    write(pen, sign, tip_of(site).plus(0, -1), 20, color)
+    write(pen, sign, tip_of(site).plus(0, -1), print.size(20), color)
   }
 }
 
@@ -46,8 +46,13 @@ fn warning(visit: Visit) -> Text {
   "A {visit.giraffe.stature.name} will eat {visit.bites.size} of {visit.leaves}"
 }
 
+fn brief_warning(visit: Visit) -> Text {
+  name = visit.giraffe.stature.name
+  "{name[..1].upper_ascii()}{name[1..]} eats {visit.bites.size} of {visit.leaves}"
+}
+
 // Shades all that a giraffe will reach, and says what it will eat if nothing changes.
-pub fn draw_reach(pen: Pen, visit: Visit) {
+pub fn draw_reach(pen: Pen, visit: Visit, print: Print) {
   (side, reach) = (visit.giraffe.side, F64(visit.giraffe.stature.reach))
   color = if visit.bites.is_empty() { "#2f6b2a" } else { "#b4500f" }
   pen.begin_path()
@@ -59,7 +64,8 @@ pub fn draw_reach(pen: Pen, visit: Visit) {
   pen.stroke_style = color
   pen.stroke()
   pen.set_line_dash([])
-  label(pen, warning(visit), Point(center_of(side), 36), color)
+  words = if print.is_large() { brief_warning(visit) } else { warning(visit) }
+  label(pen, words, Point(center_of(side), 36), color, print)
 }
 
 pub fn challenger_place(site: Site) -> Point { tip_of(site).plus(16, -13) }
@@ -71,12 +77,17 @@ pub fn is_on_challenger(point: Point, takeover: Takeover) -> Bool {
   point.is_within(emblem(takeover.colony, challenger_place(takeover.site), challenger_size))
 }
 
-// A branch that's about to change hands has its next tenants' emblem beside its own.
-pub fn draw_challenger(pen: Pen, takeover: Takeover, clock: F64) {
+// A branch that's about to change hands has its next tenants' emblem beside its own. Large print
+// fills more of it, since a larger one would cover the tenants' figure.
+pub fn draw_challenger(pen: Pen, takeover: Takeover, print: Print, clock: F64) {
   at = challenger_place(takeover.site)
   polygon(pen, emblem(takeover.colony, at, challenger_size + (clock * 4.0).sin() * 1.5), "#fffaf0")
-  polygon(pen, emblem(takeover.colony, at, 8.5), color_of(takeover.colony))
-  write(pen, "!", at, 13, "white")
+  polygon(
+    pen,
+    emblem(takeover.colony, at, min(8.5 * print.swell(), 10.5)),
+    color_of(takeover.colony),
+  )
+  write(pen, "!", at, print.size(13), "white")
 }
 
 // The count sits on the wood, since a drag among the leaves may be nearer to the next branch up.
@@ -97,12 +108,12 @@ pub fn missing_leaves_at(tree: Tree, point: Point) -> Site? {
 }
 
 // One missing leaf is hard to see, so each branch that's short says by how many.
-pub fn draw_missing_leaves(pen: Pen, tree: Tree) {
+pub fn draw_missing_leaves(pen: Pen, tree: Tree, print: Print) {
   for site in tree.grown_sites() {
     missing = max_leaves - tree.leaves_at(site)
     if missing > 0 {
       line(pen, pill_ends(site), pill_radius * 2.0, "#23481f")
-      write(pen, "+{missing}", missing_leaves_place(site), 14, "white")
+      write(pen, "+{missing}", missing_leaves_place(site), print.size(14), "white")
     }
   }
 }

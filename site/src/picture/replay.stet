@@ -92,8 +92,12 @@ fn Replay.harvest_scene(self, share: F64) -> Scene {
     match ripening.fate {
       :opened => {}
       :nipped => captions.push(Caption { words: "Nipped", at, color: color_of(:nippers) })
-      :seeded(seeds) =>
-        captions.push(Caption { words: seeds.with_noun("seed", "seeds"), at, color: "#5a3a1e" })
+      :seeded(seeds) => captions.push(Caption {
+        words: seeds.with_noun("seed", "seeds"),
+        at,
+        color: "#5a3a1e",
+        brief: "+{seeds}",
+      })
     }
   }
 

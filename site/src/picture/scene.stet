@@ -10,7 +10,7 @@ import ./acacia { draw_fittings, draw_wood, is_on_fittings, wood_at }
 import ./beast { Pose, draw_body, draw_head }
 import ./encounter { Encounter }
 import ./foliage { Foliage, foliage_at }
-import ./geometry { Camera, Point, nearest_site, tip_of }
+import ./geometry { Camera, Point, Print, nearest_site, tip_of }
 import ./growth { Growth }
 import ./insects { Column, draw_column, draw_emblem, draw_patrol, is_on_emblem }
 import ./land { Climate, draw_land, draw_seedlings }
@@ -20,13 +20,15 @@ import ./marks {
 }
 import ./shapes { Pen, label }
 
-pub data Caption { words: Text, at: Point, color: Text }
+// Large print shows `brief` in place of the words.
+pub data Caption { words: Text, at: Point, color: Text, brief: Text? = none }
 
 pub data Scene {
   tree: Tree,
   climate: Climate,
   seeds: Int,
   far_giraffes: List<Giraffe> = [],
+  print: Print = Print {},
   // These show while the player plans.
   cursor: Site? = none,
   tool: Order? = none,
@@ -53,24 +55,27 @@ pub fn draw_scene(
   pen.line_join = :round
   draw_land(pen, camera.to_scene(0, 0), scene.climate, clock)
   draw_seedlings(pen, scene.seeds)
-  for visit in scene.expected { draw_reach(pen, visit) }
+  for visit in scene.expected { draw_reach(pen, visit, scene.print) }
   for giraffe in scene.far_giraffes { draw_far_giraffe(pen, giraffe, clock) }
   foliage.draw(pen, growth, clock)
   if scene.encounter is some(encounter) { draw_body(pen, encounter.pose(), clock) }
   if scene.cursor is some(site) { draw_cursor(pen, site) }
-  if scene.tool is some(:branch) { draw_shoots(pen, scene.tree) }
+  if scene.tool is some(:branch) { draw_shoots(pen, scene.tree, scene.print) }
   draw_wood(pen, scene.tree, growth)
   draw_branch_life(pen, scene, clock)
-  if scene.tool is some(:leaves) { draw_missing_leaves(pen, scene.tree) }
-  for takeover in scene.challengers { draw_challenger(pen, takeover, clock) }
+  if scene.tool is some(:leaves) { draw_missing_leaves(pen, scene.tree, scene.print) }
+  for takeover in scene.challengers { draw_challenger(pen, takeover, scene.print, clock) }
   for column in scene.columns { draw_column(pen, column, clock) }
   if scene.encounter is some(encounter) {
     draw_head(pen, encounter.pose(), clock)
     encounter.draw_swarm(pen)
-    encounter.draw_scales(pen)
+    encounter.draw_scales(pen, scene.print)
   }
 
-  for caption in scene.captions { label(pen, caption.words, caption.at, caption.color) }
+  for caption in scene.captions {
+    brief = if scene.print.is_large() { caption.brief } else { none }
+    label(pen, brief else caption.words, caption.at, caption.color, scene.print)
+  }
 }
 
 fn draw_branch_life(pen: Pen, scene: Scene, clock: F64) {
@@ -80,7 +85,7 @@ fn draw_branch_life(pen: Pen, scene: Scene, clock: F64) {
     draw_fittings(pen, site, branch)
     tenants = branch.tenants else continue
     if not swarming.has(site) { draw_patrol(pen, site, tenants, clock) }
-    draw_emblem(pen, tip_of(site), tenants)
+    draw_emblem(pen, tip_of(site), tenants, scene.print)
   }
 }
 
@@ -88,18 +93,19 @@ fn draw_branch_life(pen: Pen, scene: Scene, clock: F64) {
 // nearest. These are the layers of `draw_scene`, from the front to the back.
 pub fn Scene.site_at(self, point: Point) -> Site? {
   if @challengers.last_where(it => is_on_challenger(point, it)) is some(it) { return it.site }
+
   if @tool is some(:leaves) and missing_leaves_at(@tree, point) is some(site) { return site }
-  branch_life_at(@tree, point)
+  branch_life_at(@tree, point, @print)
     else wood_at(@tree, point)
     else foliage_at(@tree, point)
     else nearest_site(point, @tree.grown_sites())
 }
 
-fn branch_life_at(tree: Tree, point: Point) -> Site? {
+fn branch_life_at(tree: Tree, point: Point, print: Print) -> Site? {
   all_sites().last_where(site => {
     branch = tree.sites[site] else return false
     is_on_fittings(point, site, branch)
-      or (branch.tenants is some(tenants) and is_on_emblem(point, tip_of(site), tenants))
+      or (branch.tenants is some(tenants) and is_on_emblem(point, tip_of(site), tenants, print))
   })
 }
 

@@ -1,7 +1,7 @@
 // The few shapes from which everything is drawn.
 import browser
 import math { tau }
-import ./geometry { Point }
+import ./geometry { Point, Print }
 
 pub type Pen = CanvasRenderingContext2D
 
@@ -59,10 +59,10 @@ pub fn write(pen: Pen, words: Str, center: Point, size: F64, color: Str) {
 }
 
 // White words on a colored pill.
-pub fn label(pen: Pen, words: Str, center: Point, color: Str) {
-  size = 16.0
+pub fn label(pen: Pen, words: Str, center: Point, color: Str, print: Print) {
+  size = print.size(16)
   set_font(pen, size)
   half = pen.measure_text(words).width / 2.0
-  line(pen, [center.plus(-half, 0), center.plus(half, 0)], size * 1.75, color)
+  line(pen, [center.plus(-half, 0), center.plus(half, 0)], size + 12.0, color)
   write(pen, words, center, size, "white")
 }
