@@ -44,8 +44,8 @@ pub view Help(on.close) {
     <p>
       "A branch with aphids costs 1 sugar a season, and its guards sting once instead of twice. "
       "Shed is free, and drops the aphids with all of the branch's leaves. Or dry up a branch when "
-      "a band of hermits comes, and leave them there in peace. An aphid in a dashed ring shows "
-      "where they're about to arrive, and one that's struck out shows where they'll die."
+      "a band of hermits comes, and leave them there in peace. A green arrow shows "
+      "where they're about to arrive, and a struck-out aphid shows where they'll die."
     </p>
     <details>
       <summary>"Keys"</summary>

@@ -25,6 +25,7 @@ fn planning_scene() -> Scene {
     tool: if session.game.is_over() { none } else { session.tool },
     expected: session.forecast?.visits else [],
     challengers: session.forecast.map(report => takeovers(session.game.tree, report)) else [],
+    aphid_marks: session.forecast?.aphid_changes() else [],
   }
 }
 

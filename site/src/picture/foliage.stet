@@ -66,9 +66,7 @@ pub fn Foliage.draw(self, pen: Pen, growth: Growth, clock: F64) {
 pub fn foliage_at(tree: Tree, point: Point) -> Site? {
   for site in tree.grown_sites() {
     for n, (x, y) in leaf_places[..tree.leaves_at(site)] {
-      center = tip_of(site).plus(x, y)
-      (angle, distance) = (center.angle_to(point) - droop(site, n), center.distance_to(point))
-      if distance * (angle.cos() / half_length).hypot(angle.sin() / half_width) <= 1.0 {
+      if point.is_in_oval(tip_of(site).plus(x, y), half_length, half_width, droop(site, n)) {
         return site
       }
     }

@@ -38,6 +38,11 @@ pub fn Point.is_within(self, corners: [Point], margin: F64 = 0.0) -> Bool {
   is_inside
 }
 
+pub fn Point.is_in_oval(self, center: Point, across: F64, down: F64, tilt: F64) -> Bool {
+  angle = center.angle_to(self) - tilt
+  center.distance_to(self) * (angle.cos() / across).hypot(angle.sin() / down) <= 1.0
+}
+
 fn Point.distance_to_line(self, from: Point, to: Point) -> F64 {
   if from == to { return @distance_to(from) }
   (x, y) = (to.x - from.x, to.y - from.y)

@@ -5,15 +5,18 @@ import ../rules/helpers as trees { game_with, tree_of }
 import ../rules/tree { Branch }
 import ./acacia { drop_place, thorn_place }
 import ./geometry { nearest_site }
+import ./pests { aphid_mark_place, aphid_places }
 import ./shapes { Lettering, NoLettering, next_words }
 
 expect Game(1).forecast()?.visits.map(warning) == ["A calf will eat 1 of 6"]
 
 // A branch's emblem or +, its challenger, its count of missing leaves from end to end, and its
-// thorns and drops.
+// aphids, their mark, its thorns and its drops.
 fn marks_of(site: Site) -> List<Point> {
   [tip_of(site), challenger_place(site)]
     + [-16.0, 0.0, 16.0].map(x => missing_leaves_place(site).plus(x, 0))
+    + aphid_places(site, Print {})
+    + [aphid_mark_place(site, Print {})]
     + [0, 1, 2].flat_map(n => [thorn_place(site, n), drop_place(site, n)])
 }
 

@@ -1,5 +1,6 @@
 // The whole picture, from the back to the front.
 import browser
+import ../rules/aphids { AphidChange }
 import ../rules/browsing { Visit }
 import ../rules/giraffe { Giraffe }
 import ../rules/spending { Order }
@@ -18,6 +19,7 @@ import ./marks {
   center_of, draw_challenger, draw_cursor, draw_missing_leaves, draw_reach, draw_shoots,
   is_on_challenger, missing_leaves_at,
 }
+import ./pests { draw_aphid_mark, draw_aphids, is_on_aphid_mark, is_on_aphids }
 import ./shapes { Pen, label }
 
 // Large print shows `brief` in place of the words.
@@ -34,6 +36,7 @@ pub data Scene {
   tool: Order? = none,
   expected: List<Visit> = [],
   challengers: List<Takeover> = [],
+  aphid_marks: List<AphidChange> = [],
   // These show while a season passes.
   columns: List<Column> = [],
   encounter: Encounter? = none,
@@ -64,6 +67,7 @@ pub fn draw_scene(
   draw_wood(pen, scene.tree, growth)
   draw_branch_life(pen, scene, clock)
   if scene.tool is some(:leaves) { draw_missing_leaves(pen, scene.tree, scene.print) }
+  for change in scene.aphid_marks { draw_aphid_mark(pen, change, scene.print) }
   for takeover in scene.challengers { draw_challenger(pen, takeover, scene.print, clock) }
   for column in scene.columns { draw_column(pen, column, clock) }
   if scene.encounter is some(encounter) {
@@ -85,6 +89,7 @@ fn draw_branch_life(pen: Pen, scene: Scene, clock: F64) {
     draw_fittings(pen, site, branch)
     tenants = branch.tenants else continue
     if not swarming.has(site) { draw_patrol(pen, site, tenants, clock) }
+    if branch.has_aphids { draw_aphids(pen, tip_of(site), scene.print) }
     draw_emblem(pen, tip_of(site), tenants, scene.print)
   }
 }
@@ -93,6 +98,10 @@ fn draw_branch_life(pen: Pen, scene: Scene, clock: F64) {
 // nearest. These are the layers of `draw_scene`, from the front to the back.
 pub fn Scene.site_at(self, point: Point) -> Site? {
   if @challengers.last_where(it => is_on_challenger(point, it)) is some(it) { return it.site }
+
+  if @aphid_marks.last_where(it => is_on_aphid_mark(point, it, @print)) is some(it) {
+    return it.site
+  }
 
   if @tool is some(:leaves) and missing_leaves_at(@tree, point) is some(site) { return site }
   branch_life_at(@tree, point, @print)
@@ -105,6 +114,7 @@ fn branch_life_at(tree: Tree, point: Point, print: Print) -> Site? {
   all_sites().last_where(site => {
     branch = tree.sites[site] else return false
     is_on_fittings(point, site, branch)
+      or (branch.has_aphids and is_on_aphids(point, site, print))
       or (branch.tenants is some(tenants) and is_on_emblem(point, tip_of(site), tenants, print))
   })
 }

@@ -76,7 +76,35 @@ fn motley_tree(seed: Int) -> Tree {
   tree_of(branches)
 }
 
-type Part = wood | leaf | thorn | drop | bud | flower | count | emblem | livery(Colony)
+// The same, but with guards on two branches in three, and aphids on half of those.
+fn infested_tree(seed: Int) -> Tree {
+  tree = motley_tree(seed)
+  tree_of(all_sites().filter_map(site => {
+    branch = try tree.sites[site]
+    guards = Tenants { colony: :guards, ants: 1 }
+    (
+      site,
+      if site % 3 == 0 {
+        branch
+      } else {
+        Branch { ..branch, tenants: guards, has_aphids: site % 3 == 1 }
+      },
+    )
+  }))
+}
+
+type Part =
+  | wood
+  | leaf
+  | thorn
+  | drop
+  | bud
+  | flower
+  | count
+  | emblem
+  | livery(Colony)
+  | aphid
+  | strike
 
 fn part_painted(color: Str) -> Part? {
   match color {
@@ -88,6 +116,8 @@ fn part_painted(color: Str) -> Part? {
     "#fffdf2" | "#ffe680" => :flower
     "#23481f" => :count
     "#fffaf0" => :emblem
+    "#5ff5d0" | "#06302a" => :aphid
+    "#e0005a" => :strike
     else => :livery(try Colony.all.first_where(colony => color_of(colony) == color))
   }
 }
@@ -107,6 +137,8 @@ fn could_paint(scene: Scene, site: Site, part: Part, point: Point) -> Bool {
     :flower => branch.blossom is some(:flower)
     :count => branch.leaves < 6
     :emblem => branch.tenants is not none or challenger is not none
+    :aphid => branch.has_aphids or scene.aphid_marks.any(it => it.site == site)
+    :strike => scene.aphid_marks.any(it => it.site == site and it.turn == :dies)
     :livery(colony) => branch.colony() == colony or challenger == colony
   }
 }
@@ -114,17 +146,24 @@ fn could_paint(scene: Scene, site: Site, part: Part, point: Point) -> Bool {
 // This goes by the canvas's own pixels, and knows nothing of the parts' shapes or layers.
 test "a press on any painted part means a branch that has such a part" with test_tabs {
   set_time_limit(300s)
-  (seed, tool) = each((1, Order.leaves), (2, Order.thorn))
-  game = game_with(motley_tree(seed)) else panic("The tree is whole.")
+  (seed, tool, is_phone) = each(
+    (1, Order.leaves, false),
+    (2, Order.thorn, false),
+    (6, Order.shed, false),
+    (7, Order.shed, true),
+  )
+  game = game_with(if tool == :shed { infested_tree(seed) } else { motley_tree(seed) })
+    else panic("The tree is whole.")
   challengers = game.forecast().map(report => takeovers(game.tree, report)) else []
   expect challengers.size > 3
-  scene = Scene { ..scene_of(game.tree, tool), challengers }
-  tab = open_game(saved: game, is_calm: true)
+  tab = open_game(saved: game, is_calm: true, is_phone: is_phone)
   tab.click(css(".tool-{tool.name}"))
   wait(1s)
 
   box = tab.bounding_box(css("canvas"))
   camera = Camera { width: box.width, height: box.height }
+  aphid_marks = game.forecast()?.aphid_changes() else []
+  scene = Scene { ..scene_of(game.tree, tool), challengers, aphid_marks, print: camera.print() }
   var rng = random.new(seed), seen = Set<Part>(), astray = List<(Part, Point)>()
   for site in all_sites() {
     for _ in 0..100 {
@@ -140,5 +179,9 @@ test "a press on any painted part means a branch that has such a part" with test
   }
 
   expect astray == []
-  expect seen.size == if tool == :leaves { 12 } else { 11 }
+  expect seen.size == match tool {
+    :leaves => 12
+    :shed => 13
+    else => 11
+  }
 }
