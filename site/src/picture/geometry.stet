@@ -85,6 +85,13 @@ pub fn on_route(route: [Site], progress: F64) -> Point {
   along(site, if is_climbing { 0.5 + offset } else { 0.5 - offset })
 }
 
+// A point on the wood between the tips of two joined branches.
+pub fn between_tips(from: Site, to: Site, share: F64) -> Point {
+  if parent(to) == from { return along(to, share) }
+  if parent(from) == to { return along(from, 1.0 - share) }
+  if share < 0.5 { along(from, 1.0 - share * 2.0) } else { along(to, share * 2.0 - 1.0) }
+}
+
 // Half a branch's thickness. It tapers to the thickness at which its shoots begin.
 pub fn girth(site: Site, share: F64) -> F64 {
   forks = F64(site + 1).log2().floor()

@@ -1,9 +1,9 @@
 // The aphids, and the marks that show where they'll arrive and die.
 import browser
 import math { pi }
-import ../rules/aphids { AphidChange }
+import ../rules/aphids { AphidChange, Turn }
 import ../rules/wood { Site }
-import ./geometry { Point, Print, tip_of }
+import ./geometry { Point, Print, between_tips, tip_of }
 import ./shapes { Pen, disc, line, oval, polygon }
 
 const aphid_green = "#5ff5d0"
@@ -48,6 +48,46 @@ pub fn is_on_aphids(point: Point, site: Site, print: Print) -> Bool {
     point.is_in_oval(at, half_length * size, half_width * size, angle)
       or legs(at, angle, size).any(pair => point.is_within(pair, margin: size / 2.0))
   })
+}
+
+// Aphids on their way to or from a site in a replay. `share` runs from 0 to 1.
+pub data Drift { site: Site, turn: Turn, share: F64, stays: Bool = true }
+
+// The dead fall, the living crawl, and a flight that can't settle touches down and flies on.
+pub fn Drift.center(self) -> Point {
+  tip = tip_of(@site)
+  match @turn {
+    :dies => tip.plus(0, 130.0 * @share * @share)
+    :spreads(from) => between_tips(from, @site, @share)
+    :lands => {
+      to_go = max(1.0 - @share / 0.6, 0.0)
+      gone = if @stays { 0.0 } else { max(@share - 0.7, 0.0) / 0.3 }
+      tip.plus(300.0 * (gone - to_go), -700.0 * (to_go + gone).pow(2))
+    }
+  }
+}
+
+pub fn draw_drift(pen: Pen, drift: Drift, print: Print) {
+  if drift.turn == :lands {
+    for angle in stances {
+      for side in [-1.0, 1.0] {
+        wing = angle + side * (1.9 + (drift.share * 90.0).sin() * 0.3)
+        at = aphid_place(drift.center(), angle, print).step(wing, 10.0 * print.swell())
+        oval(
+          pen,
+          at,
+          8.0 * print.swell(),
+          3.5 * print.swell(),
+          "rgb(255 255 255 / 0.8)",
+          tilt: wing,
+        )
+      }
+    }
+  }
+
+  if drift.turn == :dies { pen.global_alpha = 1.0 - drift.share.pow(3) }
+  draw_aphids(pen, drift.center(), print)
+  pen.global_alpha = 1
 }
 
 pub fn aphid_mark_place(site: Site, print: Print) -> Point {

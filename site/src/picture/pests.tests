@@ -1,14 +1,15 @@
 import test_tabs { BrowserTab, css, wait }
 import ../helpers { open_game, paint_at, press_at, skip_season, stored_game, use_on }
-import ../rules/helpers as trees { aphid_sites, farmed, full_game }
+import ../rules/helpers as trees { aphid_sites, farmed, full_game, guarded }
 import ../rules/newcomers { Band }
+import ../rules/tree { Branch }
 import ../rules/visitors { Visitors }
 import ../rules/wood { all_sites }
 import ./geometry { nearest_site }
 
 with test_tabs
 
-pub fn painted_aphids(tab: BrowserTab) -> List<Site> {
+fn painted_aphids(tab: BrowserTab) -> List<Site> {
   all_sites().filter(site => paint_at(tab, aphid_places(site, Print {})[1]) == aphid_green)
 }
 
@@ -46,4 +47,20 @@ test "a press on an aphid sheds its own branch, though it stands on the next one
   tab.click(css(".tool-shed"))
   press_at(tab, point)
   expect aphid_sites(stored_game(tab).tree) == [15]
+}
+
+test "a flight is seen to touch down where it can't settle, and to fly on" {
+  set_time_limit(120s)
+  bare = Branch { ..guarded, leaves: 0 }
+  tab = open_game(saved: full_game([(6, bare)], visitors: Visitors { flight: [3, 6] }))
+  tab.set_frame_rate(10)
+  tab.click("End season")
+  var seen = List<List<Bool>>()
+  for _ in 0..18 {
+    wait(100ms)
+    now = [3, 6].map(site => paint_at(tab, aphid_places(site, Print {})[1]) == aphid_green)
+    if seen.last() != now { seen.push(now) }
+  }
+
+  expect seen == [[false, false], [true, true], [true, false]]
 }

@@ -1,20 +1,22 @@
 // A season that has passed, told as a few seconds of pictures.
+import ../rules/aphids { AphidChange }
 import ../rules/browsing { eat_leaf }
 import ../rules/calendar { weather_after, weather_of }
 import ../rules/game { Game, Report }
 import ../rules/takeovers { takeovers }
-import ../rules/tree { Tree }
+import ../rules/tree { Branch, Tree }
 import ../rules/wood { trunk }
 import ./encounter { Encounter, length_of_visit }
 import ./geometry { Point, tip_of }
 import ./insects { Column }
 import ./land { Climate }
 import ./livery { color_of }
+import ./pests { Drift }
 import ./scene { Caption, Scene }
 
 pub data Replay { before: Game, report: Report, after: Tree }
 
-type Act = moving | visit(index: Int) | harvest
+type Act = moving | dying | spreading | landing | visit(index: Int) | harvest
 
 // The acts in order, each with its length in seconds.
 fn Replay.acts(self) -> List<(Act, F64)> {
@@ -25,6 +27,9 @@ fn Replay.acts(self) -> List<(Act, F64)> {
     acts.push((:moving, 1.2))
   }
 
+  if not @deaths().is_empty() { acts.push((:dying, 0.9)) }
+  if not @spread().is_empty() { acts.push((:spreading, 0.9)) }
+  if not @before.visitors.flight.is_empty() { acts.push((:landing, 1.4)) }
   for index, visit in @report.visits { acts.push((:visit(index), length_of_visit(visit))) }
   acts.push((:harvest, 1.4))
   acts
@@ -38,6 +43,9 @@ pub fn Replay.scene_at(self, time: F64) -> Scene {
     if since < length {
       return match act {
         :moving => @moving_scene(since / length)
+        :dying => @aphid_scene(@deaths(), drifts_of(@deaths(), since / length))
+        :spreading => @aphid_scene(@deaths(), drifts_of(@spread(), since / length))
+        :landing => @aphid_scene(@deaths() + @spread(), @flight(since / length))
         :visit(index) => @visit_scene(index, since)
         :harvest => @harvest_scene(since / length)
       }
@@ -72,6 +80,35 @@ fn Replay.moving_scene(self, share: F64) -> Scene {
 
   waiting = @before.visitors.giraffes
   Scene { ..@setting(@before.tree), columns, far_giraffes: waiting }
+}
+
+fn Replay.deaths(self) -> List<AphidChange> {
+  @report.aphid_changes().filter(it => it.turn == :dies)
+}
+
+fn Replay.spread(self) -> List<AphidChange> {
+  @report.aphid_changes().filter(it => it.turn is :spreads(_))
+}
+
+fn drifts_of(changes: [AphidChange], share: F64) -> List<Drift> {
+  changes.map(it => Drift { site: it.site, turn: it.turn, share })
+}
+
+fn Replay.flight(self, share: F64) -> List<Drift> {
+  @before.visitors.flight.map(site => {
+    Drift { site, turn: :lands, share, stays: @report.infested.has_aphids(site) }
+  })
+}
+
+// The tree with the changes that are `done`, and the aphids that are on the move.
+fn Replay.aphid_scene(self, done: [AphidChange], drifts: List<Drift>) -> Scene {
+  var tree = copy @report.settled
+  for change in done {
+    branch = tree.sites[change.site] else panic("Aphids live only on grown wood.")
+    tree.set(change.site, Branch { ..branch, has_aphids: change.turn != :dies })
+  }
+
+  Scene { ..@setting(tree), drifts, far_giraffes: @before.visitors.giraffes }
 }
 
 fn Replay.visit_scene(self, index: Int, time: F64) -> Scene {

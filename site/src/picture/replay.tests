@@ -1,9 +1,10 @@
-import ../rules/gardeners { Habits, play }
+import ../rules/gardeners { Habits, play, shrewd }
 import ../rules/giraffe { Giraffe }
-import ../rules/helpers { lawful_game }
+import ../rules/helpers { aphid_sites, farmed, full_game, held, lawful_game }
 import ../rules/tree { Branch }
 import ../rules/visitors { Visitors }
-import ../rules/wood { Site }
+import ../rules/wood { Site, all_sites }
+import ../rules/aphids { Turn }
 
 fn replay_of(before: Game) -> Replay {
   var game = copy before
@@ -81,5 +82,57 @@ test "any tree and visitors that a save can hold are replayed truly" (
     encounter = scene.encounter else continue
     expect encounter.weights().1 == encounter.visit.giraffe.leaves_in_reach(scene.tree)
     expect encounter.pose().mouth.y < 0.0
+  }
+}
+
+// Each different moment of a replay: the branches that have aphids, and those that are on the move.
+fn aphid_moments(replay: Replay) -> List<(List<Site>, List<(Site, Turn)>)> {
+  var moments = List<(List<Site>, List<(Site, Turn)>)>()
+  for tick in 0..=100 {
+    scene = replay.scene_at(replay.length() * F64(tick) / 100.0)
+    moment = (aphid_sites(scene.tree), scene.drifts.map(it => (it.site, it.turn)))
+    if moments.last() != moment { moments.push(moment) }
+  }
+
+  moments
+}
+
+test "a replay shows aphids die, then spread, and then land" {
+  hermits = held(:hermits, 2, thorns: 1, leaves: 6)
+  game =
+    full_game([(3, farmed), (7, hermits), (30, farmed)], visitors: Visitors { flight: [15, 17] })
+  replay = replay_of(game)
+  expect aphid_moments(replay) == [
+    ([30], [(3, :dies)]),
+    ([30], [(14, :spreads(30)), (29, :spreads(30))]),
+    ([14, 29, 30], [(15, :lands), (17, :lands)]),
+    ([14, 17, 29, 30], []),
+  ]
+
+  // The flight can't settle next to the hermits, and flies on.
+  expect replay.flight(0.65).map(it => it.center()) == [tip_of(15), tip_of(17)]
+  expect replay.flight(1).map(it => it.center() == tip_of(it.site)) == [false, true]
+}
+
+test "in a whole game's replays, every change in the aphids is seen, and no other" {
+  set_time_limit(120s)
+  var game = play(2, Habits { ..shrewd, sheds: false }, seasons: 20)
+  while not game.is_over() {
+    replay = replay_of(game)
+    var shown = aphid_sites(game.tree)
+    for (_, moving) in aphid_moments(replay) {
+      for (site, turn) in moving {
+        if turn is :spreads(from) { expect shown.has(from) and game.tree.has_aphids(from) }
+        if turn == :dies {
+          expect shown.has(site)
+          shown.retain(it => it != site)
+        } else if turn != :lands or replay.flight(1).any(it => it.center() == tip_of(site)) {
+          shown.push(site)
+        }
+      }
+    }
+
+    _ = game.pass_season()
+    expect all_sites().filter(site => shown.has(site)) == aphid_sites(game.tree)
   }
 }

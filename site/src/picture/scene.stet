@@ -19,7 +19,7 @@ import ./marks {
   center_of, draw_challenger, draw_cursor, draw_missing_leaves, draw_reach, draw_shoots,
   is_on_challenger, missing_leaves_at,
 }
-import ./pests { draw_aphid_mark, draw_aphids, is_on_aphid_mark, is_on_aphids }
+import ./pests { Drift, draw_aphid_mark, draw_aphids, draw_drift, is_on_aphid_mark, is_on_aphids }
 import ./shapes { Pen, label }
 
 // Large print shows `brief` in place of the words.
@@ -39,6 +39,7 @@ pub data Scene {
   aphid_marks: List<AphidChange> = [],
   // These show while a season passes.
   columns: List<Column> = [],
+  drifts: List<Drift> = [],
   encounter: Encounter? = none,
   captions: List<Caption> = [],
 }
@@ -70,6 +71,7 @@ pub fn draw_scene(
   for change in scene.aphid_marks { draw_aphid_mark(pen, change, scene.print) }
   for takeover in scene.challengers { draw_challenger(pen, takeover, scene.print, clock) }
   for column in scene.columns { draw_column(pen, column, clock) }
+  for drift in scene.drifts { draw_drift(pen, drift, scene.print) }
   if scene.encounter is some(encounter) {
     draw_head(pen, encounter.pose(), clock)
     encounter.draw_swarm(pen)
