@@ -20,6 +20,10 @@ pub fn outlook(game: Game, report: Report) -> List<Line> {
     + harvest_lines(game, report)
 }
 
+pub fn named_sites(game: Game, report: Report) -> List<Site> {
+  outlook(game, report).flat_map(line => line.named)
+}
+
 fn visit_line(visit: Visit) -> Line {
   who = "A giraffe {visit.giraffe.stature.name} {side_name(visit.giraffe.side)}"
   stings = visit.stings().with_noun("sting", "stings")

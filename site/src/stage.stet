@@ -1,11 +1,13 @@
 // The canvas, and the loop that paints it.
 import browser
 import ./keys
+import ./outlook { named_sites }
 import ./picture/foliage { Foliage }
 import ./picture/geometry { Camera, Print }
 import ./picture/growth { Growth }
 import ./picture/land { Climate }
 import ./picture/scene { Scene, draw_scene }
+import ./picture/tags { place_tags, with_branch_in_hand }
 import ./pointer
 import ./rules/calendar { weather_of }
 import ./rules/takeovers { takeovers }
@@ -13,6 +15,11 @@ import ./session
 
 // It follows the canvas's size, so that a press goes by what was last painted.
 var print = Print {}
+
+// The labels stay through a replay, as the outlook does.
+live named = session.forecast.map(report => named_sites(session.shown, report)) else []
+live named_tags = place_tags(@named, session.shown.tree, @print)
+live tags = with_branch_in_hand(@named_tags, session.cursor, session.shown.tree, @print)
 
 fn planning_scene() -> Scene {
   weather = weather_of(session.game.season())
@@ -30,7 +37,11 @@ fn planning_scene() -> Scene {
 }
 
 fn current_scene() -> Scene {
-  Scene { ..(session.replay?.scene_at(session.replay_time) else planning_scene()), print: @print }
+  Scene {
+    ..(session.replay?.scene_at(session.replay_time) else planning_scene()),
+    print: @print,
+    tags: @tags,
+  }
 }
 
 fn animate(canvas: HTMLCanvasElement) {
@@ -54,7 +65,8 @@ fn fit_to_screen(canvas: HTMLCanvasElement) -> Camera? {
   if width == 0 or height == 0 { return none }
   if canvas.width != width { canvas.width = width }
   if canvas.height != height { canvas.height = height }
-  @print = Camera { width: F64(canvas.client_width), height: F64(canvas.client_height) }.print()
+  needed = Camera { width: F64(canvas.client_width), height: F64(canvas.client_height) }.print()
+  if @print != needed { @print = needed }
   Camera { width: F64(width), height: F64(height) }
 }
 

@@ -108,7 +108,7 @@ pub fn drop_place(site: Site, n: Int) -> Point {
   along(site, fitting_places[n]).step(upward(site), -girth(site, fitting_places[n]) - 9.0)
 }
 
-fn blossom_places(site: Site) -> List<Point> {
+pub fn blossom_places(site: Site) -> List<Point> {
   [(-30.0, -17.0), (0.0, -29.0), (30.0, -18.0)].map(((x, y)) => tip_of(site).plus(x, y))
 }
 

@@ -43,7 +43,7 @@ pub fn Point.is_in_oval(self, center: Point, across: F64, down: F64, tilt: F64) 
   center.distance_to(self) * (angle.cos() / across).hypot(angle.sin() / down) <= 1.0
 }
 
-fn Point.distance_to_line(self, from: Point, to: Point) -> F64 {
+pub fn Point.distance_to_line(self, from: Point, to: Point) -> F64 {
   if from == to { return @distance_to(from) }
   (x, y) = (to.x - from.x, to.y - from.y)
   share = ((@x - from.x) * x + (@y - from.y) * y) / (x * x + y * y)
@@ -118,6 +118,12 @@ pub fn nearest_site(point: Point, sites: [Site]) -> Site? {
 const scene_width = 980.0
 const scene_height = 690.0
 const foreground = 70.0
+
+// Whether a disc shows whole on a canvas of any shape.
+pub fn is_in_view(center: Point, radius: F64) -> Bool {
+  center.x.abs() + radius <= scene_width / 2.0
+    and foreground - scene_height + radius <= center.y <= foreground - radius
+}
 
 pub data Camera { width: F64, height: F64 }
 

@@ -21,6 +21,7 @@ import ./marks {
 }
 import ./pests { Drift, draw_aphid_mark, draw_aphids, draw_drift, is_on_aphid_mark, is_on_aphids }
 import ./shapes { Pen, label }
+import ./tags { Tag, draw_tag_lines, draw_tags, tag_at }
 
 // Large print shows `brief` in place of the words.
 pub data Caption { words: Text, at: Point, color: Text, brief: Text? = none }
@@ -31,6 +32,7 @@ pub data Scene {
   seeds: Int,
   far_giraffes: List<Giraffe> = [],
   print: Print = Print {},
+  tags: List<Tag> = [],
   // These show while the player plans.
   cursor: Site? = none,
   tool: Order? = none,
@@ -66,10 +68,12 @@ pub fn draw_scene(
   if scene.cursor is some(site) { draw_cursor(pen, site) }
   if scene.tool is some(:branch) { draw_shoots(pen, scene.tree, scene.print) }
   draw_wood(pen, scene.tree, growth)
+  draw_tag_lines(pen, scene.tags, scene.print)
   draw_branch_life(pen, scene, clock)
   if scene.tool is some(:leaves) { draw_missing_leaves(pen, scene.tree, scene.print) }
   for change in scene.aphid_marks { draw_aphid_mark(pen, change, scene.print) }
   for takeover in scene.challengers { draw_challenger(pen, takeover, scene.print, clock) }
+  draw_tags(pen, scene.tags, scene.print)
   for column in scene.columns { draw_column(pen, column, clock) }
   for drift in scene.drifts { draw_drift(pen, drift, scene.print) }
   if scene.encounter is some(encounter) {
@@ -96,9 +100,10 @@ fn draw_branch_life(pen: Pen, scene: Scene, clock: F64) {
   }
 }
 
-// The grown branch whose own part is painted on top at a point, or else the one whose wood is
+// The branch whose own part is painted on top at a point, or else the one whose wood is
 // nearest. These are the layers of `draw_scene`, from the front to the back.
 pub fn Scene.site_at(self, point: Point) -> Site? {
+  if tag_at(@tags, point) is some(site) { return site }
   if @challengers.last_where(it => is_on_challenger(point, it)) is some(it) { return it.site }
 
   if @aphid_marks.last_where(it => is_on_aphid_mark(point, it, @print)) is some(it) {

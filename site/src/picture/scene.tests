@@ -1,6 +1,7 @@
 import random
 import test_tabs { css, wait }
 import ../helpers { open_game, paint_at, paint_of_pixel }
+import ../outlook { named_sites }
 import ../rules/ants { Colony }
 import ../rules/helpers as trees { game_with, tree_of }
 import ../rules/takeovers { takeovers }
@@ -9,6 +10,7 @@ import ../rules/wood { all_sites, trunk }
 import ./geometry { along, girth }
 import ./livery { color_of }
 import ./marks { missing_leaves_place }
+import ./tags { place_tags, with_branch_in_hand }
 
 fn scene_of(tree: Tree, tool: Order?) -> Scene {
   Scene { tree, climate: Climate { from: :long_rains, to: :long_rains }, seeds: 0, tool }
@@ -105,6 +107,7 @@ type Part =
   | livery(Colony)
   | aphid
   | strike
+  | label
 
 fn part_painted(color: Str) -> Part? {
   match color {
@@ -118,6 +121,7 @@ fn part_painted(color: Str) -> Part? {
     "#fffaf0" => :emblem
     "#5ff5d0" | "#06302a" => :aphid
     "#e0005a" => :strike
+    "#2b1d12" | "#ffe6a3" => :label
     else => :livery(try Colony.all.first_where(colony => color_of(colony) == color))
   }
 }
@@ -139,6 +143,7 @@ fn could_paint(scene: Scene, site: Site, part: Part, point: Point) -> Bool {
     :emblem => branch.tenants is not none or challenger is not none
     :aphid => branch.has_aphids or scene.aphid_marks.any(it => it.site == site)
     :strike => scene.aphid_marks.any(it => it.site == site and it.turn == :dies)
+    :label => scene.tags.any(it => it.site == site)
     :livery(colony) => branch.colony() == colony or challenger == colony
   }
 }
@@ -163,7 +168,10 @@ test "a press on any painted part means a branch that has such a part" with test
   box = tab.bounding_box(css("canvas"))
   camera = Camera { width: box.width, height: box.height }
   aphid_marks = game.forecast()?.aphid_changes() else []
-  scene = Scene { ..scene_of(game.tree, tool), challengers, aphid_marks, print: camera.print() }
+  print = camera.print()
+  named = game.forecast().map(report => named_sites(game, report)) else []
+  tags = with_branch_in_hand(place_tags(named, game.tree, print), 3, game.tree, print)
+  scene = Scene { ..scene_of(game.tree, tool), challengers, aphid_marks, print, tags }
   var rng = random.new(seed), seen = Set<Part>(), astray = List<(Part, Point)>()
   for site in all_sites() {
     for _ in 0..100 {
@@ -180,8 +188,8 @@ test "a press on any painted part means a branch that has such a part" with test
 
   expect astray == []
   expect seen.size == match tool {
-    :leaves => 12
-    :shed => 13
-    else => 11
+    :leaves => 13
+    :shed => 14
+    else => 12
   }
 }

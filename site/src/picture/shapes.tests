@@ -54,6 +54,8 @@ test "on a phone, every kind of word is 9 pixels or more, however fine the scree
   box = tab.bounding_box(css("canvas"))
   scale = Camera { width: box.width, height: box.height }.scale()
   expect painted.filter(it => it.size * scale < 9.0) == []
-  kinds = ["3", "+", "!", "+1", "Calf eats 0 of 5", "6 stings", "5 leaves", "+5", "+9 sugar"]
+  kinds = [
+    "3", "+", "!", "+1", "Calf eats 0 of 5", "6 stings", "5 leaves", "+5", "+9 sugar", "limb 1",
+  ]
   expect kinds.filter(words => not painted.any(it => it.words == words)) == []
 }
