@@ -12,6 +12,8 @@ It's written in Stet, whose pages are experimental.
 
 ## Questions that the brief left open
 
+- **May a save have aphids beside hermits?** Yes, and they die at their next step unless the hermits have gone. No play leads there, but one of the cases that came with the aphids' rules starts that way, so such a save isn't set aside.
+- **Who drinks first when there's too little sugar, borers or aphids?** Borers. The tree makes the same either way, and the outlook charges aphids with only what it would gain without them.
 - **Does a tie outweigh?** No. Six stings against six leaves cost the tree one leaf.
 - **What if nothing stings?** A giraffe also goes when there's no leaf left within its reach.
 - **Can a colony that has died out come back?** Yes. A wandering band climbs the trunk and walks to the branch where it has the greatest advantage. It slips past rivals on its way, which ants running to a giraffe can't do.
@@ -20,7 +22,9 @@ It's written in Stet, whose pages are experimental.
 - **Where do seeds come from?** From buds, which are bought with sugar. A bud takes two seasons, so none is sold in the fortieth.
 - **Is a bud sold on a nipper's branch?** Yes, since they may be evicted before it opens. If they won't be, the outlook says so, and the order can be undone.
 - **Is rent due after the last season?** Yes. It counts as rent paid, but can't change the seeds.
-- **Which branch does a press mean?** The one whose own part is painted on top there: its wood, emblem, marks, thorns, drops, blossom or leaves. Anywhere else, it's the one whose wood is nearest. Hovering shows which. A leaf counts as a plain oval, parts that sway, throb or unfold count as they are at rest, and the ants and the pointer's glow don't count. The Branch tool, and a drag after its first press, go by the nearest wood alone. A drag has to begin on a branch.
+- **Which branch does a press mean?** The one whose own part is painted on top there: its wood, emblem, label, marks, aphids, thorns, drops, blossom or leaves. Anywhere else, it's the one whose wood is nearest. Hovering shows which. A leaf counts as a plain oval, parts that sway, throb or unfold count as they are at rest, and the ants, a label's line and the pointer's glow don't count. The Branch tool, and a drag after its first press, go by the nearest wood alone. A drag has to begin on a branch.
+- **Which branches does the outlook name?** All that the flight is bound for, a band's new home, and any branch that's the only one to be taken by a colony, or gained or lost by aphids. Several are counted instead, and shown by their marks. The labels stay through the replay.
+- **What changes on a small screen?** The canvas's words stop shrinking at 9 pixels. The giraffes' warnings and the replay's counts of seeds are then shorter, and the tools take two rows.
 - **What does a second finger do?** It makes the touch a pinch, wherever on the page it lands, and a pinch zooms the page. Whatever the first finger bought is taken back: the tree, the sugar, the save and Undo are as they were before the touch. No finger buys until they have all lifted, and nor do the keys or a mouse while one is on the canvas. A season that has ended meanwhile, or another tab's move, stands.
 - **What does reduced motion change?** The wind, the rain and the ants hold still, and ending a season goes straight to its result, as Skip does. A double click or a held key still ends just one.
 
@@ -78,11 +82,12 @@ The page plays by two functions, `Game.spend` and `Game.pass_season`, and the cl
 
 - **A branch belongs to at most one colony.** Its type has room for only one. It goes to the strongest, with ties and breeding as above. A band settles just where the rules say, or is turned away. Neither harms the tree.
 - **Ants travel only along connected wood.** Every branch grows from another, and is joined just as above. After a season, a colony is only on a branch that it held, one joined to a branch that it held, or the one that its band took. Each branch with new tenants has a route for the replay, on grown wood, from the trunk for a band and otherwise from the colony's own branch next door.
-- **All stinging ants with a clear way to a giraffe come, and no clear way is shorter than theirs.** They go from joined branch to joined branch, on grown wood that no rival holds. They sting as often, and arrive as late, as the rules say. No branch's ants are counted twice.
+- **All stinging ants with a clear way to a giraffe come, and no clear way is shorter than theirs.** They go from joined branch to joined branch, on grown wood that no rival holds. They sting as often, and arrive as late, as the rules say, so guards whose own branch has aphids sting once. No branch's ants are counted twice.
 - **A giraffe leaves when its stings outweigh the leaves within reach.** It takes no bite after that, and goes no sooner unless those leaves are all gone. It reaches just the branches in the table, and takes the highest leaves first. Each bite costs one leaf, and nothing else is harmed.
-- **A season takes the five steps in order, and does nothing else to the tree.** Every giraffe that was on its way browses. Seeds and sugar come from just the leaves that are left, in the amounts above. The season's line in the ledger agrees with the leaves lost, the seeds set, the sugar made and the rent paid.
-- **Sugar is whole, and can't be spent before it is made.** In any game, even a saved one, all the sugar is the first 30 or was made in a season of the ledger. An order is accepted exactly when the rules allow it. It then gives what was ordered, at its price, and one that's refused changes nothing. As much nectar is refilled as there is sugar for, in the order above.
-- **Visitors keep to their limits.** Those that are drawn for seasons 2 to 40 have no band in the first year, and no more giraffes than the weather allows, each at its own side with something to eat. A band has 3 or 4 ants, and one more from each of years 3, 6 and 9. If enough sides have a leaf that a calf could reach, a dry season always brings a giraffe, and two from year 9, and the rains bring one from year 8.
+- **Aphids die, spread and settle just as above.** They appear only where the flight was bound, or on a branch joined to one that had them before the season and still has. A new game has none, and no order brings any. After every season, only guards' branches have them, and never one that's joined to a hermits' branch. No order changes that.
+- **A season takes the six steps in order, and does nothing else to the tree.** Every giraffe that was on its way browses. Seeds and sugar come from just the leaves that are left, in the amounts above, less what borers and aphids cost. The season's line in the ledger agrees with the leaves lost, the seeds set, the sugar made and the rent paid.
+- **Sugar is whole, and can't be spent before it is made.** In any game, even a saved one, all the sugar is the first 30 or was made in a season of the ledger. An order is accepted exactly when the rules allow it. It then gives what was ordered, at its price, and one that's refused changes nothing. Shed takes just the leaves and the aphids, and neither costs nor refunds anything. As much nectar is refilled as there is sugar for, in the order above.
+- **Visitors keep to their limits.** Those that are drawn for seasons 2 to 40 have no band in the first year, and no more giraffes than the weather allows, each at its own side with something to eat. A band has 3 or 4 ants, and one more from each of years 3, 6 and 9. If enough sides have a leaf that a calf could reach, a dry season always brings a giraffe, and two from year 9, and the rains bring one from year 8. From season 13 there's always a band, and the flight is bound for as many different grown branches as the rules say. Before then there's no flight.
 - **A game lasts forty seasons.** Passing one always ends, and can't panic unless the stack runs out.
 - **Every tree gets the advice that it's the last chance to buy buds** in season 39, and in no other. That the notes show it is only tested.
 - **No control starts a new game** unless the player has said yes, or the page has found that the final count was shown. That it finds this rightly is only tested.
@@ -97,6 +102,8 @@ A saved game is checked when it's read. It's set aside if it has:
 - more than forty seasons, or one that did better than a full tree could
 - no trunk, a branch in the air or an overfull branch
 - more than two giraffes on their way
+- aphids on a branch that guards don't hold
+- a flight that's bound for more than three branches, for one twice or for one that hasn't grown
 
 The player is then told, and gets a new tree, and the best count is kept if it can still be read. This guards against damage, and not against cheating: someone who edits a save within those limits can still give themselves leaves or seeds.
 
@@ -104,12 +111,14 @@ The player is then told, and gets a new tree, and the best count is kept if it c
 
 - Those two columns of the colonies' table, in every cell.
 - The sapling and its first calf, and which reason is given for a refusal.
-- That bands do come, how often visitors come within the limits above, and how giraffes grow with the years.
-- That the outlook and the replay are of the season that really passes. Page tests check this after every event.
-- The balance. A simple player who pays one drop a branch and evicts freeloaders sets over twice the seeds of one who pays nothing, never evicts or pays three drops everywhere.
+- That bands come before season 13, that the extra ones after it are hermits, that a flight's branches are equally likely, how often visitors come within the limits above, and how giraffes grow with the years.
+- That the outlook and the replay are of the season that really passes, aphids included. Page tests check this after every event.
+- That seasons 1 to 12 play as they did before there were aphids, in six games, and that a real save from then still opens.
+- The balance. Take a simple player who pays one drop a branch and evicts freeloaders. Over eight games, it sets at least a quarter more seeds if it sheds and refills each branch that has aphids, and a quarter more again if it also dries a branch for each band of hermits. That last player sets at least a quarter more than one who pays nothing, never evicts or pays three drops everywhere.
 - That a press on a visible part of a branch means that branch. A test checks thousands of the canvas's own pixels.
 - That a touch with two or more fingers leaves the game as it was. The tests see the browser take over a pinch, but can't read the zoom.
 - That the figures on the scales, the emblems and the Leaves tool's marks are the game's own, and that the scales tip toward the heavier end.
+- That the aphids, their marks and the labels are on the right branches, that labels cover neither each other nor an emblem, and that the canvas's words are 9 pixels or more at 390 pixels wide.
 - The rest of the page: its figures, words and drawing, reduced motion, the pointer and keys, undo, saving, the best count, and two tabs on one game. The tests read chosen pixels of the canvas, but not its focus ring. The page has been tried only in Chromium, and its touches only with simulated fingers.
 
 ## The code
