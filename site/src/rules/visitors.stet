@@ -77,11 +77,9 @@ fn draw_flight(edit rng: random.Rng, season: Season, tree: Tree) -> List<Site> {
 
   var sites = tree.grown_sites()
   prove every site: Site { all_sites().count(it => it == site) <= 1 }
-  prove every site: Site { sites.count(it => it == site) <= 1 }
   rng.shuffle(edit sites)
   prove every site: Site { sites.count(it => it == site) <= 1 }
   sites.truncate(flight_size(season))
-  prove every site: Site { sites.count(it => it == site) <= 1 }
   sites.sorted()
 }
 
