@@ -1,8 +1,8 @@
 # Rent Paid in Nectar
 
-A game on a canvas. You are an acacia with forty seasons in which to set seed. Leaves make sugar, giraffes eat leaves, and four rival ant colonies want your branches. Where you put thorns and nectar decides who moves in. From season 13, aphids come for the guards' branches. Hermits keep them off, and the Shed tool gets rid of them.
+A game on a canvas. You are an acacia with forty seasons in which to set seed. Leaves make sugar, giraffes eat leaves, and four rival ant colonies want your branches. Where you put thorns and nectar decides who moves in. From season 13, aphids come for the guards' branches. Hermits keep them off, and the Shed tool gets rid of them. If you'd rather cut your losses, Prune takes a branch off, and you can grow it again.
 
-Choose a tool and press a branch, or drag across several. The notes beside the tree say just what the season will bring, and follow each purchase. Then end the season and watch. By keyboard, 1 to 8 choose a tool, the arrows choose a branch, Enter uses the tool, E ends the season, S skips its replay and Ctrl+Z undoes. The game is saved in the browser.
+Choose a tool and press a branch, or drag across several. The notes beside the tree say just what the season will bring, and follow each purchase. Then end the season and watch. By keyboard, 1 to 9 choose a tool, the arrows choose a branch, Enter uses the tool, E ends the season, S skips its replay and Ctrl+Z undoes. The game is saved in the browser.
 
     stet run --watch    # serves the page
     stet test           # runs the tests, which need Node 22.15 or later, and Chromium
@@ -12,8 +12,10 @@ It's written in Stet, whose pages are experimental.
 
 ## Questions that the brief left open
 
-- **May a save have aphids beside hermits?** Yes, and they die at their next step unless the hermits have gone. No play leads there, but one of the cases that came with the aphids' rules starts that way, so such a save isn't set aside.
-- **Who drinks first when there's too little sugar, borers or aphids?** Borers. The tree makes the same either way, and the outlook charges aphids with only what it would gain without them.
+- **What becomes of the branches that grow from a pruned one?** They go with it, and so does all that's on them, since no branch can hang in the air. One Undo brings them all back.
+- **Can the trunk be pruned?** No. A tree always has a trunk, and there'd be nothing to grow it again from.
+- **What if a flight of aphids is bound for a pruned branch?** That part of the flight doesn't come, even if the branch is grown again that season, since a flight is bound only for grown branches. The rest of it, the band and the giraffes still come.
+- **What's a double click, for Prune?** A press, by mouse or finger, within half a second and 20 pixels of the last, while the branch that was pruned is still gone. It does nothing.
 - **Does a tie outweigh?** No. Six stings against six leaves cost the tree one leaf.
 - **What if nothing stings?** A giraffe also goes when there's no leaf left within its reach.
 - **Can a colony that has died out come back?** Yes. A wandering band climbs the trunk and walks to the branch where it has the greatest advantage. It slips past rivals on its way, which ants running to a giraffe can't do.
@@ -33,6 +35,8 @@ It's written in Stet, whose pages are experimental.
 The tree starts with 30 sugar. A branch costs 6, a leaf 3, a thorn 3 and a bud 10. A drop of nectar costs 1, and 1 more to refill after each season. A branch holds six leaves, three thorns, three drops and one blossom. Only this season's orders can be undone.
 
 **Shed** is free. A branch with aphids drops them and all its leaves, and keeps everything else. Nothing is refunded, and those leaves don't count as eaten. A branch without aphids can't be shed.
+
+**Prune** is free. The branch is gone at once, with its leaves, thorns, drops, blossom, ants and aphids. Nothing is refunded, its ants don't move elsewhere, its leaves don't count as eaten, and no more rent is due on it. Its place is an ordinary shoot, which can be grown again in the same season, bare and vacant, at the usual price and by the usual rules. A drag prunes only the branch where it begins, and a double click prunes only once.
 
 The trunk forks into 2 boughs, and those into 4 limbs, 8 branches and 16 twigs, each numbered from the left. These rules call them all branches. Two are **joined** if they meet at a fork, so a branch is joined to the one that it grows from, to its twin, and to the two that grow from it. Hanging side by side doesn't count.
 
@@ -64,17 +68,20 @@ When a season ends:
 3. Aphids die on every branch that doesn't suit them. The survivors spread to each joined branch that suits them, and no farther. Then the flight settles on those of its branches that suit it. Aphids on a branch that a giraffe goes on to strip stay until this step comes again.
 4. Each giraffe in turn eats from the top down. Ants within reach sting at once. All the other stinging ants take the shortest way into its reach, over their own and vacant branches, and run one branch for every six leaves eaten. They stay home if rivals bar every way. They sting a second giraffe as freshly as the first.
 5. Buds open, and flowers set a seed for each leaf that's left on their branch.
-6. A leaf makes 1 sugar in the rains, and two leaves make 1 in a dry season. Each branch with borers or aphids costs 1 of that. The bark makes 4, which neither can touch. Nectar is refilled from the trunk outward, and from the left, and what can't be paid for dries up.
+6. A leaf makes 1 sugar in the rains, and two leaves make 1 in a dry season. Each branch with borers or aphids costs 1 of that. The bark makes 4, which neither can touch. If there's too little for both, borers drink first, so the outlook charges aphids with only what the tree would gain without them. Nectar is refilled from the trunk outward, and from the left, and what can't be paid for dries up.
 
 Halves are always rounded down. The top two verdicts begin at 900 and 1,100 seeds.
 
-Aphids and the flight are saved. A save from before there were aphids opens with none, and keeps its best count and the visitors that were on their way. Its later seasons follow these rules.
+Aphids and the flight are saved. A save from before there were aphids opens with none, and keeps its best count and the visitors that were on their way. Its later seasons follow these rules. A save with aphids beside hermits opens too, though no play leads there, and they die at their next step unless the hermits have gone.
 
 These must always hold:
 
 - Aphids appear only where a flight was bound, or on a branch joined to one where they survived that season's step.
 - Only guards' branches ever have aphids, and never one that's joined to a hermits' branch.
 - The outlook and the replay, aphids included, are of the season that really passes.
+- Pruning never costs or returns sugar, and never changes the seeds already set.
+- Undo after Prune brings back exactly the game that was there.
+- A player who never prunes plays just the same game as before there was Prune.
 
 ## What's proved
 
