@@ -112,3 +112,18 @@ test first_twelve {
   1, Habits { first_buds: 1 } => [329, 308, 66, 0]
   2, Habits { first_buds: 1 } => [242, 232, 85, 0]
 }
+
+// The sugar made and spent, the leaves eaten and the seeds set, in forty seasons.
+fn whole_game(luck: Int, habits: Habits) -> List<Int> {
+  game = play(luck, habits)
+  [game.purse.made, game.purse.spent, game.ledger.sum(entry => entry.eaten), game.seeds()]
+}
+
+// These figures were taken from the game as it was before it had Prune.
+test whole_game {
+  1, shrewd                                       => [4343, 4152, 193, 916]
+  2, shrewd                                       => [4344, 4133, 182, 1002]
+  3, fair                                         => [3470, 3423, 310, 421]
+  4, Habits { thorns: 3, nectar: 3, sheds: true } => [1005, 1005, 1, 0]
+  5, Habits { first_buds: 1 }                     => [738, 730, 224, 36]
+}
