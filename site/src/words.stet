@@ -23,6 +23,7 @@ pub table explain(refusal: Refusal) -> Str {
   :already_dry          => "That branch has no nectar to take away."
   :already_in_blossom   => "That branch is already in bud or in flower."
   :no_aphids            => "That branch has no aphids."
+  :is_trunk             => "The trunk can't be pruned."
   :too_little_sugar     => "You haven't made enough sugar for that yet."
   :too_late_to_ripen    => "A bud needs two seasons, and this is your last."
   :game_over            => "Your forty seasons are over."

@@ -11,10 +11,12 @@ import ./giraffe { Giraffe }
 import ./harvest { Ripening, crop, fates, pay_rent, refilled, ripen, ripened, sunlight }
 import ./newcomers { Band }
 import ./purse { Purse, Sugar }
-import ./spending { Order, Refusal, carry_out, is_allowed, is_delivered, refusal, worth }
+import ./spending {
+  Order, Refusal, carry_out, is_allowed, is_delivered, refusal, spares_the_rest, worth,
+}
 import ./tree { Branch, Tenants, Tree }
 import ./visitors { Visitors, draw_visitors }
-import ./wood { Site, site_count }
+import ./wood { Site, parent, site_count }
 
 const sapling_sugar = 30
 
@@ -123,7 +125,12 @@ pub fn Game.refusal(self, order: Order, site: Site) -> Refusal? {
 pub fn Game.spend(edit self, order: Order, site: Site) {
   claim fails == ((old self).refusal(order, site) is not none)
   claim if fails { identical(self, old self) }
-  claim identical(self, Game { ..old self, tree: @tree, purse: @purse })
+  claim identical(self, Game { ..old self, tree: @tree, purse: @purse, visitors: @visitors })
+
+  // The same visitors still come, but a flight isn't bound for a branch that has gone.
+  spec awaited = (old self).visitors
+  claim @visitors == Visitors { ..awaited, flight: awaited.flight.filter(it => @tree.has(it)) }
+  claim order == :prune or identical(@visitors, awaited)
 
   // The player gets what was ordered, where it was ordered, and pays just its price.
   spec before = (old self).tree.sites[site]
@@ -131,12 +138,19 @@ pub fn Game.spend(edit self, order: Order, site: Site) {
     is_delivered(order, (old self).purse.sugar(), before, @tree.sites[site])
   }
 
-  claim every other: Site {
-    other == site or @tree.sites[other] == (old self).tree.sites[other]
-  }
-
+  claim if succeeds { spares_the_rest(order, site, (old self).tree, @tree) }
   claim @purse.spent == (old self).purse.spent + max(0, worth(@tree.sites[site]) - worth(before))
   claim @purse.made == (old self).purse.made
+
+  // Pruning never costs or returns sugar, or changes the seeds. It harms no other branch that has
+  // wood left to stand on.
+  claim if order == :prune {
+    @purse == (old self).purse and @seeds() == (old self).seeds() and every other: Site {
+      other == site
+        or not @tree.has(parent(other))
+        or @tree.sites[other] == (old self).tree.sites[other]
+    }
+  }
 
   // No order brings aphids, or leaves them where they can't be.
   claim every other: Site {
@@ -147,6 +161,7 @@ pub fn Game.spend(edit self, order: Order, site: Site) {
 
   if @refusal(order, site) is some(reason) { fail reason }
   carry_out(edit @tree, edit @purse, order, site)
+  if order == :prune { @visitors.flight.retain(it => @tree.has(it)) }
 }
 
 // Returns none, and does nothing, once the fortieth season has passed.

@@ -1,4 +1,5 @@
-import ./helpers { held, tree_of }
+import json
+import ./helpers { full_game, held, tree_of }
 
 const calf = Giraffe { stature: :calf, side: :left }
 const cow = Giraffe { stature: :cow, side: :right }
@@ -55,6 +56,25 @@ test "the rent is paid from the sugar that the season has just made" {
   report =
     season_with([(1, Branch { leaves: 1, nectar: 3 }), (2, Branch { nectar: 3 })], Visitors {})
   expect report.entry == Entry { made: 5, rent: 5, eaten: 0, seeds: 0 }
+}
+
+test "a flight no longer comes to a pruned branch, even one that's grown again" {
+  band = Band { colony: :hermits, ants: 4 }
+  visitors = Visitors { giraffes: [cow], band, flight: [3, 16, 30] }
+  var game = full_game([], visitors: visitors, season: 29)
+  game.spend(:prune, 3)
+  game.spend(:branch, 3)
+  expect game.visitors == Visitors { ..visitors, flight: [30] }
+}
+
+test "any pruning leaves a game that's read back from its save, and can go on" (sites: List<Site>) {
+  var game = full_game([], visitors: Visitors { giraffes: [calf, cow], flight: [2, 9, 16] })
+  for site in sites {
+    game.spend(:prune, site) catch _ { continue }
+    expect json.try_decode<Game>(json.encode(game)) == game
+  }
+
+  expect game.pass_season() is not none
 }
 
 test "the game ends after forty seasons, and then takes no more orders" (luck: Int) {

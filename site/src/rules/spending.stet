@@ -2,10 +2,10 @@
 import ./ants { Colony, max_nectar, max_thorns }
 import ./purse { Purse, Sugar }
 import ./tree { Branch, Tree, max_leaves }
-import ./wood { Site, parent }
+import ./wood { Site, parent, stems_from, trunk }
 
-// The price of `leaves` is for each leaf. `less_nectar` takes a drop away, and `shed` drops a
-// branch's aphids along with its leaves.
+// The price of `leaves` is for each leaf. `less_nectar` takes a drop away, `shed` drops a
+// branch's aphids along with its leaves, and `prune` cuts off a branch with all that's on it.
 pub table Order | price: Sugar {
   branch        | 6
   leaves        | 3
@@ -14,6 +14,7 @@ pub table Order | price: Sugar {
   less_nectar   | 0
   bud           | 10
   shed          | 0
+  prune         | 0
 }
 
 pub type Refusal =
@@ -27,6 +28,7 @@ pub type Refusal =
   | already_dry
   | already_in_blossom
   | no_aphids
+  | is_trunk
   | too_little_sugar
   | too_late_to_ripen
   | game_over
@@ -46,12 +48,14 @@ pub spec fn is_allowed(tree: Tree, sugar: Int, order: Order, site: Site) -> Bool
     :less_nectar => branch.nectar > 0
     :bud => branch.blossom is none and sugar >= 10
     :shed => branch.has_aphids
+    :prune => site != 0
   }
 }
 
 // The site has gained or lost what was ordered, and nothing else.
 pub spec fn is_delivered(order: Order, sugar: Int, before: Branch?, after: Branch?) -> Bool {
   was = before else return after == Branch {}
+  if order == :prune { return after is none }
   now = after else return false
   if order == :shed { return now == Branch { ..was, leaves: 0, has_aphids: false } }
   now.leaves == (if order == :leaves { min(6, was.leaves + sugar / 3) } else { was.leaves })
@@ -65,6 +69,17 @@ pub spec fn is_delivered(order: Order, sugar: Int, before: Branch?, after: Branc
     and now.blossom == (if order == :bud { some(:bud) } else { was.blossom })
     and now.tenants == was.tenants
     and now.has_aphids == was.has_aphids
+}
+
+// Every other site is as it was, but for those that stem from a pruned branch, which are empty.
+pub spec fn spares_the_rest(order: Order, site: Site, before: Tree, after: Tree) -> Bool {
+  every other: Site {
+    if order == :prune and stems_from(other, site) {
+      after.sites[other] is none
+    } else {
+      other == site or after.sites[other] == before.sites[other]
+    }
+  }
 }
 
 // Why this order can't be carried out, if it can't.
@@ -91,6 +106,7 @@ pub fn misfit(tree: Tree, order: Order, site: Site) -> Refusal? {
     :less_nectar if branch.nectar == 0 => :already_dry
     :bud if branch.blossom is not none => :already_in_blossom
     :shed if not branch.has_aphids => :no_aphids
+    :prune if site == trunk => :is_trunk
     else => none
   }
 }
@@ -115,13 +131,10 @@ pub fn carry_out(edit tree: Tree, edit purse: Purse, order: Order, site: Site) {
     is_delivered(order, (old purse).sugar(), (old tree).sites[site], tree.sites[site])
   }
 
-  // An order changes its own site and no other, and moves no ants.
+  // An order changes its own site and no other, unless it cuts that off too. It moves no ants.
   claim if succeeds { tree.sites[site] != (old tree).sites[site] }
-  claim every other: Site {
-    other == site or tree.sites[other] == (old tree).sites[other]
-  }
-
-  claim tree.sites[site]?.tenants == (old tree).sites[site]?.tenants
+  claim if succeeds { spares_the_rest(order, site, old tree, tree) }
+  claim order == :prune or tree.sites[site]?.tenants == (old tree).sites[site]?.tenants
 
   if refusal(tree, purse.sugar(), order, site) is some(reason) { fail reason }
   var branch = tree.sites[site] else Branch {}
@@ -139,6 +152,10 @@ pub fn carry_out(edit tree: Tree, edit purse: Purse, order: Order, site: Site) {
     :less_nectar => branch.nectar -= 1
     :bud => branch.blossom = :bud
     :shed => branch = Branch { ..branch, leaves: 0, has_aphids: false }
+    :prune => {
+      tree.cut_off(site)
+      return
+    }
   }
 
   purse.spend(count * order.price)

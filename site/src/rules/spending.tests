@@ -1,9 +1,10 @@
 import ./helpers { held, tree_of }
+import ./wood { all_sites, route }
 
 test "each order has its price" {
   var tree = Tree(), purse = Purse(40)
   var left = List<Int>()
-  for order in Order.all.filter(it => it != :shed) {
+  for order in Order.all.filter(it => it != :shed and it != :prune) {
     carry_out(edit tree, edit purse, order, 2)
     left.push(purse.sugar())
   }
@@ -21,6 +22,26 @@ test "shedding is free, and takes just the leaves and the aphids" {
   expect refusal(tree, 99, :shed, 1) == Refusal.no_aphids
   expect refusal(tree, 99, :shed, 2) == Refusal.no_branch
 }
+
+test "pruning is free, and leaves a shoot that grows again bare and vacant" {
+  var tree = tree_of([(1, Branch { ..held(:nippers, 3, thorns: 1, leaves: 6), blossom: :bud })])
+  var purse = Purse(6)
+  expect refusal(tree, 0, :prune, 1) is none
+  carry_out(edit tree, edit purse, :prune, 1)
+  expect (tree, purse) == (Tree(), Purse(6))
+  expect refusal(tree, 6, :prune, 1) == Refusal.no_branch
+  carry_out(edit tree, edit purse, :branch, 1)
+  expect (tree.sites[1], purse.sugar()) == (Branch {}, 0)
+}
+
+test "a pruned branch takes with it just those whose way to the ground it was on" {
+  site = Site(each(1..31))
+  var tree = tree_of(all_sites().map(it => (it, held(:guards, 3)))), purse = Purse(0)
+  carry_out(edit tree, edit purse, :prune, site)
+  expect tree.grown_sites() == all_sites().filter(it => not route(it, trunk).has(site))
+}
+
+expect refusal(Tree(), 99, :prune, trunk) == Refusal.is_trunk
 
 test "eight sugar buys two leaves, and the last two buy none" {
   var tree = Tree(), purse = Purse(8)

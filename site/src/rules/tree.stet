@@ -1,7 +1,7 @@
 // The branches that have grown, and what is on each.
 import json { Json }
 import ./ants { AntCount, Colony, Nectar, Thorns }
-import ./wood { Site, all_sites, parent, site_count, trunk }
+import ./wood { Site, all_sites, parent, site_count, stems_from, trunk }
 
 pub const max_leaves = 6
 
@@ -89,4 +89,17 @@ pub fn Tree.set(edit self, site: Site, take branch: Branch) {
   claim every other in 0..site_count { other == site or @sites[other] == old @sites[other] }
 
   @sites[site] = branch
+}
+
+// Takes off a branch, and with it every branch that would be left in the air.
+pub fn Tree.cut_off(edit self, branch: Site) {
+  proved require branch != trunk
+  claim every site: Site {
+    @sites[site] == if stems_from(site, branch) { none } else { old @sites[site] }
+  }
+
+  // A parent always comes before the branches that grow from it.
+  for site in 1..site_count {
+    if site == branch or @sites[parent(site)] is none { @sites[site] = none }
+  }
 }

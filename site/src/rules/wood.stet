@@ -38,6 +38,13 @@ pub fn parent(site: Site) -> Site {
   if site == trunk { trunk } else { (site - 1) / 2 }
 }
 
+// The site is this branch, or grows from it at any remove.
+pub spec fn stems_from(site: Site, branch: Site) -> Bool {
+  decreases site
+
+  site == branch or (site != trunk and stems_from(parent(site), branch))
+}
+
 // Two branches are joined if they meet at a fork.
 pub fn are_joined(a: Site, b: Site) -> Bool {
   spec low = min(a, b)
