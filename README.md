@@ -26,7 +26,7 @@ It's written in Stet, whose pages are experimental.
 - **Is rent due after the last season?** Yes. It counts as rent paid, but can't change the seeds.
 - **Which branch does a press mean?** The one whose own part is painted on top there: its wood, emblem, label, marks, aphids, thorns, drops, blossom or leaves. Anywhere else, it's the one whose wood is nearest. Hovering shows which. A leaf counts as a plain oval, parts that sway, throb or unfold count as they are at rest, and the ants, a label's line and the pointer's glow don't count. The Branch tool, and a drag after its first press, go by the nearest wood alone. A drag has to begin on a branch.
 - **Which branches does the outlook name?** All that the flight is bound for, a band's new home, and any branch that's the only one to be taken by a colony, or gained or lost by aphids. Several are counted instead, and shown by their marks. The labels stay through the replay.
-- **What changes on a small screen?** The canvas's words stop shrinking at 9 pixels. The giraffes' warnings and the replay's counts of seeds are then shorter, and the tools take two rows.
+- **What changes on a small screen?** The canvas's words stop shrinking at 9 pixels. The giraffes' warnings and the replay's counts of seeds are then shorter, and the tools take two rows, or three on the narrowest phones.
 - **What does a second finger do?** It makes the touch a pinch, wherever on the page it lands, and a pinch zooms the page. Whatever the first finger bought is taken back: the tree, the sugar, the save and Undo are as they were before the touch. No finger buys until they have all lifted, and nor do the keys or a mouse while one is on the canvas. A season that has ended meanwhile, or another tab's move, stands.
 - **What does reduced motion change?** The wind, the rain and the ants hold still, and ending a season goes straight to its result, as Skip does. A double click or a held key still ends just one.
 

@@ -11,7 +11,7 @@
 .hint { grid-column: 1 / -1; align-content: center; min-height: 2lh; margin: 0; line-height: 1.25 }
 .hint.refused { color: #b3260f; font-weight: 600 }
 
-.tools { display: grid; grid-template-columns: repeat(8, minmax(0, 1fr)); gap: 0.375rem }
+.tools { display: grid; grid-template-columns: repeat(9, minmax(0, 1fr)); gap: 0.375rem }
 
 .tool {
   display: grid;
@@ -33,19 +33,27 @@
 .tool-nectar :global(svg) { color: #b86e00 }
 .tool-bud :global(svg) { color: #bd4068 }
 .tool-shed :global(svg) { color: #0b7a68 }
+.tool-prune :global(svg) { color: #b3260f }
 
 .go { width: 9rem; height: auto; border-radius: 0.6rem; font-size: 1rem }
 
-/* Eight in a row would be narrower than their prices. */
-@container (max-width: 46rem) {
-  .tools { grid-template-columns: repeat(4, minmax(0, 1fr)) }
+/* Nine in a row would be narrower than their prices. */
+@container (max-width: 50rem) {
+  .tools { grid-template-columns: repeat(5, minmax(0, 1fr)) }
   .tool { grid-template-columns: auto auto; place-content: center; align-items: center; column-gap: 0.25rem }
   .tool :global(svg) { width: 1.1rem; height: 1.1rem }
   .tool small { grid-column: 1 / -1 }
 }
 
+@container (max-width: 38rem) {
+  .tools { gap: 0.2rem; font-size: 0.75rem }
+}
+
+@container (max-width: 22rem) {
+  .tools { grid-template-columns: repeat(3, minmax(0, 1fr)) }
+}
+
 @media (max-width: 36rem) {
   .toolbar { grid-template-columns: minmax(0, 1fr); gap: 0.5rem; padding-inline: 0.5rem }
-  .tools { gap: 0.2rem; font-size: 0.75rem }
   .go { width: 100%; height: 2.75rem }
 }

@@ -14,6 +14,7 @@ pub table Tool | order: Order? | label: Str | icon: icons.Drawing {
   bud          | :bud          | "Bud"      | icons.flower
   look         | none          | "Look"     | icons.search
   shed         | :shed         | "Shed"     | icons.wind
+  prune        | :prune        | "Prune"    | icons.scissors
 }
 
 table purpose(order: Order) -> Str {
@@ -30,7 +31,7 @@ table purpose(order: Order) -> Str {
 fn price_tag(tool: Tool) -> Text {
   order = tool.order else return "free"
   match order {
-    :less_nectar | :shed => "free"
+    :less_nectar | :shed | :prune => "free"
     :leaves => "{order.price} a leaf"
     :nectar => "{order.price} a season"
     else => "{order.price} sugar"

@@ -30,10 +30,10 @@ test "Shed takes a branch's leaves and aphids for nothing, and they don't count 
   expect tab.texts(css(".ledger td"))[..5] == ["13", "190", "31", "0", "6"]
 }
 
-test "all eight tools fit the screen, and their words fit them" {
+test "all nine tools fit the screen, and their words fit them" {
   set_time_limit(120s)
   tab = open_game()
-  for width in [320, 390, 580, 780, 900, 1120, 1280] {
+  for width in [320, 370, 390, 580, 645, 780, 840, 900, 1120, 1180, 1280] {
     tab.resize(width, 800)
     expect not tab.overflows_horizontally(css("html"))
     for tool in Tool.all {
