@@ -1,5 +1,5 @@
 // A press uses the tool on a branch, and a sweep uses it once on each branch that it crosses.
-// A pinch is left to the browser.
+// Prune is too drastic to sweep or to repeat. A pinch is left to the browser.
 import browser
 import ./picture/geometry { Camera, Point, nearest_site }
 import ./picture/scene { Scene }
@@ -16,6 +16,23 @@ const stride = 4.0
 data Sweep { pointer: Int, start: Point, latest: Point, visited: List<Site> }
 
 var sweep: Sweep? = none
+
+// A double click's presses are within this many milliseconds and pixels of each other. The browser
+// doesn't count clicks until after a press, or for a finger until it has lifted.
+const double_click_time = 500.0
+const double_click_reach = 20.0
+
+// The latest press with Prune in hand.
+data Cut { site: Site, pixel: Point, time: F64 }
+
+var last_cut: Cut? = none
+
+// Whether a press only repeats one that has just pruned. It would find the next branch in its place.
+fn Cut.is_repeated_by(self, pixel: Point, time: F64) -> Bool {
+  time - @time <= double_click_time
+    and pixel.distance_to(@pixel) <= double_click_reach
+    and not session.game.tree.has(@site)
+}
 
 fn in_scene(pixel: Point, event: PointerEvent) -> Point {
   Camera { width: event.width, height: event.height }.to_scene(pixel.x, pixel.y)
@@ -36,7 +53,14 @@ pub fn press(event: PointerEvent, scene: Scene) {
   is_primary = browser.event_of(event.handle)?.as<browser.PointerEvent>()?.is_primary
   if event.button != 0 or is_primary == false { return }
   here = Point(event.x, event.y)
+  is_pruning = session.tool is some(:prune)
+  if is_pruning and edit @last_cut is some(cut) and cut.is_repeated_by(here, event.time_stamp) {
+    cut.time = event.time_stamp
+    return
+  }
+
   site = site_to_press(here, event, scene) else return
+  if is_pruning { @last_cut = Cut { site, pixel: here, time: event.time_stamp } }
   @sweep = Sweep { pointer: event.id, start: here, latest: here, visited: [site] }
   session.point_at(site)
   session.use_tool(by_finger: event.touch)
@@ -63,7 +87,7 @@ fn sweep_over(pixel: Point, event: PointerEvent) {
     if sweep.start.distance_to(pixel) <= slip or sweep.visited.has(site) { return }
     sweep.visited.push(site)
     session.point_at(site)
-    session.use_tool(by_finger: event.touch)
+    if session.tool is not some(:prune) { session.use_tool(by_finger: event.touch) }
   }
 }
 

@@ -340,7 +340,7 @@ test "any touch with two or more fingers leaves the game as it was" {
   if start == :unreadable { tab.store(:local, "acacia", "damaged") }
   if start == :played { press_branch(tab, 6) }
   var rng = random.new(Int(start))
-  for tool in ["thorn", "branch", "leaves", "nectar", "dry_up", "bud"] {
+  for tool in ["thorn", "branch", "leaves", "nectar", "dry_up", "bud", "prune"] {
     tab.click(css(".tool-{tool}"))
     before = standing(tab)
 
