@@ -3,7 +3,7 @@ import browser
 import ../rules/browsing { Visit, next_bite }
 import ../rules/swarm { leaves_per_branch_run, stings_after }
 import ../rules/tree { Tenants }
-import ../rules/wood { Site, trunk }
+import ../rules/wood { Site, all_sites }
 import ./beast { Pose }
 import ./geometry { Point, Print, blend, scatter, tip_of }
 import ./insects { Column, draw_ant, draw_column, draw_patrol }
@@ -28,10 +28,11 @@ pub fn length_of_visit(visit: Visit) -> F64 {
 pub type Encounter { pub readonly visit: Visit, first_stop: Site, time: F64 }
 
 pub fn Encounter.new(visit: Visit, time: F64) -> Encounter {
-  // If all the leaves that drew it have been shed, it still comes to its own side.
+  // If all the leaves that drew it have been shed or pruned, it still comes to its own side.
   first_stop = next_bite(visit.found, visit.giraffe)
     else visit.found.grown_sites().last_where(site => visit.giraffe.can_reach(site))
-    else trunk
+    else all_sites().first_where(site => visit.giraffe.can_reach(site))
+    else panic("Every side has a place that a calf can reach.")
   Encounter { visit, first_stop, time }
 }
 

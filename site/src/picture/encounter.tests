@@ -20,6 +20,13 @@ test "a giraffe that finds its leaves shed still comes to its own side" {
   expect Encounter(visit, arrival).pose().mouth.distance_to(tip_of(3)) < 20.0
 }
 
+test "a giraffe whose side has been pruned away still comes to that side" {
+  giraffe = Giraffe { stature: each(:calf, :cow, :bull), side: each(:left, :middle, :right) }
+  var tree = tree_of([])
+  mouth = Encounter(browse(edit tree, giraffe), arrival).pose().mouth
+  expect F64(giraffe.side.from) < mouth.x < F64(giraffe.side.to)
+}
+
 type End = stings | leaves
 data Reading { stings: Text, leaves: Text, lower: End? }
 
