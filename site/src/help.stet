@@ -48,6 +48,13 @@ pub view Help(on.close) {
       "a band of hermits comes, and leave them there in peace. A green arrow shows "
       "where they're about to arrive, and a struck-out aphid shows where they'll die."
     </p>
+    <h3>"To cut your losses"</h3>
+    <p>
+      "Prune is free, and cuts off a branch with all that's on it, even its ants and any branches "
+      "that grow from it. Nothing is refunded, and the trunk can't be pruned. The Branch tool can "
+      "grow it again at once, bare and vacant. A drag prunes only the branch where it begins, and "
+      "Undo brings it back."
+    </p>
     <details>
       <summary>"Keys"</summary>
       <p>"On the tree, the arrows choose a branch and Enter uses the tool."</p>

@@ -1,4 +1,4 @@
-import test_tabs { role }
+import test_tabs { css, role }
 import ./helpers { open_game, text_of }
 
 with test_tabs
@@ -11,4 +11,12 @@ test "keys don't play the game behind the help" {
   tab.press("e")
   tab.press("escape")
   expect not tab.is_visible(role(:dialog)) and not tab.is_visible("Skip")
+}
+
+test "the help explains Prune, and lists its key" {
+  tab = open_game()
+  tab.click("How to play")
+  expect text_of(tab, ".help > p").contains("Prune is free, and cuts off a branch")
+  tab.click(css(".help summary"))
+  expect text_of(tab, ".help details").replace(" ", "").contains("Prune9")
 }
