@@ -2,7 +2,7 @@
 
 A game on a canvas. You are an acacia with forty seasons in which to set seed. Leaves make sugar, giraffes eat leaves, and four rival ant colonies want your branches. Where you put thorns and nectar decides who moves in. From season 13, aphids come for the guards' branches. Hermits keep them off, and the Shed tool gets rid of them. If you'd rather cut your losses, Prune takes a branch off, and you can grow it again.
 
-Choose a tool and press a branch, or drag across several. The notes beside the tree say just what the season will bring, and follow each purchase. Then end the season and watch. By keyboard, 1 to 9 choose a tool, the arrows choose a branch, Enter uses the tool, E ends the season, S skips its replay and Ctrl+Z undoes. The game is saved in the browser.
+Choose a tool and press a branch, or with any but Prune, drag across several. The notes beside the tree say just what the season will bring, and follow each purchase. Then end the season and watch. By keyboard, 1 to 9 choose a tool, the arrows choose a branch, Enter uses the tool, E ends the season, S skips its replay and Ctrl+Z undoes. The game is saved in the browser.
 
     stet run --watch    # serves the page
     stet test           # runs the tests, which need Node 22.15 or later, and Chromium
@@ -94,6 +94,7 @@ The page plays by two functions, `Game.spend` and `Game.pass_season`, and the cl
 - **Aphids die, spread and settle just as above.** They appear only where the flight was bound, or on a branch joined to one that had them before the season and still has. A new game has none, and no order brings any. After every season, only guards' branches have them, and never one that's joined to a hermits' branch. No order changes that.
 - **A season takes the six steps in order, and does nothing else to the tree.** Every giraffe that was on its way browses. Seeds and sugar come from just the leaves that are left, in the amounts above, less what borers and aphids cost. The season's line in the ledger agrees with the leaves lost, the seeds set, the sugar made and the rent paid.
 - **Sugar is whole, and can't be spent before it is made.** In any game, even a saved one, all the sugar is the first 30 or was made in a season of the ledger. An order is accepted exactly when the rules allow it. It then gives what was ordered, at its price, and one that's refused changes nothing. Shed takes just the leaves and the aphids, and neither costs nor refunds anything. As much nectar is refilled as there is sugar for, in the order above.
+- **Prune takes just a branch and those that grow from it.** Until the game is over, it's accepted on every grown branch but the trunk. It never costs or returns sugar, or changes the seeds or the ledger. Every other branch stays just as it was, so no ants move, and a branch that's grown again is bare and vacant. The same visitors still come, but for the flight's branches that have gone. No other order touches the visitors, or any branch but its own.
 - **Visitors keep to their limits.** Those that are drawn for seasons 2 to 40 have no band in the first year, and no more giraffes than the weather allows, each at its own side with something to eat. A band has 3 or 4 ants, and one more from each of years 3, 6 and 9. If enough sides have a leaf that a calf could reach, a dry season always brings a giraffe, and two from year 9, and the rains bring one from year 8. From season 13 there's always a band, and the flight is bound for as many different grown branches as the rules say. Before then there's no flight.
 - **A game lasts forty seasons.** Passing one always ends, and can't panic unless the stack runs out.
 - **Every tree gets the advice that it's the last chance to buy buds** in season 39, and in no other. That the notes show it is only tested.
@@ -121,6 +122,8 @@ The player is then told, and gets a new tree, and the best count is kept if it c
 - That bands come before season 13, that the extra ones after it are hermits, that a flight's branches are equally likely, how often visitors come within the limits above, and how giraffes grow with the years.
 - That the outlook and the replay are of the season that really passes, aphids included. Page tests check this after every event.
 - That seasons 1 to 12 play as they did before there were aphids, in six games, and that a real save from then still opens.
+- That a player who never prunes plays as before there was Prune, by the totals of five whole games.
+- That Undo after Prune brings back exactly the game that was there, and that a drag, a double click or a double tap prunes only once.
 - The balance. Take a simple player who pays one drop a branch and evicts freeloaders. Over eight games, it sets at least a quarter more seeds if it sheds and refills each branch that has aphids, and a quarter more again if it also dries a branch for each band of hermits. That last player sets at least a quarter more than one who pays nothing, never evicts or pays three drops everywhere.
 - That a press on a visible part of a branch means that branch. A test checks thousands of the canvas's own pixels.
 - That a touch with two or more fingers leaves the game as it was. The tests see the browser take over a pinch, but can't read the zoom.
