@@ -27,7 +27,7 @@ data Cut { site: Site, pixel: Point, time: F64 }
 
 var last_cut: Cut? = none
 
-// Whether a press only repeats one that has just pruned. It would find the next branch in its place.
+// Whether a press only repeats one that has just pruned, and would take a neighbor instead.
 fn Cut.is_repeated_by(self, pixel: Point, time: F64) -> Bool {
   time - @time <= double_click_time
     and pixel.distance_to(@pixel) <= double_click_reach
@@ -60,7 +60,10 @@ pub fn press(event: PointerEvent, scene: Scene) {
   }
 
   site = site_to_press(here, event, scene) else return
-  if is_pruning { @last_cut = Cut { site, pixel: here, time: event.time_stamp } }
+  if is_pruning {
+    @last_cut = Cut { site, pixel: here, time: event.time_stamp }
+  }
+
   @sweep = Sweep { pointer: event.id, start: here, latest: here, visited: [site] }
   session.point_at(site)
   session.use_tool(by_finger: event.touch)
