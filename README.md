@@ -85,22 +85,30 @@ These must always hold:
 
 ## What's proved
 
-The page plays by two functions, `Game.spend` and `Game.pass_season`, and the claims reach up to both.
+These are proved of every order and every season, which the page plays by `Game.spend` and `Game.pass_season`.
 
-- **A branch belongs to at most one colony.** Its type has room for only one. It goes to the strongest, with ties and breeding as above. A band settles just where the rules say, or is turned away. Neither harms the tree.
-- **Ants travel only along connected wood.** Every branch grows from another, and is joined just as above. After a season, a colony is only on a branch that it held, one joined to a branch that it held, or the one that its band took. Each branch with new tenants has a route for the replay, on grown wood, from the trunk for a band and otherwise from the colony's own branch next door.
-- **All stinging ants with a clear way to a giraffe come, and no clear way is shorter than theirs.** They go from joined branch to joined branch, on grown wood that no rival holds. They sting as often, and arrive as late, as the rules say, so guards whose own branch has aphids sting once. No branch's ants are counted twice.
+- **A branch belongs to at most one colony.** It goes to the strongest, with ties and breeding as above. A band settles just where the rules say, or is turned away. Fights and bands change nothing but a branch's ants.
+- **Ants travel only along connected wood.** Every branch but the trunk grows from another, and is joined just as above. After a season, a colony is only on a branch that it held, one joined to a branch that it held, or the one that its band took. New tenants have a way there on grown wood: a band from the trunk, and others from their own branch next door.
+- **All stinging ants with a clear way to a giraffe come, by the shortest one.** A clear way goes from joined branch to joined branch, on grown wood that no rival holds. They sting as often, and arrive as late, as the rules say, so guards whose own branch has aphids sting once. No branch's ants are counted twice.
 - **A giraffe leaves when its stings outweigh the leaves within reach.** It takes no bite after that, and goes no sooner unless those leaves are all gone. It reaches just the branches in the table, and takes the highest leaves first. Each bite costs one leaf, and nothing else is harmed.
 - **Aphids die, spread and settle just as above.** They appear only where the flight was bound, or on a branch joined to one that had them before the season and still has. A new game has none, and no order brings any. After every season, only guards' branches have them, and never one that's joined to a hermits' branch. No order changes that.
-- **A season takes the six steps in order, and does nothing else to the tree.** Every giraffe that was on its way browses. Seeds and sugar come from just the leaves that are left, in the amounts above, less what borers and aphids cost. The season's line in the ledger agrees with the leaves lost, the seeds set, the sugar made and the rent paid.
-- **Sugar is whole, and can't be spent before it is made.** In any game, even a saved one, all the sugar is the first 30 or was made in a season of the ledger. An order is accepted exactly when the rules allow it. It then gives what was ordered, at its price, and one that's refused changes nothing. Shed takes just the leaves and the aphids, and neither costs nor refunds anything. As much nectar is refilled as there is sugar for, in the order above.
-- **Prune takes just a branch and those that grow from it.** Until the game is over, it's accepted on every grown branch but the trunk. It never costs or returns sugar, or changes the seeds or the ledger. Every other branch stays just as it was, so no ants move, and a branch that's grown again is bare and vacant. The same visitors still come, but for the flight's branches that have gone. No other order touches the visitors, or any branch but its own.
-- **Visitors keep to their limits.** Those that are drawn for seasons 2 to 40 have no band in the first year, and no more giraffes than the weather allows, each at its own side with something to eat. A band has 3 or 4 ants, and one more from each of years 3, 6 and 9. If enough sides have a leaf that a calf could reach, a dry season always brings a giraffe, and two from year 9, and the rains bring one from year 8. From season 13 there's always a band, and the flight is bound for as many different grown branches as the rules say. Before then there's no flight.
-- **A game lasts forty seasons.** Passing one always ends, and can't panic unless the stack runs out.
-- **Every tree gets the advice that it's the last chance to buy buds** in season 39, and in no other. That the notes show it is only tested.
-- **No control starts a new game** unless the player has said yes, or the page has found that the final count was shown. That it finds this rightly is only tested.
+- **A season takes the six steps in order, and does nothing else to the tree.** Every giraffe that was on its way browses. Seeds and sugar are in the amounts above, counting only the leaves that the giraffes leave. As much nectar is refilled as there is sugar for, in the order above. The season's line in the ledger agrees with the leaves lost, the seeds set, the sugar made and the rent paid.
+- **Sugar is whole, and can't be spent before it is made.** In any game, even a saved one, all the sugar is the first 30 or was made in a season of the ledger.
+- **An order is accepted exactly when the rules allow it.** It then gives what was ordered, at its price, and one that's refused changes nothing. Shed takes just the leaves and the aphids, and neither costs nor refunds anything. Only Prune can change the visitors, or a branch other than the one chosen.
+- **Prune takes just a branch and those that grow from it.** Until the game is over, it's accepted on every grown branch but the trunk. It never costs or returns sugar, or changes the seeds or the ledger. Every other branch stays just as it was, so no ants move, and a branch that's grown again is bare and vacant. The same visitors still come, except that the flight is no longer bound for a branch that has gone.
+- **Visitors keep to their limits** when they're drawn, at the start of seasons 2 to 40.
+  - There are no more giraffes than the weather allows, each at its own side with something to eat. If enough sides have a leaf that a calf could reach, a dry season always brings a giraffe, and two from year 9, and the rains bring one from year 8.
+  - No band comes in the first year, and one always comes from season 13. A band has 3 or 4 ants, and one more from each of years 3, 6 and 9.
+  - No flight comes before season 13. A flight is bound only for different grown branches, and for no more than the rules say. That it's bound for no fewer is only tested.
+- **A game lasts forty seasons.** Ending a season can't hang, and can't crash unless the stack runs out.
+- **The advice that it's the last chance to buy buds** is chosen for every tree in season 39, and in no other. That the notes show it is only tested.
+- **Starting over needs the player's yes,** unless the page has found that the final count was shown. That it finds this rightly, and that New tree and Plant another both go through this check, is only tested.
 
-But for those last two, the proofs stop at site/src/rules/. Apart from passing a season, the claims are about calls that return. They take the table's "ants that a branch holds" and "strength per ant" from the code.
+The proofs leave out three things:
+
+- The page around the rules, but for those last two points. So which branch a press means, Undo, saving, the outlook and the picture are only tested.
+- Two columns of the colonies' table, "ants that a branch holds" and "strength per ant". The proofs take those figures from the code.
+- Hangs and crashes, anywhere but in ending a season.
 
 ## What's checked as it runs
 
@@ -113,13 +121,13 @@ A saved game is checked when it's read. It's set aside if it has:
 - aphids on a branch that guards don't hold
 - a flight that's bound for more than three branches, for one twice or for one that hasn't grown
 
-The player is then told, and gets a new tree, and the best count is kept if it can still be read. This guards against damage, and not against cheating: someone who edits a save within those limits can still give themselves leaves or seeds.
+The player is then told, and gets a new tree, and the best count is kept if it can still be read. This guards against damage, and not against cheating: someone who edits a save within those limits can still give themselves sugar, leaves or seeds.
 
 ## What's only tested
 
-- Those two columns of the colonies' table, in every cell.
+- How many ants a branch holds, and their strength, in every cell of the colonies' table.
 - The sapling and its first calf, and which reason is given for a refusal.
-- That bands come before season 13, that the extra ones after it are hermits, that a flight's branches are equally likely, how often visitors come within the limits above, and how giraffes grow with the years.
+- That bands come before season 13, that the extra ones after it are hermits, that a flight is bound for as many branches as it should be, that they're equally likely, how often visitors come within the limits above, and how giraffes grow with the years.
 - That the outlook and the replay are of the season that really passes, aphids included. Page tests check this after every event.
 - That seasons 1 to 12 play as they did before there were aphids, in six games, and that a real save from then still opens.
 - That a player who never prunes plays as before there was Prune, by the totals of five whole games.
