@@ -1,5 +1,5 @@
 import json
-import test_tabs { BrowserTab, css, open_blank_tab }
+import test_tabs { BrowserTab, css, open_blank_tab, wait }
 import ./picture/geometry { Camera, Point, tip_of }
 import ./rules/game { Game }
 import ./rules/wood { Site }
@@ -52,6 +52,33 @@ pub fn press_at(tab: BrowserTab, point: Point) {
   hover_at(tab, point)
   tab.pointer_down()
   tab.pointer_up()
+}
+
+// Where a point of the scene is, from the window's top left corner.
+pub fn in_window(tab: BrowserTab, point: Point) -> Point {
+  box = tab.bounding_box(css("canvas"))
+  on_canvas(tab, point).plus(box.x, box.y)
+}
+
+// Presses whatever is at a pixel of the window. A dialog's backdrop covers all of it.
+pub fn press_pixel(tab: BrowserTab, pixel: Point, by_finger: Bool = false) {
+  top = css(["dialog.ending", "dialog"].first_where(it => tab.count(css(it)) > 0) else "html")
+  box = tab.bounding_box(top)
+  at = pixel.plus(-box.x, -box.y)
+  if by_finger {
+    tab.finger_down(top, at.x, at.y)
+    tab.finger_up()
+  } else {
+    tab.point_at(top, at.x, at.y)
+    tab.pointer_down()
+    tab.pointer_up()
+  }
+}
+
+pub fn double_press(tab: BrowserTab, pixel: Point, by_finger: Bool = false) {
+  press_pixel(tab, pixel, by_finger: by_finger)
+  wait(100ms)
+  press_pixel(tab, pixel, by_finger: by_finger)
 }
 
 pub fn point_at_branch(tab: BrowserTab, site: Site) { hover_at(tab, tip_of(site)) }
