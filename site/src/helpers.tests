@@ -60,16 +60,27 @@ pub fn in_window(tab: BrowserTab, point: Point) -> Point {
   on_canvas(tab, point).plus(box.x, box.y)
 }
 
-// Presses whatever is at a pixel of the window. A dialog's backdrop covers all of it.
-pub fn press_pixel(tab: BrowserTab, pixel: Point, by_finger: Bool = false) {
+// The top layer of the page, and where a pixel of the window is on it. A dialog's backdrop covers
+// the whole window.
+fn on_top(tab: BrowserTab, pixel: Point) -> (Text, Point) {
   top = css(["dialog.ending", "dialog"].first_where(it => tab.count(css(it)) > 0) else "html")
   box = tab.bounding_box(top)
-  at = pixel.plus(-box.x, -box.y)
+  (top, pixel.plus(-box.x, -box.y))
+}
+
+pub fn hover_pixel(tab: BrowserTab, pixel: Point) {
+  (top, at) = on_top(tab, pixel)
+  tab.point_at(top, at.x, at.y)
+}
+
+// Presses whatever is at a pixel of the window.
+pub fn press_pixel(tab: BrowserTab, pixel: Point, by_finger: Bool = false) {
   if by_finger {
+    (top, at) = on_top(tab, pixel)
     tab.finger_down(top, at.x, at.y)
     tab.finger_up()
   } else {
-    tab.point_at(top, at.x, at.y)
+    hover_pixel(tab, pixel)
     tab.pointer_down()
     tab.pointer_up()
   }
