@@ -16,6 +16,7 @@ It's written in Stet, whose pages are experimental.
 - **Can the trunk be pruned?** No. A tree always has a trunk, and there'd be nothing to grow it again from.
 - **What if a flight of aphids is bound for a pruned branch?** That part of the flight doesn't come, even if the branch is grown again that season, since a flight is bound only for grown branches. The rest of it, the band and the giraffes still come.
 - **What's a double click, for Prune?** A press, by mouse or finger, within half a second and 20 pixels of the last, while the branch that was pruned is still gone. It does nothing.
+- **What if a dialog is closed by a double press?** A press that begins within half a second and 20 pixels of where the closing one was let go does nothing, whatever lies there, and even if it goes on to drag. A dialog that's closed by a key holds up no press.
 - **Does a tie outweigh?** No. Six stings against six leaves cost the tree one leaf.
 - **What if nothing stings?** A giraffe also goes when there's no leaf left within its reach.
 - **Can a colony that has died out come back?** Yes. A wandering band climbs the trunk and walks to the branch where it has the greatest advantage. It slips past rivals on its way, which ants running to a giraffe can't do.
@@ -82,6 +83,7 @@ These must always hold:
 - Pruning never costs or returns sugar, and never changes the seeds already set.
 - Undo after Prune brings back exactly the game that was there.
 - A player who never prunes plays just the same game as before there was Prune.
+- A press that closes a dialog does only what that dialog offered, even if it's doubled.
 
 ## What's proved
 
@@ -132,6 +134,7 @@ The player is then told, and gets a new tree, and the best count is kept if it c
 - That seasons 1 to 12 play as they did before there were aphids, in six games, and that a real save from then still opens.
 - That a player who never prunes plays as before there was Prune, by the totals of five whole games.
 - That Undo after Prune brings back exactly the game that was there, and that a drag, a double click or a double tap prunes only once.
+- That a double press which closes a dialog does nothing more, for every dialog, by mouse or finger, over branches, buttons or another dialog.
 - The balance. Take a simple player who pays one drop a branch and evicts freeloaders. Over eight games, it sets at least a quarter more seeds if it sheds and refills each branch that has aphids, and a quarter more again if it also dries a branch for each band of hermits. That last player sets at least a quarter more than one who pays nothing, never evicts or pays three drops everywhere.
 - That a press on a visible part of a branch means that branch. A test checks thousands of the canvas's own pixels.
 - That a touch with two or more fingers leaves the game as it was. The tests see the browser take over a pinch, but can't read the zoom.

@@ -7,6 +7,7 @@ import ./notes { Notes }
 import ./picture/shapes { CanvasLettering, Lettering }
 import ./session
 import ./stage { Stage }
+import ./stray_presses
 import ./toolbar { Toolbar }
 
 with Lettering = CanvasLettering {}
@@ -17,7 +18,13 @@ claim before session.start_over() {
 }
 
 view Page() {
-  <main class="game light" on.keydown={keys.press_anywhere(event)}>
+  <main
+    class="game light"
+    on.keydown={keys.press_anywhere(event)}
+    on.mount={stray_presses.watch()}
+    on.pointerdown={stray_presses.begin_press(event)}
+    on.pointerup={stray_presses.end_press(event)}
+  >
     <Masthead/>
     <Stage/>
     <Toolbar/>

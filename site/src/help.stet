@@ -2,9 +2,15 @@
 import widgets/dialog
 import widgets/shortcuts
 import ./keys
+import ./stray_presses
 
 pub view Help(on.close) {
-  <dialog.Dialog class="help" aria-label="How to play" on.close={on.close()}>
+  <dialog.Dialog
+    class="help"
+    aria-label="How to play"
+    on.close={on.close()}
+    on.pointerdown={stray_presses.begin_press(event)}
+  >
     <h2 tabindex="-1" autofocus>"How to play"</h2>
     <p>
       "You are a thorn tree, with sunlight for income and giraffes for a problem. Set as many seeds "

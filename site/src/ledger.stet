@@ -3,6 +3,7 @@ import fields
 import extra/data_table
 import widgets/dialog
 import ./rules/game { Entry }
+import ./stray_presses
 
 pub data Row { season: Int, made: Int, rent: Int, eaten: Int, seeds: Int }
 pub Row is fields.Fields
@@ -30,7 +31,12 @@ pub view Ledger(entries: List<Entry>, on.close) {
     is_paged: false,
   )
 
-  <dialog.Dialog class="ledger" aria-label="Ledger" on.close={on.close()}>
+  <dialog.Dialog
+    class="ledger"
+    aria-label="Ledger"
+    on.close={on.close()}
+    on.pointerdown={stray_presses.begin_press(event)}
+  >
     <h2>"Ledger"</h2>
     <p class="muted">
       "The sugar that you made, the nectar that you refilled, the leaves that giraffes ate and the seeds that you set."

@@ -22,16 +22,20 @@ var sweep: Sweep? = none
 const double_click_time = 500.0
 const double_click_reach = 20.0
 
+pub data Press { pixel: Point, time: F64 }
+
+pub fn Press.is_repeated_by(self, next: Press) -> Bool {
+  next.time - @time <= double_click_time and next.pixel.distance_to(@pixel) <= double_click_reach
+}
+
 // The latest press with Prune in hand.
-data Cut { site: Site, pixel: Point, time: F64 }
+data Cut { site: Site, press: Press }
 
 var last_cut: Cut? = none
 
 // Whether a press only repeats one that has just pruned, and would take a neighbor instead.
-fn Cut.is_repeated_by(self, pixel: Point, time: F64) -> Bool {
-  time - @time <= double_click_time
-    and pixel.distance_to(@pixel) <= double_click_reach
-    and not session.game.tree.has(@site)
+fn Cut.is_repeated_by(self, next: Press) -> Bool {
+  @press.is_repeated_by(next) and not session.game.tree.has(@site)
 }
 
 fn in_scene(pixel: Point, event: PointerEvent) -> Point {
@@ -53,15 +57,16 @@ pub fn press(event: PointerEvent, scene: Scene) {
   is_primary = browser.event_of(event.handle)?.as<browser.PointerEvent>()?.is_primary
   if event.button != 0 or is_primary == false { return }
   here = Point(event.x, event.y)
+  this_press = Press { pixel: here, time: event.time_stamp }
   is_pruning = session.tool is some(:prune)
-  if is_pruning and edit @last_cut is some(cut) and cut.is_repeated_by(here, event.time_stamp) {
-    cut.time = event.time_stamp
+  if is_pruning and edit @last_cut is some(cut) and cut.is_repeated_by(this_press) {
+    cut.press.time = this_press.time
     return
   }
 
   site = site_to_press(here, event, scene) else return
   if is_pruning {
-    @last_cut = Cut { site, pixel: here, time: event.time_stamp }
+    @last_cut = Cut { site, press: this_press }
   }
 
   @sweep = Sweep { pointer: event.id, start: here, latest: here, visited: [site] }

@@ -12,6 +12,7 @@ import ./pointer
 import ./rules/calendar { weather_of }
 import ./rules/takeovers { takeovers }
 import ./session
+import ./stray_presses { is_stray }
 
 // It follows the canvas's size, so that a press goes by what was last painted.
 var print = Print {}
@@ -82,7 +83,7 @@ pub view Stage() {
         pointer.watch_fingers(element)
         await animate(element)
       }
-      on.pointerdown={pointer.press(event, current_scene())}
+      on.pointerdown={if not is_stray(event) { pointer.press(event, current_scene()) }}
       on.pointermove={pointer.move(event, current_scene())}
       on.pointerup={pointer.release()}
       on.pointercancel={pointer.release()}

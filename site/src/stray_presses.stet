@@ -1,0 +1,52 @@
+// A dialog is gone after one press, so the second of a double press would land on whatever lay
+// behind it. That's a stray press, and it does nothing.
+import browser
+import ./picture/geometry { Point }
+import ./pointer { Press }
+
+// The latest press to end on a dialog or its backdrop. If the dialog has gone, this closed it.
+data DialogPress { dialog: Element, press: Press }
+
+var latest: DialogPress? = none
+
+// This lasts until the next press begins.
+var is_stopping = false
+
+// A handler that acts as soon as a press begins has to ask this. Any other never hears of it.
+pub fn is_stray(event: PointerEvent) -> Bool {
+  closing = @latest else return false
+  not closing.dialog.is_connected and closing.press.is_repeated_by(press_of(event))
+}
+
+fn press_of(event: PointerEvent) -> Press {
+  Press { pixel: Point(event.client_x, event.client_y), time: event.time_stamp }
+}
+
+// The page calls this, and so does a dialog that the count can open over, since a dialog keeps its
+// `on.pointerdown` to itself. A listener's time stamp won't do, as it ignores a test's clock.
+pub fn begin_press(event: PointerEvent) { @is_stopping = is_stray(event) }
+
+pub fn end_press(event: PointerEvent) {
+  dialog = browser.event_of(event.handle)?.target_element?.closest("dialog") else return
+  @latest = DialogPress { dialog, press: press_of(event) }
+}
+
+// Stops the rest of a stray press at the window, before it reaches any part of the page.
+pub fn watch() {
+  window.on_pointerdown(_ => @is_stopping = false, capture: true)
+  window.on_mousedown(event => stop(event), capture: true)
+  window.on_pointermove(event => if event.buttons != 0 { stop(event) }, capture: true)
+  window.on_pointerup(event => stop(event), capture: true)
+
+  // A click that a key makes has no count.
+  window.on_click(event => if event.detail > 0 { stop(event) }, capture: true)
+
+  // If the dialog is still there, it may now be a key that closes it.
+  window.on_keydown(_ => if @latest?.dialog.is_connected == true { @latest = none }, capture: true)
+}
+
+fn stop(event: Event) {
+  if not @is_stopping { return }
+  event.prevent_default()
+  event.stop_immediate_propagation()
+}
