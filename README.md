@@ -15,7 +15,7 @@ It's written in Stet, whose pages are experimental.
 - **What becomes of the branches that grow from a pruned one?** They go with it, and so does all that's on them, since no branch can hang in the air. One Undo brings them all back.
 - **Can the trunk be pruned?** No. A tree always has a trunk, and there'd be nothing to grow it again from.
 - **What if a flight of aphids is bound for a pruned branch?** That part of the flight doesn't come, even if the branch is grown again that season, since a flight is bound only for grown branches. The rest of it, the band and the giraffes still come.
-- **What's a double click, for Prune?** A press, by mouse or finger, within half a second and 20 pixels of the last, while the branch that was pruned is still gone. It does nothing.
+- **What's a double click, for Prune and Shed?** A press with the same tool, by mouse or finger, within half a second and 20 pixels of the last, while the branch that was pruned is still gone, or the one that was shed is still bare. It does nothing, unless it goes on to drag more than 20 pixels, when Shed takes the branches that it crosses from there. With the other tools, every quick press counts.
 - **What if a dialog is closed by a double press?** A press that begins within half a second and 20 pixels of where the closing one was let go does nothing, whatever lies there, and even if it goes on to drag. A dialog that's closed by a key holds up no press.
 - **Does a tie outweigh?** No. Six stings against six leaves cost the tree one leaf.
 - **What if nothing stings?** A giraffe also goes when there's no leaf left within its reach.
@@ -35,7 +35,7 @@ It's written in Stet, whose pages are experimental.
 
 The tree starts with 30 sugar. A branch costs 6, a leaf 3, a thorn 3 and a bud 10. A drop of nectar costs 1, and 1 more to refill after each season. A branch holds six leaves, three thorns, three drops and one blossom. Only this season's orders can be undone.
 
-**Shed** is free. A branch with aphids drops them and all its leaves, and keeps everything else. Nothing is refunded, and those leaves don't count as eaten. A branch without aphids can't be shed.
+**Shed** is free. A branch with aphids drops them and all its leaves, and keeps everything else. Nothing is refunded, and those leaves don't count as eaten. A branch without aphids can't be shed. A drag sheds each branch that it crosses, and a double click sheds only once.
 
 **Prune** is free. The branch is gone at once, with its leaves, thorns, drops, blossom, ants and aphids. Nothing is refunded, its ants don't move elsewhere, its leaves don't count as eaten, and no more rent is due on it. Its place is an ordinary shoot, which can be grown again in the same season, bare and vacant, at the usual price and by the usual rules. A drag prunes only the branch where it begins, and a double click prunes only once.
 
@@ -84,6 +84,7 @@ These must always hold:
 - Undo after Prune brings back exactly the game that was there.
 - A player who never prunes plays just the same game as before there was Prune.
 - A press that closes a dialog does only what that dialog offered, even if it's doubled.
+- One double click or double tap never sheds or prunes twice.
 
 ## What's proved
 
@@ -133,7 +134,7 @@ The player is then told, and gets a new tree, and the best count is kept if it c
 - That the outlook and the replay are of the season that really passes, aphids included. Page tests check this after every event.
 - That seasons 1 to 12 play as they did before there were aphids, in six games, and that a real save from then still opens.
 - That a player who never prunes plays as before there was Prune, by the totals of five whole games.
-- That Undo after Prune brings back exactly the game that was there, and that a drag, a double click or a double tap prunes only once.
+- That Undo after Prune brings back exactly the game that was there, that a drag prunes only once, and that a double click or a double tap sheds or prunes only once.
 - That a double press which closes a dialog does nothing more, for every dialog, by mouse or finger, over branches, buttons or another dialog.
 - The balance. Take a simple player who pays one drop a branch and evicts freeloaders. Over eight games, it sets at least a quarter more seeds if it sheds and refills each branch that has aphids, and a quarter more again if it also dries a branch for each band of hermits. That last player sets at least a quarter more than one who pays nothing, never evicts or pays three drops everywhere.
 - That a press on a visible part of a branch means that branch. A test checks thousands of the canvas's own pixels.

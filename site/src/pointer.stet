@@ -1,8 +1,10 @@
 // A press uses the tool on a branch, and a sweep uses it once on each branch that it crosses.
-// Prune is too drastic to sweep or to repeat. A pinch is left to the browser.
+// Prune is too drastic to sweep, and it and Shed to repeat. A pinch is left to the browser.
 import browser
 import ./picture/geometry { Camera, Point, nearest_site }
 import ./picture/scene { Scene }
+import ./rules/spending { Order }
+import ./rules/tree { Branch }
 import ./rules/wood { Site }
 import ./session
 
@@ -12,8 +14,8 @@ const slip = 14.0
 // A quick pointer is reported only now and then, so the way between is tried every few pixels.
 const stride = 4.0
 
-// Its points are in the canvas's pixels.
-data Sweep { pointer: Int, start: Point, latest: Point, visited: List<Site> }
+// Its points are in the canvas's pixels. It does nothing within `slack` of its start.
+data Sweep { pointer: Int, start: Point, latest: Point, visited: List<Site>, slack: F64 = slip }
 
 var sweep: Sweep? = none
 
@@ -28,14 +30,14 @@ pub fn Press.is_repeated_by(self, next: Press) -> Bool {
   next.time - @time <= double_click_time and next.pixel.distance_to(@pixel) <= double_click_reach
 }
 
-// The latest press with Prune in hand.
-data Cut { site: Site, press: Press }
+// The latest press that shed or pruned a branch, and what it left there.
+data Cut { order: Order, site: Site, left: Branch?, press: Press }
 
 var last_cut: Cut? = none
 
-// Whether a press only repeats one that has just pruned, and would take a neighbor instead.
+// Whether a press only repeats this one, and would take a neighbor instead.
 fn Cut.is_repeated_by(self, next: Press) -> Bool {
-  @press.is_repeated_by(next) and not session.game.tree.has(@site)
+  session.tool == @order and session.game.tree.sites[@site] == @left and @press.is_repeated_by(next)
 }
 
 fn in_scene(pixel: Point, event: PointerEvent) -> Point {
@@ -58,27 +60,37 @@ pub fn press(event: PointerEvent, scene: Scene) {
   if event.button != 0 or is_primary == false { return }
   here = Point(event.x, event.y)
   this_press = Press { pixel: here, time: event.time_stamp }
-  is_pruning = session.tool is some(:prune)
-  if is_pruning and edit @last_cut is some(cut) and cut.is_repeated_by(this_press) {
+  if edit @last_cut is some(cut) and cut.is_repeated_by(this_press) {
     cut.press.time = this_press.time
+
+    // It may yet turn out to be a drag.
+    @sweep = Sweep {
+      pointer: event.id,
+      start: here,
+      latest: here,
+      visited: [cut.site],
+      slack: double_click_reach,
+    }
+
     return
   }
 
   site = site_to_press(here, event, scene) else return
-  if is_pruning {
-    @last_cut = Cut { site, press: this_press }
-  }
-
   @sweep = Sweep { pointer: event.id, start: here, latest: here, visited: [site] }
   session.point_at(site)
+  before = copy session.game.tree.sites[site]
   session.use_tool(by_finger: event.touch)
+  left = session.game.tree.sites[site]
+  if session.tool is some(order) and order is :shed | :prune and left != before {
+    @last_cut = Cut { order, site, left, press: this_press }
+  }
 }
 
 pub fn move(event: PointerEvent, scene: Scene) {
   here = Point(event.x, event.y)
   var is_sweeping = false
   if @sweep is some(sweep) and sweep.pointer == event.id {
-    is_sweeping = sweep.start.distance_to(here) > slip
+    is_sweeping = sweep.start.distance_to(here) > sweep.slack
     from = copy sweep.latest
     steps = (from.distance_to(here) / stride).ceil().to_int_clamped(1, 1000)
     for step in 1..=steps { sweep_over(from.toward(here, F64(step) / F64(steps)), event) }
@@ -92,7 +104,7 @@ fn sweep_over(pixel: Point, event: PointerEvent) {
   if edit @sweep is some(sweep) {
     sweep.latest = pixel
     site = nearest_wood(pixel, event) else return
-    if sweep.start.distance_to(pixel) <= slip or sweep.visited.has(site) { return }
+    if sweep.start.distance_to(pixel) <= sweep.slack or sweep.visited.has(site) { return }
     sweep.visited.push(site)
     session.point_at(site)
     if session.tool is not some(:prune) { session.use_tool(by_finger: event.touch) }
