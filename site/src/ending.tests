@@ -1,5 +1,5 @@
 import test_tabs { becomes_true, css, role }
-import ./helpers { open_game, skip_season, stored_best, sugar, text_of, use_on }
+import ./helpers { open_game, skip_season, stored_best, stored_game, sugar, text_of, use_on }
 import ./rules/gardeners { Habits, play, shrewd }
 
 with test_tabs
@@ -98,6 +98,19 @@ test "a question that's unanswered when the count opens goes away, and both its 
   }
 
   expect tab.count(css("dialog")) == 0
+}
+
+test "the question also goes when it's another tab that ends the game" {
+  set_time_limit(120s)
+  (tab, other) = (open_game(saved: play(1, Habits {}, seasons: 39)), open_game())
+  tab.click("New tree")
+  other.click("End season")
+  expect tab.count(css("dialog")) == 1
+  tab.press("escape")
+  expect tab.count(css("dialog")) == 0 and stored_game(tab).is_over()
+  tab.click("See the count")
+  tab.click("Plant another")
+  expect text_of(tab, ".season dd") == "Season 1 of 40"
 }
 
 test verdict {

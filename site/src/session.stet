@@ -72,6 +72,9 @@ tested claim if @replay is some(replay) {
     and @game.ledger == replay.before.ledger + [replay.report.entry]
 }
 
+// No question waits behind the count, where it would keep Plant another from working.
+tested claim if @shows_ending { not ask_to_start_over.running }
+
 fn new_game() -> Game { Game(Random.below(1_000_000)) }
 
 fn save() {
