@@ -17,6 +17,7 @@ It's written in Stet, whose pages are experimental.
 - **What if a flight of aphids is bound for a pruned branch?** That part of the flight doesn't come, even if the branch is grown again that season, since a flight is bound only for grown branches. The rest of it, the band and the giraffes still come.
 - **What's a double click, for Prune and Shed?** A press with the same tool, by mouse or finger, within half a second and 20 pixels of the last, while the branch that was pruned is still gone, or the one that was shed is still bare. It does nothing, unless it goes on to drag more than 20 pixels, when Shed takes the branches that it crosses from there. With the other tools, every quick press counts.
 - **What if a dialog is closed by a double press?** A press that begins within half a second and 20 pixels of where the closing one was let go does nothing, whatever lies there, and even if it goes on to drag. A dialog that's closed by a key holds up no press.
+- **What if New tree's question is still open when the count opens?** It goes away, as if cancelled, even if it was another tab that ended the game. The Ledger and How to play stay open under the count.
 - **Does a tie outweigh?** No. Six stings against six leaves cost the tree one leaf.
 - **What if nothing stings?** A giraffe also goes when there's no leaf left within its reach.
 - **Can a colony that has died out come back?** Yes. A wandering band climbs the trunk and walks to the branch where it has the greatest advantage. It slips past rivals on its way, which ants running to a giraffe can't do.
@@ -132,6 +133,7 @@ The player is then told, and gets a new tree, and the best count is kept if it c
 - The sapling and its first calf, and which reason is given for a refusal.
 - That bands come before season 13, that the extra ones after it are hermits, that a flight is bound for as many branches as it should be, that they're equally likely, how often visitors come within the limits above, and how giraffes grow with the years.
 - That the outlook and the replay are of the season that really passes, aphids included. Page tests check this after every event.
+- That no question waits behind the count. Page tests check this after every event too.
 - That seasons 1 to 12 play as they did before there were aphids, in six games, and that a real save from then still opens.
 - That a player who never prunes plays as before there was Prune, by the totals of five whole games.
 - That Undo after Prune brings back exactly the game that was there, that a drag prunes only once, and that a double click or a double tap sheds or prunes only once.

@@ -124,6 +124,12 @@ pub action ask_to_start_over() {
   if is_sure { start_over() }
 }
 
+task withdraw_question {
+  run while @shows_ending
+
+  ask_to_start_over.stop()
+}
+
 pub fn start_over() {
   switch_to(new_game())
   @tool = :branch
