@@ -4,9 +4,9 @@ A game on a canvas. You are an acacia with forty seasons in which to set seed. L
 
 Choose a tool and press a branch, or with any but Prune, drag across several. The notes beside the tree say just what the season will bring, and follow each purchase. Then end the season and watch. By keyboard, 1 to 9 choose a tool, the arrows choose a branch, Enter uses the tool, E ends the season, S skips its replay and Ctrl+Z undoes. The game is saved in the browser.
 
-    stet run --watch    # serves the page
-    stet test           # runs the tests, which need Node 22.15 or later, and Chromium
-    stet prove          # proves the claims
+    stet run --watch       # serves the page
+    stet test --scripts    # runs the tests, which need Node 22.15 or later, and Chromium
+    stet prove             # proves the claims
 
 It's written in Stet, whose pages are experimental.
 
@@ -143,6 +143,7 @@ The player is then told, and gets a new tree, and the best count is kept if it c
 - That a touch with two or more fingers leaves the game as it was. The tests see the browser take over a pinch, but can't read the zoom.
 - That the figures on the scales, the emblems and the Leaves tool's marks are the game's own, and that the scales tip toward the heavier end.
 - That the aphids, their marks and the labels are on the right branches, that labels cover neither each other nor an emblem, and that the canvas's words are 9 pixels or more at 390 pixels wide.
+- That the whole picture comes back by itself when the browser's graphics restart. test/graphics_restart.mjs crashes Chromium's GPU process twice in a new game, and compares every pixel of the page.
 - The rest of the page: its figures, words and drawing, reduced motion, the pointer and keys, undo, saving, the best count, and two tabs on one game. The tests read chosen pixels of the canvas, but not its focus ring. The page has been tried only in Chromium, and its touches only with simulated fingers.
 
 ## The code

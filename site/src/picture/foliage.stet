@@ -26,12 +26,19 @@ pub fn Foliage.new() -> Foliage {
   Foliage { stamps: [leaf_stamp("#5c9a3f"), leaf_stamp("#498637"), leaf_stamp("#79b04b")] }
 }
 
-// An acacia's leaf is a feather of tiny leaflets. A stamp is 56 by 28, at two pixels to the unit.
+// A stamp is 56 by 28, at two pixels to the unit. It's wiped when the browser's graphics restart.
 fn leaf_stamp(color: Str) -> HTMLCanvasElement {
   stamp = document.create_element("canvas")
   stamp.width = 112
   stamp.height = 56
   pen = stamp.get_context("2d") else return stamp
+  paint_leaf(pen, color)
+  stamp.on_contextrestored(_ => paint_leaf(pen, color))
+  stamp
+}
+
+// An acacia's leaf is a feather of tiny leaflets.
+fn paint_leaf(pen: Pen, color: Str) {
   pen.set_transform(2, 0, 0, 2, 56, 28)
   pen.line_cap = :round
   pen.line_join = :round
@@ -40,8 +47,6 @@ fn leaf_stamp(color: Str) -> HTMLCanvasElement {
     stem = Point(F64(pair) * 6.4 - 23.0, 0)
     line(pen, [stem.step(-0.95, length), stem, stem.step(0.95, length)], 3.7, color)
   }
-
-  stamp
 }
 
 pub fn Foliage.draw(self, pen: Pen, growth: Growth, clock: F64) {
