@@ -1,7 +1,11 @@
 // The chosen place is always a grown branch, or a shoot on one.
-import test_tabs { wait }
-import ./helpers { open_game, paint_at, press_branch, stored_game, sugar, text_of, use_on }
-import ./picture/geometry { along }
+import test_tabs { css, wait }
+import ./helpers {
+  on_canvas, open_game, paint_at, point_at_branch, press_branch, stored_game, sugar, text_of,
+  use_on,
+}
+import ./picture/geometry { along, tip_of }
+import ./rules/helpers as trees { full_game }
 
 with test_tabs
 
@@ -30,4 +34,34 @@ test "when Undo takes the branch from under the chosen shoot, that branch's shoo
   expect (text_of(tab, ".inspector h2"), sugar(tab)) == ("Branch 1", 30)
   tab.press("enter")
   expect (text_of(tab, ".inspector h2"), sugar(tab)) == ("Branch 1", 24)
+}
+
+test "the choice moves down as far as it has to when another tab prunes, and no farther" {
+  set_time_limit(120s)
+  (pruned, chosen) =
+    each((1, "The left bough"), (3, "Limb 1"), (7, "Branch 1"), (15, "Twig 1"), (2, "Twig 1"))
+  (tab, other) = (open_game(saved: full_game([])), open_game())
+  point_at_branch(tab, 15)
+  use_on(other, "prune", pruned)
+  expect text_of(tab, ".inspector h2") == chosen
+}
+
+test "the choice moves down when another tab plants a new tree" {
+  set_time_limit(120s)
+  (tab, other) = (open_game(saved: full_game([])), open_game())
+  point_at_branch(tab, 30)
+  other.click("New tree")
+  other.click("Plant")
+  expect text_of(tab, ".inspector h2") == "Limb 4"
+}
+
+test "the choice moves down when a second finger takes back the wood that the first grew" {
+  set_time_limit(120s)
+  tab = open_game(is_phone: true)
+  (branch, twig) = (on_canvas(tab, tip_of(7)), on_canvas(tab, tip_of(15)))
+  tab.finger_down(css("canvas"), branch.x, branch.y)
+  tab.finger_move(css("canvas"), twig.x, twig.y)
+  expect (text_of(tab, ".inspector h2"), sugar(tab)) == ("Twig 1", 18)
+  tab.finger_down(css("h1"), 5, 5, finger: 2)
+  expect (text_of(tab, ".inspector h2"), sugar(tab)) == ("Branch 1", 30)
 }

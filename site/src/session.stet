@@ -47,6 +47,9 @@ pub var tool: Order? = :branch
 const first_cursor: Site = 3
 pub var cursor: Site = first_cursor
 
+// It's always a grown branch, or a shoot on one.
+tested claim @game.tree.has(@cursor) or @game.tree.has(parent(@cursor))
+
 // The branches that can be pointed at. A shoot is one only for the tool that grows it.
 pub live targets = all_sites().filter(site => {
   @game.tree.has(if @tool is some(:branch) { parent(site) } else { site })
