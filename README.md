@@ -27,6 +27,7 @@ It's written in Stet, whose pages are experimental.
 - **Is a bud sold on a nipper's branch?** Yes, since they may be evicted before it opens. If they won't be, the outlook says so, and the order can be undone.
 - **Is rent due after the last season?** Yes. It counts as rent paid, but can't change the seeds.
 - **Which branch does a press mean?** The one whose own part is painted on top there: its wood, emblem, label, marks, aphids, thorns, drops, blossom or leaves. Anywhere else, it's the one whose wood is nearest. Hovering shows which. A leaf counts as a plain oval, parts that sway, throb or unfold count as they are at rest, and the ants, a label's line and the pointer's glow don't count. The Branch tool, and a drag after its first press, go by the nearest wood alone. A drag has to begin on a branch.
+- **What if the chosen place has nothing to grow from?** A reload, an Undo, a pinch or another tab can bring that about. The choice moves down toward the trunk, to the first place that has, and stays there when the wood grows back.
 - **Which branches does the outlook name?** All that the flight is bound for, a band's new home, and any branch that's the only one to be taken by a colony, or gained or lost by aphids. Several are counted instead, and shown by their marks. The labels stay through the replay.
 - **What changes on a small screen?** The canvas's words stop shrinking at 9 pixels. The giraffes' warnings and the replay's counts of seeds are then shorter, and the tools take two rows, or three on the narrowest phones.
 - **What does a second finger do?** It makes the touch a pinch, wherever on the page it lands, and a pinch zooms the page. Whatever the first finger bought is taken back: the tree, the sugar, the save and Undo are as they were before the touch. No finger buys until they have all lifted, and nor do the keys or a mouse while one is on the canvas. A season that has ended meanwhile, or another tab's move, stands.
@@ -86,6 +87,7 @@ These must always hold:
 - A player who never prunes plays just the same game as before there was Prune.
 - A press that closes a dialog does only what that dialog offered, even if it's doubled.
 - One double click or double tap never sheds or prunes twice.
+- The chosen place is always a grown branch, or a shoot on one.
 
 ## What's proved
 
@@ -105,12 +107,13 @@ These are proved of every order and every season, which the page plays by `Game.
   - No band comes in the first year, and one always comes from season 13. A band has 3 or 4 ants, and one more from each of years 3, 6 and 9.
   - No flight comes before season 13. A flight is bound only for different grown branches, and for no more than the rules say. That it's bound for no fewer is only tested.
 - **A game lasts forty seasons.** Ending a season can't hang, and can't crash unless the stack runs out.
+- **A choice that's moved down the tree** stops at the first place that's a grown branch or a shoot on one. That the page moves it whenever it should is only tested.
 - **The advice that it's the last chance to buy buds** is chosen for every tree in season 39, and in no other. That the notes show it is only tested.
 - **Starting over needs the player's yes,** unless the page has found that the final count was shown. That it finds this rightly, and that New tree and Plant another both go through this check, is only tested.
 
 The proofs leave out three things:
 
-- The page around the rules, but for those last two points. So which branch a press means, Undo, saving, the outlook and the picture are only tested.
+- The page around the rules, but for those last three points. So which branch a press means, Undo, saving, the outlook and the picture are only tested.
 - Two columns of the colonies' table, "ants that a branch holds" and "strength per ant". The proofs take those figures from the code.
 - Hangs and crashes, anywhere but in ending a season.
 
@@ -133,7 +136,7 @@ The player is then told, and gets a new tree, and the best count is kept if it c
 - The sapling and its first calf, and which reason is given for a refusal.
 - That bands come before season 13, that the extra ones after it are hermits, that a flight is bound for as many branches as it should be, that they're equally likely, how often visitors come within the limits above, and how giraffes grow with the years.
 - That the outlook and the replay are of the season that really passes, aphids included. Page tests check this after every event.
-- That no question waits behind the count. Page tests check this after every event too.
+- That no question waits behind the count, and that the chosen place is a grown branch or a shoot on one. Page tests check these after every event too.
 - That seasons 1 to 12 play as they did before there were aphids, in six games, and that a real save from then still opens.
 - That a player who never prunes plays as before there was Prune, by the totals of five whole games.
 - That Undo after Prune brings back exactly the game that was there, that a drag prunes only once, and that a double click or a double tap sheds or prunes only once.

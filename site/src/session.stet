@@ -45,7 +45,7 @@ pub var tool: Order? = :branch
 
 // The branch that the player last pointed at. It starts on the one that the first calf is after.
 const first_cursor: Site = 3
-pub var cursor: Site = first_cursor
+pub var cursor: Site = @game.tree.foothold(first_cursor)
 
 // It's always a grown branch, or a shoot on one.
 tested claim @game.tree.has(@cursor) or @game.tree.has(parent(@cursor))
@@ -99,6 +99,7 @@ fn follow_other_tab() {
 
 fn switch_to(game: Game) {
   @game = game
+  keep_cursor_on_tree()
   @is_ending_aside = false
   @replay = none
   settle_orders()
@@ -147,6 +148,9 @@ pub fn choose_tool(order: Order?) {
 
 pub fn point_at(site: Site) { @cursor = site }
 
+// Another game may lack the wood that the chosen place grew from.
+fn keep_cursor_on_tree() { @cursor = @game.tree.foothold(@cursor) }
+
 pub fn use_tool(by_finger: Bool = false) {
   if @replay is not none or @is_pinching { return }
   order = @tool else return
@@ -171,6 +175,7 @@ pub fn begin_pinch() {
   @is_pinching = true
   before = @before_touch.take() else return
   @game = before.game
+  keep_cursor_on_tree()
   @history = before.history
   @refusal = before.refusal
   save()
@@ -188,7 +193,9 @@ pub fn end_touch() {
 
 pub fn undo_order() {
   @refusal = none
-  if @history.undo(edit @game) { save() }
+  if not @history.undo(edit @game) { return }
+  keep_cursor_on_tree()
+  save()
 }
 
 pub fn is_calm() -> Bool { Window.matches_media("(prefers-reduced-motion: reduce)") }

@@ -82,6 +82,18 @@ pub proof fn is_read_truly(tree: Tree, site: Site, colony: Colony) {
   claim tree.nectar() == all_sites().sum(it => tree.sites[it]?.nectar else 0)
 }
 
+// The first place, from this one down to the trunk, that's a grown branch or a shoot on one.
+pub fn Tree.foothold(self, site: Site) -> Site {
+  claim stems_from(site, result) and @has(parent(result))
+  claim every place: Site {
+    if stems_from(site, place) and @has(parent(place)) { stems_from(result, place) }
+  }
+
+  decreases site
+
+  if @has(parent(site)) { site } else { @foothold(parent(site)) }
+}
+
 // Grows a branch, or replaces the one that's there.
 pub fn Tree.set(edit self, site: Site, take branch: Branch) {
   proved require @has(site) or @has(parent(site))
