@@ -1,5 +1,5 @@
 import test_tabs { css, wait }
-import ./helpers { open_game, paint_at, point_at_branch, skip_season, text_of, use_on }
+import ./helpers { open_game, paint_at, point_at_branch, skip_season, sugar, text_of, use_on }
 import ./picture/marks { challenger_place }
 import ./rules/game { Game }
 import ./rules/helpers as trees { farmed, full_game }
@@ -49,6 +49,20 @@ test "one drop invites the nippers, and a second gives the branch to the guards"
   expect text_of(tab, ".holdings") == "2 branches | 1 branch | 1 branch | 1 branch"
   skip_season(tab)
   expect text_of(tab, ".holdings") == "4 branches | 1 branch | 0 branches | 1 branch"
+}
+
+test "the first advice leaves out the calf's box while it's empty" {
+  set_time_limit(120s)
+  welcome = "You are a thorn tree with forty seasons to set seed, and a giraffe is coming."
+  tab = open_game()
+  use_on(tab, "prune", 1)
+  expect text_of(tab, ".advice") == welcome
+  use_on(tab, "branch", 1)
+  expect (text_of(tab, ".advice"), sugar(tab)) == (welcome, 24)
+  use_on(tab, "branch", 3)
+  expect sugar(tab) == 18
+  expect text_of(tab, ".advice")
+    == "{welcome} Give the branch in its dashed box a Thorn and some Nectar, and more guards will meet it."
 }
 
 test "a tree that has never budded is told of its last chance in season 39" {
