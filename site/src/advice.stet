@@ -1,12 +1,19 @@
 // A word of advice for a new player, chosen by the state of the tree.
 import ./rules/calendar { season_count }
 import ./rules/game { Game }
+import ./rules/wood { Site }
 
 pub fn advice(game: Game) -> Text? {
   // Every tree is warned in the last season in which buds are sold, and in no other.
   claim (result
       == "This is your last chance to buy buds. Sugar that's left over counts for nothing.")
     == (game.ledger.size + 2 == season_count)
+
+  // It speaks of the dashed box in the first season, and only while there's a branch in it.
+  claim (result?.contains("dashed box") == true)
+    == (game.ledger.is_empty() and any giraffe in game.visitors.giraffes {
+      any site: Site { game.tree.has(site) and giraffe.can_reach(site) }
+    })
 
   has_flowered = game.seeds() > 0 or game.tree.sites.any(branch => branch?.blossom is not none)
   match game.season() {
