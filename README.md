@@ -108,7 +108,7 @@ These are proved of every order and every season, which the page plays by `Game.
   - No flight comes before season 13. A flight is bound only for different grown branches, and for no more than the rules say. That it's bound for no fewer is only tested.
 - **A game lasts forty seasons.** Ending a season can't hang, and can't crash unless the stack runs out.
 - **A choice that's moved down the tree** stops at the first place that's a grown branch or a shoot on one. That the page moves it whenever it should is only tested.
-- **The advice that it's the last chance to buy buds** is chosen for every tree in season 39, and in no other. That the notes show it is only tested.
+- **The advice that it's the last chance to buy buds** is chosen for every tree in season 39, and in no other. The advice speaks of the dashed box just when it's season 1 and the giraffe can reach a grown branch. That the notes show these, and that the box is drawn round those branches, is only tested.
 - **Starting over needs the player's yes,** unless the page has found that the final count was shown. That it finds this rightly, and that New tree and Plant another both go through this check, is only tested.
 
 The proofs leave out three things:

@@ -3,6 +3,14 @@ import ./rules/calendar { season_count }
 import ./rules/game { Game }
 import ./rules/wood { Site }
 
+const welcome = "You are a thorn tree with forty seasons to set seed, and a giraffe is coming."
+
+fn has_branch_in_reach(game: Game) -> Bool {
+  game.visitors.giraffes.any(
+    giraffe => game.tree.grown_sites().any(site => giraffe.can_reach(site))
+  )
+}
+
 pub fn advice(game: Game) -> Text? {
   // Every tree is warned in the last season in which buds are sold, and in no other.
   claim (result
@@ -17,10 +25,11 @@ pub fn advice(game: Game) -> Text? {
 
   has_flowered = game.seeds() > 0 or game.tree.sites.any(branch => branch?.blossom is not none)
   match game.season() {
-    1 => {
-      "You are a thorn tree with forty seasons to set seed, and a giraffe is coming. Give "
-        + "the branch in its dashed box a Thorn and some Nectar, and more guards will meet it."
+    1 if has_branch_in_reach(game) => {
+      welcome
+        + " Give the branch in its dashed box a Thorn and some Nectar, and more guards will meet it."
     }
+    1 => welcome
     2 => {
       "Leaves are your income, so grow branches and fill them. One thorn and one drop keep "
         + "three guards, which is about enough for one branch."
