@@ -12,7 +12,7 @@ It's written in Stet, whose pages are experimental.
 
 ## Questions that the brief left open
 
-- **What becomes of the branches that grow from a pruned one?** They go with it, and so does all that's on them, since no branch can hang in the air. One Undo brings them all back.
+- **What becomes of the branches that grow from a pruned one?** They go with it, and so does all that's on them, since no branch can hang in the air. Prune's hint says so, and the picture shows no preview. One Undo brings them all back, but not after a reload.
 - **Can the trunk be pruned?** No. A tree always has a trunk, and there'd be nothing to grow it again from.
 - **What if a flight of aphids is bound for a pruned branch?** That part of the flight doesn't come, even if the branch is grown again that season, since a flight is bound only for grown branches. The rest of it, the band and the giraffes still come.
 - **What's a double click, for Prune and Shed?** A press with the same tool, by mouse or finger, within half a second and 20 pixels of the last, while the branch that was pruned is still gone, or the one that was shed is still bare. It does nothing, unless it goes on to drag more than 20 pixels, when Shed takes the branches that it crosses from there. With the other tools, every quick press counts.
@@ -128,7 +128,7 @@ A saved game is checked when it's read. It's set aside if it has:
 - aphids on a branch that guards don't hold
 - a flight that's bound for more than three branches, for one twice or for one that hasn't grown
 
-The player is then told, and gets a new tree, and the best count is kept if it can still be read. This guards against damage, and not against cheating: someone who edits a save within those limits can still give themselves sugar, leaves or seeds.
+The player is then told, and gets a new tree, and the best count is kept if it can still be read. A save that's cut short may lose it. This guards against damage, and not against cheating: someone who edits a save within those limits can still give themselves sugar, leaves or seeds.
 
 ## What's only tested
 

@@ -41,7 +41,7 @@ test "the nippers' limb is cut off for nothing, stays off, and owes no rent" {
   tab.press("9")
   expect text_of(tab, ".tool-prune b, .tool-prune small") == "Prune | free"
   expect text_of(tab, ".hint")
-    == "Cut off a branch, and lose all that's on it. Nothing is refunded."
+    == "Cut off a branch, with all that's on it and all that grows from it. Nothing is refunded."
   wait(1s)
   (wood, leaf) = (along(limb_3, 0.2), tip_of(limb_3).plus(-38, -4))
   expect paint_at(tab, wood) == "#a07c54" and is_green_at(tab, leaf)

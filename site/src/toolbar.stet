@@ -25,7 +25,7 @@ table purpose(order: Order) -> Str {
   :less_nectar => "Take a drop away to cut your rent. A dry branch favors hermits and borers."
   :bud         => "A bud opens this season. At the end of the next, it sets a seed per leaf on its branch."
   :shed        => "Rid a branch of its aphids by dropping all its leaves. Nothing is refunded."
-  :prune       => "Cut off a branch, and lose all that's on it. Nothing is refunded."
+  :prune       => "Cut off a branch, with all that's on it and all that grows from it. Nothing is refunded."
 }
 
 fn price_tag(tool: Tool) -> Text {
