@@ -1,6 +1,6 @@
 import test_tabs { css }
 import ./helpers { open_game, press_branch, skip_season, stored_game, sugar, text_of, use_on }
-import ./rules/helpers as trees { farmed, full_game, game_with, tree_of }
+import ./rules/helpers as trees { farmed, full_game, game_with, held, tree_of }
 import ./rules/tree { Branch }
 import ./rules/wood { all_sites }
 
@@ -55,5 +55,22 @@ test "the Branch tool's hint says that the tree is full, once the last shoot has
   }
 
   tab.click("Undo")
+  expect text_of(tab, ".hint").starts_with("Press a +")
+}
+
+const all_nipped = "Nippers bite off every shoot that's left. Evict them first."
+
+test "with only nipped shoots left, the Branch tool says to evict the nippers" {
+  set_time_limit(120s)
+  var game = full_game([(14, held(:nippers, 3, thorns: 1, nectar: 1, leaves: 6))])
+  for twig in [29, 30] { game.spend(:prune, twig) }
+  tab = open_game(saved: game)
+  expect text_of(tab, ".hint") == all_nipped
+  press_branch(tab, 3)
+  expect text_of(tab, ".hint.refused") == all_nipped
+  use_on(tab, "prune", 15)
+  expect text_of(tab, ".hint")
+    == "Cut off a branch, with all that's on it and all that grows from it. Nothing is refunded."
+  tab.click(css(".tool-branch"))
   expect text_of(tab, ".hint").starts_with("Press a +")
 }
