@@ -1,8 +1,11 @@
+import json
+import random
 import test_tabs { css }
 import ./helpers { open_game, press_branch, skip_season, stored_game, sugar, text_of, use_on }
+import ./picture/shapes { Lettering, NoLettering, next_words }
 import ./rules/helpers as trees { farmed, full_game, game_with, held, tree_of }
 import ./rules/tree { Branch }
-import ./rules/wood { all_sites }
+import ./rules/wood { Site, all_sites, parent, site_count, trunk }
 
 with test_tabs
 
@@ -73,4 +76,37 @@ test "with only nipped shoots left, the Branch tool says to evict the nippers" {
     == "Cut off a branch, with all that's on it and all that grows from it. Nothing is refunded."
   tab.click(css(".tool-branch"))
   expect text_of(tab, ".hint").starts_with("Press a +")
+}
+
+test "on any tree, the Branch tool's hint and refusal agree with the shoots in the picture"
+    with Lettering = NoLettering {} {
+  set_time_limit(300s)
+  tab = open_game()
+  var rng = random.new(1), seen = Set<Text>()
+  for round in 0..15 {
+    // Up to two branches are missing, and nippers often hold the ones that they grew from.
+    cuts = List.filled_by(round % 3, _ => Site(1 + rng.below(site_count - 1)))
+    nipped = cuts.filter(_ => rng.below(3) > 0).map(site => (parent(site), held(:nippers, 2)))
+    var game = full_game(nipped)
+    for site in cuts {
+      if game.tree.has(site) { game.spend(:prune, site) }
+    }
+
+    tab.store(:local, "acacia", json.encode(session.Saved { game }))
+    signs = next_words().map(it => it.words)
+    expected = if signs.has("+") {
+      "Press a +"
+    } else if signs.has("×") {
+      all_nipped
+    } else {
+      "The tree is full"
+    }
+
+    expect text_of(tab, ".hint").starts_with(expected)
+    press_branch(tab, trunk)
+    expect text_of(tab, ".hint.refused").contains(expected)
+    seen.add(expected)
+  }
+
+  expect seen.size == 3
 }
