@@ -28,6 +28,7 @@ It's written in Stet, whose pages are experimental.
 - **Is rent due after the last season?** Yes. It counts as rent paid, but can't change the seeds.
 - **Which branch does a press mean?** The one whose own part is painted on top there: its wood, emblem, label, marks, aphids, thorns, drops, blossom or leaves. Anywhere else, it's the one whose wood is nearest. Hovering shows which. A leaf counts as a plain oval, parts that sway, throb or unfold count as they are at rest, and the ants, a label's line and the pointer's glow don't count. The Branch tool, and a drag after its first press, go by the nearest wood alone. A drag has to begin on a branch.
 - **What if the chosen place has nothing to grow from?** A reload, an Undo, a pinch or another tab can bring that about. The choice moves down toward the trunk, to the first place that has, and stays there when the wood grows back.
+- **What does the page say when there's nothing to point to?** With no + in the picture, the Branch tool's hint and its refusal on a grown branch say that the tree is full, or that nippers bite off every shoot that's left. While the first calf's dashed box is empty, the advice leaves it out.
 - **Which branches does the outlook name?** All that the flight is bound for, a band's new home, and any branch that's the only one to be taken by a colony, or gained or lost by aphids. Several are counted instead, and shown by their marks. The labels stay through the replay.
 - **What changes on a small screen?** The canvas's words stop shrinking at 9 pixels. The giraffes' warnings and the replay's counts of seeds are then shorter, and the tools take two rows, or three on the narrowest phones.
 - **What does a second finger do?** It makes the touch a pinch, wherever on the page it lands, and a pinch zooms the page. Whatever the first finger bought is taken back: the tree, the sugar, the save and Undo are as they were before the touch. No finger buys until they have all lifted, and nor do the keys or a mouse while one is on the canvas. A season that has ended meanwhile, or another tab's move, stands.
@@ -144,6 +145,7 @@ The player is then told, and gets a new tree, and the best count is kept if it c
 - The balance. Take a simple player who pays one drop a branch and evicts freeloaders. Over eight games, it sets at least a quarter more seeds if it sheds and refills each branch that has aphids, and a quarter more again if it also dries a branch for each band of hermits. That last player sets at least a quarter more than one who pays nothing, never evicts or pays three drops everywhere.
 - That a press on a visible part of a branch means that branch. A test checks thousands of the canvas's own pixels.
 - That a touch with two or more fingers leaves the game as it was. The tests see the browser take over a pinch, but can't read the zoom.
+- That the Branch tool's hint and refusal speak of a + just when the tree has one.
 - That the figures on the scales, the emblems and the Leaves tool's marks are the game's own, and that the scales tip toward the heavier end.
 - That the aphids, their marks and the labels are on the right branches, that labels cover neither each other nor an emblem, and that the canvas's words are 9 pixels or more at 390 pixels wide.
 - That the whole picture comes back by itself when the browser's graphics restart. test/graphics_restart.mjs crashes Chromium's GPU process twice in a new game, and compares every pixel of the page.

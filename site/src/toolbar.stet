@@ -1,7 +1,8 @@
 // The tools under the picture, and the button that lets a season pass.
 import icons { Icon }
-import ./rules/spending { Order }
-import ./rules/wood { site_count }
+import ./rules/spending { Order, misfit }
+import ./rules/tree { Tree }
+import ./rules/wood { all_sites }
 import ./session
 import ./words { explain }
 
@@ -38,11 +39,19 @@ fn price_tag(tool: Tool) -> Text {
   }
 }
 
-const full_tree = "The tree is full, with no shoot left to grow."
+// What's said in place of "Press a +", if the picture has none.
+fn why_nothing_can_grow(tree: Tree) -> Text? {
+  reasons = all_sites().map(site => misfit(tree, :branch, site))
+  if reasons.has(none) { return none }
+  if reasons.has(:nipped) {
+    "Nippers bite off every shoot that's left. Evict them first."
+  } else {
+    "The tree is full, with no shoot left to grow."
+  }
+}
 
 pub view Toolbar() {
-  // A full tree has no + for a hint to point to.
-  live is_full = session.shown.tree.grown_sites().size == site_count
+  live dead_end = why_nothing_can_grow(session.shown.tree)
 
   <div class="toolbar">
     <p
@@ -51,13 +60,17 @@ pub view Toolbar() {
       role="status"
     >
       if session.refusal is some(refusal) {
-        if refusal == :already_grown and @is_full { {full_tree} } else { {explain(refusal)} }
+        if refusal == :already_grown and @dead_end is some(words) {
+          {words}
+        } else {
+          {explain(refusal)}
+        }
       } else if session.is_save_unreadable {
         "Your saved game couldn't be read. Your next move will save this tree in its place."
       } else if session.shown.is_over() {
         {explain(:game_over)}
       } else if session.tool is some(order) {
-        if order == :branch and @is_full { {full_tree} } else { {purpose(order)} }
+        if order == :branch and @dead_end is some(words) { {words} } else { {purpose(order)} }
       } else {
         "Press a branch to see who lives there, and who wants to."
       }
