@@ -153,7 +153,7 @@ The player is then told, and gets a new tree, and the best count is kept if it c
 
 ## The code
 
-site/src/rules/ has the rules and their claims, with no vars or views. site/src/picture/ draws a scene and turns a season's report into a replay. Each part that can be pressed has its hit test beside its drawing, and `Scene.site_at` has to follow the layers of `draw_scene`. Words are painted through the port `Lettering`, where tests read them. In site/src/, session.stet has the state, and the other files have the controls and the words.
+site/src/rules/ has the rules and their claims, with no vars or views. site/src/picture/ draws a scene and turns a season's report into a replay. Each part that can be pressed has its hit test beside its drawing, and `Scene.site_at` has to follow the layers of `draw_scene`. Words are painted through the port `Lettering`, where tests read them. In site/src/, session.stet has the state, stray_presses.stet stops a second press from landing behind a dialog, and the other files have the controls and the words.
 
 The page uses Stet's look, icons, dialog, tooltips, shortcuts, undo and data_table. It leaves out three parts that might have fitted:
 

@@ -1,5 +1,6 @@
 // A press uses the tool on a branch, and a sweep uses it once on each branch that it crosses.
-// Prune is too drastic to sweep, and it and Shed to repeat. A pinch is left to the browser.
+// Prune is too drastic to sweep, and a double click sheds or prunes only once. A pinch is left to
+// the browser.
 import browser
 import ./picture/geometry { Camera, Point, nearest_site }
 import ./picture/scene { Scene }
