@@ -6,28 +6,29 @@ import ./helpers {
 }
 import ./picture/geometry { along, tip_of }
 import ./rules/helpers as trees { full_game }
+import ./rules/places { branch, left_bough, limb, right_bough, twig }
 
 with test_tabs
 
 test "after the left bough is pruned and the page reloaded, that bough's shoot is chosen" {
   set_time_limit(120s)
   tab = open_game(is_calm: true)
-  use_on(tab, "prune", 1)
+  use_on(tab, "prune", left_bough)
   wait(500ms)
-  unlit = paint_at(tab, along(3, 0.9))
+  unlit = paint_at(tab, along(limb(1), 0.9))
   tab.reload()
   wait(500ms)
   expect text_of(tab, ".inspector") == "The left bough This shoot hasn't grown yet."
-  expect paint_at(tab, along(3, 0.9)) == unlit
+  expect paint_at(tab, along(limb(1), 0.9)) == unlit
 
   for key in ["1", "enter"] { tab.press(key) }
-  expect stored_game(tab).tree.has(1)
+  expect stored_game(tab).tree.has(left_bough)
   expect (text_of(tab, ".inspector h2"), sugar(tab)) == ("The left bough", 24)
 }
 
 test "when Undo takes the branch from under the chosen shoot, that branch's shoot is chosen" {
   tab = open_game()
-  press_branch(tab, 7)
+  press_branch(tab, branch(1))
   tab.press("up")
   expect text_of(tab, ".inspector h2") == "Twig 1"
   tab.press("ctrl+z")
@@ -38,10 +39,15 @@ test "when Undo takes the branch from under the chosen shoot, that branch's shoo
 
 test "the choice moves down as far as it has to when another tab prunes, and no farther" {
   set_time_limit(120s)
-  (pruned, chosen) =
-    each((1, "The left bough"), (3, "Limb 1"), (7, "Branch 1"), (15, "Twig 1"), (2, "Twig 1"))
+  (pruned, chosen) = each(
+    (left_bough, "The left bough"),
+    (limb(1), "Limb 1"),
+    (branch(1), "Branch 1"),
+    (twig(1), "Twig 1"),
+    (right_bough, "Twig 1"),
+  )
   (tab, other) = (open_game(saved: full_game([])), open_game())
-  point_at_branch(tab, 15)
+  point_at_branch(tab, twig(1))
   use_on(other, "prune", pruned)
   expect text_of(tab, ".inspector h2") == chosen
 }
@@ -49,7 +55,7 @@ test "the choice moves down as far as it has to when another tab prunes, and no 
 test "the choice moves down when another tab plants a new tree" {
   set_time_limit(120s)
   (tab, other) = (open_game(saved: full_game([])), open_game())
-  point_at_branch(tab, 30)
+  point_at_branch(tab, twig(16))
   other.click("New tree")
   other.click("Plant")
   expect text_of(tab, ".inspector h2") == "Limb 4"
@@ -58,9 +64,9 @@ test "the choice moves down when another tab plants a new tree" {
 test "the choice moves down when a second finger takes back the wood that the first grew" {
   set_time_limit(120s)
   tab = open_game(is_phone: true)
-  (branch, twig) = (on_canvas(tab, tip_of(7)), on_canvas(tab, tip_of(15)))
-  tab.finger_down(css("canvas"), branch.x, branch.y)
-  tab.finger_move(css("canvas"), twig.x, twig.y)
+  (start, end) = (on_canvas(tab, tip_of(branch(1))), on_canvas(tab, tip_of(twig(1))))
+  tab.finger_down(css("canvas"), start.x, start.y)
+  tab.finger_move(css("canvas"), end.x, end.y)
   expect (text_of(tab, ".inspector h2"), sugar(tab)) == ("Twig 1", 18)
   tab.finger_down(css("h1"), 5, 5, finger: 2)
   expect (text_of(tab, ".inspector h2"), sugar(tab)) == ("Branch 1", 30)

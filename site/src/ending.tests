@@ -1,6 +1,7 @@
 import test_tabs { becomes_true, css, role }
 import ./helpers { open_game, skip_season, stored_best, stored_game, sugar, text_of, use_on }
 import ./rules/gardeners { Habits, play, shrewd }
+import ./rules/wood { trunk }
 
 with test_tabs
 
@@ -8,13 +9,13 @@ test "the fortieth season ends with a count, which stands as the best in the nex
   set_time_limit(120s)
   var game = play(9, shrewd, seasons: 39)
   tab = open_game(saved: game)
-  use_on(tab, "bud", 0)
+  use_on(tab, "bud", trunk)
   expect text_of(tab, ".hint") == "A bud needs two seasons, and this is your last."
   skip_season(tab)
   expect text_of(tab, ".ending h2") == "1,086 seeds"
   tab.click("Look at the tree")
   left_over = sugar(tab)
-  use_on(tab, "thorn", 0)
+  use_on(tab, "thorn", trunk)
   expect sugar(tab) == left_over
   expect text_of(tab, ".hint") == "Your forty seasons are over."
   tab.click("See the count")

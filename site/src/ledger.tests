@@ -1,6 +1,7 @@
 import test_tabs
 import ./helpers { open_game, skip_season, text_of, use_on }
 import ./rules/game { Game }
+import ./rules/places { left_bough }
 
 with test_tabs
 
@@ -10,7 +11,7 @@ test "the ledger lists each season, and a bud's seeds come in the second" {
   tab.click("Ledger")
   expect tab.is_visible("No season has passed yet.")
   tab.click("Close")
-  use_on(tab, "bud", 1)
+  use_on(tab, "bud", left_bough)
   skip_season(tab)
   expect text_of(tab, ".seeds dd") == "0"
   expect tab.is_visible("You set 6 seeds.")

@@ -4,6 +4,7 @@ import ./picture/marks { challenger_place }
 import ./rules/game { Game }
 import ./rules/helpers as trees { farmed, full_game }
 import ./rules/newcomers { Band }
+import ./rules/places { branch, left_bough, limb, right_bough, twig }
 import ./rules/visitors { Visitors }
 
 with test_tabs
@@ -15,9 +16,9 @@ test "the outlook follows each purchase" {
     "Guards take limb 2.",
     "You make 26 sugar, and pay 3 in nectar.",
   ]
-  use_on(tab, "thorn", 3)
-  use_on(tab, "nectar", 3)
-  use_on(tab, "bud", 5)
+  use_on(tab, "thorn", limb(1))
+  use_on(tab, "nectar", limb(1))
+  use_on(tab, "bud", limb(3))
   expect tab.texts(css(".outlook li")) == [
     "A giraffe calf on the left gets nothing: 8 stings against 6 leaves.",
     "Guards take limb 2.",
@@ -28,24 +29,24 @@ test "the outlook follows each purchase" {
 
 test "the branch that's pointed at shows its tenants and their rivals" {
   tab = open_game()
-  point_at_branch(tab, 2)
+  point_at_branch(tab, right_bough)
   expect text_of(tab, ".inspector h2") == "The right bough"
   expect text_of(tab, ".inspector dd") == "6/6 | 1/3 | 0/3 | none"
   expect text_of(tab, ".rivals b") == "guards 1 | nippers 1 | hermits 6 | borers 2"
-  use_on(tab, "nectar", 2)
+  use_on(tab, "nectar", right_bough)
   expect text_of(tab, ".rivals b") == "guards 2 | nippers 3 | hermits 2 | borers 1"
-  point_at_branch(tab, 1)
+  point_at_branch(tab, left_bough)
   expect text_of(tab, ".tenancy") == "Held by guards: 2 ants, with room for 3."
 }
 
 test "one drop invites the nippers, and a second gives the branch to the guards" {
   tab = open_game()
-  use_on(tab, "nectar", 2)
+  use_on(tab, "nectar", right_bough)
   wait(500ms)
-  expect paint_at(tab, challenger_place(2).plus(-5, 0)) == "#8a3fc4"
-  use_on(tab, "nectar", 2)
+  expect paint_at(tab, challenger_place(right_bough).plus(-5, 0)) == "#8a3fc4"
+  use_on(tab, "nectar", right_bough)
   wait(500ms)
-  expect paint_at(tab, challenger_place(2).plus(-5, 0)) == "#cf3a22"
+  expect paint_at(tab, challenger_place(right_bough).plus(-5, 0)) == "#cf3a22"
   expect text_of(tab, ".holdings") == "2 branches | 1 branch | 1 branch | 1 branch"
   skip_season(tab)
   expect text_of(tab, ".holdings") == "4 branches | 1 branch | 0 branches | 1 branch"
@@ -55,11 +56,11 @@ test "the first advice leaves out the calf's box while it's empty" {
   set_time_limit(120s)
   welcome = "You are a thorn tree with forty seasons to set seed, and a giraffe is coming."
   tab = open_game()
-  use_on(tab, "prune", 1)
+  use_on(tab, "prune", left_bough)
   expect text_of(tab, ".advice") == welcome
-  use_on(tab, "branch", 1)
+  use_on(tab, "branch", left_bough)
   expect (text_of(tab, ".advice"), sugar(tab)) == (welcome, 24)
-  use_on(tab, "branch", 3)
+  use_on(tab, "branch", limb(1))
   expect sugar(tab) == 18
   expect text_of(tab, ".advice")
     == "{welcome} Give the branch in its dashed box a Thorn and some Nectar, and more guards will meet it."
@@ -78,14 +79,14 @@ test "a tree that has never budded is told of its last chance in season 39" {
 
 test "the outlook turns against the aphids as soon as a branch is dried for the hermits" {
   band = Band { colony: :hermits, ants: 4 }
-  tab = open_game(saved: full_game([(19, farmed)], visitors: Visitors { band }))
+  tab = open_game(saved: full_game([(twig(5), farmed)], visitors: Visitors { band }))
   expect tab.texts(css(".outlook li")) == [
     "A band of 4 hermits climbs the trunk, but finds no home.",
     "Aphids gain 2 branches.",
     "Aphids cost you 3 sugar.",
     "You make 187 sugar, and pay 31 in nectar.",
   ]
-  use_on(tab, "dry_up", 9)
+  use_on(tab, "dry_up", branch(3))
   expect tab.texts(css(".outlook li")) == [
     "A band of 4 hermits climbs the trunk and takes branch 3.",
     "Aphids lose twig 5.",
@@ -94,11 +95,11 @@ test "the outlook turns against the aphids as soon as a branch is dried for the 
 }
 
 test "a branch's notes say if it has aphids" {
-  tab = open_game(saved: full_game([(19, farmed)]))
+  tab = open_game(saved: full_game([(twig(5), farmed)]))
   tab.click(css(".tool-look"))
-  point_at_branch(tab, 19)
+  point_at_branch(tab, twig(5))
   expect text_of(tab, ".inspector .aphids") == "It has aphids, so its guards sting only once."
-  point_at_branch(tab, 20)
+  point_at_branch(tab, twig(6))
   expect text_of(tab, ".inspector .aphids") == ""
 }
 

@@ -1,8 +1,10 @@
 import ./rules/gardeners { Habits, play, shrewd }
 import ./rules/giraffe { Giraffe }
 import ./rules/helpers { aphid_sites, farmed, full_game, game_with, held, tree_of }
+import ./rules/places { branch, left_bough, limb, right_bough, twig }
 import ./rules/tree { Branch }
 import ./rules/visitors { Visitors }
+import ./rules/wood { trunk }
 
 fn words_for(game: Game) -> List<Text> {
   outlook(game, game.forecast() else panic("The game isn't over.")).map(line => line.words)
@@ -10,8 +12,8 @@ fn words_for(game: Game) -> List<Text> {
 
 test "a giraffe that strips all it can reach isn't said to be driven off" {
   giraffe = Giraffe { stature: :bull, side: :right }
-  found = tree_of([(6, Branch { leaves: 2 })])
-  line = visit_line(Visit { giraffe, found, swarm: [], leaves: 2, bites: [6, 6] })
+  found = tree_of([(limb(4), Branch { leaves: 2 })])
+  line = visit_line(Visit { giraffe, found, swarm: [], leaves: 2, bites: [limb(4), limb(4)] })
   expect line.words == "A giraffe bull on the right eats all it can reach: 2 leaves, for 0 stings."
 }
 
@@ -22,7 +24,7 @@ test "each of two giraffes has its line" {
 
 test "several takeovers are counted in one line" {
   var game = Game(1)
-  for site in [7, 8] { game.spend(:branch, site) }
+  for site in [branch(1), branch(2)] { game.spend(:branch, site) }
   expect words_for(game).has("Guards take 3 branches.")
 }
 
@@ -45,12 +47,12 @@ test "a band is announced with the branch that it goes on to take" {
 test "nectar that can't be refilled gets a warning" {
   var game = Game(1)
   _ = game.pass_season()
-  for site in [7, 8, 6] { game.spend(:branch, site) }
+  for site in [branch(1), branch(2), limb(4)] { game.spend(:branch, site) }
   for site in 0..9 {
     while game.refusal(:nectar, site) is none { game.spend(:nectar, site) }
   }
 
-  game.spend(:bud, 1)
+  game.spend(:bud, left_bough)
 
   // One sugar is left, a dry season makes 15 with the borers gone, and 27 drops are due.
   expect words_for(game).has("You can't refill 11 drops of nectar.")
@@ -58,7 +60,10 @@ test "nectar that can't be refilled gets a warning" {
 
 test "the flight's branches are all named, and so is a lone gain or loss" {
   hermits = held(:hermits, 2, thorns: 1, leaves: 6)
-  game = full_game([(3, farmed), (7, hermits)], visitors: Visitors { flight: [1, 15, 16] })
+  game = full_game([(limb(1), farmed), (branch(1), hermits)], visitors: Visitors {
+    flight: [left_bough, twig(1), twig(2)],
+  })
+
   expect words_for(game) == [
     "A flight of aphids is bound for the left bough, twig 1 and twig 2.",
     "Aphids lose limb 1.",
@@ -70,7 +75,7 @@ test "the flight's branches are all named, and so is a lone gain or loss" {
 
 test "aphids are said to cost only the sugar that there is for them to drink" {
   farm = Branch { ..held(:guards, 1, leaves: 1), has_aphids: true }
-  game = game_with(tree_of([(0, farm), (1, farm), (2, farm)]), season: 14)
+  game = game_with(tree_of([(trunk, farm), (left_bough, farm), (right_bough, farm)]), season: 14)
   expect game.map(words_for)
     == ["Aphids cost you 1 sugar.", "You make 4 sugar, and pay 0 in nectar."]
 }
@@ -88,7 +93,7 @@ test "through a whole game, the outlook tells what aphids go on to gain, lose an
       if sites.is_empty() { continue }
       said.add(verb)
       expected.push(
-        "Aphids {verb} {if sites.size == 1 { site_name(sites[0]) } else { "{sites.size} branches" }}."
+        "Aphids {verb} {if sites.size == 1 { site_name(sites[trunk]) } else { "{sites.size} branches" }}."
       )
     }
 

@@ -10,70 +10,71 @@ import ./picture/marks { challenger_place, missing_leaves_place }
 import ./rules/game { Game }
 import ./rules/gardeners { Habits, play }
 import ./rules/helpers as trees { aphid_sites, farmed, full_game }
-import ./rules/wood { all_sites, site_count }
+import ./rules/places { branch, left_bough, limb, right_bough, twig }
+import ./rules/wood { all_sites, site_count, trunk }
 
 with test_tabs
 
 test "pressing a shoot grows a branch, and pressing it again costs nothing" {
   tab = open_game()
-  press_branch(tab, 6)
+  press_branch(tab, limb(4))
   wait(1s)
   expect sugar(tab) == 24
-  expect paint_at(tab, along(6, 0.5)) == "#a07c54"
-  press_branch(tab, 6)
+  expect paint_at(tab, along(limb(4), 0.5)) == "#a07c54"
+  press_branch(tab, limb(4))
   expect sugar(tab) == 24
   expect text_of(tab, ".hint") == "That branch has already grown. Press a + to grow a new one."
 }
 
 test "sugar can't be spent until a season has made it" {
   tab = open_game()
-  use_on(tab, "leaves", 0)
-  press_branch(tab, 4)
+  use_on(tab, "leaves", trunk)
+  press_branch(tab, limb(2))
   expect sugar(tab) == 0
-  use_on(tab, "thorn", 4)
+  use_on(tab, "thorn", limb(2))
   expect text_of(tab, ".hint") == "You haven't made enough sugar for that yet."
   skip_season(tab)
 
   // The calf leaves 33 leaves, the bark makes 4, the beetles drink 1 and the rent is 3.
   expect sugar(tab) == 33
-  press_branch(tab, 4)
+  press_branch(tab, limb(2))
   expect sugar(tab) == 30
 }
 
 test "a sweep buys once for each branch, and ends when the button is let go" {
   tab = open_game()
   tab.click(css(".tool-thorn"))
-  point_at_branch(tab, 3)
+  point_at_branch(tab, limb(1))
   tab.pointer_down()
-  for site in [1, 3, 1] { point_at_branch(tab, site) }
+  for site in [left_bough, limb(1), left_bough] { point_at_branch(tab, site) }
   tab.pointer_up()
-  point_at_branch(tab, 4)
+  point_at_branch(tab, limb(2))
   expect sugar(tab) == 24
 }
 
 test "a touch that the browser cancels ends the sweep" {
   tab = open_game()
   tab.click(css(".tool-thorn"))
-  at = on_canvas(tab, tip_of(3))
+  at = on_canvas(tab, tip_of(limb(1)))
   tab.finger_down(css("canvas"), at.x, at.y)
   tab.cancel_touch()
-  point_at_branch(tab, 4)
+  point_at_branch(tab, limb(2))
   expect sugar(tab) == 27
 }
 
 test "the open sky, a nipped shoot and the Look tool all cost nothing" {
   tab = open_game()
-  press_branch(tab, 30)
-  press_branch(tab, 11)
+  press_branch(tab, twig(16))
+  press_branch(tab, branch(5))
   expect text_of(tab, ".hint") == "Nippers bite off every shoot here. Evict them first."
-  use_on(tab, "look", 4)
+  use_on(tab, "look", limb(2))
   expect sugar(tab) == 30
 }
 
 test "a press that slips onto the next branch buys only once" {
   tab = open_game()
   tab.click(css(".tool-thorn"))
-  (start, end) = (on_canvas(tab, along(4, 0.09)), on_canvas(tab, along(4, 0.215)))
+  (start, end) = (on_canvas(tab, along(limb(2), 0.09)), on_canvas(tab, along(limb(2), 0.215)))
   tab.point_at(css("canvas"), start.x, start.y)
   expect text_of(tab, ".inspector h2") == "The left bough"
   tab.pointer_down()
@@ -85,38 +86,38 @@ test "a press that slips onto the next branch buys only once" {
 test "a sweep ends when the button is let go outside the canvas" {
   tab = open_game()
   tab.click(css(".tool-thorn"))
-  point_at_branch(tab, 3)
+  point_at_branch(tab, limb(1))
   tab.pointer_down()
   tab.point_at(css(".masthead h1"), 5, 5)
   tab.pointer_up()
-  point_at_branch(tab, 4)
+  point_at_branch(tab, limb(2))
   expect (text_of(tab, ".inspector h2"), sugar(tab)) == ("Limb 2", 27)
 }
 
 test "a right click buys nothing" {
   tab = open_game()
-  point_at_branch(tab, 6)
+  point_at_branch(tab, limb(4))
   tab.right_click(css("canvas"))
   expect sugar(tab) == 30
-  press_branch(tab, 6)
+  press_branch(tab, limb(4))
   expect sugar(tab) == 24
 }
 
 test "a mouse that moves while a finger is down buys nothing" {
   tab = open_game()
   tab.click(css(".tool-thorn"))
-  at = on_canvas(tab, tip_of(3))
+  at = on_canvas(tab, tip_of(limb(1)))
   tab.finger_down(css("canvas"), at.x, at.y)
-  point_at_branch(tab, 4)
+  point_at_branch(tab, limb(2))
   expect (text_of(tab, ".inspector h2"), sugar(tab)) == ("Limb 2", 27)
 }
 
 test "pressing a branch's +1 buys that one leaf" {
   tab = open_game()
-  press_branch(tab, 8)
+  press_branch(tab, branch(2))
   skip_season(tab)
   tab.click(css(".tool-leaves"))
-  at = on_canvas(tab, missing_leaves_place(3))
+  at = on_canvas(tab, missing_leaves_place(limb(1)))
   tab.point_at(css("canvas"), at.x, at.y)
   tab.pointer_down()
   expect (text_of(tab, ".inspector h2"), sugar(tab)) == ("Limb 1", 44)
@@ -125,52 +126,53 @@ test "pressing a branch's +1 buys that one leaf" {
 test "pressing a bough's leaf or bud buys for that bough, and not for the limb beside it" {
   tab = open_game()
   tab.click(css(".tool-bud"))
-  press_at(tab, tip_of(2).plus(-30, -24))
-  expect [2, 5].map(site => stored_game(tab).tree.sites[site]?.blossom) == [some(:bud), none]
+  press_at(tab, tip_of(right_bough).plus(-30, -24))
+  expect [right_bough, limb(3)].map(site => stored_game(tab).tree.sites[site]?.blossom)
+    == [some(:bud), none]
   expect sugar(tab) == 20
-  press_branch(tab, 1)
+  press_branch(tab, left_bough)
   tab.click(css(".tool-thorn"))
-  press_at(tab, tip_of(1).plus(-30, -17))
-  expect [1, 3].map(site => stored_game(tab).tree.sites[site]?.thorns) == [2, 1]
+  press_at(tab, tip_of(left_bough).plus(-30, -17))
+  expect [left_bough, limb(1)].map(site => stored_game(tab).tree.sites[site]?.thorns) == [2, 1]
   expect sugar(tab) == 7
 }
 
 test "hovering over a leaf shows its bough, and a press there is refused for that bough" {
   tab = open_game()
   tab.click(css(".tool-leaves"))
-  leaf = tip_of(1).plus(28, -25)
+  leaf = tip_of(left_bough).plus(28, -25)
   hover_at(tab, leaf)
   expect text_of(tab, ".inspector h2") == "The left bough"
   press_at(tab, leaf)
   expect (text_of(tab, ".hint"), sugar(tab)) == ("That branch already has all six leaves.", 30)
-  press_at(tab, along(4, 0.5))
-  expect (stored_game(tab).tree.leaves_at(4), sugar(tab)) == (6, 18)
+  press_at(tab, along(limb(2), 0.5))
+  expect (stored_game(tab).tree.leaves_at(limb(2)), sugar(tab)) == (6, 18)
 }
 
 test "the Branch tool goes by the nearest wood, even among another branch's leaves" {
   tab = open_game()
-  press_at(tab, tip_of(2).plus(45, -8))
+  press_at(tab, tip_of(right_bough).plus(45, -8))
   expect (text_of(tab, ".inspector h2"), sugar(tab)) == ("Limb 4", 24)
 }
 
 test "a drag that begins on a leaf stays there as it slips, and then goes by the nearest wood" {
   tab = open_game()
   tab.click(css(".tool-thorn"))
-  hover_at(tab, tip_of(2).plus(-30, -24))
+  hover_at(tab, tip_of(right_bough).plus(-30, -24))
   tab.pointer_down()
-  hover_at(tab, tip_of(2).plus(-33, -26))
+  hover_at(tab, tip_of(right_bough).plus(-33, -26))
   expect (text_of(tab, ".inspector h2"), sugar(tab)) == ("The right bough", 27)
 
   // This is still on the bough's leaves, but nearer to limb 3.
-  hover_at(tab, tip_of(2).plus(18, -32))
+  hover_at(tab, tip_of(right_bough).plus(18, -32))
   expect (text_of(tab, ".inspector h2"), sugar(tab)) == ("Limb 3", 24)
 }
 
 test "a challenger's emblem means its branch, even over the wood of the next" {
   tab = open_game()
-  use_on(tab, "branch", 10)
+  use_on(tab, "branch", branch(4))
   tab.click(css(".tool-thorn"))
-  press_at(tab, challenger_place(4).plus(-7, -6))
+  press_at(tab, challenger_place(limb(2)).plus(-7, -6))
   expect (text_of(tab, ".inspector h2"), sugar(tab)) == ("Limb 2", 21)
 }
 
@@ -183,9 +185,9 @@ test "a quick sweep over four twigs buys for all four" {
   game = full_grown()
   tab = open_game(saved: game)
   tab.click(css(".tool-thorn"))
-  point_at_branch(tab, 21)
+  point_at_branch(tab, twig(7))
   tab.pointer_down()
-  point_at_branch(tab, 24)
+  point_at_branch(tab, twig(10))
   expect sugar(tab) == game.purse.sugar() - 12
 }
 
@@ -232,15 +234,16 @@ fn slide(tab: BrowserTab, point: Point, finger: Int = 1) {
 test "a pinch on two boughs buys nothing, and leaves an earlier tap to undo" {
   tab = open_game(is_phone: true)
   tab.click(css(".tool-thorn"))
-  touch(tab, tip_of(4))
+  touch(tab, tip_of(limb(2)))
   tab.finger_up()
   expect sugar(tab) == 27
-  for site in [1, 2] { touch(tab, tip_of(Site(site)), finger: site) }
-  slide(tab, tip_of(1).plus(-150, 0), finger: 1)
-  slide(tab, tip_of(2).plus(150, 0), finger: 2)
+  touch(tab, tip_of(left_bough), finger: 1)
+  touch(tab, tip_of(right_bough), finger: 2)
+  slide(tab, tip_of(left_bough).plus(-150, 0), finger: 1)
+  slide(tab, tip_of(right_bough).plus(150, 0), finger: 2)
   for finger in [1, 2] { tab.finger_up(finger: finger) }
   expect sugar(tab) == 27
-  expect [1, 2].map(site => stored_game(tab).tree.sites[site]?.thorns) == [1, 1]
+  expect [left_bough, right_bough].map(site => stored_game(tab).tree.sites[site]?.thorns) == [1, 1]
   tab.click("Undo")
   expect sugar(tab) == 30 and tab.is_disabled("Undo")
 }
@@ -248,27 +251,27 @@ test "a pinch on two boughs buys nothing, and leaves an earlier tap to undo" {
 test "one finger sweeps in any direction, and the browser takes a pinch" {
   tab = open_game(is_phone: true)
   tab.click(css(".tool-thorn"))
-  touch(tab, tip_of(3))
-  for site in [1, 4] { slide(tab, tip_of(Site(site))) }
+  touch(tab, tip_of(limb(1)))
+  for site in [left_bough, limb(2)] { slide(tab, tip_of(site)) }
   tab.finger_up()
   expect sugar(tab) == 21
 
   // A test can't read the zoom. But once the browser zooms, the page isn't told where a finger
   // goes.
-  touch(tab, tip_of(0))
-  touch(tab, tip_of(2), finger: 2)
-  slide(tab, tip_of(5), finger: 2)
-  slide(tab, tip_of(3))
+  touch(tab, tip_of(trunk))
+  touch(tab, tip_of(right_bough), finger: 2)
+  slide(tab, tip_of(limb(3)), finger: 2)
+  slide(tab, tip_of(limb(1)))
   expect text_of(tab, ".inspector h2") != "Limb 1"
 }
 
 test "a second finger takes back a whole sweep, and the keys buy nothing until both have lifted" {
   (tab, other) = (open_game(saved: Game(1), is_phone: true), open_game())
   tab.press("3")
-  touch(tab, tip_of(3))
-  slide(tab, tip_of(1))
+  touch(tab, tip_of(limb(1)))
+  slide(tab, tip_of(left_bough))
   expect (sugar(tab), sugar(other)) == (24, 24)
-  touch(tab, tip_of(2), finger: 2)
+  touch(tab, tip_of(right_bough), finger: 2)
   tab.finger_up(finger: 1)
   tab.press("enter")
   expect (sugar(tab), sugar(other)) == (30, 30)
@@ -278,40 +281,41 @@ test "a second finger takes back a whole sweep, and the keys buy nothing until b
 }
 
 test "a sweep sheds each branch with aphids that it crosses, and a second finger takes that back" {
-  game = full_game([(21, farmed), (23, farmed), (24, farmed), (30, farmed)])
+  game = full_game([(twig(7), farmed), (twig(9), farmed), (twig(10), farmed), (twig(16), farmed)])
   tab = open_game(saved: game, is_phone: true)
   tab.press("8")
-  touch(tab, tip_of(21))
-  slide(tab, tip_of(24))
-  expect (aphid_sites(stored_game(tab).tree), stored_game(tab).tree.leaves()) == ([30], 186 - 18)
-  touch(tab, tip_of(2), finger: 2)
+  touch(tab, tip_of(twig(7)))
+  slide(tab, tip_of(twig(10)))
+  expect (aphid_sites(stored_game(tab).tree), stored_game(tab).tree.leaves())
+    == ([twig(16)], 186 - 18)
+  touch(tab, tip_of(right_bough), finger: 2)
   expect stored_game(tab) == game and tab.is_disabled("Undo")
 }
 
 test "a second finger takes back nothing from before a season's end, or another tab's move" {
   (tab, other) = (open_game(is_phone: true), open_game())
   tab.press("3")
-  touch(tab, tip_of(4))
+  touch(tab, tip_of(limb(2)))
   if each(true, false) {
-    press_branch(other, 6)
+    press_branch(other, limb(4))
   } else {
     for key in ["e", "s"] { tab.press(key) }
   }
 
   before = standing(tab)
   expect sugar(tab) != 27
-  slide(tab, tip_of(1))
+  slide(tab, tip_of(left_bough))
   expect standing(tab) != before
-  touch(tab, tip_of(2), finger: 2)
+  touch(tab, tip_of(right_bough), finger: 2)
   expect standing(tab) == before
 }
 
 test "two tabs with no save can each pinch in turn, and neither keeps an order" {
   tabs = [open_game(is_phone: true), open_game(is_phone: true)]
   for tab in tabs {
-    touch(tab, tip_of(6))
+    touch(tab, tip_of(limb(4)))
     expect tabs.map(sugar) == [24, 24]
-    touch(tab, tip_of(2), finger: 2)
+    touch(tab, tip_of(right_bough), finger: 2)
     for finger in [1, 2] { tab.finger_up(finger: finger) }
     expect tabs.map(sugar) == [30, 30] and tab.stored(:local, "acacia") is none
   }
@@ -319,9 +323,9 @@ test "two tabs with no save can each pinch in turn, and neither keeps an order" 
 
 test "a second finger doesn't buy even for a moment, which would cost another tab its Undo" {
   (tab, other) = (open_game(is_phone: true), open_game())
-  press_branch(other, 6)
+  press_branch(other, limb(4))
   touch(tab, Point(-400, -500))
-  touch(tab, tip_of(7), finger: 2)
+  touch(tab, tip_of(branch(1)), finger: 2)
   expect text_of(tab, ".inspector h2") == "Limb 1" and other.is_enabled("Undo")
 }
 
@@ -338,7 +342,7 @@ test "any touch with two or more fingers leaves the game as it was" {
   start = each(Start.unsaved, Start.unreadable, Start.played)
   tab = open_game(is_phone: true)
   if start == :unreadable { tab.store(:local, "acacia", "damaged") }
-  if start == :played { press_branch(tab, 6) }
+  if start == :played { press_branch(tab, limb(4)) }
   var rng = random.new(Int(start))
   for tool in ["thorn", "branch", "leaves", "nectar", "dry_up", "bud", "prune"] {
     tab.click(css(".tool-{tool}"))
@@ -372,7 +376,7 @@ test "any touch with two or more fingers leaves the game as it was" {
 
   // One finger still buys, and Undo finds that order and the mouse's, and no others.
   tab.click(css(".tool-thorn"))
-  touch(tab, tip_of(1))
+  touch(tab, tip_of(left_bough))
   tab.finger_up()
   sugars: List<Int> = if start == :played { [21, 24] } else { [27] }
   for left in sugars {

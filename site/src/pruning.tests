@@ -11,16 +11,12 @@ import ./rules/game { Game }
 import ./rules/giraffe { Giraffe }
 import ./rules/helpers as trees { aphid_sites, farmed, full_game }
 import ./rules/newcomers { Band }
+import ./rules/places { branch, limb, twig }
 import ./rules/tree { Branch, Tenants }
 import ./rules/visitors { Visitors }
 import ./rules/wood { Site, all_sites, trunk }
 
 with test_tabs
-
-fn twig(number: Int) -> Site { Site(14 + number) }
-
-const limb_3: Site = 5
-const branch_5: Site = 11
 
 fn outlook_of(tab: BrowserTab) -> List<Text> { tab.texts(css(".outlook li")) }
 
@@ -43,16 +39,16 @@ test "the nippers' limb is cut off for nothing, stays off, and owes no rent" {
   expect text_of(tab, ".hint")
     == "Cut off a branch, with all that's on it and all that grows from it. Nothing is refunded."
   wait(1s)
-  (wood, leaf) = (along(limb_3, 0.2), tip_of(limb_3).plus(-38, -4))
+  (wood, leaf) = (along(limb(3), 0.2), tip_of(limb(3)).plus(-38, -4))
   expect paint_at(tab, wood) == "#a07c54" and is_green_at(tab, leaf)
 
-  press_branch(tab, limb_3)
+  press_branch(tab, limb(3))
   wait(250ms)
   expect paint_at(tab, wood) != "#a07c54" and not is_green_at(tab, leaf)
   expect sugar(tab) == 30
   expect text_of(tab, ".holdings") == "2 branches | 0 branches | 1 branch | 1 branch"
   tab.reload()
-  expect not stored_game(tab).tree.has(limb_3)
+  expect not stored_game(tab).tree.has(limb(3))
   skip_season(tab)
   expect (sugar(tab), ledger_line(tab)) == (50, "1 22 2 1 0")
 }
@@ -60,17 +56,17 @@ test "the nippers' limb is cut off for nothing, stays off, and owes no rent" {
 test "a pruned limb grows again at once, bare and vacant, and its shoots are free of nippers" {
   set_time_limit(120s)
   tab = open_game()
-  press_branch(tab, branch_5)
+  press_branch(tab, branch(5))
   expect text_of(tab, ".hint") == "Nippers bite off every shoot here. Evict them first."
-  use_on(tab, "prune", limb_3)
-  use_on(tab, "branch", limb_3)
-  expect (stored_game(tab).tree.sites[limb_3], sugar(tab)) == (Branch {}, 24)
-  press_branch(tab, branch_5)
+  use_on(tab, "prune", limb(3))
+  use_on(tab, "branch", limb(3))
+  expect (stored_game(tab).tree.sites[limb(3)], sugar(tab)) == (Branch {}, 24)
+  press_branch(tab, branch(5))
   expect sugar(tab) == 18
   skip_season(tab)
   tree = stored_game(tab).tree
-  expect tree.sites[limb_3]?.tenants == Tenants { colony: :hermits, ants: 1 }
-  expect (tree.sites[branch_5], sugar(tab)) == (Branch {}, 38)
+  expect tree.sites[limb(3)]?.tenants == Tenants { colony: :hermits, ants: 1 }
+  expect (tree.sites[branch(5)], sugar(tab)) == (Branch {}, 38)
 }
 
 test "a twig's aphids and flower go with it, and Undo brings them back" {
@@ -136,12 +132,12 @@ test "a limb takes its branches and their share of the flight with it, and Undo 
   set_time_limit(120s)
   game = full_game([], visitors: Visitors { flight: [twig(2), twig(16)] }, season: 21)
   tab = open_game(saved: game)
-  use_on(tab, "prune", 3)
-  expect missing_sites(tab) == [3, 7, 8, 15, 16, 17, 18]
+  use_on(tab, "prune", limb(1))
+  expect missing_sites(tab) == [limb(1), branch(1), branch(2), twig(1), twig(2), twig(3), twig(4)]
   tab.click("Undo")
   expect stored_game(tab) == game
 
-  press_branch(tab, 3)
+  press_branch(tab, limb(1))
   tab.reload()
   expect text_of(tab, ".holdings") == "24 branches | 0 branches | 0 branches | 0 branches"
   expect outlook_of(tab)[0] == "A flight of aphids is bound for twig 16."

@@ -3,6 +3,7 @@ import ./helpers { open_game, press_branch, skip_season, stored_best, stored_gam
 import ./rules/helpers as trees { farmed, full_game }
 import ./rules/newcomers { Band }
 import ./rules/gardeners { Habits, play }
+import ./rules/places { branch, limb, twig }
 import ./rules/tree { Tree }
 import ./rules/visitors { Visitors }
 
@@ -43,14 +44,14 @@ test "with no replay in the way, a double click or a held key still ends just on
 test "nothing is bought during a replay" {
   tab = open_game()
   tab.click("End season")
-  press_branch(tab, 6)
+  press_branch(tab, limb(4))
   tab.click("Skip")
   expect sugar(tab) == 53
 }
 
 test "a reload keeps what was bought, and a season that was being replayed" {
   tab = open_game()
-  press_branch(tab, 6)
+  press_branch(tab, limb(4))
   tab.reload()
   expect sugar(tab) == 24
   tab.click("End season")
@@ -59,7 +60,7 @@ test "a reload keeps what was bought, and a season that was being replayed" {
 }
 
 test "a reload keeps the aphids and the flight" {
-  var expected = full_game([(3, farmed)], visitors: Visitors { flight: [30] })
+  var expected = full_game([(limb(1), farmed)], visitors: Visitors { flight: [twig(16)] })
   tab = open_game(saved: expected)
   skip_season(tab)
   _ = expected.pass_season()
@@ -67,13 +68,13 @@ test "a reload keeps the aphids and the flight" {
   skip_season(tab)
   _ = expected.pass_season()
   expect stored_game(tab) == expected
-    and expected.tree.has_aphids(29)
-    and expected.tree.has_aphids(15)
+    and expected.tree.has_aphids(twig(15))
+    and expected.tree.has_aphids(twig(1))
 }
 
 test "a save that has spent more sugar than it made is not believed" {
   tab = open_game()
-  press_branch(tab, 6)
+  press_branch(tab, limb(4))
   text = tab.stored(:local, "acacia") else ""
   tab.store(:local, "acacia", text.replace(`"spent":6`, `"spent":60`))
   tab.reload()
@@ -85,7 +86,7 @@ test "a game that can't be read doesn't take the best count with it" {
   text = json.encode(Saved { game: Game(1), best: 900 })
   tab.store(:local, "acacia", text.replace(`"spent":0`, `"spent":31`))
   tab.reload()
-  press_branch(tab, 6)
+  press_branch(tab, limb(4))
   expect stored_best(tab) == 900
 }
 
@@ -98,7 +99,7 @@ test "whichever part of a game is unreadable, the player is told and keeps the b
   tab.store(:local, "acacia", damaged)
   if reloads { tab.reload() }
   expect text_of(tab, ".hint").starts_with("Your saved game couldn't be read")
-  press_branch(tab, 6)
+  press_branch(tab, limb(4))
   expect text_of(tab, ".hint").starts_with("Press a +")
   expect stored_best(tab) == 900
   expect tab.stored(:local, "acacia.unread") == damaged
@@ -177,8 +178,8 @@ test "an older save opens as it was, and its next season has a flight" {
 
 test "two tabs play one game" {
   (first, second) = (open_game(), open_game())
-  press_branch(first, 6)
-  press_branch(second, 7)
+  press_branch(first, limb(4))
+  press_branch(second, branch(1))
   expect (sugar(first), sugar(second)) == (18, 18)
 
   // An undo here would erase the other tab's branch.
@@ -191,8 +192,8 @@ test "two tabs play one game" {
 test "play goes on when nothing can be saved" {
   tab = open_game()
   tab.set_storage_full(true)
-  press_branch(tab, 6)
-  press_branch(tab, 7)
+  press_branch(tab, limb(4))
+  press_branch(tab, branch(1))
   expect sugar(tab) == 18
 }
 
@@ -213,12 +214,12 @@ test "a new tree is planted only if the player is sure" {
 
 test "undo takes back this season's orders, but not a refusal or a season" {
   tab = open_game()
-  for site in [6, 7, 7] { press_branch(tab, site) }
+  for site in [limb(4), branch(1), branch(1)] { press_branch(tab, site) }
   tab.click("Undo")
   expect sugar(tab) == 24
   skip_season(tab)
   expect tab.is_disabled("Undo")
-  press_branch(tab, 7)
+  press_branch(tab, branch(1))
   tab.click("Undo")
   tab.reload()
   expect sugar(tab) == 47

@@ -9,11 +9,10 @@ import ./helpers {
 import ./picture/geometry { Point, tip_of }
 import ./rules/game { Game }
 import ./rules/helpers as trees { farmed, full_game }
+import ./rules/places { limb, twig }
 import ./rules/wood { Site, all_sites, site_count }
 
 with test_tabs
-
-fn twig(number: Int) -> Site { Site(14 + number) }
 
 fn infested_game() -> Game { full_game(all_sites().map(site => (site, farmed))) }
 
@@ -48,8 +47,8 @@ test "a double click or tap on a leaf sheds only its twig, and a drag sheds two"
 test "a double click with Thorn buys two" {
   tab = open_game()
   tab.click(css(".tool-thorn"))
-  double_press(tab, in_window(tab, tip_of(3)))
-  expect (stored_game(tab).tree.sites[3]?.thorns, sugar(tab)) == (3, 24)
+  double_press(tab, in_window(tab, tip_of(limb(1))))
+  expect (stored_game(tab).tree.sites[limb(1)]?.thorns, sugar(tab)) == (3, 24)
 }
 
 test "wherever it lands in the crown, a double press sheds or prunes just as one press does" {
@@ -122,7 +121,7 @@ test "with Nectar and Dry up too, every quick press counts" {
   tab = open_game()
   for (key, drops) in [("4", 3), ("5", 1)] {
     tab.press(key)
-    double_press(tab, in_window(tab, tip_of(3)))
-    expect stored_game(tab).tree.sites[3]?.nectar == drops
+    double_press(tab, in_window(tab, tip_of(limb(1))))
+    expect stored_game(tab).tree.sites[limb(1)]?.nectar == drops
   }
 }

@@ -4,6 +4,8 @@ import ./picture/acacia { drop_place, thorn_place }
 import ./picture/geometry { Point, tip_of }
 import ./picture/marks { missing_leaves_place }
 import ./rules/gardeners { Habits, play }
+import ./rules/places { left_bough, limb, right_bough }
+import ./rules/wood { trunk }
 
 with test_tabs
 
@@ -19,19 +21,23 @@ test "the game opens in the rains, with a blue sky over green grass" {
 test "each branch shows its colony, its thorns and its nectar" {
   tab = open_game()
   wait(1s)
-  emblems = [0, 1, 2, 5].map(site => paint_at(tab, tip_of(site).plus(-7, 0)))
+  emblems =
+    [trunk, left_bough, right_bough, limb(3)].map(site => paint_at(tab, tip_of(site).plus(-7, 0)))
   expect emblems == ["#555a60", "#cf3a22", "#1f74b8", "#8a3fc4"]
-  expect [1, 2, 4].filter(site => paint_at(tab, drop_place(site, 0).plus(1, 1)) == "#ffb91f") == [1]
-  expect [1, 2, 4].filter(site => paint_at(tab, thorn_place(site, 0).plus(3, -3.5)) == "#3b2620")
-    == [1, 2]
+  expect [left_bough, right_bough, limb(2)].filter(
+    site => paint_at(tab, drop_place(site, 0).plus(1, 1)) == "#ffb91f"
+  ) == [left_bough]
+  expect [left_bough, right_bough, limb(2)].filter(
+    site => paint_at(tab, thorn_place(site, 0).plus(3, -3.5)) == "#3b2620"
+  ) == [left_bough, right_bough]
 }
 
 test "the calf's label turns green once the guards can keep it off" {
   tab = open_game()
   wait(1s)
   expect paint_at(tab, Point(-300, 46)) == "#b4500f"
-  use_on(tab, "thorn", 3)
-  use_on(tab, "nectar", 3)
+  use_on(tab, "thorn", limb(1))
+  use_on(tab, "nectar", limb(1))
   wait(1s)
   expect paint_at(tab, Point(-300, 46)) == "#2f6b2a"
 }
@@ -40,22 +46,22 @@ test "the Leaves tool marks the branches that are short of leaves" {
   tab = open_game()
   tab.click(css(".tool-leaves"))
   wait(1s)
-  expect [1, 3, 4].filter(
+  expect [left_bough, limb(1), limb(2)].filter(
     site => paint_at(tab, missing_leaves_place(site).plus(0, -9)) == "#23481f"
-  ) == [4]
+  ) == [limb(2)]
 }
 
 test "the game fits a phone, and can be played there" {
   tab = open_game()
   tab.resize(360, 740)
-  use_on(tab, "branch", 6)
+  use_on(tab, "branch", limb(4))
   expect sugar(tab) == 24
   expect not tab.overflows_horizontally(css("html"))
 }
 
 test "a replay shows the giraffe's scales, and then the leaf that it ate is gone" {
   set_time_limit(120s)
-  (scales, sixth_leaf) = (Point(-300, 57), tip_of(3).plus(26, -30))
+  (scales, sixth_leaf) = (Point(-300, 57), tip_of(limb(1)).plus(26, -30))
   tab = open_game()
   wait(1s)
   expect is_green_at(tab, sixth_leaf) and paint_at(tab, scales) != "#47301f"
@@ -70,12 +76,12 @@ test "a replay shows the giraffe's scales, and then the leaf that it ate is gone
 test "a bud is pink, and opens to a yellow flower" {
   set_time_limit(120s)
   tab = open_game()
-  use_on(tab, "bud", 4)
+  use_on(tab, "bud", limb(2))
   wait(500ms)
-  expect paint_at(tab, tip_of(4).plus(0, -29)) == "#f5a3b5"
+  expect paint_at(tab, tip_of(limb(2)).plus(0, -29)) == "#f5a3b5"
   skip_season(tab)
   wait(500ms)
-  expect paint_at(tab, tip_of(4).plus(0, -29)) == "#ffe680"
+  expect paint_at(tab, tip_of(limb(2)).plus(0, -29)) == "#ffe680"
 }
 
 // Pixels from across the sky, the crown and the ground where the giraffes walk.

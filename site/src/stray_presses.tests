@@ -7,6 +7,7 @@ import ./helpers {
 import ./picture/geometry { Point, tip_of }
 import ./rules/gardeners { Habits, play }
 import ./rules/helpers as trees { full_game }
+import ./rules/places { branch, limb, right_bough, twig }
 
 with test_tabs
 
@@ -30,7 +31,7 @@ test "a double tap on Cancel prunes nothing, and a tap there a second later does
   wait(1s)
   press_pixel(tab, cancel, by_finger: true)
   expect text_of(tab, ".holdings").starts_with("16 branches")
-  expect not stored_game(tab).tree.has(2)
+  expect not stored_game(tab).tree.has(right_bough)
 }
 
 test "a double click outside the Ledger closes it, and spares the twig that's there" {
@@ -39,7 +40,7 @@ test "a double click outside the Ledger closes it, and spares the twig that's th
   tab = open_game(saved: game)
   tab.press("9")
   tab.click("Ledger")
-  double_press(tab, in_window(tab, tip_of(15)))
+  double_press(tab, in_window(tab, tip_of(twig(1))))
   expect not tab.is_visible(role(:dialog)) and stored_game(tab) == game
 }
 
@@ -79,11 +80,11 @@ test "whatever lies outside a dialog, neither press of a double press there reac
   (opener, by_finger) = each(("Ledger", true), ("How to play", false))
   tab = open_game()
   tab.set_frame_rate(1)
-  for site in [7, 15] { press_branch(tab, site) }
+  for site in [branch(1), twig(1)] { press_branch(tab, site) }
   tab.press("9")
   save = tab.stored(:local, "acacia")
   behind = tab.bounding_boxes(css("button")).map(middle)
-    + [7, 15].map(site => in_window(tab, tip_of(site)))
+    + [branch(1), twig(1)].map(site => in_window(tab, tip_of(site)))
   for pixel in behind {
     wait(600ms)
     tab.click(role(:button, opener))
@@ -137,13 +138,13 @@ test "a press counts again after half a second, or beyond 20 pixels" {
   tab = open_game(saved: full_game([]))
   tab.set_frame_rate(1)
   tab.press("9")
-  twig = in_window(tab, tip_of(15))
+  spot = in_window(tab, tip_of(twig(1)))
   var pruned = List<Bool>()
   for (pause, gap) in [(450ms, 19.0), (550ms, 0.0), (0ms, 21.0)] {
     tab.click(role(:button, "Ledger"))
-    press_pixel(tab, twig.plus(0, gap), by_finger: by_finger)
+    press_pixel(tab, spot.plus(0, gap), by_finger: by_finger)
     wait(pause)
-    press_pixel(tab, twig, by_finger: by_finger)
+    press_pixel(tab, spot, by_finger: by_finger)
     pruned.push(tab.is_enabled("Undo"))
     tab.press("ctrl+z")
     wait(600ms)
@@ -157,9 +158,9 @@ test "a second press that's held and dragged buys nothing, and chooses nothing" 
   tab = open_game(saved: full_game([]))
   tab.press("3")
   tab.click("Ledger")
-  press_pixel(tab, in_window(tab, tip_of(15)), by_finger: true)
+  press_pixel(tab, in_window(tab, tip_of(twig(1))), by_finger: true)
   closed = standing(tab)
-  (start, end) = (on_canvas(tab, tip_of(15)), on_canvas(tab, tip_of(17)))
+  (start, end) = (on_canvas(tab, tip_of(twig(1))), on_canvas(tab, tip_of(twig(3))))
   tab.finger_down(css("canvas"), start.x, start.y)
   wait(1s)
   tab.finger_move(css("canvas"), end.x, end.y)
@@ -172,7 +173,7 @@ test "after a stray press, the keys still press buttons and the mouse still poin
   tab = open_game()
   tab.click("Ledger")
   double_press(tab, middle_of(tab, css(".tool-bud")))
-  point_at_branch(tab, 2)
+  point_at_branch(tab, right_bough)
   expect text_of(tab, ".inspector h2") == "The right bough"
   tab.press_in("End season", "enter")
   expect tab.is_visible("Skip")
@@ -192,7 +193,7 @@ test "a press that leaves its dialog open doesn't hold up the next" {
 
   // This time a key closes the dialog, just after a press inside it.
   tab.click("How to play")
-  shoot = in_window(tab, tip_of(6))
+  shoot = in_window(tab, tip_of(limb(4)))
   press_pixel(tab, shoot)
   expect tab.is_visible(role(:dialog))
   tab.press("escape")

@@ -4,6 +4,7 @@ import test_tabs { css }
 import ./helpers { open_game, press_branch, skip_season, stored_game, sugar, text_of, use_on }
 import ./picture/shapes { Lettering, NoLettering, next_words }
 import ./rules/helpers as trees { farmed, full_game, game_with, held, tree_of }
+import ./rules/places { branch, limb, twig }
 import ./rules/tree { Branch }
 import ./rules/wood { Site, all_sites, parent, site_count, trunk }
 
@@ -11,22 +12,23 @@ with test_tabs
 
 test "Shed takes a branch's leaves and aphids for nothing, and they don't count as eaten" {
   set_time_limit(120s)
-  twig = Branch { ..farmed, blossom: :flower }
-  game = full_game([(15, twig)])
+  flowering = Branch { ..farmed, blossom: :flower }
+  game = full_game([(twig(1), flowering)])
   tab = open_game(saved: game)
   tab.press("8")
-  press_branch(tab, 16)
+  press_branch(tab, twig(2))
   expect text_of(tab, ".hint") == "That branch has no aphids."
   expect stored_game(tab) == game and tab.is_disabled("Undo")
 
-  press_branch(tab, 15)
-  expect stored_game(tab).tree.sites[15] == Branch { ..twig, leaves: 0, has_aphids: false }
+  press_branch(tab, twig(1))
+  expect stored_game(tab).tree.sites[twig(1)]
+    == Branch { ..flowering, leaves: 0, has_aphids: false }
   expect (text_of(tab, ".inspector dd"), sugar(tab)) == ("0/6 | 1/3 | 1/3 | flower", 20)
   tab.click("Undo")
   expect stored_game(tab) == game
 
-  press_branch(tab, 15)
-  use_on(tab, "leaves", 15)
+  press_branch(tab, twig(1))
+  use_on(tab, "leaves", twig(1))
   expect sugar(tab) == 2
   skip_season(tab)
   tab.click("Ledger")
@@ -53,7 +55,7 @@ test "the Branch tool's hint says that the tree is full, once the last shoot has
 
   // The second press is refused.
   for _ in 0..2 {
-    press_branch(tab, 30)
+    press_branch(tab, twig(16))
     expect text_of(tab, ".hint") == "The tree is full, with no shoot left to grow."
   }
 
@@ -65,13 +67,13 @@ const all_nipped = "Nippers bite off every shoot that's left. Evict them first."
 
 test "with only nipped shoots left, the Branch tool says to evict the nippers" {
   set_time_limit(120s)
-  var game = full_game([(14, held(:nippers, 3, thorns: 1, nectar: 1, leaves: 6))])
-  for twig in [29, 30] { game.spend(:prune, twig) }
+  var game = full_game([(branch(8), held(:nippers, 3, thorns: 1, nectar: 1, leaves: 6))])
+  for site in [twig(15), twig(16)] { game.spend(:prune, site) }
   tab = open_game(saved: game)
   expect text_of(tab, ".hint") == all_nipped
-  press_branch(tab, 3)
+  press_branch(tab, limb(1))
   expect text_of(tab, ".hint.refused") == all_nipped
-  use_on(tab, "prune", 15)
+  use_on(tab, "prune", twig(1))
   expect text_of(tab, ".hint")
     == "Cut off a branch, with all that's on it and all that grows from it. Nothing is refunded."
   tab.click(css(".tool-branch"))
