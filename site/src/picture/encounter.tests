@@ -4,20 +4,21 @@ import ../rules/browsing { browse }
 import ../rules/gardeners { Habits, play }
 import ../rules/giraffe { Giraffe }
 import ../rules/helpers as trees { held, tree_of }
+import ../rules/places { limb }
 import ./shapes { Lettering, NoLettering, next_words }
 
 test "a giraffe flinches if stings drive it off, and not if it has just run out of leaves" {
   (branch, flinches) =
     each((held(:guards, 1, leaves: 3), true), (held(:borers, 1, leaves: 3), false))
-  var tree = tree_of([(3, branch)])
+  var tree = tree_of([(limb(1), branch)])
   visit = browse(edit tree, Giraffe { stature: :calf, side: :left })
   expect (Encounter(visit, length_of_visit(visit)).pose().flinch < 0.0) == flinches
 }
 
 test "a giraffe that finds its leaves shed still comes to its own side" {
-  var tree = tree_of([(3, held(:guards, 1))])
+  var tree = tree_of([(limb(1), held(:guards, 1))])
   visit = browse(edit tree, Giraffe { stature: :calf, side: :left })
-  expect Encounter(visit, arrival).pose().mouth.distance_to(tip_of(3)) < 20.0
+  expect Encounter(visit, arrival).pose().mouth.distance_to(tip_of(limb(1))) < 20.0
 }
 
 test "a giraffe whose side has been pruned away still comes to that side" {

@@ -1,7 +1,8 @@
 import test_tabs
 import ../helpers { open_game, skip_season }
 import ../rules/gardeners { Habits, play }
-import ../rules/wood { all_sites }
+import ../rules/places { left_bough, limb, right_bough }
+import ../rules/wood { all_sites, trunk }
 import ./geometry { tip_of }
 import ./shapes { Lettering, NoLettering, next_words }
 
@@ -19,9 +20,10 @@ fn emblems() -> List<(Site?, Int)> {
 
 test "the sapling's emblems all read 2, and then follow the first season" {
   tab = open_game()
-  expect emblems() == [(0, 2), (1, 2), (2, 2), (3, 2), (5, 2)]
+  expect emblems() == [(trunk, 2), (left_bough, 2), (right_bough, 2), (limb(1), 2), (limb(3), 2)]
   skip_season(tab)
-  expect emblems() == [(0, 2), (1, 3), (2, 2), (3, 3), (4, 1), (5, 3)]
+  expect emblems()
+    == [(trunk, 2), (left_bough, 3), (right_bough, 2), (limb(1), 3), (limb(2), 1), (limb(3), 3)]
 }
 
 test "every emblem of a played game shows its branch's ants" {

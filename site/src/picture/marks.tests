@@ -2,7 +2,9 @@ import test_tabs { css }
 import ../helpers { open_game }
 import ../rules/game { Game }
 import ../rules/helpers as trees { game_with, tree_of }
+import ../rules/places { left_bough, limb, right_bough }
 import ../rules/tree { Branch }
+import ../rules/wood { trunk }
 import ./acacia { drop_place, thorn_place }
 import ./geometry { nearest_site }
 import ./pests { aphid_mark_place, aphid_places }
@@ -41,12 +43,19 @@ test "the Leaves tool shows what the sapling's branches lack"
   tab = open_game()
   expect counts() == []
   tab.click(css(".tool-leaves"))
-  expect counts() == [(0, "+6"), (4, "+4"), (5, "+2")]
+  expect counts() == [(trunk, "+6"), (limb(2), "+4"), (limb(3), "+2")]
 }
 
 test "each count is what would fill its branch" with test_tabs, Lettering = NoLettering {} {
   tree = tree_of(all_sites()[..7].map(site => (site, Branch { leaves: site })))
   tab = open_game(saved: game_with(tree))
   tab.click(css(".tool-leaves"))
-  expect counts() == [(0, "+6"), (1, "+5"), (2, "+4"), (3, "+3"), (4, "+2"), (5, "+1")]
+  expect counts() == [
+    (trunk, "+6"),
+    (left_bough, "+5"),
+    (right_bough, "+4"),
+    (limb(1), "+3"),
+    (limb(2), "+2"),
+    (limb(3), "+1"),
+  ]
 }

@@ -2,6 +2,7 @@ import test_tabs { BrowserTab, css, wait }
 import ../helpers { open_game, paint_at, press_at, skip_season, stored_game, use_on }
 import ../rules/helpers as trees { aphid_sites, farmed, full_game, guarded }
 import ../rules/newcomers { Band }
+import ../rules/places { branch, limb, twig }
 import ../rules/tree { Branch }
 import ../rules/visitors { Visitors }
 import ../rules/wood { all_sites }
@@ -25,40 +26,45 @@ fn painted_marks(tab: BrowserTab) -> (List<Site>, List<Site>) {
 
 test "the marks show where aphids will arrive and die, and follow each order" {
   set_time_limit(120s)
-  visitors = Visitors { band: Band { colony: :hermits, ants: 4 }, flight: [6] }
-  tab = open_game(saved: full_game([(19, farmed)], visitors: visitors))
-  expect painted_marks(tab) == ([6, 9, 20], [])
-  expect painted_aphids(tab) == [19]
-  use_on(tab, "dry_up", 9)
-  expect painted_marks(tab) == ([6], [19])
-  use_on(tab, "shed", 19)
-  expect painted_marks(tab) == ([6], [])
+  visitors = Visitors { band: Band { colony: :hermits, ants: 4 }, flight: [limb(4)] }
+  tab = open_game(saved: full_game([(twig(5), farmed)], visitors: visitors))
+  expect painted_marks(tab) == ([limb(4), branch(3), twig(6)], [])
+  expect painted_aphids(tab) == [twig(5)]
+  use_on(tab, "dry_up", branch(3))
+  expect painted_marks(tab) == ([limb(4)], [twig(5)])
+  use_on(tab, "shed", twig(5))
+  expect painted_marks(tab) == ([limb(4)], [])
   expect painted_aphids(tab) == []
   skip_season(tab)
   wait(500ms)
-  expect painted_aphids(tab) == [6]
+  expect painted_aphids(tab) == [limb(4)]
 }
 
 test "a press on an aphid sheds its own branch, though it stands on the next one's wood" {
-  game = full_game([(7, farmed), (15, farmed)])
-  point = aphid_places(7, Print {})[2].plus(-7, 2)
-  expect nearest_site(point, all_sites()) == 15
+  game = full_game([(branch(1), farmed), (twig(1), farmed)])
+  point = aphid_places(branch(1), Print {})[2].plus(-7, 2)
+  expect nearest_site(point, all_sites()) == twig(1)
   tab = open_game(saved: game)
   tab.click(css(".tool-shed"))
   press_at(tab, point)
-  expect aphid_sites(stored_game(tab).tree) == [15]
+  expect aphid_sites(stored_game(tab).tree) == [twig(1)]
 }
 
 test "a flight is seen to touch down where it can't settle, and to fly on" {
   set_time_limit(120s)
   bare = Branch { ..guarded, leaves: 0 }
-  tab = open_game(saved: full_game([(6, bare)], visitors: Visitors { flight: [3, 6] }))
+  tab = open_game(saved: full_game([(limb(4), bare)], visitors: Visitors {
+    flight: [limb(1), limb(4)],
+  }))
+
   tab.set_frame_rate(10)
   tab.click("End season")
   var seen = List<List<Bool>>()
   for _ in 0..18 {
     wait(100ms)
-    now = [3, 6].map(site => paint_at(tab, aphid_places(site, Print {})[1]) == aphid_green)
+    now = [limb(1), limb(4)].map(
+      site => paint_at(tab, aphid_places(site, Print {})[1]) == aphid_green
+    )
     if seen.last() != now { seen.push(now) }
   }
 

@@ -1,6 +1,7 @@
 import ../rules/gardeners { Habits, play, shrewd }
 import ../rules/giraffe { Giraffe }
 import ../rules/helpers { aphid_sites, farmed, full_game, held, lawful_game }
+import ../rules/places { branch, left_bough, limb, twig }
 import ../rules/tree { Branch }
 import ../rules/visitors { Visitors }
 import ../rules/wood { Site, all_sites }
@@ -49,9 +50,10 @@ test "a replay shows each giraffe in turn, and the second finds what the first h
 
 test "a replay begins with the guards' march, and ends with the sugar and the nipped bud" {
   var game = Game(1)
-  game.spend(:bud, 5)
+  game.spend(:bud, limb(3))
   replay = replay_of(game)
-  expect replay.scene_at(0.5).columns.map(it => (it.colony, it.route)) == [(:guards, [1, 4])]
+  expect replay.scene_at(0.5).columns.map(it => (it.colony, it.route))
+    == [(:guards, [left_bough, limb(2)])]
   expect replay.scene_at(replay.length()).captions.map(it => it.words) == ["+26 sugar", "Nipped"]
 }
 
@@ -99,18 +101,20 @@ fn aphid_moments(replay: Replay) -> List<(List<Site>, List<(Site, Turn)>)> {
 
 test "a replay shows aphids die, then spread, and then land" {
   hermits = held(:hermits, 2, thorns: 1, leaves: 6)
-  game =
-    full_game([(3, farmed), (7, hermits), (30, farmed)], visitors: Visitors { flight: [15, 17] })
+  game = full_game(
+    [(limb(1), farmed), (branch(1), hermits), (twig(16), farmed)],
+    visitors: Visitors { flight: [twig(1), twig(3)] },
+  )
   replay = replay_of(game)
   expect aphid_moments(replay) == [
-    ([30], [(3, :dies)]),
-    ([30], [(14, :spreads(30)), (29, :spreads(30))]),
-    ([14, 29, 30], [(15, :lands), (17, :lands)]),
-    ([14, 17, 29, 30], []),
+    ([twig(16)], [(limb(1), :dies)]),
+    ([twig(16)], [(branch(8), :spreads(twig(16))), (twig(15), :spreads(twig(16)))]),
+    ([branch(8), twig(15), twig(16)], [(twig(1), :lands), (twig(3), :lands)]),
+    ([branch(8), twig(3), twig(15), twig(16)], []),
   ]
 
   // The flight can't settle next to the hermits, and flies on.
-  expect replay.flight(0.65).map(it => it.center()) == [tip_of(15), tip_of(17)]
+  expect replay.flight(0.65).map(it => it.center()) == [tip_of(twig(1)), tip_of(twig(3))]
   expect replay.flight(1).map(it => it.center() == tip_of(it.site)) == [false, true]
 }
 

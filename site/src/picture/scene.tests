@@ -4,6 +4,7 @@ import ../helpers { open_game, paint_at, paint_of_pixel }
 import ../outlook { named_sites }
 import ../rules/ants { Colony }
 import ../rules/helpers as trees { game_with, tree_of }
+import ../rules/places { branch, left_bough, limb, right_bough, twig }
 import ../rules/takeovers { takeovers }
 import ../rules/tree { Blossom, Branch, Tenants }
 import ../rules/wood { all_sites, trunk }
@@ -22,14 +23,21 @@ fn site_meant(branches: [(Site, Branch)], point: Point, tool: Order? = none) -> 
 
 // Each of these points is nearer to a limb's wood than to its bough's.
 test "only leaves and blossoms that are really there count" {
-  (fifth_leaf, blossom) = (tip_of(2).plus(-30, -30), tip_of(1).plus(-30, -17))
-  expect [4, 5].map(leaves => site_meant([(2, Branch { leaves }), (5, Branch {})], fifth_leaf))
-    == [5, 2]
+  (fifth_leaf, blossom) = (tip_of(right_bough).plus(-30, -30), tip_of(left_bough).plus(-30, -17))
+  expect [4, 5].map(
+    leaves => site_meant([(right_bough, Branch { leaves }), (limb(3), Branch {})], fifth_leaf)
+  ) == [limb(3), right_bough]
 
   // A flower is wider than a bud.
-  for (offset, expected) in [(0.0, [3, 1, 1]), (-8.0, [3, 3, 1])] {
+  for (offset, expected) in [
+    (0.0, [limb(1), left_bough, left_bough]),
+    (-8.0, [limb(1), limb(1), left_bough]),
+  ] {
     meant = [none, some(Blossom.bud), some(Blossom.flower)].map(it => {
-      site_meant([(1, Branch { blossom: it }), (3, Branch {})], blossom.plus(offset, 0))
+      site_meant(
+        [(left_bough, Branch { blossom: it }), (limb(1), Branch {})],
+        blossom.plus(offset, 0),
+      )
     })
 
     expect meant == expected.map(site => some(Site(site)))
@@ -38,26 +46,29 @@ test "only leaves and blossoms that are really there count" {
 
 test "a count of missing leaves counts only while it shows" {
   // The end of branch 1's count covers one of limb 1's leaves.
-  point = missing_leaves_place(7).plus(14, -9)
+  point = missing_leaves_place(branch(1)).plus(14, -9)
   meant = [(5, Order.leaves), (5, Order.thorn), (6, Order.leaves)].map(((leaves, tool)) => {
-    site_meant([(3, Branch { leaves: 6 }), (7, Branch { leaves })], point, tool: tool)
+    site_meant([(limb(1), Branch { leaves: 6 }), (branch(1), Branch { leaves })], point, tool: tool)
   })
 
-  expect meant == [7, 3, 3]
+  expect meant == [branch(1), limb(1), limb(1)]
 }
 
 test "where two branches' leaves overlap, a press means the one in front" with test_tabs {
   // Twig 8's fourth leaf covers part of twig 9's first, which is of another green.
-  branches: List<(Site, Branch)> = [(22, Branch { leaves: 4 }), (23, Branch { leaves: 1 })]
-  point = tip_of(22).plus(44, -14)
+  branches: List<(Site, Branch)> = [
+    (twig(8), Branch { leaves: 4 }),
+    (twig(9), Branch { leaves: 1 }),
+  ]
+  point = tip_of(twig(8)).plus(44, -14)
   tab = open_game(saved: game_with(tree_of(branches)), is_calm: true)
   wait(1s)
-  expect site_meant(branches[1..] + [(22, Branch {})], point) == 23
-  expect (paint_at(tab, point), site_meant(branches, point)) == ("#498637", 22)
+  expect site_meant(branches[1..] + [(twig(8), Branch {})], point) == twig(9)
+  expect (paint_at(tab, point), site_meant(branches, point)) == ("#498637", twig(8))
 }
 
 test "the roots are the trunk's, and the open sky is nobody's" {
-  expect [Point(34, 6), Point(60, 6)].map(point => site_meant([], point)) == [some(0), none]
+  expect [Point(34, 6), Point(60, 6)].map(point => site_meant([], point)) == [some(trunk), none]
 }
 
 // Every site has grown, and most lack any one part, so that a part's color hints at its owner.
@@ -170,7 +181,7 @@ test "a press on any painted part means a branch that has such a part" with test
   aphid_marks = game.forecast()?.aphid_changes() else []
   print = camera.print()
   named = game.forecast().map(report => named_sites(game, report)) else []
-  tags = with_branch_in_hand(place_tags(named, game.tree, print), 3, game.tree, print)
+  tags = with_branch_in_hand(place_tags(named, game.tree, print), limb(1), game.tree, print)
   scene = Scene { ..scene_of(game.tree, tool), challengers, aphid_marks, print, tags }
   var rng = random.new(seed), seen = Set<Part>(), astray = List<(Part, Point)>()
   for site in all_sites() {

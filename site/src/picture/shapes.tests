@@ -2,6 +2,7 @@ import test_tabs { css, wait }
 import ../helpers { open_game, paint_at }
 import ../rules/giraffe { Giraffe }
 import ../rules/helpers as trees { game_with, held, tree_of }
+import ../rules/places { left_bough, limb }
 import ../rules/tree { Branch }
 import ../rules/visitors { Visitors }
 import ./geometry { Camera, tip_of }
@@ -34,7 +35,7 @@ test "words are really painted, at their place" with test_tabs {
   wait(1s)
 
   // Some of the guards' red emblem is covered by its white figure.
-  column = List.filled_by(11, n => paint_at(tab, tip_of(1).plus(0, F64(n - 5))))
+  column = List.filled_by(11, n => paint_at(tab, tip_of(left_bough).plus(0, F64(n - 5))))
   expect column.has("#ffffff") and column.has("#cf3a22")
 }
 
@@ -43,7 +44,7 @@ test "on a phone, every kind of word is 9 pixels or more, however fine the scree
   set_time_limit(120s)
   branch = Branch { ..held(:guards, 3, thorns: 1, nectar: 1, leaves: 5), blossom: :flower }
   visitors = Visitors { giraffes: [Giraffe { stature: :calf, side: :left }] }
-  tab = open_game(saved: game_with(tree_of([(3, branch)]), visitors: visitors))
+  tab = open_game(saved: game_with(tree_of([(limb(1), branch)]), visitors: visitors))
   tab.resize(390, 800, pixel_ratio: each(1.0, 3.0))
   var painted = next_words()
   tab.click(css(".tool-leaves"))

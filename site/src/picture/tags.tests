@@ -5,9 +5,10 @@ import ../outlook { named_sites, outlook }
 import ../rules/gardeners { play, shrewd }
 import ../rules/helpers as trees { farmed, full_game }
 import ../rules/newcomers { Band }
+import ../rules/places { branch, limb, right_bough, twig }
 import ../rules/tree { Branch }
 import ../rules/visitors { Visitors }
-import ../rules/wood { site_count }
+import ../rules/wood { site_count, trunk }
 import ./geometry { Camera, nearest_site }
 import ./shapes { Lettering, NoLettering, next_words }
 
@@ -20,32 +21,33 @@ fn labeled() -> List<Site> {
 test "the picture names the branch in hand, and each that the outlook names"
     with test_tabs, Lettering = NoLettering {} {
   set_time_limit(120s)
-  visitors = Visitors { band: Band { colony: :hermits, ants: 4 }, flight: [2, 29] }
-  tab = open_game(saved: full_game([(19, farmed)], visitors: visitors))
-  expect labeled() == [2, 3, 29]
+  visitors = Visitors { band: Band { colony: :hermits, ants: 4 }, flight: [right_bough, twig(15)] }
+  tab = open_game(saved: full_game([(twig(5), farmed)], visitors: visitors))
+  expect labeled() == [right_bough, limb(1), twig(15)]
 
   // The hermits now take branch 3, and aphids lose twig 5.
-  use_on(tab, "dry_up", 9)
-  point_at_branch(tab, 0)
-  expect labeled() == [0, 2, 9, 19, 29]
+  use_on(tab, "dry_up", branch(3))
+  point_at_branch(tab, trunk)
+  expect labeled() == [trunk, right_bough, branch(3), twig(5), twig(15)]
   tab.click("End season")
-  expect labeled() == [0, 2, 9, 19, 29]
+  expect labeled() == [trunk, right_bough, branch(3), twig(5), twig(15)]
 }
 
 test "a shoot in hand is named too" with test_tabs, Lettering = NoLettering {} {
   tab = open_game()
-  point_at_branch(tab, 6)
-  expect labeled() == [4, 6]
+  point_at_branch(tab, limb(4))
+  expect labeled() == [limb(2), limb(4)]
 }
 
 test "a press on a label means the branch that it names"
     with test_tabs, Lettering = NoLettering {} {
-  tab = open_game(saved: full_game([], visitors: Visitors { flight: [13] }), is_phone: true)
+  tab = open_game(saved: full_game([], visitors: Visitors { flight: [branch(7)] }), is_phone: true)
   tab.click(css(".tool-thorn"))
   label = next_words().last_where(it => it.words == "branch 7") else panic("It isn't labeled.")
-  expect nearest_site(label.at, all_sites()) != 13
+  expect nearest_site(label.at, all_sites()) != branch(7)
   press_at(tab, label.at)
-  expect (text_of(tab, ".inspector h2"), stored_game(tab).tree.sites[13]?.thorns) == ("Branch 7", 2)
+  expect (text_of(tab, ".inspector h2"), stored_game(tab).tree.sites[branch(7)]?.thorns)
+    == ("Branch 7", 2)
 }
 
 test "through a whole game, the branches to label are just those in the outlook's words" {

@@ -1,12 +1,11 @@
 import random
 import ./game { Game }
 import ./giraffe { Giraffe }
+import ./places { branch, left_bough, limb, twig }
 import ./swarm { stings_after }
 import ./helpers { aphid_sites, farmed, full_game, game_with, guarded, held, tree_of }
 import ./newcomers { Band }
 import ./visitors { Visitors }
-
-// Limb n is site n + 2, branch n is site n + 6, and twig n is site n + 14.
 
 // Where the aphids are after a season, and the sugar that it made.
 fn outcome(before: Game) -> (List<Site>, Int) {
@@ -18,34 +17,38 @@ fn outcome(before: Game) -> (List<Site>, Int) {
 fn dry(colony: Colony) -> Branch { held(colony, 2, thorns: 1, leaves: 6) }
 
 test "a flight settles on its branch, and spreads one fork in the next season" {
-  var game = full_game([], visitors: Visitors { flight: [3] })
-  expect outcome(game) == ([3], 189)
+  var game = full_game([], visitors: Visitors { flight: [limb(1)] })
+  expect outcome(game) == ([limb(1)], 189)
   _ = game.pass_season()
-  next = full_game([(3, game.tree.sites[3] else guarded)], season: 14)
+  next = full_game([(limb(1), game.tree.sites[limb(1)] else guarded)], season: 14)
   expect next.tree == game.tree
-  expect outcome(next) == ([1, 3, 4, 7, 8], 92)
+  expect outcome(next) == ([left_bough, limb(1), limb(2), branch(1), branch(2)], 92)
 }
 
 test "aphids die beside hermits before they can spread, and a flight can't settle there" {
-  branches: List<(Site, Branch)> = [(3, farmed), (7, dry(:hermits))]
-  expect outcome(full_game(branches, visitors: Visitors { flight: [17] })) == ([17], 189)
-  expect outcome(full_game(branches, visitors: Visitors { flight: [15] })) == ([], 190)
+  branches: List<(Site, Branch)> = [(limb(1), farmed), (branch(1), dry(:hermits))]
+  expect outcome(full_game(branches, visitors: Visitors { flight: [twig(3)] })) == ([twig(3)], 189)
+  expect outcome(full_game(branches, visitors: Visitors { flight: [twig(1)] })) == ([], 190)
 }
 
 test "aphids spread neither to borers nor to a bare branch" {
-  game = full_game([(3, farmed), (1, dry(:borers)), (8, Branch { ..guarded, leaves: 0 })])
-  expect outcome(game) == ([3, 4, 7], 180)
+  game = full_game([
+    (limb(1), farmed),
+    (left_bough, dry(:borers)),
+    (branch(2), Branch { ..guarded, leaves: 0 }),
+  ])
+  expect outcome(game) == ([limb(1), limb(2), branch(1)], 180)
 }
 
 test "a dry branch lures a band of hermits in time to kill the aphids beside it" {
   visitors = Visitors { band: Band { colony: :hermits, ants: 4 } }
-  var game = full_game([(19, farmed)], visitors: visitors)
+  var game = full_game([(twig(5), farmed)], visitors: visitors)
   expect game.forecast()?.newcomers_home is none
-  expect outcome(game) == ([9, 19, 20], 187)
-  game.spend(:less_nectar, 9)
+  expect outcome(game) == ([branch(3), twig(5), twig(6)], 187)
+  game.spend(:less_nectar, branch(3))
   expect outcome(game) == ([], 190)
   expect game.pass_season()?.entry.rent == 30
-  expect game.tree.ants_at(9, :hermits) == 2
+  expect game.tree.ants_at(branch(3), :hermits) == 2
 }
 
 test "a bull eats twelve leaves where every branch has aphids, and one where none has" {
@@ -59,19 +62,19 @@ test "a bull eats twelve leaves where every branch has aphids, and one where non
 }
 
 test "aphids land in time to weaken the guards, and outlast a stripping until their next step" {
-  visitors = Visitors { giraffes: [Giraffe { stature: :calf, side: :left }], flight: [3] }
-  var game = game_with(tree_of([(3, held(:guards, 1, leaves: 1))]), visitors: visitors)
+  visitors = Visitors { giraffes: [Giraffe { stature: :calf, side: :left }], flight: [limb(1)] }
+  var game = game_with(tree_of([(limb(1), held(:guards, 1, leaves: 1))]), visitors: visitors)
     else panic("The game is lawful.")
 
   // Two stings would have saved the leaf.
   expect game.pass_season()?.entry.eaten == 1
-  expect (game.tree.leaves(), aphid_sites(game.tree)) == (0, [3])
+  expect (game.tree.leaves(), aphid_sites(game.tree)) == (0, [limb(1)])
   expect outcome(game) == ([], 4)
 }
 
 test "aphids die on a branch that the guards lose" {
   nippers = Band { colony: :nippers, ants: 7 }
-  expect outcome(full_game([(30, farmed)], visitors: Visitors { band: nippers })) == ([], 190)
+  expect outcome(full_game([(twig(16), farmed)], visitors: Visitors { band: nippers })) == ([], 190)
 }
 
 test "aphids make no difference to the contest, the breeding or the blossoms" (

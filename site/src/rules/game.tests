@@ -1,5 +1,7 @@
 import json
 import ./helpers { full_game, held, tree_of }
+import ./places { branch, left_bough, limb, right_bough, twig }
+import ./wood { trunk }
 
 const calf = Giraffe { stature: :calf, side: :left }
 const cow = Giraffe { stature: :cow, side: :right }
@@ -25,16 +27,22 @@ test "the first season, left to itself" {
 
 test "both of a season's giraffes browse, before the leaves make sugar" {
   report = season_with(
-    [(1, Branch { leaves: 5 }), (3, Branch { leaves: 2 }), (12, Branch { leaves: 3 })],
+    [
+      (left_bough, Branch { leaves: 5 }),
+      (limb(1), Branch { leaves: 2 }),
+      (branch(6), Branch { leaves: 3 }),
+    ],
     Visitors { giraffes: [cow, calf] },
   )
-  expect report.visits.map(visit => visit.bites) == [[12, 12, 12], [3, 3]]
+  expect report.visits.map(visit => visit.bites)
+    == [[branch(6), branch(6), branch(6)], [limb(1), limb(1)]]
   expect report.entry == Entry { made: 9, rent: 0, eaten: 5, seeds: 0 }
 }
 
 test "a flower sets seed only for the leaves that the giraffe left" {
   branch = Branch { ..held(:hermits, 3, thorns: 3, leaves: 6), blossom: :flower }
-  report = season_with([(3, branch), (1, held(:borers, 1))], Visitors { giraffes: [calf] })
+  report =
+    season_with([(limb(1), branch), (left_bough, held(:borers, 1))], Visitors { giraffes: [calf] })
 
   // Three stings outweigh the last two leaves.
   expect (report.entry.eaten, report.entry.seeds) == (4, 2)
@@ -42,33 +50,40 @@ test "a flower sets seed only for the leaves that the giraffe left" {
 
 test "a band moves in after the contest, and in time to sting and to nip" {
   branch = Branch { leaves: 6, thorns: 3, nectar: 1, blossom: :flower }
-  report = season_with([(3, branch)], Visitors {
+  report = season_with([(limb(1), branch)], Visitors {
     giraffes: [calf],
     band: Band { colony: :nippers, ants: 3 },
   })
 
   // Had they been there for the contest, they would have bred to four and spread.
-  expect (report.settled.ants_at(3, :nippers), report.settled.branches_held(:nippers)) == (3, 1)
+  expect (report.settled.ants_at(limb(1), :nippers), report.settled.branches_held(:nippers))
+    == (3, 1)
   expect (report.entry.eaten, report.entry.seeds) == (4, 0)
 }
 
 test "the rent is paid from the sugar that the season has just made" {
-  report =
-    season_with([(1, Branch { leaves: 1, nectar: 3 }), (2, Branch { nectar: 3 })], Visitors {})
+  report = season_with(
+    [(left_bough, Branch { leaves: 1, nectar: 3 }), (right_bough, Branch { nectar: 3 })],
+    Visitors {},
+  )
   expect report.entry == Entry { made: 5, rent: 5, eaten: 0, seeds: 0 }
 }
 
 test "a flight no longer comes to a pruned branch, even one that's grown again" {
   band = Band { colony: :hermits, ants: 4 }
-  visitors = Visitors { giraffes: [cow], band, flight: [3, 16, 30] }
+  visitors = Visitors { giraffes: [cow], band, flight: [limb(1), twig(2), twig(16)] }
   var game = full_game([], visitors: visitors, season: 29)
-  game.spend(:prune, 3)
-  game.spend(:branch, 3)
-  expect game.visitors == Visitors { ..visitors, flight: [30] }
+  game.spend(:prune, limb(1))
+  game.spend(:branch, limb(1))
+  expect game.visitors == Visitors { ..visitors, flight: [twig(16)] }
 }
 
 test "any pruning leaves a game that's read back from its save, and can go on" (sites: List<Site>) {
-  var game = full_game([], visitors: Visitors { giraffes: [calf, cow], flight: [2, 9, 16] })
+  var game = full_game([], visitors: Visitors {
+    giraffes: [calf, cow],
+    flight: [right_bough, branch(3), twig(2)],
+  })
+
   for site in sites {
     game.spend(:prune, site) catch _ { continue }
     expect json.try_decode<Game>(json.encode(game)) == game
@@ -81,7 +96,7 @@ test "the game ends after forty seasons, and then takes no more orders" (luck: I
   var game = Game(luck), seasons = 0
   while game.pass_season() is not none { seasons += 1 }
   expect seasons == 40
-  expect game.spend(:thorn, 0) fails Refusal.game_over
+  expect game.spend(:thorn, trunk) fails Refusal.game_over
 }
 
 test "any orders at all leave a game that can go on" (luck: Int, plans: List<List<(Order, Site)>>) {

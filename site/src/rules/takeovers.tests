@@ -2,6 +2,7 @@ import ./contest { after_contest }
 import ./game { Entry }
 import ./helpers { held, tree_of }
 import ./newcomers { Band }
+import ./places { branch, left_bough, limb }
 import ./tree { Branch }
 
 // The colony and the route of each takeover, in a season that has no giraffes.
@@ -27,18 +28,28 @@ fn marches(branches: [(Site, Branch)], band: Band? = none) -> List<(Colony, List
 
 test "a branch's new tenants walk from the largest of their nests next door" {
   nests: List<(Site, Branch)> = [
-    (0, held(:hermits, 1)), (3, held(:guards, 4)), (4, held(:guards, 2)),
+    (trunk, held(:hermits, 1)),
+    (limb(1), held(:guards, 4)),
+    (limb(2), held(:guards, 2)),
   ]
-  expect marches(nests) == [(:guards, [3, 1])]
+  expect marches(nests) == [(:guards, [limb(1), left_bough])]
 }
 
 test "a band climbs from the trunk, past its rivals" {
-  branches: List<(Site, Branch)> = [(1, held(:guards, 1)), (7, Branch { nectar: 1 })]
-  expect marches(branches, band: Band { colony: :nippers, ants: 4 }) == [(:nippers, [0, 1, 3, 7])]
+  branches: List<(Site, Branch)> = [
+    (left_bough, held(:guards, 1)),
+    (branch(1), Branch { nectar: 1 }),
+  ]
+  expect marches(branches, band: Band { colony: :nippers, ants: 4 })
+    == [(:nippers, [trunk, left_bough, limb(1), branch(1)])]
 }
 
 test "a band is seen to climb to a branch that its colony has only just lost" {
-  branches: List<(Site, Branch)> = [(1, held(:nippers, 1, nectar: 1)), (0, held(:guards, 4))]
-  expect marches(branches) == [(:guards, [0, 1])]
-  expect marches(branches, band: Band { colony: :nippers, ants: 4 }) == [(:nippers, [0, 1])]
+  branches: List<(Site, Branch)> = [
+    (left_bough, held(:nippers, 1, nectar: 1)),
+    (trunk, held(:guards, 4)),
+  ]
+  expect marches(branches) == [(:guards, [trunk, left_bough])]
+  expect marches(branches, band: Band { colony: :nippers, ants: 4 })
+    == [(:nippers, [trunk, left_bough])]
 }

@@ -1,11 +1,13 @@
 import ./helpers { full_game, guarded, tree_of }
+import ./places { left_bough, limb, right_bough, twig }
 import ./tree { Branch }
+import ./wood { trunk }
 
 test "a dry season always brings a giraffe, to the side that has leaves" (
   luck: Int,
   season: Season,
 ) {
-  giraffes = draw_visitors(luck, season, tree_of([(6, Branch { leaves: 1 })])).giraffes
+  giraffes = draw_visitors(luck, season, tree_of([(limb(4), Branch { leaves: 1 })])).giraffes
   expect giraffes.size == 1 or (giraffes.is_empty() and weather_of(season).is_wet)
   expect giraffes.all(giraffe => giraffe.side == :right)
 }
@@ -17,7 +19,7 @@ test "no giraffe comes to a bare tree" (luck: Int, season: Season) {
 // What 300 games bring in this season, to a tree that has low leaves on every side.
 fn draws(season: Season) -> List<Visitors> {
   leafy = Branch { leaves: 1 }
-  tree = tree_of([(1, leafy), (3, leafy), (6, leafy)])
+  tree = tree_of([(left_bough, leafy), (limb(1), leafy), (limb(4), leafy)])
   List.filled_by(300, luck => draw_visitors(luck, season, tree))
 }
 
@@ -88,11 +90,11 @@ test flight_sizes {
 }
 
 test "a flight is bound for every branch of a tree that has too few" (luck: Int) {
-  expect draw_visitors(luck, 29, tree_of([(2, Branch {})])).flight == [0, 2]
+  expect draw_visitors(luck, 29, tree_of([(right_bough, Branch {})])).flight == [trunk, right_bough]
 }
 
 test "every grown branch is about as likely as any other to draw the flight" {
-  tree = tree_of([(30, Branch {}), (15, Branch { leaves: 6 }), (4, guarded)])
+  tree = tree_of([(twig(16), Branch {}), (twig(1), Branch { leaves: 6 }), (limb(2), guarded)])
   targets = List.filled_by(3000, luck => draw_visitors(luck, 21, tree)).flat_map(it => it.flight)
 
   // Ten branches share 6,000 draws, with a standard deviation of 22.
