@@ -1,8 +1,8 @@
 // The chosen place is always a grown branch, or a shoot on one.
-import test_tabs { css, wait }
+import test_tabs { wait }
 import ./helpers {
-  on_canvas, open_game, paint_at, point_at_branch, press_branch, stored_game, sugar, text_of,
-  use_on,
+  hover_branch, open_game, paint_at, press_branch, slide, stored_game, sugar, text_of, touch,
+  touch_title, use_on,
 }
 import ./picture/geometry { along, tip_of }
 import ./rules/helpers as trees { full_game }
@@ -47,7 +47,7 @@ test "the choice moves down as far as it has to when another tab prunes, and no 
     (right_bough, "Twig 1"),
   )
   (tab, other) = (open_game(saved: full_game([])), open_game())
-  point_at_branch(tab, twig(1))
+  hover_branch(tab, twig(1))
   use_on(other, "prune", pruned)
   expect text_of(tab, ".inspector h2") == chosen
 }
@@ -55,7 +55,7 @@ test "the choice moves down as far as it has to when another tab prunes, and no 
 test "the choice moves down when another tab plants a new tree" {
   set_time_limit(120s)
   (tab, other) = (open_game(saved: full_game([])), open_game())
-  point_at_branch(tab, twig(16))
+  hover_branch(tab, twig(16))
   other.click("New tree")
   other.click("Plant")
   expect text_of(tab, ".inspector h2") == "Limb 4"
@@ -64,10 +64,9 @@ test "the choice moves down when another tab plants a new tree" {
 test "the choice moves down when a second finger takes back the wood that the first grew" {
   set_time_limit(120s)
   tab = open_game(is_phone: true)
-  (start, end) = (on_canvas(tab, tip_of(branch(1))), on_canvas(tab, tip_of(twig(1))))
-  tab.finger_down(css("canvas"), start.x, start.y)
-  tab.finger_move(css("canvas"), end.x, end.y)
+  touch(tab, tip_of(branch(1)))
+  slide(tab, tip_of(twig(1)))
   expect (text_of(tab, ".inspector h2"), sugar(tab)) == ("Twig 1", 18)
-  tab.finger_down(css("h1"), 5, 5, finger: 2)
+  touch_title(tab, 2)
   expect (text_of(tab, ".inspector h2"), sugar(tab)) == ("Branch 1", 30)
 }

@@ -2,7 +2,7 @@ import json
 import test_tabs { BrowserTab, css, open_blank_tab, wait }
 import ./picture/geometry { Camera, Point, tip_of }
 import ./rules/game { Game }
-import ./rules/wood { Site }
+import ./rules/wood { Site, all_sites }
 import ./session { Saved }
 
 // Few frames are drawn, which keeps the tests quick.
@@ -20,10 +20,7 @@ pub fn open_game(
     tab.resize(390, 800)
   }
 
-  if saved is some(game) {
-    tab.store(:local, "acacia", json.encode(Saved { game, best }))
-  }
-
+  if saved is some(game) { store_game(tab, game, best: best) }
   tab.visit("/")
   tab
 }
@@ -52,6 +49,22 @@ pub fn press_at(tab: BrowserTab, point: Point) {
   hover_at(tab, point)
   tab.pointer_down()
   tab.pointer_up()
+}
+
+// Puts a finger down at a point of the scene, and leaves it there.
+pub fn touch(tab: BrowserTab, point: Point, finger: Int = 1) {
+  at = on_canvas(tab, point)
+  tab.finger_down(css("canvas"), at.x, at.y, finger: finger)
+}
+
+pub fn slide(tab: BrowserTab, point: Point, finger: Int = 1) {
+  at = on_canvas(tab, point)
+  tab.finger_move(css("canvas"), at.x, at.y, finger: finger)
+}
+
+// Puts a finger down outside the canvas.
+pub fn touch_title(tab: BrowserTab, finger: Int) {
+  tab.finger_down(css("h1"), 5, 5, finger: finger)
 }
 
 // Where a point of the scene is, from the window's top left corner.
@@ -92,7 +105,7 @@ pub fn double_press(tab: BrowserTab, pixel: Point, by_finger: Bool = false) {
   press_pixel(tab, pixel, by_finger: by_finger)
 }
 
-pub fn point_at_branch(tab: BrowserTab, site: Site) { hover_at(tab, tip_of(site)) }
+pub fn hover_branch(tab: BrowserTab, site: Site) { hover_at(tab, tip_of(site)) }
 
 pub fn press_branch(tab: BrowserTab, site: Site) { press_at(tab, tip_of(site)) }
 
@@ -106,8 +119,26 @@ pub fn text_of(tab: BrowserTab, selector: Str) -> Text { tab.texts(css(selector)
 
 pub fn sugar(tab: BrowserTab) -> Int? { text_of(tab, ".sugar dd").replace(",", "").to_int() }
 
+pub fn outlook_of(tab: BrowserTab) -> List<Text> { tab.texts(css(".outlook li")) }
+
+// Opens the Ledger, and reads the last season's number, sugar, rent, leaves eaten and seeds.
+pub fn ledger_line(tab: BrowserTab) -> Text {
+  tab.click("Ledger")
+  tab.texts(css(".ledger td"))[..5].join(" ")
+}
+
+// An open page takes this for another tab's move.
+pub fn store_game(tab: BrowserTab, game: Game, best: Int = 0) {
+  tab.store(:local, "acacia", json.encode(Saved { game, best }))
+}
+
 pub fn stored_game(tab: BrowserTab) -> Game {
   json.decode<Saved>(tab.stored(:local, "acacia") else "").game
+}
+
+pub fn missing_sites(tab: BrowserTab) -> List<Site> {
+  tree = stored_game(tab).tree
+  all_sites().filter(site => not tree.has(site))
 }
 
 pub fn stored_best(tab: BrowserTab) -> Int? {

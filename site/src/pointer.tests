@@ -1,15 +1,13 @@
-import json
 import random
-import test_tabs { BrowserTab, css, wait }
+import test_tabs { css, wait }
 import ./helpers {
-  hover_at, on_canvas, open_game, paint_at, point_at_branch, press_at, press_branch, skip_season,
-  stored_game, sugar, text_of, use_on,
+  hover_at, hover_branch, open_game, paint_at, press_at, press_branch, skip_season, store_game,
+  stored_game, sugar, text_of, touch, use_on,
 }
 import ./picture/geometry { along, tip_of }
 import ./picture/marks { challenger_place, missing_leaves_place }
 import ./rules/game { Game }
-import ./rules/gardeners { Habits, play }
-import ./rules/helpers as trees { aphid_sites, farmed, full_game }
+import ./rules/gardeners { fair, play }
 import ./rules/places { branch, left_bough, limb, right_bough, twig }
 import ./rules/wood { all_sites, site_count, trunk }
 
@@ -44,21 +42,20 @@ test "sugar can't be spent until a season has made it" {
 test "a sweep buys once for each branch, and ends when the button is let go" {
   tab = open_game()
   tab.click(css(".tool-thorn"))
-  point_at_branch(tab, limb(1))
+  hover_branch(tab, limb(1))
   tab.pointer_down()
-  for site in [left_bough, limb(1), left_bough] { point_at_branch(tab, site) }
+  for site in [left_bough, limb(1), left_bough] { hover_branch(tab, site) }
   tab.pointer_up()
-  point_at_branch(tab, limb(2))
+  hover_branch(tab, limb(2))
   expect sugar(tab) == 24
 }
 
 test "a touch that the browser cancels ends the sweep" {
   tab = open_game()
   tab.click(css(".tool-thorn"))
-  at = on_canvas(tab, tip_of(limb(1)))
-  tab.finger_down(css("canvas"), at.x, at.y)
+  touch(tab, tip_of(limb(1)))
   tab.cancel_touch()
-  point_at_branch(tab, limb(2))
+  hover_branch(tab, limb(2))
   expect sugar(tab) == 27
 }
 
@@ -74,11 +71,10 @@ test "the open sky, a nipped shoot and the Look tool all cost nothing" {
 test "a press that slips onto the next branch buys only once" {
   tab = open_game()
   tab.click(css(".tool-thorn"))
-  (start, end) = (on_canvas(tab, along(limb(2), 0.09)), on_canvas(tab, along(limb(2), 0.215)))
-  tab.point_at(css("canvas"), start.x, start.y)
+  hover_at(tab, along(limb(2), 0.09))
   expect text_of(tab, ".inspector h2") == "The left bough"
   tab.pointer_down()
-  tab.point_at(css("canvas"), end.x, end.y)
+  hover_at(tab, along(limb(2), 0.215))
   tab.pointer_up()
   expect (text_of(tab, ".inspector h2"), sugar(tab)) == ("Limb 2", 27)
 }
@@ -86,17 +82,17 @@ test "a press that slips onto the next branch buys only once" {
 test "a sweep ends when the button is let go outside the canvas" {
   tab = open_game()
   tab.click(css(".tool-thorn"))
-  point_at_branch(tab, limb(1))
+  hover_branch(tab, limb(1))
   tab.pointer_down()
   tab.point_at(css(".masthead h1"), 5, 5)
   tab.pointer_up()
-  point_at_branch(tab, limb(2))
+  hover_branch(tab, limb(2))
   expect (text_of(tab, ".inspector h2"), sugar(tab)) == ("Limb 2", 27)
 }
 
 test "a right click buys nothing" {
   tab = open_game()
-  point_at_branch(tab, limb(4))
+  hover_branch(tab, limb(4))
   tab.right_click(css("canvas"))
   expect sugar(tab) == 30
   press_branch(tab, limb(4))
@@ -106,9 +102,8 @@ test "a right click buys nothing" {
 test "a mouse that moves while a finger is down buys nothing" {
   tab = open_game()
   tab.click(css(".tool-thorn"))
-  at = on_canvas(tab, tip_of(limb(1)))
-  tab.finger_down(css("canvas"), at.x, at.y)
-  point_at_branch(tab, limb(2))
+  touch(tab, tip_of(limb(1)))
+  hover_branch(tab, limb(2))
   expect (text_of(tab, ".inspector h2"), sugar(tab)) == ("Limb 2", 27)
 }
 
@@ -117,8 +112,7 @@ test "pressing a branch's +1 buys that one leaf" {
   press_branch(tab, branch(2))
   skip_season(tab)
   tab.click(css(".tool-leaves"))
-  at = on_canvas(tab, missing_leaves_place(limb(1)))
-  tab.point_at(css("canvas"), at.x, at.y)
+  hover_at(tab, missing_leaves_place(limb(1)))
   tab.pointer_down()
   expect (text_of(tab, ".inspector h2"), sugar(tab)) == ("Limb 1", 44)
 }
@@ -177,17 +171,15 @@ test "a challenger's emblem means its branch, even over the wood of the next" {
 }
 
 // Every branch has grown and has one thorn, and there's sugar to spare.
-fn full_grown() -> Game {
-  play(1, Habits { thorns: 1, nectar: 1, evicts: true }, seasons: 39)
-}
+fn full_grown() -> Game { play(1, fair, seasons: 39) }
 
 test "a quick sweep over four twigs buys for all four" {
   game = full_grown()
   tab = open_game(saved: game)
   tab.click(css(".tool-thorn"))
-  point_at_branch(tab, twig(7))
+  hover_branch(tab, twig(7))
   tab.pointer_down()
-  point_at_branch(tab, twig(10))
+  hover_branch(tab, twig(10))
   expect sugar(tab) == game.purse.sugar() - 12
 }
 
@@ -206,11 +198,11 @@ test "any sweep buys once for each branch that it crosses, and for none that's f
   tab.click(css(".tool-thorn"))
   var rng = random.new(1)
   for _ in 0..12 {
-    tab.store(:local, "acacia", json.encode(session.Saved { game }))
+    store_game(tab, game)
     (from, to) = (Site(rng.below(site_count)), Site(rng.below(site_count)))
-    point_at_branch(tab, from)
+    hover_branch(tab, from)
     tab.pointer_down()
-    point_at_branch(tab, to)
+    hover_branch(tab, to)
     tab.pointer_up()
     after = stored_game(tab)
     bought = all_sites().filter(site => after.tree.sites[site] != game.tree.sites[site])
@@ -219,170 +211,4 @@ test "any sweep buys once for each branch that it crosses, and for none that's f
     expect bought.filter(site => clearance(from, to, site) > 70.0) == []
     expect after.purse.spent == game.purse.spent + 3 * bought.size
   }
-}
-
-fn touch(tab: BrowserTab, point: Point, finger: Int = 1) {
-  at = on_canvas(tab, point)
-  tab.finger_down(css("canvas"), at.x, at.y, finger: finger)
-}
-
-fn slide(tab: BrowserTab, point: Point, finger: Int = 1) {
-  at = on_canvas(tab, point)
-  tab.finger_move(css("canvas"), at.x, at.y, finger: finger)
-}
-
-test "a pinch on two boughs buys nothing, and leaves an earlier tap to undo" {
-  tab = open_game(is_phone: true)
-  tab.click(css(".tool-thorn"))
-  touch(tab, tip_of(limb(2)))
-  tab.finger_up()
-  expect sugar(tab) == 27
-  touch(tab, tip_of(left_bough), finger: 1)
-  touch(tab, tip_of(right_bough), finger: 2)
-  slide(tab, tip_of(left_bough).plus(-150, 0), finger: 1)
-  slide(tab, tip_of(right_bough).plus(150, 0), finger: 2)
-  for finger in [1, 2] { tab.finger_up(finger: finger) }
-  expect sugar(tab) == 27
-  expect [left_bough, right_bough].map(site => stored_game(tab).tree.sites[site]?.thorns) == [1, 1]
-  tab.click("Undo")
-  expect sugar(tab) == 30 and tab.is_disabled("Undo")
-}
-
-test "one finger sweeps in any direction, and the browser takes a pinch" {
-  tab = open_game(is_phone: true)
-  tab.click(css(".tool-thorn"))
-  touch(tab, tip_of(limb(1)))
-  for site in [left_bough, limb(2)] { slide(tab, tip_of(site)) }
-  tab.finger_up()
-  expect sugar(tab) == 21
-
-  // A test can't read the zoom. But once the browser zooms, the page isn't told where a finger
-  // goes.
-  touch(tab, tip_of(trunk))
-  touch(tab, tip_of(right_bough), finger: 2)
-  slide(tab, tip_of(limb(3)), finger: 2)
-  slide(tab, tip_of(limb(1)))
-  expect text_of(tab, ".inspector h2") != "Limb 1"
-}
-
-test "a second finger takes back a whole sweep, and the keys buy nothing until both have lifted" {
-  (tab, other) = (open_game(saved: Game(1), is_phone: true), open_game())
-  tab.press("3")
-  touch(tab, tip_of(limb(1)))
-  slide(tab, tip_of(left_bough))
-  expect (sugar(tab), sugar(other)) == (24, 24)
-  touch(tab, tip_of(right_bough), finger: 2)
-  tab.finger_up(finger: 1)
-  tab.press("enter")
-  expect (sugar(tab), sugar(other)) == (30, 30)
-  tab.cancel_touch()
-  tab.press("enter")
-  expect sugar(tab) == 27
-}
-
-test "a sweep sheds each branch with aphids that it crosses, and a second finger takes that back" {
-  game = full_game([(twig(7), farmed), (twig(9), farmed), (twig(10), farmed), (twig(16), farmed)])
-  tab = open_game(saved: game, is_phone: true)
-  tab.press("8")
-  touch(tab, tip_of(twig(7)))
-  slide(tab, tip_of(twig(10)))
-  expect (aphid_sites(stored_game(tab).tree), stored_game(tab).tree.leaves())
-    == ([twig(16)], 186 - 18)
-  touch(tab, tip_of(right_bough), finger: 2)
-  expect stored_game(tab) == game and tab.is_disabled("Undo")
-}
-
-test "a second finger takes back nothing from before a season's end, or another tab's move" {
-  (tab, other) = (open_game(is_phone: true), open_game())
-  tab.press("3")
-  touch(tab, tip_of(limb(2)))
-  if each(true, false) {
-    press_branch(other, limb(4))
-  } else {
-    for key in ["e", "s"] { tab.press(key) }
-  }
-
-  before = standing(tab)
-  expect sugar(tab) != 27
-  slide(tab, tip_of(left_bough))
-  expect standing(tab) != before
-  touch(tab, tip_of(right_bough), finger: 2)
-  expect standing(tab) == before
-}
-
-test "two tabs with no save can each pinch in turn, and neither keeps an order" {
-  tabs = [open_game(is_phone: true), open_game(is_phone: true)]
-  for tab in tabs {
-    touch(tab, tip_of(limb(4)))
-    expect tabs.map(sugar) == [24, 24]
-    touch(tab, tip_of(right_bough), finger: 2)
-    for finger in [1, 2] { tab.finger_up(finger: finger) }
-    expect tabs.map(sugar) == [30, 30] and tab.stored(:local, "acacia") is none
-  }
-}
-
-test "a second finger doesn't buy even for a moment, which would cost another tab its Undo" {
-  (tab, other) = (open_game(is_phone: true), open_game())
-  press_branch(other, limb(4))
-  touch(tab, Point(-400, -500))
-  touch(tab, tip_of(branch(1)), finger: 2)
-  expect text_of(tab, ".inspector h2") == "Limb 1" and other.is_enabled("Undo")
-}
-
-// All that a touch could change: the page's account of the game, the save, and whether Undo is on.
-fn standing(tab: BrowserTab) -> (Text, Text?, Bool) {
-  words = text_of(tab, ".figures dd, .hint, .outlook li")
-  (words, tab.stored(:local, "acacia"), tab.is_enabled("Undo"))
-}
-
-type Start = unsaved | unreadable | played
-
-test "any touch with two or more fingers leaves the game as it was" {
-  set_time_limit(300s)
-  start = each(Start.unsaved, Start.unreadable, Start.played)
-  tab = open_game(is_phone: true)
-  if start == :unreadable { tab.store(:local, "acacia", "damaged") }
-  if start == :played { press_branch(tab, limb(4)) }
-  var rng = random.new(Int(start))
-  for tool in ["thorn", "branch", "leaves", "nectar", "dry_up", "bud", "prune"] {
-    tab.click(css(".tool-{tool}"))
-    before = standing(tab)
-
-    // Three fingers land, slide and lift in any order, and the third lands outside the canvas.
-    var down = List<Int>(), has_joined = false, steps = 0
-    while not (has_joined and down.is_empty()) {
-      steps += 1
-      finger = if steps > 9 and has_joined { down[0] } else { rng.below(3) + 1 }
-      place = tip_of(Site(rng.below(7))).plus(F64(finger) * 3.0, 0)
-      if not down.has(finger) {
-        if finger == 3 {
-          tab.finger_down(css("h1"), 5, 5, finger: 3)
-        } else {
-          touch(tab, place, finger: finger)
-        }
-
-        down.push(finger)
-      } else if has_joined and (steps > 9 or rng.below(2) == 0) {
-        tab.finger_up(finger: finger)
-        down.retain(it => it != finger)
-      } else if finger != 3 {
-        slide(tab, place, finger: finger)
-      }
-
-      has_joined = has_joined or down.size > 1
-      if has_joined { expect standing(tab) == before }
-    }
-  }
-
-  // One finger still buys, and Undo finds that order and the mouse's, and no others.
-  tab.click(css(".tool-thorn"))
-  touch(tab, tip_of(left_bough))
-  tab.finger_up()
-  sugars: List<Int> = if start == :played { [21, 24] } else { [27] }
-  for left in sugars {
-    expect sugar(tab) == left
-    tab.click("Undo")
-  }
-
-  expect sugar(tab) == 30 and tab.is_disabled("Undo")
 }

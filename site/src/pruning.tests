@@ -1,10 +1,10 @@
 // The Prune tool, as a player meets it.
-import test_tabs { BrowserTab, css, wait }
+import test_tabs { css, wait }
 import ./helpers {
-  is_green_at, on_canvas, open_game, paint_at, point_at_branch, press_at, press_branch, skip_season,
-  stored_game, sugar, text_of, use_on,
+  hover_branch, is_green_at, ledger_line, missing_sites, open_game, outlook_of, paint_at,
+  press_branch, skip_season, slide, stored_game, sugar, text_of, touch, use_on,
 }
-import ./picture/geometry { Point, along, tip_of }
+import ./picture/geometry { along, tip_of }
 import ./picture/marks { challenger_place }
 import ./picture/shapes { Lettering, NoLettering, next_words }
 import ./rules/game { Game }
@@ -17,19 +17,6 @@ import ./rules/visitors { Visitors }
 import ./rules/wood { Site, all_sites, trunk }
 
 with test_tabs
-
-fn outlook_of(tab: BrowserTab) -> List<Text> { tab.texts(css(".outlook li")) }
-
-fn missing_sites(tab: BrowserTab) -> List<Site> {
-  tree = stored_game(tab).tree
-  all_sites().filter(site => not tree.has(site))
-}
-
-// The last season's number, and its sugar made, rent paid, leaves eaten and seeds set.
-fn ledger_line(tab: BrowserTab) -> Text {
-  tab.click("Ledger")
-  tab.texts(css(".ledger td"))[..5].join(" ")
-}
 
 test "the nippers' limb is cut off for nothing, stays off, and owes no rent" {
   set_time_limit(120s)
@@ -155,17 +142,17 @@ test "a drag, a double click and two Enters each prune one twig, and three Undos
   game = full_game([])
   tab = open_game(saved: game)
   tab.press("9")
-  point_at_branch(tab, twig(8))
+  hover_branch(tab, twig(8))
   tab.pointer_down()
-  for number in [9, 10] { point_at_branch(tab, twig(number)) }
+  for number in [9, 10] { hover_branch(tab, twig(number)) }
   tab.pointer_up()
   expect missing_sites(tab) == [twig(8)]
 
-  point_at_branch(tab, twig(12))
+  hover_branch(tab, twig(12))
   tab.double_click(css("canvas"))
   expect missing_sites(tab) == [twig(8), twig(12)]
 
-  point_at_branch(tab, twig(2))
+  hover_branch(tab, twig(2))
   for key in ["right", "enter"] { tab.press(key) }
   pruned = stored_game(tab)
   tab.press("enter")
@@ -179,40 +166,11 @@ test "taking up Prune in the middle of a sweep prunes nothing" {
   game = full_game([])
   tab = open_game(saved: game)
   tab.press("7")
-  point_at_branch(tab, twig(8))
+  hover_branch(tab, twig(8))
   tab.pointer_down()
   tab.press("9")
-  point_at_branch(tab, twig(10))
+  hover_branch(tab, twig(10))
   expect (text_of(tab, ".inspector h2"), stored_game(tab)) == ("Twig 10", game)
-}
-
-fn touch(tab: BrowserTab, point: Point, finger: Int = 1, slip: F64 = 0.0) {
-  at = on_canvas(tab, point)
-  tab.finger_down(css("canvas"), at.x + slip, at.y, finger: finger)
-}
-
-test "quick presses on one spot prune once, by mouse or finger, and a later one prunes again" {
-  set_time_limit(120s)
-  is_phone = each(false, true)
-  tab = open_game(saved: full_game([]), is_phone: is_phone)
-  tab.press("9")
-
-  // Once twig 12 has gone, this is nearest to other wood.
-  spot = along(twig(12), 0.45)
-  var counts = List<Int>()
-  for (slip, pause) in [(0.0, 400ms), (8.0, 400ms), (0.0, 600ms), (0.0, 0ms)] {
-    if is_phone {
-      touch(tab, spot, slip: slip)
-      tab.finger_up()
-    } else {
-      press_at(tab, spot.plus(slip, 0))
-    }
-
-    counts.push(missing_sites(tab).size)
-    wait(pause)
-  }
-
-  expect counts == [1, 1, 1, 2]
 }
 
 test "a finger's drag prunes one twig, and a second finger takes that back" {
@@ -220,8 +178,7 @@ test "a finger's drag prunes one twig, and a second finger takes that back" {
   tab = open_game(saved: game, is_phone: true)
   tab.press("9")
   touch(tab, tip_of(twig(3)))
-  end = on_canvas(tab, tip_of(twig(5)))
-  tab.finger_move(css("canvas"), end.x, end.y)
+  slide(tab, tip_of(twig(5)))
   expect missing_sites(tab) == [twig(3)]
   touch(tab, tip_of(twig(14)), finger: 2)
   for finger in [1, 2] { tab.finger_up(finger: finger) }

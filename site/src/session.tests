@@ -1,8 +1,8 @@
-import test_tabs { css, wait }
+import test_tabs { wait }
 import ./helpers { open_game, press_branch, skip_season, stored_best, stored_game, sugar, text_of }
 import ./rules/helpers as trees { farmed, full_game }
 import ./rules/newcomers { Band }
-import ./rules/gardeners { Habits, play }
+import ./rules/gardeners { fair, play }
 import ./rules/places { branch, limb, twig }
 import ./rules/tree { Tree }
 import ./rules/visitors { Visitors }
@@ -153,7 +153,7 @@ test "a saved tree needs a trunk, and a place for every branch" {
 }
 
 test "a game that was really played is read back from every season's save" {
-  played = play(1, Habits { thorns: 1, nectar: 1, evicts: true }, seasons: each(0..=40))
+  played = play(1, fair, seasons: each(0..=40))
   expect json.try_decode<Saved>(json.encode(Saved { game: played }))?.game == played
 }
 

@@ -1,127 +1,48 @@
-// The Shed tool under a quick hand.
-import math { tau }
-import random
-import test_tabs { BrowserTab, css, wait }
+// The Shed tool, as a player meets it.
+import test_tabs
 import ./helpers {
-  double_press, hover_pixel, in_window, open_game, point_at_branch, press_pixel, stored_game, sugar,
-  text_of,
+  ledger_line, open_game, press_branch, skip_season, slide, stored_game, sugar, text_of, touch,
+  use_on,
 }
-import ./picture/geometry { Point, tip_of }
-import ./rules/game { Game }
-import ./rules/helpers as trees { farmed, full_game }
-import ./rules/places { limb, twig }
-import ./rules/wood { Site, all_sites, site_count }
+import ./picture/geometry { tip_of }
+import ./rules/helpers as trees { aphid_sites, farmed, full_game }
+import ./rules/places { right_bough, twig }
+import ./rules/tree { Branch }
 
 with test_tabs
 
-fn infested_game() -> Game { full_game(all_sites().map(site => (site, farmed))) }
-
-fn rightmost_leaf(tab: BrowserTab, site: Site) -> Point {
-  in_window(tab, tip_of(site).plus(39, -5))
-}
-
-// The branches that have lost a leaf or their aphids.
-fn stripped(tab: BrowserTab) -> List<Site> {
-  tree = stored_game(tab).tree
-  all_sites().filter(site => tree.sites[site] != farmed)
-}
-
-test "a double click or tap on a leaf sheds only its twig, and a drag sheds two" {
+test "Shed takes a branch's leaves and aphids for nothing, and they don't count as eaten" {
   set_time_limit(120s)
-  tab = open_game(saved: infested_game())
-  tab.press("8")
-  double_press(tab, rightmost_leaf(tab, twig(7)), by_finger: each(false, true))
-  expect stripped(tab) == [twig(7)]
-  tree = stored_game(tab).tree
-  expect tree.leaves_at(twig(7)) == 0 and not tree.has_aphids(twig(7))
-  tab.click("Undo")
-  expect stored_game(tab) == infested_game() and tab.is_disabled("Undo")
-
-  point_at_branch(tab, twig(1))
-  tab.pointer_down()
-  point_at_branch(tab, twig(2))
-  tab.pointer_up()
-  expect stripped(tab) == [twig(1), twig(2)]
-}
-
-test "a double click with Thorn buys two" {
-  tab = open_game()
-  tab.click(css(".tool-thorn"))
-  double_press(tab, in_window(tab, tip_of(limb(1))))
-  expect (stored_game(tab).tree.sites[limb(1)]?.thorns, sugar(tab)) == (3, 24)
-}
-
-test "wherever it lands in the crown, a double press sheds or prunes just as one press does" {
-  set_time_limit(300s)
-  (tool, by_finger) = each(("shed", false), ("shed", true), ("prune", false))
-  game = infested_game()
+  flowering = Branch { ..farmed, blossom: :flower }
+  game = full_game([(twig(1), flowering)])
   tab = open_game(saved: game)
-  tab.set_frame_rate(1)
-  tab.click(css(".tool-{tool}"))
-  var rng = random.new(if by_finger { 1 } else { 2 })
-  for _ in 0..12 {
-    site = Site(1 + rng.below(site_count - 1))
-    spot = in_window(tab, tip_of(site).plus(rng.float() * 80.0 - 40.0, rng.float() * -25.0))
-    press_pixel(tab, spot, by_finger: by_finger)
-    after_one = stored_game(tab)
-    expect after_one != game
-    wait(Duration.from_ms(rng.below(500)))
-    press_pixel(tab, spot.step(rng.float() * tau, rng.float() * 19.0), by_finger: by_finger)
-    expect stored_game(tab) == after_one
-    tab.press("ctrl+z")
-    expect stored_game(tab) == game
-  }
-}
-
-test "a second press that slips sheds nothing, but one that becomes a drag does" {
-  set_time_limit(120s)
-  tab = open_game(saved: infested_game())
   tab.press("8")
-  leaf = rightmost_leaf(tab, twig(7))
-  press_pixel(tab, leaf)
-  tab.pointer_down()
-  hover_pixel(tab, leaf.plus(18, 0))
-  expect stripped(tab) == [twig(7)]
-  point_at_branch(tab, twig(9))
-  expect stripped(tab) == [7, 8, 9].map(twig)
-}
-
-type Between = pause | undo | other_tool
-
-test "a press on the same spot counts after a pause, an Undo or a change of tool" {
-  set_time_limit(120s)
-  between = each(Between.pause, Between.undo, Between.other_tool)
-  tab = open_game(saved: infested_game())
-  tab.press("8")
-  leaf = rightmost_leaf(tab, twig(7))
-  press_pixel(tab, leaf)
-  match between {
-    :pause => wait(550ms)
-    :undo => tab.press("ctrl+z")
-    :other_tool => tab.press("9")
-  }
-
-  press_pixel(tab, leaf)
-  expect stripped(tab).size == if between == :undo { 1 } else { 2 }
-}
-
-test "a press that Shed refuses doesn't hold up the next" {
-  set_time_limit(120s)
-  tab = open_game(saved: full_game([(twig(8), farmed)]))
-  tab.press("8")
-  leaf = rightmost_leaf(tab, twig(7))
-  press_pixel(tab, leaf)
+  press_branch(tab, twig(2))
   expect text_of(tab, ".hint") == "That branch has no aphids."
-  press_pixel(tab, leaf.plus(19, 0))
-  expect stored_game(tab).tree.branches_with_aphids() == 0
+  expect stored_game(tab) == game and tab.is_disabled("Undo")
+
+  press_branch(tab, twig(1))
+  expect stored_game(tab).tree.sites[twig(1)]
+    == Branch { ..flowering, leaves: 0, has_aphids: false }
+  expect (text_of(tab, ".inspector dd"), sugar(tab)) == ("0/6 | 1/3 | 1/3 | flower", 20)
+  tab.click("Undo")
+  expect stored_game(tab) == game
+
+  press_branch(tab, twig(1))
+  use_on(tab, "leaves", twig(1))
+  expect sugar(tab) == 2
+  skip_season(tab)
+  expect ledger_line(tab) == "13 190 31 0 6"
 }
 
-test "with Nectar and Dry up too, every quick press counts" {
-  set_time_limit(120s)
-  tab = open_game()
-  for (key, drops) in [("4", 3), ("5", 1)] {
-    tab.press(key)
-    double_press(tab, in_window(tab, tip_of(limb(1))))
-    expect stored_game(tab).tree.sites[limb(1)]?.nectar == drops
-  }
+test "a sweep sheds each branch with aphids that it crosses, and a second finger takes that back" {
+  game = full_game([(twig(7), farmed), (twig(9), farmed), (twig(10), farmed), (twig(16), farmed)])
+  tab = open_game(saved: game, is_phone: true)
+  tab.press("8")
+  touch(tab, tip_of(twig(7)))
+  slide(tab, tip_of(twig(10)))
+  expect (aphid_sites(stored_game(tab).tree), stored_game(tab).tree.leaves())
+    == ([twig(16)], 186 - 18)
+  touch(tab, tip_of(right_bough), finger: 2)
+  expect stored_game(tab) == game and tab.is_disabled("Undo")
 }

@@ -1,8 +1,8 @@
 // A press that closes a dialog does only what that dialog offered, even if it's doubled.
 import test_tabs { BoundingBox, BrowserTab, becomes_true, css, role, wait }
 import ./helpers {
-  double_press, hover_pixel, in_window, on_canvas, open_game, point_at_branch, press_pixel,
-  stored_game, sugar, text_of, press_branch,
+  double_press, hover_branch, hover_pixel, in_window, open_game, press_branch, press_pixel, slide,
+  stored_game, sugar, text_of, touch,
 }
 import ./picture/geometry { Point, tip_of }
 import ./rules/gardeners { Habits, play }
@@ -55,7 +55,9 @@ test "a double click on Cancel or Plant grows nothing" {
 }
 
 // All that a press could change: the page's words and controls, and the save.
-fn standing(tab: BrowserTab) -> (Text, Text?) { (tab.screen(), tab.stored(:local, "acacia")) }
+fn screen_and_save(tab: BrowserTab) -> (Text, Text?) {
+  (tab.screen(), tab.stored(:local, "acacia"))
+}
 
 // Closes a dialog by a press at `pixel`, and presses again nearby. Returns what came of the first.
 fn close_and_press_again(tab: BrowserTab, pixel: Point, by_finger: Bool) -> (Text, Text?) {
@@ -68,10 +70,10 @@ fn close_and_press_again(tab: BrowserTab, pixel: Point, by_finger: Bool) -> (Tex
   // A mouse chooses the branch that it hovers over, with no press.
   nearby = pixel.plus(3, -4)
   if not by_finger { hover_pixel(tab, nearby) }
-  closed = standing(tab)
+  closed = screen_and_save(tab)
   wait(100ms)
   press_pixel(tab, nearby, by_finger: by_finger)
-  expect standing(tab) == closed
+  expect screen_and_save(tab) == closed
   closed
 }
 
@@ -157,15 +159,16 @@ test "a second press that's held and dragged buys nothing, and chooses nothing" 
   set_time_limit(120s)
   tab = open_game(saved: full_game([]))
   tab.press("3")
-  tab.click("Ledger")
+
+  // A mouse that was left on this button would bring up its tooltip once the dialog had gone.
+  tab.tap("Ledger")
   press_pixel(tab, in_window(tab, tip_of(twig(1))), by_finger: true)
-  closed = standing(tab)
-  (start, end) = (on_canvas(tab, tip_of(twig(1))), on_canvas(tab, tip_of(twig(3))))
-  tab.finger_down(css("canvas"), start.x, start.y)
+  closed = screen_and_save(tab)
+  touch(tab, tip_of(twig(1)))
   wait(1s)
-  tab.finger_move(css("canvas"), end.x, end.y)
+  slide(tab, tip_of(twig(3)))
   tab.finger_up()
-  expect standing(tab) == closed
+  expect screen_and_save(tab) == closed
 }
 
 test "after a stray press, the keys still press buttons and the mouse still points" {
@@ -173,7 +176,7 @@ test "after a stray press, the keys still press buttons and the mouse still poin
   tab = open_game()
   tab.click("Ledger")
   double_press(tab, middle_of(tab, css(".tool-bud")))
-  point_at_branch(tab, right_bough)
+  hover_branch(tab, right_bough)
   expect text_of(tab, ".inspector h2") == "The right bough"
   tab.press_in("End season", "enter")
   expect tab.is_visible("Skip")

@@ -1,39 +1,13 @@
-import json
 import random
 import test_tabs { css }
-import ./helpers { open_game, press_branch, skip_season, stored_game, sugar, text_of, use_on }
+import ./helpers { open_game, press_branch, store_game, text_of, use_on }
 import ./picture/shapes { Lettering, NoLettering, next_words }
-import ./rules/helpers as trees { farmed, full_game, game_with, held, tree_of }
+import ./rules/helpers as trees { full_game, game_with, held, tree_of }
 import ./rules/places { branch, limb, twig }
 import ./rules/tree { Branch }
 import ./rules/wood { Site, all_sites, parent, site_count, trunk }
 
 with test_tabs
-
-test "Shed takes a branch's leaves and aphids for nothing, and they don't count as eaten" {
-  set_time_limit(120s)
-  flowering = Branch { ..farmed, blossom: :flower }
-  game = full_game([(twig(1), flowering)])
-  tab = open_game(saved: game)
-  tab.press("8")
-  press_branch(tab, twig(2))
-  expect text_of(tab, ".hint") == "That branch has no aphids."
-  expect stored_game(tab) == game and tab.is_disabled("Undo")
-
-  press_branch(tab, twig(1))
-  expect stored_game(tab).tree.sites[twig(1)]
-    == Branch { ..flowering, leaves: 0, has_aphids: false }
-  expect (text_of(tab, ".inspector dd"), sugar(tab)) == ("0/6 | 1/3 | 1/3 | flower", 20)
-  tab.click("Undo")
-  expect stored_game(tab) == game
-
-  press_branch(tab, twig(1))
-  use_on(tab, "leaves", twig(1))
-  expect sugar(tab) == 2
-  skip_season(tab)
-  tab.click("Ledger")
-  expect tab.texts(css(".ledger td"))[..5] == ["13", "190", "31", "0", "6"]
-}
 
 test "all nine tools fit the screen, and their words fit them" {
   set_time_limit(120s)
@@ -94,7 +68,7 @@ test "on any tree, the Branch tool's hint and refusal agree with the shoots in t
       if game.tree.has(site) { game.spend(:prune, site) }
     }
 
-    tab.store(:local, "acacia", json.encode(session.Saved { game }))
+    store_game(tab, game)
     signs = next_words().map(it => it.words)
     expected = if signs.has("+") {
       "Press a +"

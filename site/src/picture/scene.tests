@@ -40,7 +40,7 @@ test "only leaves and blossoms that are really there count" {
       )
     })
 
-    expect meant == expected.map(site => some(Site(site)))
+    expect meant == expected.map(site => some(site))
   }
 }
 

@@ -1,6 +1,6 @@
 import random
 import test_tabs { css }
-import ../helpers { open_game, point_at_branch, press_at, stored_game, text_of, use_on }
+import ../helpers { open_game, hover_branch, press_at, stored_game, text_of, use_on }
 import ../outlook { named_sites, outlook }
 import ../rules/gardeners { play, shrewd }
 import ../rules/helpers as trees { farmed, full_game }
@@ -27,7 +27,7 @@ test "the picture names the branch in hand, and each that the outlook names"
 
   // The hermits now take branch 3, and aphids lose twig 5.
   use_on(tab, "dry_up", branch(3))
-  point_at_branch(tab, trunk)
+  hover_branch(tab, trunk)
   expect labeled() == [trunk, right_bough, branch(3), twig(5), twig(15)]
   tab.click("End season")
   expect labeled() == [trunk, right_bough, branch(3), twig(5), twig(15)]
@@ -35,7 +35,7 @@ test "the picture names the branch in hand, and each that the outlook names"
 
 test "a shoot in hand is named too" with test_tabs, Lettering = NoLettering {} {
   tab = open_game()
-  point_at_branch(tab, limb(4))
+  hover_branch(tab, limb(4))
   expect labeled() == [limb(2), limb(4)]
 }
 

@@ -43,7 +43,7 @@ test "guards come from the far side of the tree, to the nearest branch in reach"
   var tree = tree_of(
     [(twig(16), held(:guards, 7))]
       + [limb(1), branch(1), branch(2), branch(3), twig(1), twig(2), twig(3)].map(
-        site => (Site(site), leafy)
+        site => (site, leafy)
       )
   )
   visit = browse(edit tree, Giraffe { stature: :cow, side: :left })

@@ -77,7 +77,7 @@ fn seeds_in_eight_games(habits: Habits) -> Int {
   [1, 2, 3, 4, 5, 6, 7, 8].sum(luck => play(luck, habits).seeds())
 }
 
-const fair = Habits { thorns: 1, nectar: 1, evicts: true }
+pub const fair = Habits { thorns: 1, nectar: 1, evicts: true }
 pub const shrewd = Habits { ..fair, sheds: true, hosts_hermits: true }
 
 test "shedding aphids sets a quarter more seeds, and hosting hermits a quarter more again" {
