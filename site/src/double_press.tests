@@ -79,6 +79,35 @@ test "a second press that slips sheds nothing, but one that becomes a drag does"
   expect stripped(tab) == [7, 8, 9].map(twig)
 }
 
+test "a press that's ignored lengthens the half second" {
+  set_time_limit(120s)
+  tab = open_game(saved: infested_game())
+  tab.press("8")
+  leaf = rightmost_leaf(tab, twig(7))
+  var infested = List<Int>()
+  for pause in [0ms, 300ms, 300ms, 600ms] {
+    wait(pause)
+    press_pixel(tab, leaf)
+    infested.push(stored_game(tab).tree.branches_with_aphids())
+  }
+
+  expect infested == [30, 30, 30, 29]
+}
+
+test "the 20 pixels are measured on the picture, even if the page scrolls between the presses" {
+  set_time_limit(120s)
+  follows_the_leaf = each(true, false)
+  tab = open_game(saved: infested_game(), is_phone: true)
+  tab.press("8")
+  leaf = rightmost_leaf(tab, twig(7))
+  press_pixel(tab, leaf)
+  tab.scroll_by(css("html"), 0, 55)
+  moved = rightmost_leaf(tab, twig(7))
+  expect moved.distance_to(leaf) > 20.0
+  press_pixel(tab, if follows_the_leaf { moved } else { leaf })
+  expect stripped(tab).size == if follows_the_leaf { 1 } else { 2 }
+}
+
 type Between = pause | undo | other_tool
 
 test "a press on the same spot counts after a pause, an Undo or a change of tool" {

@@ -115,6 +115,11 @@ test "the question also goes when it's another tab that ends the game" {
 }
 
 test verdict {
+  1    => "The giraffes will remember you fondly."
+  299  => "The giraffes will remember you fondly."
+  300  => "A few of your children will see the rains."
+  699  => "A few of your children will see the rains."
+  700  => "A sound landlord, with a thicket of heirs."
   899  => "A sound landlord, with a thicket of heirs."
   900  => "The ants speak well of you, and the giraffes don't."
   1099 => "The ants speak well of you, and the giraffes don't."

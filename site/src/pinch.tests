@@ -64,6 +64,20 @@ test "a second finger takes back a whole sweep, and the keys buy nothing until b
   expect sugar(tab) == 27
 }
 
+test "a second finger brings back the refusal that the first had cleared" {
+  set_time_limit(120s)
+  refused = "That branch already has all six leaves."
+  tab = open_game(is_phone: true)
+  tab.tap(css(".tool-leaves"))
+  touch(tab, tip_of(limb(1)))
+  tab.finger_up()
+  expect text_of(tab, ".hint") == refused
+  touch(tab, tip_of(limb(2)))
+  expect sugar(tab) == 18 and text_of(tab, ".hint").starts_with("Fill a branch with leaves.")
+  touch_title(tab, 2)
+  expect (sugar(tab), text_of(tab, ".hint")) == (30, refused)
+}
+
 test "a second finger takes back nothing from before a season's end, or another tab's move" {
   (tab, other) = (open_game(is_phone: true), open_game())
   tab.press("3")

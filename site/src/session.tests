@@ -1,9 +1,11 @@
-import test_tabs { wait }
-import ./helpers { open_game, press_branch, skip_season, stored_best, stored_game, sugar, text_of }
+import test_tabs { css, wait }
+import ./helpers {
+  hover_branch, open_game, press_branch, skip_season, stored_best, stored_game, sugar, text_of,
+}
 import ./rules/helpers as trees { farmed, full_game }
 import ./rules/newcomers { Band }
 import ./rules/gardeners { fair, play }
-import ./rules/places { branch, limb, twig }
+import ./rules/places { branch, limb, right_bough, twig }
 import ./rules/tree { Tree }
 import ./rules/visitors { Visitors }
 
@@ -187,6 +189,24 @@ test "two tabs play one game" {
   first.click("End season")
   skip_season(second)
   expect text_of(first, ".season dd") == "Season 3 of 40"
+}
+
+test "a new tree resets the tool and the chosen place only in the tab that planted it" {
+  set_time_limit(120s)
+  tabs = [open_game(saved: full_game([])), open_game()]
+  for tab in tabs {
+    tab.click(css(".tool-thorn"))
+    hover_branch(tab, right_bough)
+  }
+
+  tabs[0].click("New tree")
+  tabs[0].click("Plant")
+  expect tabs.map(tab => text_of(tab, `.tool[aria-pressed="true"] b, .inspector h2`))
+    == ["Branch | Limb 1", "Thorn | The right bough"]
+  for tab in tabs {
+    expect text_of(tab, ".figures dd") == "Season 1 of 40 | 30 | 0"
+    expect text_of(tab, ".holdings") == "2 branches | 1 branch | 1 branch | 1 branch"
+  }
 }
 
 test "play goes on when nothing can be saved" {

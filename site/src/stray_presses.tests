@@ -1,13 +1,14 @@
 // A press that closes a dialog does only what that dialog offered, even if it's doubled.
 import test_tabs { BoundingBox, BrowserTab, becomes_true, css, role, wait }
 import ./helpers {
-  double_press, hover_branch, hover_pixel, in_window, open_game, press_branch, press_pixel, slide,
-  stored_game, sugar, text_of, touch,
+  double_press, hover_branch, hover_pixel, in_window, missing_sites, open_game, press_branch,
+  press_pixel, slide, stored_game, sugar, text_of, touch,
 }
 import ./picture/geometry { Point, tip_of }
 import ./rules/gardeners { Habits, play }
 import ./rules/helpers as trees { full_game }
 import ./rules/places { branch, limb, right_bough, twig }
+import ./rules/wood { Site }
 
 with test_tabs
 
@@ -153,6 +154,24 @@ test "a press counts again after half a second, or beyond 20 pixels" {
   }
 
   expect pruned == [false, true, true]
+}
+
+test "a press that's ignored doesn't lengthen the half second" {
+  set_time_limit(120s)
+  tab = open_game(saved: full_game([]))
+  tab.resize(1280, 800)
+  tab.press("9")
+  tab.click("Ledger")
+  spot = in_window(tab, tip_of(twig(1)))
+  var missing = List<List<Site>>()
+  for _ in 0..3 {
+    press_pixel(tab, spot)
+    expect not tab.is_visible(role(:dialog))
+    missing.push(missing_sites(tab))
+    wait(300ms)
+  }
+
+  expect missing == [[], [], [twig(1)]]
 }
 
 test "a second press that's held and dragged buys nothing, and chooses nothing" {

@@ -1,6 +1,6 @@
 import random
 import test_tabs { css }
-import ./helpers { open_game, press_branch, store_game, text_of, use_on }
+import ./helpers { open_game, press_branch, store_game, sugar, text_of, use_on }
 import ./picture/shapes { Lettering, NoLettering, next_words }
 import ./rules/helpers as trees { full_game, game_with, held, tree_of }
 import ./rules/places { branch, limb, twig }
@@ -8,6 +8,12 @@ import ./rules/tree { Branch }
 import ./rules/wood { Site, all_sites, parent, site_count, trunk }
 
 with test_tabs
+
+test "each tool shows its price" {
+  tab = open_game()
+  expect tab.texts(css(".tool small"))
+    == ["6 sugar", "3 a leaf", "3 sugar", "1 a season", "free", "10 sugar", "free", "free", "free"]
+}
 
 test "all nine tools fit the screen, and their words fit them" {
   set_time_limit(120s)
@@ -85,4 +91,27 @@ test "on any tree, the Branch tool's hint and refusal agree with the shoots in t
   }
 
   expect seen.size == 3
+}
+
+test "Look has a hint, though it orders nothing" {
+  tab = open_game()
+  tab.click(css(".tool-look"))
+  expect text_of(tab, ".hint") == "Press a branch to see who lives there, and who wants to."
+}
+
+test "a refusal comes before the news of an unreadable save, and that before a tool's hint" {
+  set_time_limit(120s)
+  unreadable = "Your saved game couldn't be read. Your next move will save this tree in its place."
+  tab = open_game()
+  tab.store(:local, "acacia", "damaged")
+  tab.reload()
+  expect text_of(tab, ".hint.refused") == unreadable
+  use_on(tab, "leaves", limb(1))
+  expect text_of(tab, ".hint.refused") == "That branch already has all six leaves."
+  tab.click(css(".tool-thorn"))
+  expect (text_of(tab, ".hint"), tab.stored(:local, "acacia")) == (unreadable, "damaged")
+  press_branch(tab, limb(1))
+  expect text_of(tab, ".hint:not(.refused)")
+    == "Add a hollow thorn to house more ants. Guards fill it only if it comes with nectar."
+  expect sugar(tab) == 27
 }
