@@ -19,6 +19,6 @@ test "the ledger lists each season, and a bud's seeds come in the second" {
   expect text_of(tab, ".seeds dd") == "6"
   tab.click("Ledger")
 
-  // The second season is dry, so its 23 leaves make 11, plus 4 for the bark and less 1 for beetles.
+  // The second season is dry, so its 23 leaves make 11, plus 4 for the bark and less 1 for borers.
   expect text_of(tab, ".ledger td") == "2 | 14 | 3 | 0 | 6 | 1 | 26 | 3 | 1 | 0"
 }

@@ -1,8 +1,8 @@
 import test_tabs { css, wait }
 import ./helpers { hover_branch, open_game, outlook_of, paint_at, skip_season, text_of, use_on }
 import ./picture/marks { challenger_place }
+import ./rules/band { Band }
 import ./rules/helpers as trees { farmed, full_game }
-import ./rules/newcomers { Band }
 import ./rules/places { branch, left_bough, limb, right_bough, twig }
 import ./rules/visitors { Visitors }
 

@@ -57,7 +57,7 @@ fn tally(tone: Tone, opening: Str, sites: [Site]) -> List<Line> {
 
 fn colony_lines(game: Game, report: Report) -> List<Line> {
   var lines = List<Line>()
-  gains = takeovers(game.tree, report).filter(it => report.newcomers_home != it.site)
+  gains = takeovers(game.tree, report).filter(it => report.band_home != it.site)
   for colony in Colony.all {
     prizes = gains.filter(it => it.colony == colony).map(it => it.site)
     lines.extend(tally(welcome(colony), "{colony_name(colony)} take", prizes))
@@ -65,7 +65,7 @@ fn colony_lines(game: Game, report: Report) -> List<Line> {
 
   band = game.visitors.band else return lines
   who = "A band of {band.ants} {band.colony.name} climbs the trunk"
-  lines.push(match report.newcomers_home {
+  lines.push(match report.band_home {
     some(site) => Line {
       tone: welcome(band.colony),
       words: "{who} and takes {site_name(site)}.",

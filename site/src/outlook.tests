@@ -32,7 +32,7 @@ test "a band is announced with the branch that it goes on to take" {
   var game = Game(1), homes = 0
   while not game.is_over() {
     (words, band) = (words_for(game).join(" "), copy game.visitors.band)
-    home = game.pass_season()?.newcomers_home
+    home = game.pass_season()?.band_home
     expect words.contains("finds no home") == (band is not none and home is none)
     site = home else continue
     expect words.contains("climbs the trunk and takes {site_name(site)}.")

@@ -33,7 +33,7 @@ test "sugar can't be spent until a season has made it" {
   expect text_of(tab, ".hint") == "You haven't made enough sugar for that yet."
   skip_season(tab)
 
-  // The calf leaves 33 leaves, the bark makes 4, the beetles drink 1 and the rent is 3.
+  // The calf leaves 33 leaves, the bark makes 4, the borers drink 1 and the rent is 3.
   expect sugar(tab) == 33
   press_branch(tab, limb(2))
   expect sugar(tab) == 30

@@ -7,10 +7,10 @@ import ./helpers {
 import ./picture/geometry { along, tip_of }
 import ./picture/marks { challenger_place }
 import ./picture/shapes { Lettering, NoLettering, next_words }
+import ./rules/band { Band }
 import ./rules/game { Game }
 import ./rules/giraffe { Giraffe }
 import ./rules/helpers as trees { aphid_sites, farmed, full_game }
-import ./rules/newcomers { Band }
 import ./rules/places { branch, limb, twig }
 import ./rules/tree { Branch, Tenants }
 import ./rules/visitors { Visitors }

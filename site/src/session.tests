@@ -2,9 +2,9 @@ import test_tabs { css, wait }
 import ./helpers {
   hover_branch, open_game, press_branch, skip_season, stored_best, stored_game, sugar, text_of,
 }
-import ./rules/helpers as trees { farmed, full_game }
-import ./rules/newcomers { Band }
+import ./rules/band { Band }
 import ./rules/gardeners { fair, play }
+import ./rules/helpers as trees { farmed, full_game }
 import ./rules/places { branch, limb, right_bough, twig }
 import ./rules/tree { Tree }
 import ./rules/visitors { Visitors }

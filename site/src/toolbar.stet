@@ -11,7 +11,7 @@ pub table Tool | order: Order? | label: Str | icon: icons.Drawing {
   leaves       | :leaves       | "Leaves"   | icons.leaf
   thorn        | :thorn        | "Thorn"    | icons.house
   nectar       | :nectar       | "Nectar"   | icons.droplet
-  dry_up       | :less_nectar  | "Dry up"   | icons.droplet_off
+  dry_up       | :dry_up       | "Dry up"   | icons.droplet_off
   bud          | :bud          | "Bud"      | icons.flower
   look         | none          | "Look"     | icons.search
   shed         | :shed         | "Shed"     | icons.wind
@@ -19,20 +19,20 @@ pub table Tool | order: Order? | label: Str | icon: icons.Drawing {
 }
 
 table purpose(order: Order) -> Str {
-  :branch      => "Press a + to grow a branch. It starts bare, with room for six leaves."
-  :leaves      => "Fill a branch with leaves. Each makes 1 sugar in the rains, and ½ in a dry season."
-  :thorn       => "Add a hollow thorn to house more ants. Guards fill it only if it comes with nectar."
-  :nectar      => "Add a drop, which costs 1 now and 1 every season. Two or three drops favor guards."
-  :less_nectar => "Take a drop away to cut your rent. A dry branch favors hermits and borers."
-  :bud         => "A bud opens this season. At the end of the next, it sets a seed per leaf on its branch."
-  :shed        => "Rid a branch of its aphids by dropping all its leaves. Nothing is refunded."
-  :prune       => "Cut off a branch, with all that's on it and all that grows from it. Nothing is refunded."
+  :branch => "Press a + to grow a branch. It starts bare, with room for six leaves."
+  :leaves => "Fill a branch with leaves. Each makes 1 sugar in the rains, and ½ in a dry season."
+  :thorn  => "Add a hollow thorn to house more ants. Guards fill it only if it comes with nectar."
+  :nectar => "Add a drop, which costs 1 now and 1 every season. Two or three drops favor guards."
+  :dry_up => "Take a drop away to cut your rent. A dry branch favors hermits and borers."
+  :bud    => "A bud opens this season. At the end of the next, it sets a seed per leaf on its branch."
+  :shed   => "Rid a branch of its aphids by dropping all its leaves. Nothing is refunded."
+  :prune  => "Cut off a branch, with all that's on it and all that grows from it. Nothing is refunded."
 }
 
 fn price_tag(tool: Tool) -> Text {
   order = tool.order else return "free"
   match order {
-    :less_nectar | :shed | :prune => "free"
+    :dry_up | :shed | :prune => "free"
     :leaves => "{order.price} a leaf"
     :nectar => "{order.price} a season"
     else => "{order.price} sugar"

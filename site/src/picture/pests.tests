@@ -1,7 +1,7 @@
 import test_tabs { BrowserTab, css, wait }
 import ../helpers { open_game, paint_at, press_at, skip_season, stored_game, use_on }
+import ../rules/band { Band }
 import ../rules/helpers as trees { aphid_sites, farmed, full_game, guarded }
-import ../rules/newcomers { Band }
 import ../rules/places { branch, limb, twig }
 import ../rules/tree { Branch }
 import ../rules/visitors { Visitors }

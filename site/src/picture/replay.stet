@@ -73,7 +73,7 @@ fn Replay.moving_scene(self, share: F64) -> Scene {
   })
 
   // A band that finds no home goes up the trunk, and comes down again.
-  if @before.visitors.band is some(band) and @report.newcomers_home is none {
+  if @before.visitors.band is some(band) and @report.band_home is none {
     progress = 0.4 - (share - 0.5).abs() * 1.6
     columns.push(Column { colony: band.colony, ants: band.ants, route: [trunk], progress })
   }

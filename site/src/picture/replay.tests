@@ -61,7 +61,7 @@ test "a band's march goes all the way from the trunk to its new home" {
   var longest = 0
   for seasons in 4..40 {
     replay = replay_of(play(1, Habits {}, seasons: seasons))
-    home = replay.report.newcomers_home else continue
+    home = replay.report.band_home else continue
     band = replay.scene_at(1.99).columns.first_where(it => it.route.last() == home)
       else panic("No band is drawn.")
     expect band.route[0] == trunk and band.progress > F64(band.route.size) - 1.1

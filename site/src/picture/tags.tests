@@ -2,9 +2,9 @@ import random
 import test_tabs { css }
 import ../helpers { open_game, hover_branch, press_at, stored_game, text_of, use_on }
 import ../outlook { named_sites, outlook }
+import ../rules/band { Band }
 import ../rules/gardeners { play, shrewd }
 import ../rules/helpers as trees { farmed, full_game }
-import ../rules/newcomers { Band }
 import ../rules/places { branch, limb, right_bough, twig }
 import ../rules/tree { Branch }
 import ../rules/visitors { Visitors }

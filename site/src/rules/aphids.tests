@@ -1,10 +1,10 @@
 import random
+import ./band { Band }
 import ./game { Game }
 import ./giraffe { Giraffe }
+import ./helpers { aphid_sites, farmed, full_game, game_with, guarded, held, tree_of }
 import ./places { branch, left_bough, limb, twig }
 import ./swarm { stings_after }
-import ./helpers { aphid_sites, farmed, full_game, game_with, guarded, held, tree_of }
-import ./newcomers { Band }
 import ./visitors { Visitors }
 
 // Where the aphids are after a season, and the sugar that it made.
@@ -43,9 +43,9 @@ test "aphids spread neither to borers nor to a bare branch" {
 test "a dry branch lures a band of hermits in time to kill the aphids beside it" {
   visitors = Visitors { band: Band { colony: :hermits, ants: 4 } }
   var game = full_game([(twig(5), farmed)], visitors: visitors)
-  expect game.forecast()?.newcomers_home is none
+  expect game.forecast()?.band_home is none
   expect outcome(game) == ([branch(3), twig(5), twig(6)], 187)
-  game.spend(:less_nectar, branch(3))
+  game.spend(:dry_up, branch(3))
   expect outcome(game) == ([], 190)
   expect game.pass_season()?.entry.rent == 30
   expect game.tree.ants_at(branch(3), :hermits) == 2

@@ -4,12 +4,12 @@ import ./ants { Colony }
 import ./aphids {
   AphidChange, after_aphids, after_their_step, aphid_changes, are_aphids_in_bounds, arise_lawfully,
 }
+import ./band { Band }
 import ./browsing { Visit, browse }
 import ./calendar { Season, season_count, weather_of }
 import ./contest { after_contest, is_at_or_beside }
 import ./giraffe { Giraffe }
 import ./harvest { Ripening, crop, fates, pay_rent, refilled, ripen, ripened, sunlight }
-import ./newcomers { Band }
 import ./purse { Purse, Sugar }
 import ./spending {
   Order, Refusal, carry_out, is_allowed, is_delivered, refusal, spares_the_rest, worth,
@@ -32,8 +32,8 @@ fn Entry.is_possible(self) -> Bool {
 pub data Report {
   // The tree once the colonies had contested it.
   contested: Tree,
-  // Where the newcomers settled, and the tree once they had.
-  newcomers_home: Site?,
+  // Where the band settled, and the tree once it had.
+  band_home: Site?,
   settled: Tree,
   // The tree after the aphids' step, which is what the first giraffe found.
   infested: Tree,
@@ -185,7 +185,7 @@ pub fn Game.pass_season(edit self) -> Report? {
     every site: Site {
       if @tree.colony_at(site) is some(colony) {
         is_at_or_beside((old self).tree, site, colony)
-          or (report.newcomers_home == site and (old self).visitors.band?.colony == colony)
+          or (report.band_home == site and (old self).visitors.band?.colony == colony)
       }
     }
   }
@@ -245,7 +245,7 @@ pub fn Game.pass_season(edit self) -> Report? {
   visitors = replace(edit @visitors, Visitors {})
   contested = after_contest(@tree)
   @tree = contested
-  newcomers_home = if visitors.band is some(band) { band.move_in(edit @tree) } else { none }
+  band_home = if visitors.band is some(band) { band.move_in(edit @tree) } else { none }
   settled = copy @tree
   @tree = after_aphids(settled, visitors.flight)
   infested = copy @tree
@@ -267,7 +267,7 @@ pub fn Game.pass_season(edit self) -> Report? {
   prove entry.seeds <= 279
   @ledger.push(entry)
   if not @is_over() { @visitors = draw_visitors(@luck, @season(), @tree) }
-  Report { contested, newcomers_home, settled, infested, visits, browsed, ripenings, entry }
+  Report { contested, band_home, settled, infested, visits, browsed, ripenings, entry }
 }
 
 // What it takes to trace the ants' marches from the tree as it was `before` the season.
@@ -275,18 +275,18 @@ pub spec fn Report.follows(self, before: Tree) -> Bool {
   every site: Site {
     match @settled.colony_at(site) {
       some(colony) =>
-        before.has(site) and (@newcomers_home == site or is_at_or_beside(before, site, colony))
-      none => @newcomers_home != site
+        before.has(site) and (@band_home == site or is_at_or_beside(before, site, colony))
+      none => @band_home != site
     }
   }
 }
 
 // The band, if there is one, has the home that it chooses, and no other branch has changed.
-spec fn Report.lodges(self, newcomers: Band?) -> Bool {
-  band = newcomers else return @newcomers_home is none and @settled == @contested
-  band.chooses(@newcomers_home, @contested) and every site: Site {
+spec fn Report.lodges(self, coming: Band?) -> Bool {
+  band = coming else return @band_home is none and @settled == @contested
+  band.chooses(@band_home, @contested) and every site: Site {
     before = @contested.sites[site]
-    @settled.sites[site] == if @newcomers_home == site { band.lodged_in(before) } else { before }
+    @settled.sites[site] == if @band_home == site { band.lodged_in(before) } else { before }
   }
 }
 

@@ -20,7 +20,7 @@ test "the first season, left to itself" {
   // Three guards sting six times, which outweighs the six leaves in reach once one is eaten.
   expect report.visits.map(visit => (visit.stings(), visit.leaves_left())) == [(6, 5)]
 
-  // There are 23 leaves left, the bark makes 4, and the borers' beetles drink 1.
+  // There are 23 leaves left, the bark makes 4, and the borers drink 1.
   expect report.entry == Entry { made: 26, rent: 3, eaten: 1, seeds: 0 }
   expect (game.season(), game.purse.sugar()) == (2, 53)
 }

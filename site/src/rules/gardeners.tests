@@ -65,7 +65,7 @@ fn tend(edit game: Game, site: Site, habits: Habits) {
   _ = buy(edit game, :leaves, site)
   for _ in branch.thorns..habits.thorns { _ = buy(edit game, :thorn, site) }
   for _ in branch.nectar..nectar { _ = buy(edit game, :nectar, site) }
-  for _ in nectar..branch.nectar { _ = buy(edit game, :less_nectar, site) }
+  for _ in nectar..branch.nectar { _ = buy(edit game, :dry_up, site) }
 }
 
 fn buy(edit game: Game, order: Order, site: Site) -> Bool {

@@ -82,19 +82,19 @@ pub fn ripen(edit tree: Tree) -> List<Ripening> {
   ripenings
 }
 
-// A leaf makes one sugar in the rains, and it takes two in a dry season. The borers' beetles drink
-// one from each of their branches, and so do aphids.
+// A leaf makes one sugar in the rains, and it takes two in a dry season. Borers drink one from
+// each of their branches, and so do aphids.
 pub fn sunlight(tree: Tree, weather: Weather) -> Sugar {
   claim sugar_from_bark <= result <= sugar_from_bark + tree.leaves()
   spec leaves_per_sugar = if weather is :long_rains | :short_rains { 1 } else { 2 }
-  spec beetles = all_sites().count(site => tree.colony_at(site) == Colony.borers)
+  spec borers = all_sites().count(site => tree.colony_at(site) == Colony.borers)
   spec aphids = all_sites().count(site => tree.has_aphids(site))
-  claim result == max(4, 4 + tree.leaves() / leaves_per_sugar - beetles - aphids)
+  claim result == max(4, 4 + tree.leaves() / leaves_per_sugar - borers - aphids)
 
   sugar_from_bark + sap(tree, weather) - lost_to_aphids(tree, weather)
 }
 
-// The leaves' sugar that the beetles leave.
+// The leaves' sugar that the borers leave.
 fn sap(tree: Tree, weather: Weather) -> Sugar {
   from_leaves = if weather.is_wet { tree.leaves() } else { tree.leaves() / 2 }
   max(0, from_leaves - tree.branches_held(:borers))

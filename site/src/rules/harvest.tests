@@ -20,14 +20,14 @@ test "nippers destroy buds and flowers, and borers add half to the crop" {
   expect tree.sites.all(branch => branch?.blossom is none)
 }
 
-test "leaves make half as much in a dry season, and beetles take their share" {
+test "leaves make half as much in a dry season, and borers take their share" {
   tree = tree_of([(left_bough, Branch { leaves: 6 }), (right_bough, held(:borers, 2, leaves: 5))])
   expect sunlight(tree, :long_rains) == 14
   expect sunlight(tree, :hot_dry) == 8
   expect sunlight(tree_of([(trunk, held(:borers, 2))]), :hot_dry) == 4
 }
 
-test "aphids drink one sugar a branch after the beetles, but never the bark's" {
+test "aphids drink one sugar a branch after the borers, but never the bark's" {
   farm = Branch { ..held(:guards, 1, leaves: 1), has_aphids: true }
   tree = tree_of([
     (trunk, held(:borers, 2, leaves: 2)),

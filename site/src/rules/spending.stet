@@ -4,14 +4,14 @@ import ./purse { Purse, Sugar }
 import ./tree { Branch, Tree, max_leaves }
 import ./wood { Site, parent, stems_from, trunk }
 
-// The price of `leaves` is for each leaf. `less_nectar` takes a drop away, `shed` drops a
+// The price of `leaves` is for each leaf. `dry_up` takes a drop away, `shed` drops a
 // branch's aphids along with its leaves, and `prune` cuts off a branch with all that's on it.
 pub table Order | price: Sugar {
   branch        | 6
   leaves        | 3
   thorn         | 3
   nectar        | 1
-  less_nectar   | 0
+  dry_up        | 0
   bud           | 10
   shed          | 0
   prune         | 0
@@ -45,7 +45,7 @@ pub spec fn is_allowed(tree: Tree, sugar: Int, order: Order, site: Site) -> Bool
     :leaves => branch.leaves < 6 and sugar >= 3
     :thorn => branch.thorns < 3 and sugar >= 3
     :nectar => branch.nectar < 3 and sugar >= 1
-    :less_nectar => branch.nectar > 0
+    :dry_up => branch.nectar > 0
     :bud => branch.blossom is none and sugar >= 10
     :shed => branch.has_aphids
     :prune => site != 0
@@ -63,7 +63,7 @@ pub spec fn is_delivered(order: Order, sugar: Int, before: Branch?, after: Branc
     and now.nectar
       == was.nectar + (match order {
         :nectar => 1
-        :less_nectar => -1
+        :dry_up => -1
         else => 0
       })
     and now.blossom == (if order == :bud { some(:bud) } else { was.blossom })
@@ -103,7 +103,7 @@ pub fn misfit(tree: Tree, order: Order, site: Site) -> Refusal? {
     :leaves if branch.leaves == max_leaves => :full_of_leaves
     :thorn if branch.thorns == max_thorns => :full_of_thorns
     :nectar if branch.nectar == max_nectar => :full_of_nectar
-    :less_nectar if branch.nectar == 0 => :already_dry
+    :dry_up if branch.nectar == 0 => :already_dry
     :bud if branch.blossom is not none => :already_in_blossom
     :shed if not branch.has_aphids => :no_aphids
     :prune if site == trunk => :is_trunk
@@ -149,7 +149,7 @@ pub fn carry_out(edit tree: Tree, edit purse: Purse, order: Order, site: Site) {
     :leaves => branch.leaves += count
     :thorn => branch.thorns += 1
     :nectar => branch.nectar += 1
-    :less_nectar => branch.nectar -= 1
+    :dry_up => branch.nectar -= 1
     :bud => branch.blossom = :bud
     :shed => branch = Branch { ..branch, leaves: 0, has_aphids: false }
     :prune => {

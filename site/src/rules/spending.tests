@@ -68,5 +68,5 @@ test "a full branch takes no more" {
   expect refusal(tree, 99, :thorn, left_bough) == Refusal.full_of_thorns
   expect refusal(tree, 99, :nectar, left_bough) == Refusal.full_of_nectar
   expect refusal(tree, 99, :bud, left_bough) == Refusal.already_in_blossom
-  expect refusal(tree, 99, :less_nectar, trunk) == Refusal.already_dry
+  expect refusal(tree, 99, :dry_up, trunk) == Refusal.already_dry
 }

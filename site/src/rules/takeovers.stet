@@ -1,14 +1,14 @@
 // Which branches changed hands in a season, and the way that their new tenants walked there.
 import ./ants { Colony }
+import ./band { way_up_is_grown }
 import ./game { Report }
-import ./newcomers { way_up_is_grown }
 import ./tree { Tree }
 import ./wood { Site, all_sites, are_joined, is_walk, route, trunk }
 
 pub data Takeover { site: Site, colony: Colony, route: List<Site> }
 
 spec fn has_new_tenants(site: Site, before: Tree, report: Report) -> Bool {
-  report.newcomers_home == site
+  report.band_home == site
     or (report.settled.colony_at(site) is some(colony) and before.colony_at(site) != colony)
 }
 
@@ -19,7 +19,7 @@ spec fn Takeover.keeps_to_the_wood(self, before: Tree, report: Report) -> Bool {
     and is_walk(@route)
     and @route.last() == @site
     and @route.all(step => before.has(step))
-    and if report.newcomers_home == @site {
+    and if report.band_home == @site {
       @route[0] == trunk
     } else {
       @route.size == 2 and before.colony_at(@route[0]) == @colony
@@ -49,11 +49,11 @@ pub fn takeover_at(site: Site, before: Tree, report: Report) -> Takeover? {
   }
 
   colony = try report.settled.colony_at(site)
-  is_newcomer = report.newcomers_home == site
+  is_band = report.band_home == site
 
   // A band may win back a branch that its colony lost in the contest, and still has to walk there.
-  if before.colony_at(site) == colony and not is_newcomer { return none }
-  from = if is_newcomer { trunk } else { try largest_nest_beside(site, colony, before) }
+  if before.colony_at(site) == colony and not is_band { return none }
+  from = if is_band { trunk } else { try largest_nest_beside(site, colony, before) }
   proof if before.has(site) { way_up_is_grown(before, site) }
   Takeover { site, colony, route: route(from, site) }
 }

@@ -1,7 +1,7 @@
+import ./band { Band }
 import ./contest { after_contest }
 import ./game { Entry }
 import ./helpers { held, tree_of }
-import ./newcomers { Band }
 import ./places { branch, left_bough, limb }
 import ./tree { Branch }
 
@@ -10,11 +10,11 @@ fn marches(branches: [(Site, Branch)], band: Band? = none) -> List<(Colony, List
   before = tree_of(branches)
   contested = after_contest(before)
   var settled = contested
-  newcomers_home = if band is some(newcomers) { newcomers.move_in(edit settled) } else { none }
+  band_home = if band is some(coming) { coming.move_in(edit settled) } else { none }
   entry = Entry { made: 0, rent: 0, eaten: 0, seeds: 0 }
   report = Report {
     contested,
-    newcomers_home,
+    band_home,
     settled,
     infested: settled,
     visits: [],

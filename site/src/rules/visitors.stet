@@ -1,9 +1,9 @@
 // Who is on the way. This is the game's only chance, and it's drawn before the player spends.
 import random
 import ./ants { AntCount, Colony }
+import ./band { Band }
 import ./calendar { Season, weather_of, year_of }
 import ./giraffe { Giraffe, Side, Stature }
-import ./newcomers { Band }
 import ./tree { Tree }
 import ./wood { Site, all_sites }
 

@@ -3,7 +3,7 @@ import ./places { branch, left_bough, limb, twig }
 
 const nippers = Band { colony: :nippers, ants: 4 }
 
-test "newcomers take the branch whose guards are underpaid" {
+test "a band takes the branch whose guards are underpaid" {
   var tree = tree_of([
     (trunk, held(:guards, 5, thorns: 2, nectar: 2)),
     (left_bough, held(:guards, 3, thorns: 1, nectar: 1)),
@@ -14,7 +14,7 @@ test "newcomers take the branch whose guards are underpaid" {
   expect tree.ants_at(left_bough, :nippers) == 3
 }
 
-test "newcomers are turned away when they can only tie" {
+test "a band is turned away when it can only tie" {
   var tree = tree_of([(trunk, held(:guards, 3, thorns: 1, nectar: 2))])
   expect nippers.move_in(edit tree) is none
 }
