@@ -1,6 +1,7 @@
 // A word of advice for a new player, chosen by the state of the tree.
 import ./rules/calendar { season_count }
 import ./rules/game { Game }
+import ./rules/visitors
 import ./rules/wood { Site }
 
 const welcome = "You are a thorn tree with forty seasons to set seed, and a giraffe is coming."
@@ -38,12 +39,12 @@ pub fn advice(game: Game) -> Text? {
       "Nothing grows from a nipper's branch. To evict them, breed guards next door, and put"
         + " three drops on the nippers' own branch."
     }
-    13 => {
+    visitors.first_aphid_season => {
       "Aphids are coming. They spread among guards, halve their stings and drink your sugar. "
         + "They die next to hermits, so Dry up a branch when a band of hermits comes. Or Shed "
         + "them, and lose the branch's leaves."
     }
-    14..=38 if not has_flowered => {
+    visitors.first_aphid_season..=38 if not has_flowered => {
       "Only seeds count in the end. Buy buds on leafy branches that have no nippers."
     }
     39 => {

@@ -2,6 +2,7 @@
 import widgets/dialog
 import widgets/shortcuts
 import ./keys
+import ./rules/visitors { first_aphid_season }
 import ./stray_presses
 
 pub view Help(on.close) {
@@ -28,8 +29,8 @@ pub view Help(on.close) {
         <b>"Aphids die, spread and land. "</b>
         "A branch suits them if guards hold it, it has a leaf, and hermits hold no branch that's "
         "joined to it. They die wherever it doesn't, and then spread to each joined branch that "
-        "does. From season 13, a flight of them comes every season, and a band of hermits comes "
-        "whenever no other band does."
+        "does. From season {first_aphid_season}, a flight of them comes every season, and a band "
+        "of hermits comes whenever no other band does."
       </li>
       <li>
         <b>"Giraffes browse. "</b>

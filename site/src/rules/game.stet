@@ -23,9 +23,15 @@ const sapling_sugar = 30
 // A season's line in the ledger.
 pub data Entry { made: Sugar, rent: Sugar, eaten: Size, seeds: Size }
 
-// No figure is beyond what 31 full branches could come to.
+// The most that a season can bring, on a tree of 31 full branches. These figures check the rules'
+// code, so they're written out, and not taken from it.
+const most_leaves = 31 * 6
+const most_sugar = most_leaves + 4  // The bark makes 4.
+const most_rent = 31 * 3
+const most_seeds = 31 * 9  // Borers add half to the seeds of six leaves.
+
 fn Entry.is_possible(self) -> Bool {
-  @made <= 4 + 31 * 6 and @rent <= 31 * 3 and @eaten <= 31 * 6 and @seeds <= 31 * 9
+  @made <= most_sugar and @rent <= most_rent and @eaten <= most_leaves and @seeds <= most_seeds
 }
 
 // What happened in a season, in order.
@@ -106,7 +112,8 @@ pub proof fn nothing_comes_from_nowhere(game: Game) {
   // All that it has spent was made by the sapling, or in a season that has passed.
   claim game.purse.spent <= 30 + game.ledger.sum(entry => entry.made)
 
-  // No season has done better than 31 full branches could.
+  // No season has done better than a full tree's 190 sugar and 279 seeds. The claims keep their own
+  // figures, since they check `Entry.is_possible`.
   claim game.purse.made <= 30 + 190 * game.ledger.size
   claim game.seeds() <= 279 * game.ledger.size
 }
@@ -254,7 +261,7 @@ pub fn Game.pass_season(edit self) -> Report? {
   browsed = copy @tree
   ripenings = ripen(edit @tree)
   made = sunlight(@tree, weather)
-  prove made <= 190 and @purse.made <= 30 + 190 * 40
+  prove made <= most_sugar and @purse.made <= sapling_sugar + most_sugar * season_count
   @purse.earn(made)
   pay_rent(edit @tree, edit @purse)
   prove every site: Site { @tree.has_aphids(site) == infested.has_aphids(site) }
@@ -262,9 +269,9 @@ pub fn Game.pass_season(edit self) -> Report? {
 
   eaten = visits.sum(visit => visit.bites.size)
   entry = Entry { made, rent: @tree.nectar(), eaten, seeds: ripenings.sum(it => it.seeds()) }
-  prove entry.rent <= 93
-  prove entry.eaten <= 186
-  prove entry.seeds <= 279
+  prove entry.rent <= most_rent
+  prove entry.eaten <= most_leaves
+  prove entry.seeds <= most_seeds
   @ledger.push(entry)
   if not @is_over() { @visitors = draw_visitors(@luck, @season(), @tree) }
   Report { contested, band_home, settled, infested, visits, browsed, ripenings, entry }

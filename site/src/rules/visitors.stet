@@ -64,10 +64,10 @@ pub fn draw_visitors(luck: Int, season: Season, tree: Tree) -> Visitors {
 }
 
 table flight_size(season: Season) -> Size {
-  1..=12  => 0
-  13..=20 => 1
-  21..=28 => 2
-  else    => 3
+  visitors.first_aphid_season..=20 => 1
+  21..=28                          => 2
+  29..=40                          => 3
+  else                             => 0
 }
 
 fn draw_flight(edit rng: random.Rng, season: Season, tree: Tree) -> List<Site> {
