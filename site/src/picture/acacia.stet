@@ -3,10 +3,10 @@ import browser
 import math { pi, tau }
 import ../rules/tree { Blossom, Branch, Tree }
 import ../rules/wood { Site, trunk }
-import ./geometry { Point, along, girth, heading, scatter, tip_of }
+import ./geometry { Point, along, girth, heading, tip_of }
 import ./growth { Growth }
 import ./livery { color_of }
-import ./shapes { Pen, disc, line, oval, polygon }
+import ./shapes { Pen, disc, line, polygon }
 
 const bark = "#6b4c33"
 const sunlit_bark = "#a07c54"

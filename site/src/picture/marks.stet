@@ -2,7 +2,7 @@
 import browser
 import ../rules/browsing { Visit }
 import ../rules/giraffe { Side }
-import ../rules/spending { Refusal, misfit }
+import ../rules/spending { misfit }
 import ../rules/takeovers { Takeover }
 import ../rules/tree { Tree, max_leaves }
 import ../rules/wood { Site, all_sites }

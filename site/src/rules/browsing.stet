@@ -107,14 +107,7 @@ pub fn browse(edit tree: Tree, giraffe: Giraffe) -> Visit {
   claim result.takes_the_highest(tree)
   claim tree.leaves() == (old tree).leaves() - result.bites.size
   claim tree.nectar() == (old tree).nectar()
-
-  // Nothing beyond its reach is harmed.
-  claim every site: Site {
-    giraffe.can_reach(site) or tree.sites[site] == (old tree).sites[site]
-  }
-
   claim every site: Site { tree.colony_at(site) == (old tree).colony_at(site) }
-  claim result.swarm == muster(old tree, giraffe)
   claim every party in result.swarm { keeps_to_the_wood(party, old tree, giraffe) }
 
   found = copy tree

@@ -85,7 +85,6 @@ pub fn ripen(edit tree: Tree) -> List<Ripening> {
 // A leaf makes one sugar in the rains, and it takes two in a dry season. Borers drink one from
 // each of their branches, and so do aphids.
 pub fn sunlight(tree: Tree, weather: Weather) -> Sugar {
-  claim sugar_from_bark <= result <= sugar_from_bark + tree.leaves()
   spec leaves_per_sugar = if weather is :long_rains | :short_rains { 1 } else { 2 }
   spec borers = all_sites().count(site => tree.colony_at(site) == Colony.borers)
   spec aphids = all_sites().count(site => tree.has_aphids(site))

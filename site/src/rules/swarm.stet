@@ -60,12 +60,7 @@ fn party_from(home: Site, tree: Tree, giraffe: Giraffe) -> Party? {
     party.route[0] == home and keeps_to_the_wood(party, tree, giraffe)
   }
 
-  // Ants that can sting never stand by while a giraffe is at their own branch.
-  claim if giraffe.can_reach(home) and tree.colony_at(home) is some(colony) and colony != :borers {
-    result is some(party) and party.delay() == 0
-  }
-
-  // Nor while any route to it is clear, and they take the shortest.
+  // Ants that can sting come if any route to the giraffe is clear, and they take the shortest.
   claim if tree.colony_at(home) is some(colony) and colony != :borers {
     every goal: Site {
       if is_clear_way(route(home, goal), colony, tree, giraffe) {

@@ -78,6 +78,9 @@ pub proof fn is_read_truly(tree: Tree, site: Site, colony: Colony) {
   }
 
   claim tree.has_aphids(site) == (tree.sites[site] is some(branch) and branch.has_aphids)
+  claim tree.grown_sites() == all_sites().filter(it => tree.sites[it] is not none)
+  claim tree.branches_held(colony) == tree.sites.count(it => it?.tenants?.colony == colony)
+  claim tree.branches_with_aphids() == tree.sites.count(it => it?.has_aphids == true)
   claim tree.leaves() == all_sites().sum(it => tree.leaves_at(it))
   claim tree.nectar() == all_sites().sum(it => tree.sites[it]?.nectar else 0)
 }
