@@ -1,5 +1,6 @@
 // Playing by keyboard.
 import widgets/shortcuts { Command }
+import ./chosen_place
 import ./rules/wood { Site, parent, trunk }
 import ./session
 import ./toolbar { Tool }
@@ -33,7 +34,7 @@ pub fn press_anywhere(event: KeyEvent) {
 
 // Up and down follow the wood. Left and right go through the branches a tier at a time.
 pub fn press_on_tree(event: KeyEvent) {
-  (here, sites) = (session.cursor, session.targets)
+  (here, sites) = (chosen_place.site, chosen_place.choices)
   next: Site? = match event.key {
     "ArrowUp" => sites.first_where(site => site != trunk and parent(site) == here)
     "ArrowDown" => parent(here)
@@ -47,5 +48,5 @@ pub fn press_on_tree(event: KeyEvent) {
   }
 
   event.prevent_default()
-  session.point_at(next else here)
+  chosen_place.choose(next else here)
 }

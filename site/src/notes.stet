@@ -1,5 +1,6 @@
-// The notes beside the picture: the season to come, the branch in hand and the four colonies.
+// The notes beside the picture: the season to come, the chosen place and the four colonies.
 import ./advice { advice }
+import ./chosen_place
 import ./outlook { outlook }
 import ./picture/geometry { Point }
 import ./picture/livery { color_of, emblem }
@@ -25,7 +26,7 @@ pub view Notes() {
         if advice(session.shown) is some(words) { <p class="advice">{words}</p> }
       </section>
     }
-    <Inspector tree={session.shown.tree} site={session.cursor}/>
+    <Inspector tree={session.shown.tree} site={chosen_place.site}/>
     <Colonies tree={session.shown.tree}/>
   </aside>
 }

@@ -26,7 +26,7 @@ test "the outlook follows each purchase" {
   ]
 }
 
-test "the branch that's pointed at shows its tenants and their rivals" {
+test "the chosen branch shows its tenants and their rivals" {
   tab = open_game()
   hover_branch(tab, right_bough)
   expect text_of(tab, ".inspector h2") == "The right bough"

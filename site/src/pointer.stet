@@ -2,6 +2,7 @@
 // Prune is too drastic to sweep, and a double click sheds or prunes only once. A pinch is left to
 // the browser.
 import browser
+import ./chosen_place
 import ./picture/geometry { Camera, Point, nearest_site }
 import ./picture/scene { Scene }
 import ./rules/spending { Order }
@@ -46,7 +47,7 @@ fn in_scene(pixel: Point, event: PointerEvent) -> Point {
 }
 
 fn nearest_wood(pixel: Point, event: PointerEvent) -> Site? {
-  nearest_site(in_scene(pixel, event), session.targets)
+  nearest_site(in_scene(pixel, event), chosen_place.choices)
 }
 
 // The Branch tool is aimed at shoots, which stand among other branches' leaves.
@@ -78,7 +79,7 @@ pub fn press(event: PointerEvent, scene: Scene) {
 
   site = site_to_press(here, event, scene) else return
   @sweep = Sweep { pointer: event.id, start: here, latest: here, visited: [site] }
-  session.point_at(site)
+  chosen_place.choose(site)
   before = copy session.game.tree.sites[site]
   session.use_tool(by_finger: event.touch)
   left = session.game.tree.sites[site]
@@ -98,7 +99,7 @@ pub fn move(event: PointerEvent, scene: Scene) {
   }
 
   under = if is_sweeping { nearest_wood(here, event) } else { site_to_press(here, event, scene) }
-  if under is some(site) { session.point_at(site) }
+  if under is some(site) { chosen_place.choose(site) }
 }
 
 fn sweep_over(pixel: Point, event: PointerEvent) {
@@ -107,7 +108,7 @@ fn sweep_over(pixel: Point, event: PointerEvent) {
     site = nearest_wood(pixel, event) else return
     if sweep.start.distance_to(pixel) <= sweep.slack or sweep.visited.has(site) { return }
     sweep.visited.push(site)
-    session.point_at(site)
+    chosen_place.choose(site)
     if session.tool is not some(:prune) { session.use_tool(by_finger: event.touch) }
   }
 }

@@ -3,10 +3,10 @@ import json { Json }
 import storage
 import extra/undo
 import widgets/dialog
+import ./chosen_place
 import ./picture/replay { Replay }
 import ./rules/game { Game }
 import ./rules/spending { Order, Refusal }
-import ./rules/wood { Site, all_sites, parent }
 
 pub data Saved { game: Game, best: Int = 0 }
 pub Saved is Json
@@ -43,18 +43,6 @@ pub live shows_ending = @shown.is_over() and not @is_ending_aside
 // What a press on a branch orders. With no tool in hand, a press only looks.
 pub var tool: Order? = :branch
 
-// The branch that the player last pointed at. It starts on the one that the first calf is after.
-const first_cursor: Site = 3
-pub var cursor: Site = @game.tree.foothold(first_cursor)
-
-// It's always a grown branch, or a shoot on one.
-tested claim @game.tree.has(@cursor) or @game.tree.has(parent(@cursor))
-
-// The branches that can be pointed at. A shoot is one only for the tool that grows it.
-pub live targets = all_sites().filter(site => {
-  @game.tree.has(if @tool is some(:branch) { parent(site) } else { site })
-})
-
 // Only this season's orders can be undone.
 var history = undo.History<Game>.new()
 pub live can_undo = @history.can_undo()
@@ -80,6 +68,18 @@ tested claim if @shows_ending { not ask_to_start_over.running }
 
 fn new_game() -> Game { Game(Random.below(1_000_000)) }
 
+// Every change to the game comes through here.
+fn replace_game(take game: Game) {
+  chosen_place.settle()
+  @game = game
+}
+
+// Goes on with the game as this tab has changed it, and saves that.
+fn go_on_with(take game: Game) {
+  replace_game(game)
+  save()
+}
+
 fn save() {
   @unsaved_game = none
   remnant = json.try_decode<Remnant>(Storage.get(:local, save_key) else "")
@@ -98,8 +98,7 @@ fn follow_other_tab() {
 }
 
 fn switch_to(game: Game) {
-  @game = game
-  keep_cursor_on_tree()
+  replace_game(game)
   @is_ending_aside = false
   @replay = none
   settle_orders()
@@ -137,7 +136,7 @@ task withdraw_question {
 pub fn start_over() {
   switch_to(new_game())
   @tool = :branch
-  @cursor = first_cursor
+  chosen_place.reset()
   save()
 }
 
@@ -145,11 +144,6 @@ pub fn choose_tool(order: Order?) {
   @tool = order
   @refusal = none
 }
-
-pub fn point_at(site: Site) { @cursor = site }
-
-// Another game may lack the wood that the chosen place grew from.
-fn keep_cursor_on_tree() { @cursor = @game.tree.foothold(@cursor) }
 
 pub fn use_tool(by_finger: Bool = false) {
   if @replay is not none or @is_pinching { return }
@@ -159,26 +153,24 @@ pub fn use_tool(by_finger: Bool = false) {
     @before_touch = Checkpoint { game: @game, history: @history, refusal: @refusal, save: text }
   }
 
-  @refusal = none
-  before = copy @game
-  @game.spend(order, @cursor) catch reason {
+  var next = copy @game
+  next.spend(order, chosen_place.site) catch reason {
     @refusal = reason
     return
   }
 
-  @history.record(before)
-  save()
+  @refusal = none
+  @history.record(@game)
+  go_on_with(next)
 }
 
 // Takes back all that the touch has bought, and buys nothing until it ends.
 pub fn begin_pinch() {
   @is_pinching = true
   before = @before_touch.take() else return
-  @game = before.game
-  keep_cursor_on_tree()
   @history = before.history
   @refusal = before.refusal
-  save()
+  go_on_with(before.game)
 
   // A save that was missing or unreadable is put back as it was.
   if json.try_decode<Saved>(before.save else "") is none {
@@ -193,21 +185,20 @@ pub fn end_touch() {
 
 pub fn undo_order() {
   @refusal = none
-  if not @history.undo(edit @game) { return }
-  keep_cursor_on_tree()
-  save()
+  var earlier = copy @game
+  if @history.undo(edit earlier) { go_on_with(earlier) }
 }
 
 pub fn is_calm() -> Bool { Window.matches_media("(prefers-reduced-motion: reduce)") }
 
 pub fn pass_season() {
   if @replay is not none { return }
-  before = copy @game
-  report = @game.pass_season() else return
-  if not is_calm() { @replay = Replay { before, report, after: @game.tree } }
+  var next = copy @game
+  report = next.pass_season() else return
+  if not is_calm() { @replay = Replay { before: @game, report, after: next.tree } }
   @replay_time = 0.0
   settle_orders()
-  save()
+  go_on_with(next)
 }
 
 pub fn put_ending_aside(is_aside: Bool) { @is_ending_aside = is_aside }

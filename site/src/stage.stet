@@ -1,5 +1,6 @@
 // The canvas, and the loop that paints it.
 import browser
+import ./chosen_place
 import ./keys
 import ./outlook { named_sites }
 import ./picture/foliage { Foliage }
@@ -7,7 +8,7 @@ import ./picture/geometry { Camera, Print }
 import ./picture/growth { Growth }
 import ./picture/land { Climate }
 import ./picture/scene { Scene, draw_scene }
-import ./picture/tags { place_tags, with_branch_in_hand }
+import ./picture/tags { place_tags, with_chosen_place }
 import ./pointer
 import ./rules/calendar { weather_of }
 import ./rules/takeovers { takeovers }
@@ -20,7 +21,7 @@ var print = Print {}
 // The labels stay through a replay, as the outlook does.
 live named = session.forecast.map(report => named_sites(session.shown, report)) else []
 live named_tags = place_tags(@named, session.shown.tree, @print)
-live tags = with_branch_in_hand(@named_tags, session.cursor, session.shown.tree, @print)
+live tags = with_chosen_place(@named_tags, chosen_place.site, session.shown.tree, @print)
 
 fn planning_scene() -> Scene {
   weather = weather_of(session.game.season())
@@ -29,7 +30,7 @@ fn planning_scene() -> Scene {
     climate: Climate { from: weather, to: weather },
     seeds: session.game.seeds(),
     far_giraffes: session.game.visitors.giraffes,
-    cursor: session.cursor,
+    chosen: chosen_place.site,
     tool: if session.game.is_over() { none } else { session.tool },
     expected: session.forecast?.visits else [],
     challengers: session.forecast.map(report => takeovers(session.game.tree, report)) else [],

@@ -28,8 +28,8 @@ pub fn draw_shoots(pen: Pen, tree: Tree, print: Print) {
   }
 }
 
-// A glow behind the branch that the player is pointing at.
-pub fn draw_cursor(pen: Pen, site: Site) {
+// A glow behind the chosen place.
+pub fn draw_glow(pen: Pen, site: Site) {
   glow = "rgb(255 244 170 / 0.8)"
   line(
     pen,

@@ -16,7 +16,7 @@ import ./growth { Growth }
 import ./insects { Column, draw_column, draw_emblem, draw_patrol, is_on_emblem }
 import ./land { Climate, draw_land, draw_seedlings }
 import ./marks {
-  center_of, draw_challenger, draw_cursor, draw_missing_leaves, draw_reach, draw_shoots,
+  center_of, draw_challenger, draw_glow, draw_missing_leaves, draw_reach, draw_shoots,
   is_on_challenger, missing_leaves_at,
 }
 import ./pests { Drift, draw_aphid_mark, draw_aphids, draw_drift, is_on_aphid_mark, is_on_aphids }
@@ -34,7 +34,7 @@ pub data Scene {
   print: Print = Print {},
   tags: List<Tag> = [],
   // These show while the player plans.
-  cursor: Site? = none,
+  chosen: Site? = none,
   tool: Order? = none,
   expected: List<Visit> = [],
   challengers: List<Takeover> = [],
@@ -65,7 +65,7 @@ pub fn draw_scene(
   for giraffe in scene.far_giraffes { draw_far_giraffe(pen, giraffe, clock) }
   foliage.draw(pen, growth, clock)
   if scene.encounter is some(encounter) { draw_body(pen, encounter.pose(), clock) }
-  if scene.cursor is some(site) { draw_cursor(pen, site) }
+  if scene.chosen is some(site) { draw_glow(pen, site) }
   if scene.tool is some(:branch) { draw_shoots(pen, scene.tree, scene.print) }
   draw_wood(pen, scene.tree, growth)
   draw_tag_lines(pen, scene.tags, scene.print)

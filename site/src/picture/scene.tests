@@ -11,7 +11,7 @@ import ../rules/wood { all_sites, trunk }
 import ./geometry { along, girth }
 import ./livery { color_of }
 import ./marks { missing_leaves_place }
-import ./tags { place_tags, with_branch_in_hand }
+import ./tags { place_tags, with_chosen_place }
 
 fn scene_of(tree: Tree, tool: Order?) -> Scene {
   Scene { tree, climate: Climate { from: :long_rains, to: :long_rains }, seeds: 0, tool }
@@ -181,7 +181,7 @@ test "a press on any painted part means a branch that has such a part" with test
   aphid_marks = game.forecast()?.aphid_changes() else []
   print = camera.print()
   named = game.forecast().map(report => named_sites(game, report)) else []
-  tags = with_branch_in_hand(place_tags(named, game.tree, print), limb(1), game.tree, print)
+  tags = with_chosen_place(place_tags(named, game.tree, print), limb(1), game.tree, print)
   scene = Scene { ..scene_of(game.tree, tool), challengers, aphid_marks, print, tags }
   var rng = random.new(seed), seen = Set<Part>(), astray = List<(Part, Point)>()
   for site in all_sites() {

@@ -11,7 +11,7 @@ import ./pests { aphid_mark_place, aphid_places }
 import ./shapes { Pen, line, write }
 
 // Its pill runs between two `ends`, and is the same in any font so that a press can find it.
-pub data Tag { site: Site, ends: List<Point>, radius: F64, is_in_hand: Bool = false }
+pub data Tag { site: Site, ends: List<Point>, radius: F64, is_chosen: Bool = false }
 
 fn Tag.center(self) -> Point { @ends[0].toward(@ends[1], 0.5) }
 
@@ -83,13 +83,13 @@ pub fn place_tags(named: [Site], tree: Tree, print: Print) -> List<Tag> {
   tags
 }
 
-// The branch in hand is labeled last, so that the others don't move as the pointer does.
-pub fn with_branch_in_hand(named: [Tag], site: Site, tree: Tree, print: Print) -> List<Tag> {
+// The chosen place is labeled last, so that the others don't move as the pointer does.
+pub fn with_chosen_place(named: [Tag], site: Site, tree: Tree, print: Print) -> List<Tag> {
   others = named.filter(it => it.site != site)
   tag = named.first_where(it => it.site == site)
     else place_tag(site, named, tree, print)
     else return others
-  others + [Tag { ..tag, is_in_hand: true }]
+  others + [Tag { ..tag, is_chosen: true }]
 }
 
 pub fn tag_at(tags: [Tag], point: Point) -> Site? {
@@ -114,13 +114,13 @@ pub fn draw_tag_lines(pen: Pen, tags: [Tag], print: Print) {
 pub fn draw_tags(pen: Pen, tags: [Tag], print: Print) {
   for tag in tags {
     line(pen, tag.ends, tag.radius * 2.0, tag_ink)
-    if tag.is_in_hand { line(pen, tag.ends, tag.radius * 2.0 - 3.0, "#ffe6a3") }
+    if tag.is_chosen { line(pen, tag.ends, tag.radius * 2.0 - 3.0, "#ffe6a3") }
     write(
       pen,
       site_name(tag.site),
       tag.center(),
       print.size(14),
-      if tag.is_in_hand { tag_ink } else { "white" },
+      if tag.is_chosen { tag_ink } else { "white" },
     )
   }
 }

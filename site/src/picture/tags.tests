@@ -18,7 +18,7 @@ fn labeled() -> List<Site> {
   all_sites().filter(site => painted.any(it => it.words == site_name(site)))
 }
 
-test "the picture names the branch in hand, and each that the outlook names"
+test "the picture names the chosen place, and each that the outlook names"
     with test_tabs, Lettering = NoLettering {} {
   set_time_limit(120s)
   visitors = Visitors { band: Band { colony: :hermits, ants: 4 }, flight: [right_bough, twig(15)] }
@@ -33,7 +33,7 @@ test "the picture names the branch in hand, and each that the outlook names"
   expect labeled() == [trunk, right_bough, branch(3), twig(5), twig(15)]
 }
 
-test "a shoot in hand is named too" with test_tabs, Lettering = NoLettering {} {
+test "a chosen shoot is named too" with test_tabs, Lettering = NoLettering {} {
   tab = open_game()
   hover_branch(tab, limb(4))
   expect labeled() == [limb(2), limb(4)]
@@ -68,8 +68,8 @@ test "on a crowded tree, no label covers another or an emblem, on a phone or a d
   tree = full_game(all_sites().map(site => (site, Branch { ..farmed, blossom: :flower }))).tree
   var rng = random.new(each(0..site_count))
   named = place_tags(rng.sample(all_sites(), 10), tree, print)
-  tags = with_branch_in_hand(named, Site(rng.below(site_count)), tree, print)
-  expect named.size == 10 and tags.count(it => it.is_in_hand) == 1
+  tags = with_chosen_place(named, Site(rng.below(site_count)), tree, print)
+  expect named.size == 10 and tags.count(it => it.is_chosen) == 1
   for tag in tags {
     expect all_sites().all(site => tag.overlap(tip_of(site), 10.0 * print.swell()) == 0.0)
     expect tags.all(other => other == tag or not tag.touches(other))

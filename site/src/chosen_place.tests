@@ -1,4 +1,3 @@
-// The chosen place is always a grown branch, or a shoot on one.
 import test_tabs { wait }
 import ./helpers {
   hover_branch, open_game, paint_at, press_branch, slide, stored_game, sugar, text_of, touch,
@@ -50,6 +49,15 @@ test "the choice moves down as far as it has to when another tab prunes, and no 
   hover_branch(tab, twig(1))
   use_on(other, "prune", pruned)
   expect text_of(tab, ".inspector h2") == chosen
+}
+
+test "a choice that has moved down stays there when the wood grows back" {
+  set_time_limit(120s)
+  (tab, other) = (open_game(saved: full_game([])), open_game())
+  hover_branch(tab, twig(1))
+  use_on(other, "prune", limb(1))
+  other.click("Undo")
+  expect stored_game(tab).tree.has(twig(1)) and text_of(tab, ".inspector h2") == "Limb 1"
 }
 
 test "the choice moves down when another tab plants a new tree" {
