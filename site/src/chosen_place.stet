@@ -1,6 +1,7 @@
 // The place that the keys act on, the notes describe and the picture lights up.
 import ./rules/wood { Site, all_sites, parent }
 import ./session
+import ./tools
 
 // It starts on limb 1, which the first calf is after.
 const first_site: Site = 3
@@ -15,7 +16,7 @@ tested claim session.game.tree.has(@site) or session.game.tree.has(parent(@site)
 
 // The places that can be chosen. A shoot is one only for the tool that grows it.
 pub live choices = all_sites().filter(it => {
-  session.game.tree.has(if session.tool is some(:branch) { parent(it) } else { it })
+  session.game.tree.has(if tools.in_hand == :branch { parent(it) } else { it })
 })
 
 pub fn choose(site: Site) { @last_chosen = site }

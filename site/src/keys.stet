@@ -3,7 +3,7 @@ import widgets/shortcuts { Command }
 import ./chosen_place
 import ./rules/wood { Site, parent, trunk }
 import ./session
-import ./toolbar { Tool }
+import ./tools { Tool }
 
 pub type Shortcut = tool(Tool) | end_season | skip | undo
 
@@ -23,7 +23,7 @@ pub fn press_anywhere(event: KeyEvent) {
   shortcut = @listener.press(event, @commands) else return
   match shortcut {
     :tool(tool) => {
-      session.choose_tool(tool.order)
+      tools.take_up(tool)
       Window.focus("tree")
     }
     :end_season => if not event.repeat { session.pass_season() }

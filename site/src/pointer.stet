@@ -9,6 +9,7 @@ import ./rules/spending { Order }
 import ./rules/tree { Branch }
 import ./rules/wood { Site }
 import ./session
+import ./tools
 
 // A hand that slips by fewer pixels than this is still making one press.
 const slip = 14.0
@@ -39,7 +40,7 @@ var last_cut: Cut? = none
 
 // Whether a press only repeats this one, and would take a neighbor instead.
 fn Cut.is_repeated_by(self, next: Press) -> Bool {
-  session.tool == @order and session.game.tree.sites[@site] == @left and @press.is_repeated_by(next)
+  tools.in_hand.order == @order and session.game.tree.sites[@site] == @left and @press.is_repeated_by(next)
 }
 
 fn in_scene(pixel: Point, event: PointerEvent) -> Point {
@@ -52,7 +53,7 @@ fn nearest_wood(pixel: Point, event: PointerEvent) -> Site? {
 
 // The Branch tool is aimed at shoots, which stand among other branches' leaves.
 fn site_to_press(pixel: Point, event: PointerEvent, scene: Scene) -> Site? {
-  if session.tool is some(:branch) { return nearest_wood(pixel, event) }
+  if tools.in_hand.order is some(:branch) { return nearest_wood(pixel, event) }
   scene.site_at(in_scene(pixel, event))
 }
 
@@ -83,7 +84,7 @@ pub fn press(event: PointerEvent, scene: Scene) {
   before = copy session.game.tree.sites[site]
   session.use_tool(by_finger: event.touch)
   left = session.game.tree.sites[site]
-  if session.tool is some(order) and order is :shed | :prune and left != before {
+  if tools.in_hand.order is some(order) and order is :shed | :prune and left != before {
     @last_cut = Cut { order, site, left, press: this_press }
   }
 }
@@ -109,7 +110,7 @@ fn sweep_over(pixel: Point, event: PointerEvent) {
     if sweep.start.distance_to(pixel) <= sweep.slack or sweep.visited.has(site) { return }
     sweep.visited.push(site)
     chosen_place.choose(site)
-    if session.tool is not some(:prune) { session.use_tool(by_finger: event.touch) }
+    if tools.in_hand.order is not some(:prune) { session.use_tool(by_finger: event.touch) }
   }
 }
 

@@ -6,7 +6,8 @@ import widgets/dialog
 import ./chosen_place
 import ./picture/replay { Replay }
 import ./rules/game { Game }
-import ./rules/spending { Order, Refusal }
+import ./rules/spending { Refusal }
+import ./tools
 
 pub data Saved { game: Game, best: Int = 0 }
 pub Saved is Json
@@ -39,9 +40,6 @@ pub live forecast = @shown.forecast()
 
 var is_ending_aside = false
 pub live shows_ending = @shown.is_over() and not @is_ending_aside
-
-// What a press on a branch orders. With no tool in hand, a press only looks.
-pub var tool: Order? = :branch
 
 // Only this season's orders can be undone.
 var history = undo.History<Game>.new()
@@ -135,19 +133,16 @@ task withdraw_question {
 
 pub fn start_over() {
   switch_to(new_game())
-  @tool = :branch
+  tools.take_up(:branch)
   chosen_place.reset()
   save()
 }
 
-pub fn choose_tool(order: Order?) {
-  @tool = order
-  @refusal = none
-}
+pub fn clear_refusal() { @refusal = none }
 
 pub fn use_tool(by_finger: Bool = false) {
   if @replay is not none or @is_pinching { return }
-  order = @tool else return
+  order = tools.in_hand.order else return
   if by_finger and @before_touch is none {
     text = Storage.get(:local, save_key)
     @before_touch = Checkpoint { game: @game, history: @history, refusal: @refusal, save: text }

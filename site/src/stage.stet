@@ -14,6 +14,7 @@ import ./rules/calendar { weather_of }
 import ./rules/takeovers { takeovers }
 import ./session
 import ./stray_presses { is_stray }
+import ./tools
 
 // It follows the canvas's size, so that a press goes by what was last painted.
 var print = Print {}
@@ -31,7 +32,7 @@ fn planning_scene() -> Scene {
     seeds: session.game.seeds(),
     far_giraffes: session.game.visitors.giraffes,
     chosen: chosen_place.site,
-    tool: if session.game.is_over() { none } else { session.tool },
+    tool: if session.game.is_over() { none } else { tools.in_hand.order },
     expected: session.forecast?.visits else [],
     challengers: session.forecast.map(report => takeovers(session.game.tree, report)) else [],
     aphid_marks: session.forecast?.aphid_changes() else [],
