@@ -3,6 +3,7 @@ import widgets/tooltips
 import ./ending { Ending }
 import ./keys
 import ./masthead { Masthead }
+import ./new_tree
 import ./notes { Notes }
 import ./picture/shapes { CanvasLettering, Lettering }
 import ./session
@@ -14,7 +15,7 @@ with Lettering = CanvasLettering {}
 
 // A tree is thrown away only if the player has agreed, or has been shown its count of seeds.
 claim before session.start_over() {
-  dialog.confirm returned true or session.has_shown_count returned true
+  dialog.confirm returned true or new_tree.has_shown_count returned true
 }
 
 view Page() {
@@ -29,8 +30,8 @@ view Page() {
     <Stage/>
     <Toolbar/>
     <Notes/>
-    if session.shows_ending {
-      <Ending game={session.game} on.close={session.put_ending_aside(true)}/>
+    if ending.is_open {
+      <Ending game={session.game} on.close={ending.put_aside()}/>
     }
     <dialog.ConfirmDialog/>
     <tooltips.Tooltips/>

@@ -1,7 +1,17 @@
 // The count of seeds at the end of the fortieth season.
 import widgets/dialog
+import ./new_tree
+import ./playback
 import ./rules/game { Game }
 import ./session
+
+// It opens by itself when the game is over, and stays open until the player puts it aside.
+var is_aside = false
+pub live is_open = playback.shown.is_over() and not @is_aside
+
+pub fn put_aside() { @is_aside = true }
+
+pub fn bring_back() { @is_aside = false }
 
 table verdict(seeds: Int) -> Str {
   0          => "All leaf and no legacy. Next time, buy some buds."
@@ -36,7 +46,7 @@ pub view Ending(game: Game, on.close) {
     </dl>
     <footer>
       <button on.click={on.close()}>"Look at the tree"</button>
-      <button class="primary" on.click={session.ask_to_start_over()}>"Plant another"</button>
+      <button class="primary" on.click={new_tree.ask()}>"Plant another"</button>
     </footer>
   </dialog.Dialog>
 }

@@ -1,5 +1,5 @@
-import test_tabs { becomes_true, css, role }
-import ./helpers { open_game, skip_season, stored_best, stored_game, sugar, text_of, use_on }
+import test_tabs { css, role }
+import ./helpers { open_game, skip_season, sugar, text_of, use_on }
 import ./rules/gardeners { Habits, play, shrewd }
 import ./rules/wood { trunk }
 
@@ -65,53 +65,6 @@ test "the seeds of an unfinished game don't count as the best" {
   tab = open_game(saved: game)
   skip_season(tab)
   expect (tab.stored(:local, "acacia") else "").contains(`"best":0`)
-}
-
-test "New tree asks first while the last season is being replayed" {
-  tab = open_game(saved: play(1, Habits {}, seasons: 39))
-  tab.click("End season")
-  tab.click("New tree")
-  expect text_of(tab, ".season dd") == "Season 40 of 40"
-  tab.click("Cancel")
-  tab.click("Skip")
-
-  // Once the count has been shown, there's nothing left to lose.
-  tab.click("Look at the tree")
-  tab.click("New tree")
-  expect text_of(tab, ".season dd") == "Season 1 of 40"
-}
-
-test "a question that's unanswered when the count opens goes away, and both its buttons work" {
-  set_time_limit(120s)
-  tab = open_game(saved: play(9, shrewd, seasons: 39))
-  tab.set_frame_rate(1)
-  tab.click("End season")
-  tab.click("New tree")
-  expect tab.is_visible("Plant a new tree?")
-  expect becomes_true(30s, () => tab.is_visible("Plant another"))
-  expect tab.count(css("dialog")) == 1
-  if each(true, false) {
-    tab.click("Plant another")
-    expect (text_of(tab, ".figures dd"), stored_best(tab)) == ("Season 1 of 40 | 30 | 0", 1086)
-  } else {
-    tab.click("Look at the tree")
-    expect text_of(tab, ".season dd, .seeds dd") == "Season 40 of 40 | 1,086"
-  }
-
-  expect tab.count(css("dialog")) == 0
-}
-
-test "the question also goes when it's another tab that ends the game" {
-  set_time_limit(120s)
-  (tab, other) = (open_game(saved: play(1, Habits {}, seasons: 39)), open_game())
-  tab.click("New tree")
-  other.click("End season")
-  expect tab.count(css("dialog")) == 1
-  tab.press("escape")
-  expect tab.count(css("dialog")) == 0 and stored_game(tab).is_over()
-  tab.click("See the count")
-  tab.click("Plant another")
-  expect text_of(tab, ".season dd") == "Season 1 of 40"
 }
 
 test verdict {

@@ -1,6 +1,7 @@
 // Playing by keyboard.
 import widgets/shortcuts { Command }
 import ./chosen_place
+import ./playback
 import ./rules/wood { Site, parent, trunk }
 import ./session
 import ./tools { Tool }
@@ -27,7 +28,7 @@ pub fn press_anywhere(event: KeyEvent) {
       Window.focus("tree")
     }
     :end_season => if not event.repeat { session.pass_season() }
-    :skip => session.end_replay()
+    :skip => playback.end()
     :undo => session.undo_order()
   }
 }

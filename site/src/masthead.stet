@@ -2,6 +2,8 @@
 import icons { Icon }
 import ./help { Help }
 import ./ledger { Ledger }
+import ./new_tree
+import ./playback
 import ./rules/calendar { season_count, weather_of, year_of }
 import ./session
 import ./words { weather_name }
@@ -13,7 +15,7 @@ view IconButton(label: Str, icon: icons.Drawing, ...button) {
 pub view Masthead() {
   var shows_help = false
   var shows_ledger = false
-  live season = session.shown.season()
+  live season = playback.shown.season()
 
   <header class="masthead">
     <h1>"Rent Paid " <em>"in Nectar"</em></h1>
@@ -22,8 +24,8 @@ pub view Masthead() {
         <dt>"Year {year_of(@season)} · {weather_name(weather_of(@season))}"</dt>
         <dd>"Season {@season} " <small>"of {season_count}"</small></dd>
       </div>
-      <div class="sugar"><dt>"Sugar"</dt><dd>{session.shown.purse.sugar().with_commas()}</dd></div>
-      <div class="seeds"><dt>"Seeds"</dt><dd>{session.shown.seeds().with_commas()}</dd></div>
+      <div class="sugar"><dt>"Sugar"</dt><dd>{playback.shown.purse.sugar().with_commas()}</dd></div>
+      <div class="seeds"><dt>"Seeds"</dt><dd>{playback.shown.seeds().with_commas()}</dd></div>
     </dl>
     <div class="commands">
       <IconButton
@@ -33,7 +35,7 @@ pub view Masthead() {
         on.click={session.undo_order()}
       />
       <IconButton label="Ledger" icon={icons.scroll_text} on.click={@shows_ledger = true}/>
-      <IconButton label="New tree" icon={icons.sprout} on.click={session.ask_to_start_over()}/>
+      <IconButton label="New tree" icon={icons.sprout} on.click={new_tree.ask()}/>
       <IconButton
         label="How to play"
         icon={icons.circle_question_mark}
@@ -43,6 +45,6 @@ pub view Masthead() {
   </header>
   if @shows_help { <Help on.close={@shows_help = false}/> }
   if @shows_ledger {
-    <Ledger entries={session.shown.ledger} on.close={@shows_ledger = false}/>
+    <Ledger entries={playback.shown.ledger} on.close={@shows_ledger = false}/>
   }
 }

@@ -4,30 +4,30 @@ import ./chosen_place
 import ./outlook { outlook }
 import ./picture/geometry { Point }
 import ./picture/livery { color_of, emblem }
+import ./playback
 import ./rules/ants { Colony, max_nectar, max_thorns }
 import ./rules/contest { strength }
 import ./rules/tree { Branch, Tree, max_leaves }
 import ./rules/wood { Site }
-import ./session
 import ./words { character, colony_name, site_title }
 
 pub view Notes() {
   <aside class="notes">
-    if session.forecast is some(report) {
+    if playback.forecast is some(report) {
       <section class="outlook">
         <h2>
-          if session.replay is none { "If the season ends now" } else { "As the season passes" }
+          if playback.replay is none { "If the season ends now" } else { "As the season passes" }
         </h2>
         <ul>
-          for i, line in outlook(session.shown, report) key i {
+          for i, line in outlook(playback.shown, report) key i {
             <li class="tone-{line.tone.name}">{line.words}</li>
           }
         </ul>
-        if advice(session.shown) is some(words) { <p class="advice">{words}</p> }
+        if advice(playback.shown) is some(words) { <p class="advice">{words}</p> }
       </section>
     }
-    <Inspector tree={session.shown.tree} site={chosen_place.site}/>
-    <Colonies tree={session.shown.tree}/>
+    <Inspector tree={playback.shown.tree} site={chosen_place.site}/>
+    <Colonies tree={playback.shown.tree}/>
   </aside>
 }
 

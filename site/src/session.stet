@@ -2,9 +2,10 @@
 import json { Json }
 import storage
 import extra/undo
-import widgets/dialog
 import ./chosen_place
+import ./ending
 import ./picture/replay { Replay }
+import ./playback
 import ./rules/game { Game }
 import ./rules/spending { Refusal }
 import ./tools
@@ -30,17 +31,6 @@ var unsaved_game: Game? = if @saved.found is none { @game } else { none }
 // The most seeds that any finished game has set.
 pub live best = max(@saved.value.best, if @game.is_over() { @game.seeds() } else { 0 })
 
-// A season passes at once, and is then replayed for the player to watch, unless motion is reduced.
-pub var replay: Replay? = none
-pub var replay_time = 0.0
-
-// The page's figures stay as they were until the replay has ended.
-pub live shown: Game = @replay?.before else @game
-pub live forecast = @shown.forecast()
-
-var is_ending_aside = false
-pub live shows_ending = @shown.is_over() and not @is_ending_aside
-
 // Only this season's orders can be undone.
 var history = undo.History<Game>.new()
 pub live can_undo = @history.can_undo()
@@ -52,17 +42,6 @@ pub var refusal: Refusal? = none
 data Checkpoint { game: Game, history: undo.History<Game>, refusal: Refusal?, save: Text? }
 var before_touch: Checkpoint? = none
 var is_pinching = false
-
-// What's replayed is the season that the outlook foretold, and it ends in the game that's played
-// on.
-tested claim if @replay is some(replay) {
-  @forecast == replay.report
-    and replay.after == @game.tree
-    and @game.ledger == replay.before.ledger + [replay.report.entry]
-}
-
-// No question waits behind the count, where it would keep Plant another from working.
-tested claim if @shows_ending { not ask_to_start_over.running }
 
 fn new_game() -> Game { Game(Random.below(1_000_000)) }
 
@@ -97,8 +76,8 @@ fn follow_other_tab() {
 
 fn switch_to(game: Game) {
   replace_game(game)
-  @is_ending_aside = false
-  @replay = none
+  ending.bring_back()
+  playback.end()
   settle_orders()
 }
 
@@ -107,28 +86,6 @@ fn settle_orders() {
   @history.clear()
   @before_touch = none
   @refusal = none
-}
-
-pub fn has_shown_count() -> Bool { @shown.is_over() }
-
-pub action ask_to_start_over() {
-  skip if running
-
-  detail = "This tree and its seeds will be lost."
-  is_sure = has_shown_count()
-    or await dialog.confirm(
-      "Plant a new tree?",
-      detail: detail,
-      accept: "Plant",
-      is_destructive: true,
-    )
-  if is_sure { start_over() }
-}
-
-task withdraw_question {
-  run while @shows_ending
-
-  ask_to_start_over.stop()
 }
 
 pub fn start_over() {
@@ -141,7 +98,7 @@ pub fn start_over() {
 pub fn clear_refusal() { @refusal = none }
 
 pub fn use_tool(by_finger: Bool = false) {
-  if @replay is not none or @is_pinching { return }
+  if playback.replay is not none or @is_pinching { return }
   order = tools.in_hand.order else return
   if by_finger and @before_touch is none {
     text = Storage.get(:local, save_key)
@@ -184,30 +141,11 @@ pub fn undo_order() {
   if @history.undo(edit earlier) { go_on_with(earlier) }
 }
 
-pub fn is_calm() -> Bool { Window.matches_media("(prefers-reduced-motion: reduce)") }
-
 pub fn pass_season() {
-  if @replay is not none { return }
+  if playback.replay is not none { return }
   var next = copy @game
   report = next.pass_season() else return
-  if not is_calm() { @replay = Replay { before: @game, report, after: next.tree } }
-  @replay_time = 0.0
+  playback.begin(Replay { before: @game, report, after: next.tree })
   settle_orders()
   go_on_with(next)
-}
-
-pub fn put_ending_aside(is_aside: Bool) { @is_ending_aside = is_aside }
-
-pub fn end_replay() { @replay = none }
-
-task run_replay {
-  run while @replay is not none
-  restart on @game.ledger.size
-
-  start = await Window.next_frame()
-  while @replay_time < (@replay?.length() else 0.0) {
-    @replay_time = (await Window.next_frame() - start) / 1000.0
-  }
-
-  end_replay()
 }

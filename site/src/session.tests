@@ -1,55 +1,13 @@
-import test_tabs { css, wait }
-import ./helpers {
-  hover_branch, open_game, press_branch, skip_season, stored_best, stored_game, sugar, text_of,
-}
+import test_tabs
+import ./helpers { open_game, press_branch, skip_season, stored_best, stored_game, sugar, text_of }
 import ./rules/band { Band }
 import ./rules/gardeners { fair, play }
 import ./rules/helpers as trees { farmed, full_game }
-import ./rules/places { branch, limb, right_bough, twig }
+import ./rules/places { branch, limb, twig }
 import ./rules/tree { Tree }
 import ./rules/visitors { Visitors }
 
 with test_tabs
-
-test "a double click passes one season, whose figures show when its replay ends" {
-  set_time_limit(120s)
-  tab = open_game()
-  tab.double_click("End season")
-  wait(2s)
-  expect (text_of(tab, ".season dd"), sugar(tab)) == ("Season 1 of 40", 30)
-  wait(5s)
-  expect (text_of(tab, ".season dd"), sugar(tab)) == ("Season 2 of 40", 53)
-  expect text_of(tab, ".season dt").lower_ascii() == "year 1 · cool and dry"
-  expect not tab.is_visible("Skip")
-}
-
-test "with reduced motion, a season's result shows at once" {
-  tab = open_game(is_calm: true)
-  tab.click("End season")
-  expect (text_of(tab, ".season dd"), sugar(tab)) == ("Season 2 of 40", 53)
-  expect not tab.is_visible("Skip")
-}
-
-test "with no replay in the way, a double click or a held key still ends just one season" {
-  tab = open_game(is_calm: true)
-  tab.double_click("End season")
-  expect text_of(tab, ".season dd") == "Season 2 of 40"
-  for n, key in ["enter", "space", "e"] {
-    tab.focus("End season")
-    tab.key_down(key)
-    tab.key_repeat(key)
-    tab.key_up(key)
-    expect text_of(tab, ".season dd") == "Season {n + 3} of 40"
-  }
-}
-
-test "nothing is bought during a replay" {
-  tab = open_game()
-  tab.click("End season")
-  press_branch(tab, limb(4))
-  tab.click("Skip")
-  expect sugar(tab) == 53
-}
 
 test "a reload keeps what was bought, and a season that was being replayed" {
   tab = open_game()
@@ -191,45 +149,12 @@ test "two tabs play one game" {
   expect text_of(first, ".season dd") == "Season 3 of 40"
 }
 
-test "a new tree resets the tool and the chosen place only in the tab that planted it" {
-  set_time_limit(120s)
-  tabs = [open_game(saved: full_game([])), open_game()]
-  for tab in tabs {
-    tab.click(css(".tool-thorn"))
-    hover_branch(tab, right_bough)
-  }
-
-  tabs[0].click("New tree")
-  tabs[0].click("Plant")
-  expect tabs.map(tab => text_of(tab, `.tool[aria-pressed="true"] b, .inspector h2`))
-    == ["Branch | Limb 1", "Thorn | The right bough"]
-  for tab in tabs {
-    expect text_of(tab, ".figures dd") == "Season 1 of 40 | 30 | 0"
-    expect text_of(tab, ".holdings") == "2 branches | 1 branch | 1 branch | 1 branch"
-  }
-}
-
 test "play goes on when nothing can be saved" {
   tab = open_game()
   tab.set_storage_full(true)
   press_branch(tab, limb(4))
   press_branch(tab, branch(1))
   expect sugar(tab) == 18
-}
-
-test "a new tree is planted only if the player is sure" {
-  tab = open_game()
-  tab.click("End season")
-  tab.click("New tree")
-  tab.click("Cancel")
-  tab.click("Skip")
-  expect sugar(tab) == 53
-  tab.click("End season")
-  tab.click("New tree")
-  tab.click("Plant")
-  expect (text_of(tab, ".season dd"), sugar(tab)) == ("Season 1 of 40", 30)
-  tab.reload()
-  expect sugar(tab) == 30
 }
 
 test "undo takes back this season's orders, but not a refusal or a season" {

@@ -9,6 +9,7 @@ import ./picture/growth { Growth }
 import ./picture/land { Climate }
 import ./picture/scene { Scene, draw_scene }
 import ./picture/tags { place_tags, with_chosen_place }
+import ./playback
 import ./pointer
 import ./rules/calendar { weather_of }
 import ./rules/takeovers { takeovers }
@@ -20,9 +21,9 @@ import ./tools
 var print = Print {}
 
 // The labels stay through a replay, as the outlook does.
-live named = session.forecast.map(report => named_sites(session.shown, report)) else []
-live named_tags = place_tags(@named, session.shown.tree, @print)
-live tags = with_chosen_place(@named_tags, chosen_place.site, session.shown.tree, @print)
+live named = playback.forecast.map(report => named_sites(playback.shown, report)) else []
+live named_tags = place_tags(@named, playback.shown.tree, @print)
+live tags = with_chosen_place(@named_tags, chosen_place.site, playback.shown.tree, @print)
 
 fn planning_scene() -> Scene {
   weather = weather_of(session.game.season())
@@ -33,15 +34,15 @@ fn planning_scene() -> Scene {
     far_giraffes: session.game.visitors.giraffes,
     chosen: chosen_place.site,
     tool: if session.game.is_over() { none } else { tools.in_hand.order },
-    expected: session.forecast?.visits else [],
-    challengers: session.forecast.map(report => takeovers(session.game.tree, report)) else [],
-    aphid_marks: session.forecast?.aphid_changes() else [],
+    expected: playback.forecast?.visits else [],
+    challengers: playback.forecast.map(report => takeovers(session.game.tree, report)) else [],
+    aphid_marks: playback.forecast?.aphid_changes() else [],
   }
 }
 
 fn current_scene() -> Scene {
   Scene {
-    ..(session.replay?.scene_at(session.replay_time) else planning_scene()),
+    ..(playback.replay?.scene_at(playback.seconds) else planning_scene()),
     print: @print,
     tags: @tags,
   }
@@ -57,7 +58,7 @@ fn animate(canvas: HTMLCanvasElement) {
     scene = current_scene()
     growth.follow(scene.tree, now - last_frame)
     last_frame = now
-    draw_scene(pen, camera, scene, foliage, growth, if session.is_calm() { 0.0 } else { now })
+    draw_scene(pen, camera, scene, foliage, growth, if playback.is_calm() { 0.0 } else { now })
   }
 }
 
@@ -91,8 +92,8 @@ pub view Stage() {
       on.pointercancel={pointer.release()}
       on.contextmenu={pointer.release()}
     ></canvas>
-    if session.replay is not none {
-      <button class="skip" on.click={session.end_replay()}>"Skip"</button>
+    if playback.replay is not none {
+      <button class="skip" on.click={playback.end()}>"Skip"</button>
     }
   </div>
 }

@@ -1,6 +1,8 @@
 // The tools under the picture, and the button that lets a season pass.
 import icons { Icon }
+import ./ending
 import ./hint { choose_hint }
+import ./playback
 import ./session
 import ./tools { Tool }
 
@@ -15,11 +17,11 @@ fn price_tag(tool: Tool) -> Text {
 }
 
 pub view Toolbar() {
-  live hint = choose_hint(session.refusal, session.is_save_unreadable, session.shown, tools.in_hand)
+  live hint = choose_hint(session.refusal, session.is_save_unreadable, playback.shown, tools.in_hand)
 
   <div class="toolbar">
     <p class="hint" class.refused={@hint.is_warning()} role="status">
-      {@hint.words(session.shown.tree)}
+      {@hint.words(playback.shown.tree)}
     </p>
     <div class="tools" role="group" aria-label="Tools">
       for tool in Tool.all {
@@ -34,14 +36,14 @@ pub view Toolbar() {
         </button>
       }
     </div>
-    if session.shown.is_over() {
-      <button class="primary go" on.click={session.put_ending_aside(false)}>"See the count"</button>
+    if playback.shown.is_over() {
+      <button class="primary go" on.click={ending.bring_back()}>"See the count"</button>
     } else {
       // A button that was really disabled would lose the keyboard's focus in every replay.
       // Reduced motion has no replay to absorb a double click or a held Enter.
       <button
         class="primary go"
-        aria-disabled={session.replay is not none}
+        aria-disabled={playback.replay is not none}
         on.click={if event.click_count <= 1 { session.pass_season() }}
         on.keydown={if event.key == "Enter" and event.repeat { event.prevent_default() }}
       >
