@@ -1,6 +1,7 @@
 // Playing by keyboard.
 import widgets/shortcuts { Command }
 import ./chosen_place
+import ./orders
 import ./playback
 import ./rules/wood { Site, parent, trunk }
 import ./session
@@ -29,7 +30,7 @@ pub fn press_anywhere(event: KeyEvent) {
     }
     :end_season => if not event.repeat { session.pass_season() }
     :skip => playback.end()
-    :undo => session.undo_order()
+    :undo => orders.undo_latest()
   }
 }
 
@@ -42,7 +43,7 @@ pub fn press_on_tree(event: KeyEvent) {
     "ArrowLeft" => sites.last_where(site => site < here)
     "ArrowRight" => sites.first_where(site => site > here)
     "Enter" | " " => {
-      if not event.repeat { session.use_tool() }
+      if not event.repeat { orders.use_tool() }
       none
     }
     else => return

@@ -3,9 +3,9 @@ import icons { Icon }
 import ./help { Help }
 import ./ledger { Ledger }
 import ./new_tree
+import ./orders
 import ./playback
 import ./rules/calendar { season_count, weather_of, year_of }
-import ./session
 import ./words { weather_name }
 
 view IconButton(label: Str, icon: icons.Drawing, ...button) {
@@ -31,8 +31,8 @@ pub view Masthead() {
       <IconButton
         label="Undo"
         icon={icons.undo_2}
-        disabled={not session.can_undo}
-        on.click={session.undo_order()}
+        disabled={not orders.can_undo}
+        on.click={orders.undo_latest()}
       />
       <IconButton label="Ledger" icon={icons.scroll_text} on.click={@shows_ledger = true}/>
       <IconButton label="New tree" icon={icons.sprout} on.click={new_tree.ask()}/>

@@ -1,8 +1,8 @@
 // A press uses the tool on a branch, and a sweep uses it once on each branch that it crosses.
-// Prune is too drastic to sweep, and a double click sheds or prunes only once. A pinch is left to
-// the browser.
+// Prune is too drastic to sweep, and a double click sheds or prunes only once.
 import browser
 import ./chosen_place
+import ./orders
 import ./picture/geometry { Camera, Point, nearest_site }
 import ./picture/scene { Scene }
 import ./rules/spending { Order }
@@ -82,7 +82,7 @@ pub fn press(event: PointerEvent, scene: Scene) {
   @sweep = Sweep { pointer: event.id, start: here, latest: here, visited: [site] }
   chosen_place.choose(site)
   before = copy session.game.tree.sites[site]
-  session.use_tool(by_finger: event.touch)
+  orders.use_tool(by_finger: event.touch)
   left = session.game.tree.sites[site]
   if tools.in_hand.order is some(order) and order is :shed | :prune and left != before {
     @last_cut = Cut { order, site, left, press: this_press }
@@ -110,25 +110,8 @@ fn sweep_over(pixel: Point, event: PointerEvent) {
     if sweep.start.distance_to(pixel) <= sweep.slack or sweep.visited.has(site) { return }
     sweep.visited.push(site)
     chosen_place.choose(site)
-    if tools.in_hand.order is not some(:prune) { session.use_tool(by_finger: event.touch) }
+    if tools.in_hand.order is not some(:prune) { orders.use_tool(by_finger: event.touch) }
   }
 }
 
 pub fn release() { @sweep = none }
-
-// A second finger may land anywhere on the page, and the pointer's events stop once the browser
-// begins to zoom. So fingers are counted from the window's touch events.
-pub fn watch_fingers(canvas: HTMLCanvasElement) {
-  window.on_touchstart(event => count_fingers(event.touches, canvas))
-  window.on_touchend(event => count_fingers(event.touches, canvas))
-  window.on_touchcancel(event => count_fingers(event.touches, canvas))
-}
-
-fn count_fingers(fingers: [Touch], canvas: HTMLCanvasElement) {
-  if not fingers.any(finger => finger.target == canvas) {
-    session.end_touch()
-  } else if fingers.size > 1 {
-    release()
-    session.begin_pinch()
-  }
-}

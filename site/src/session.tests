@@ -156,16 +156,3 @@ test "play goes on when nothing can be saved" {
   press_branch(tab, branch(1))
   expect sugar(tab) == 18
 }
-
-test "undo takes back this season's orders, but not a refusal or a season" {
-  tab = open_game()
-  for site in [limb(4), branch(1), branch(1)] { press_branch(tab, site) }
-  tab.click("Undo")
-  expect sugar(tab) == 24
-  skip_season(tab)
-  expect tab.is_disabled("Undo")
-  press_branch(tab, branch(1))
-  tab.click("Undo")
-  tab.reload()
-  expect sugar(tab) == 47
-}

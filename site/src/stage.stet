@@ -9,6 +9,7 @@ import ./picture/growth { Growth }
 import ./picture/land { Climate }
 import ./picture/scene { Scene, draw_scene }
 import ./picture/tags { place_tags, with_chosen_place }
+import ./pinch
 import ./playback
 import ./pointer
 import ./rules/calendar { weather_of }
@@ -83,7 +84,7 @@ pub view Stage() {
       aria-label="Your acacia. The arrow keys choose a branch, and Enter uses the tool on it."
       on.keydown={keys.press_on_tree(event)}
       on.mount={
-        pointer.watch_fingers(element)
+        pinch.watch_fingers(element)
         await animate(element)
       }
       on.pointerdown={if not is_stray(event) { pointer.press(event, current_scene()) }}

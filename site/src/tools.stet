@@ -1,7 +1,7 @@
 // The nine tools, and the one that's in hand.
 import icons
+import ./orders
 import ./rules/spending { Order }
-import ./session
 
 // `order` is what a press on a branch orders. Look has none.
 pub table Tool | order: Order? | label: Str | icon: icons.Drawing {
@@ -20,5 +20,5 @@ pub var in_hand = Tool.branch
 
 pub fn take_up(tool: Tool) {
   @in_hand = tool
-  session.clear_refusal()
+  orders.clear_refusal()
 }
