@@ -42,7 +42,7 @@ pub view Ending(game: Game, on.close) {
     <dl>
       <div><dt>"Rent paid"</dt><dd>{game.ledger.sum(it => it.rent).with_commas()}</dd></div>
       <div><dt>"Leaves eaten"</dt><dd>{game.ledger.sum(it => it.eaten).with_commas()}</dd></div>
-      <div><dt>"Your best count"</dt><dd>{session.best.with_commas()}</dd></div>
+      <div><dt>"Your best count"</dt><dd>{session.save.best_with(game).with_commas()}</dd></div>
     </dl>
     <footer>
       <button on.click={on.close()}>"Look at the tree"</button>

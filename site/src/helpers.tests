@@ -3,7 +3,7 @@ import test_tabs { BrowserTab, css, open_blank_tab, wait }
 import ./picture/geometry { Camera, Point, tip_of }
 import ./rules/game { Game }
 import ./rules/wood { Site, all_sites }
-import ./session { Saved }
+import ./saving { Saved }
 
 // Few frames are drawn, which keeps the tests quick.
 pub fn open_game(

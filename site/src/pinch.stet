@@ -3,6 +3,7 @@
 import browser
 import ./orders
 import ./pointer
+import ./saving
 import ./session
 
 // No order is given while this holds, which is until no finger is left on the canvas.
@@ -15,7 +16,7 @@ var checkpoint: Checkpoint? = none
 
 pub fn keep_checkpoint() {
   if @checkpoint is not none { return }
-  @checkpoint = Checkpoint { orders: orders.snapshot(), save: session.saved_text() }
+  @checkpoint = Checkpoint { orders: orders.snapshot(), save: saving.stored_text() }
 }
 
 pub fn drop_checkpoint() { @checkpoint = none }
@@ -42,5 +43,5 @@ fn count_fingers(fingers: [Touch], canvas: HTMLCanvasElement) {
 fn take_back_touch() {
   before = @checkpoint.take() else return
   orders.go_back_to(before.orders)
-  session.put_back_if_unreadable(before.save)
+  session.save.put_back_if_unreadable(before.save)
 }

@@ -40,7 +40,9 @@ var last_cut: Cut? = none
 
 // Whether a press only repeats this one, and would take a neighbor instead.
 fn Cut.is_repeated_by(self, next: Press) -> Bool {
-  tools.in_hand.order == @order and session.game.tree.sites[@site] == @left and @press.is_repeated_by(next)
+  tools.in_hand.order == @order
+    and session.game.tree.sites[@site] == @left
+    and @press.is_repeated_by(next)
 }
 
 fn in_scene(pixel: Point, event: PointerEvent) -> Point {

@@ -18,7 +18,7 @@ fn price_tag(tool: Tool) -> Text {
 }
 
 pub view Toolbar() {
-  live hint = choose_hint(orders.refusal, session.is_save_unreadable, playback.shown, tools.in_hand)
+  live hint = choose_hint(orders.refusal, session.save.is_unreadable, playback.shown, tools.in_hand)
 
   <div class="toolbar">
     <p class="hint" class.refused={@hint.is_warning()} role="status">
