@@ -1,11 +1,11 @@
 // A dialog is gone after one press, so the second of a double press would land on whatever lay
 // behind it. That's a stray press, and it does nothing.
 import browser
+import ./double_presses { is_double_press }
 import ./picture/geometry { Point }
-import ./pointer { Press }
 
 // The latest press to end on a dialog or its backdrop. If the dialog has gone, this closed it.
-data DialogPress { dialog: Element, press: Press }
+data DialogPress { dialog: Element, in_window: Point, time: F64 }
 
 var latest: DialogPress? = none
 
@@ -15,11 +15,8 @@ var is_stopping = false
 // A handler that acts as soon as a press begins has to ask this. Any other never hears of it.
 pub fn is_stray(event: PointerEvent) -> Bool {
   closing = @latest else return false
-  not closing.dialog.is_connected and closing.press.is_repeated_by(press_of(event))
-}
-
-fn press_of(event: PointerEvent) -> Press {
-  Press { pixel: Point(event.client_x, event.client_y), time: event.time_stamp }
+  distance = closing.in_window.distance_to(Point(event.client_x, event.client_y))
+  not closing.dialog.is_connected and is_double_press(event.time_stamp - closing.time, distance)
 }
 
 // The page calls this, and so does a dialog that the count can open over, since a dialog keeps its
@@ -28,7 +25,8 @@ pub fn begin_press(event: PointerEvent) { @is_stopping = is_stray(event) }
 
 pub fn end_press(event: PointerEvent) {
   dialog = browser.event_of(event.handle)?.target_element?.closest("dialog") else return
-  @latest = DialogPress { dialog, press: press_of(event) }
+  in_window = Point(event.client_x, event.client_y)
+  @latest = DialogPress { dialog, in_window, time: event.time_stamp }
 }
 
 // Stops the rest of a stray press at the window, before it reaches any part of the page.

@@ -6,11 +6,11 @@ import ./helpers {
   double_press, hover_branch, hover_pixel, in_window, missing_sites, open_game, press_pixel,
   stored_game, sugar, text_of,
 }
-import ./picture/geometry { Point, along, tip_of }
+import ./picture/geometry { along, tip_of }
 import ./rules/game { Game }
 import ./rules/helpers as trees { farmed, full_game }
 import ./rules/places { limb, twig }
-import ./rules/wood { Site, all_sites, site_count }
+import ./rules/wood { all_sites, site_count }
 
 with test_tabs
 
