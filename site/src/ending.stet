@@ -1,5 +1,5 @@
 // The count of seeds at the end of the fortieth season.
-import widgets/dialog
+import ./modal { Modal }
 import ./new_tree
 import ./playback
 import ./rules/game { Game }
@@ -26,7 +26,7 @@ pub view Ending(game: Game, on.close) {
   live crops = game.ledger.chunks(4).map(year => year.sum(entry => entry.seeds))
   live largest = max(@crops.max() else 1, 1)
 
-  <dialog.Dialog class="ending" aria-label="The count of seeds" on.close={on.close()}>
+  <Modal class="ending" aria-label="The count of seeds" on.close={on.close()}>
     <p class="muted">"In forty seasons you set"</p>
     <h2>{game.seeds().with_noun("seed", "seeds")}</h2>
     <p class="verdict">{verdict(game.seeds())}</p>
@@ -48,5 +48,5 @@ pub view Ending(game: Game, on.close) {
       <button on.click={on.close()}>"Look at the tree"</button>
       <button class="primary" on.click={new_tree.ask()}>"Plant another"</button>
     </footer>
-  </dialog.Dialog>
+  </Modal>
 }

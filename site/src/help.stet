@@ -1,17 +1,11 @@
 // How to play.
-import widgets/dialog
 import widgets/shortcuts
 import ./keys
+import ./modal { Modal }
 import ./rules/visitors { first_aphid_season }
-import ./stray_presses
 
 pub view Help(on.close) {
-  <dialog.Dialog
-    class="help"
-    aria-label="How to play"
-    on.close={on.close()}
-    on.pointerdown={stray_presses.begin_press(event)}
-  >
+  <Modal class="help" aria-label="How to play" on.close={on.close()}>
     <h2 tabindex="-1" autofocus>"How to play"</h2>
     <p>
       "You are a thorn tree, with sunlight for income and giraffes for a problem. Set as many seeds "
@@ -68,5 +62,5 @@ pub view Help(on.close) {
       <shortcuts.Sheet commands={keys.commands}/>
     </details>
     <footer><button class="primary" on.click={on.close()}>"Back to the tree"</button></footer>
-  </dialog.Dialog>
+  </Modal>
 }

@@ -1,9 +1,8 @@
 // The seasons so far, with the latest first.
 import fields
 import extra/data_table
-import widgets/dialog
+import ./modal { Modal }
 import ./rules/game { Entry }
-import ./stray_presses
 
 pub data Row { season: Int, made: Int, rent: Int, eaten: Int, seeds: Int }
 pub Row is fields.Fields
@@ -31,12 +30,7 @@ pub view Ledger(entries: List<Entry>, on.close) {
     is_paged: false,
   )
 
-  <dialog.Dialog
-    class="ledger"
-    aria-label="Ledger"
-    on.close={on.close()}
-    on.pointerdown={stray_presses.begin_press(event)}
-  >
+  <Modal class="ledger" aria-label="Ledger" on.close={on.close()}>
     <h2>"Ledger"</h2>
     <p class="muted">
       "The sugar that you made, the nectar that you refilled, the leaves that giraffes ate and the seeds that you set."
@@ -48,5 +42,5 @@ pub view Ledger(entries: List<Entry>, on.close) {
       style.max-height="55dvh"
     />
     <footer><button on.click={on.close()}>"Close"</button></footer>
-  </dialog.Dialog>
+  </Modal>
 }

@@ -19,8 +19,8 @@ pub fn is_stray(event: PointerEvent) -> Bool {
   not closing.dialog.is_connected and is_double_press(event.time_stamp - closing.time, distance)
 }
 
-// The page calls this, and so does a dialog that the count can open over, since a dialog keeps its
-// `on.pointerdown` to itself. A listener's time stamp won't do, as it ignores a test's clock.
+// The page calls this, and so does `Modal`. A listener on the window won't do, since its time stamp
+// ignores a test's clock.
 pub fn begin_press(event: PointerEvent) { @is_stopping = is_stray(event) }
 
 pub fn end_press(event: PointerEvent) {

@@ -135,6 +135,22 @@ test "a double press that closes the count leaves the dialog that's under it" {
   _ = close_and_press_again(tab, Point(40, 300), by_finger)
 }
 
+test "a double press that closes the Ledger leaves a count that opens between its presses" {
+  set_time_limit(120s)
+  (tab, other) = (open_game(saved: play(1, Habits {}, seasons: 39)), open_game())
+  backdrop = Point(40, 300)
+  tab.click("Ledger")
+  wait(600ms)
+  press_pixel(tab, backdrop)
+  other.click("End season")
+  wait(100ms)
+  press_pixel(tab, backdrop)
+  expect tab.is_visible("Plant another")
+  wait(600ms)
+  press_pixel(tab, backdrop)
+  expect not tab.is_visible(role(:dialog))
+}
+
 test "a press counts again after half a second, or beyond 20 pixels" {
   set_time_limit(300s)
   by_finger = each(false, true)
