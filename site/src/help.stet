@@ -23,8 +23,8 @@ pub view Help(on.close) {
         <b>"Aphids die, spread and land. "</b>
         "A branch suits them if guards hold it, it has a leaf, and hermits hold no branch that's "
         "joined to it. They die wherever it doesn't, and then spread to each joined branch that "
-        "does. From season {first_aphid_season}, a flight of them comes every season, and a band "
-        "of hermits comes whenever no other band does."
+        "does. From season {first_aphid_season}, a flight of them comes every season, and a band of hermits comes "
+        "whenever no other band does."
       </li>
       <li>
         <b>"Giraffes browse. "</b>
