@@ -34,7 +34,7 @@ Halves are always rounded down. The sentences in bold must always hold, however 
 
 ### The tree
 
-The trunk forks into 2 boughs, and those into 4 limbs, 8 branches and 16 twigs, each numbered from the left. These rules call them all branches. A place where one could grow is a *shoot*.
+The trunk forks into 2 boughs, and those into 4 limbs, 8 branches and 16 twigs, each numbered from the left. These rules call them all branches. A place on a branch where another could grow is a *shoot*.
 
 Two branches are *joined* if they meet at a fork. So a branch is joined to the one that it grows from, to its twin, and to the two that grow from it. Hanging side by side doesn't count.
 
@@ -48,7 +48,7 @@ The tree starts with 30 sugar. Sugar is counted in whole units, and can't be spe
 |-|-|-|-|
 | 1 | Branch | 6 | It grows a shoot into a bare, vacant branch. |
 | 2 | Leaves | 3 a leaf | It fills a branch with leaves, as far as the sugar goes. |
-| 3 | Thorn | 3 | It adds a thorn, which houses ants. |
+| 3 | Thorn | 3 | It adds a hollow thorn, which houses ants. |
 | 4 | Nectar | 1 | It adds a drop. Refilling that costs 1 after each season, which is the *rent*. |
 | 5 | Dry up | free | It takes a drop away. |
 | 6 | Bud | 10 | It adds a bud, which takes two seasons to set seed. |
@@ -110,7 +110,7 @@ A press means the branch whose own part is painted on top there: its wood, emble
 
 A drag has to begin on a branch, and then goes by the nearest wood. It uses the tool once on each branch that it crosses, except that Prune takes only the branch where the drag begins.
 
-A press is *doubled* by another, of a mouse or a finger, that begins within half a second and 20 pixels of it. Both presses count, except in three cases:
+A press is *doubled* by another, of a mouse or a finger, that begins within half a second and 20 pixels of it. With most tools both presses count, but three things happen only once:
 
 - **A double press never sheds or prunes twice.** The second press does nothing if it's with the same tool, and the branch is still gone or still bare. Each ignored press starts the half second again. If it goes on to drag more than 20 pixels, Shed takes the branches that it crosses from there.
 - **A press that closes a dialog does only what that dialog offered, even if it's doubled.** The second press does nothing, whatever lies there, and even if it goes on to drag. Here the time and the distance are counted from where the closing press was let go, and an ignored press doesn't start them again. A dialog that's closed by a key holds up no press.
@@ -153,7 +153,8 @@ You are then told, and get a new tree. The best count is kept if it can still be
 
 These are proved of every order and every season, which the page plays by `Game.spend` and `Game.pass_season`.
 
-- An order is accepted exactly when the rules allow it. It then gives what was ordered, at its price, and one that's refused changes nothing. Only Prune can change the visitors or another branch, and only as the rules say.
+- An order is accepted exactly when the rules allow it. It then gives what was ordered, at its price, and one that's refused changes nothing.
+- Only Prune can change the visitors or another branch. It takes just a branch and those that grow from it, turns away just their part of the flight, and never changes the sugar, the seeds or the ledger.
 - Sugar is whole, and is never spent before it's made. In any game, even a saved one, all the sugar is the first 30 or was made in a season of the ledger.
 - A season takes the six steps in order, and does nothing else to the tree. Its seeds, sugar and rent are in the amounts above, and its line in the ledger agrees with them and with the leaves lost.
 - A branch belongs to at most one colony. Contests, breeding and bands go just as steps 1 and 2 say, and change nothing but a branch's ants.
